@@ -1,0 +1,3 @@
+# decisions
+
+Keeps a team's numbered decisions, tracks which clauses later ones replace, and shows what was in force on any date.

@@ -1,0 +1,3 @@
+import ./names
+
+fn main() { Console.print(names.file_for(1, "Record decisions")) }

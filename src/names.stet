@@ -1,0 +1,72 @@
+// How records and clauses are named, both in the folder and in what people type.
+import unicode
+
+pub type Number = Int where it >= 1
+
+// A clause, which is written as 7.backups.
+pub data ClauseId { number: Number, label: Text }
+
+pub ClauseId is Shown {
+  fn text(self) -> Text { "{padded(@number)}.{@label}" }
+}
+
+// A whole record, as in 7, or one of its clauses, as in 7.backups.
+pub data Reference { number: Number, label: Text? = none }
+
+pub fn padded(number: Number) -> Text { number.zero_pad(4) }
+
+fn parse_number(digits: Str) -> Number? { Number.of(try digits.parse_digits(10)) }
+
+// Labels are kept in lower case, so that two can't differ by case alone.
+pub fn parse_label(text: Str) -> Text? {
+  is_label = not text.is_empty()
+    and text.bytes.all(byte => byte.is_letter() or byte.is_digit() or byte is '-' | '_')
+  if is_label { text.lower_ascii() } else { none }
+}
+
+pub fn parse_reference(text: Str) -> Reference? {
+  (digits, rest) = text.cut('.')
+  number = try parse_number(digits)
+  label = rest else return Reference { number }
+  Reference { number, label: try parse_label(label) }
+}
+
+// Returns none for a file that isn't a record. That includes dated notes such as
+// 2026-03-01-meeting.md, which would otherwise use up every number as far as their year.
+pub fn number_of(file: Str) -> Number? {
+  stem = try file.strip_suffix(".md")
+  if starts_with_date(stem) { return none }
+  parse_number(stem.cut('-').0)
+}
+
+fn starts_with_date(name: Str) -> Bool {
+  [year, month, day, ..] = name.split('-').list() else return false
+  has_digits(year, 4) and not year.starts_with("0") and has_digits(month, 2) and has_digits(day, 2)
+}
+
+fn has_digits(text: Str, count: Int) -> Bool {
+  text.size == count and text.bytes.all(byte => byte.is_digit())
+}
+
+// Well below the 255 bytes that file systems allow in a name.
+const max_slug_bytes = 60
+
+// Names a file for its title. The name is ASCII, so that every system spells it the same way.
+pub fn file_for(number: Number, title: Str) -> Text {
+  var slug = ""
+  for byte in unicode.nfkd(title).bytes {
+    if byte.is_letter() or byte.is_digit() {
+      slug.push(byte.lower_ascii())
+    } else if byte < 0x80 and not slug.ends_with("-") {
+      slug.push('-')
+    }
+  }
+
+  words = slug.first_bytes(max_slug_bytes).trim_chars("-")
+  file_with_slug(number, if words.is_empty() { "decision" } else { words })
+}
+
+fn file_with_slug(number: Number, slug: Str) -> Text {
+  file = "{padded(number)}-{slug}.md"
+  if number_of(file) == number { file } else { "{padded(number)}-decision-{slug}.md" }
+}

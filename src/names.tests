@@ -1,0 +1,31 @@
+test "a record's file begins with its number" {
+  expect number_of("0007-use-postgres.md") == 7
+  expect number_of("7.md") == 7
+  expect number_of("12345-large.md") == 12345
+  expect number_of("0007-24-07-support.md") == 7
+}
+
+test "other files aren't records" {
+  file =
+    each("README.md", "0000-template.md", "0007-a.txt", "7a.md", "-7.md", "2026-03-01-notes.md")
+  expect number_of(file) is none
+}
+
+test "a file is named for its title" {
+  expect file_for(7, "Use Postgres, not MySQL!") == "0007-use-postgres-not-mysql.md"
+  expect file_for(7, "../Café menu") == "0007-cafe-menu.md"
+  expect file_for(7, "決定") == "0007-decision.md"
+  expect file_for(7, "x".repeat(300)) == "0007-{"x".repeat(60)}.md"
+  expect file_for(2026, "24/07 support") == "2026-decision-24-07-support.md"
+}
+
+test "a new file always has the number that it was given" (number: Number, title: Text) {
+  expect number_of(file_for(number, title)) == number
+}
+
+test "a reference names a record or a clause" {
+  expect parse_reference("7") == Reference { number: 7 }
+  expect parse_reference("0007.Backups") == Reference { number: 7, label: "backups" }
+  expect parse_reference(each("", "0", "-1", "7.", ".a", "7.a b", "7.a.b", "9".repeat(30))) is none
+  expect "{ClauseId { number: 7, label: "backups" }}" == "0007.backups"
+}
