@@ -1,15 +1,29 @@
 // The state of every record, and the rules for changing it. Nothing here touches a file.
 import time { Date }
-import ./names { Number }
+import ./names { ClauseId, Number }
 
-pub data Clause { label: Text, topic: Text, text: Text }
+pub data Clause { topic: Text, text: Text }
+
+// How a proposal replaces one clause. `by` is the label of the clause that takes its place, or none
+// if the record as a whole does. `file` is the file of the clause that's replaced, since its number
+// alone can come to mean another record when two branches are merged.
+pub data Replacement { file: Text, by: Text? = none }
 
 // What was put up for review. `text` is the whole file, and `digest` identifies that text.
-pub data Proposal { title: Text, text: Text, digest: Text, clauses: List<Clause> }
+pub data Proposal {
+  title: Text,
+  text: Text,
+  digest: Text,
+  clauses: Map<Text, Clause>,
+  replaces: Map<ClauseId, Replacement> = Map(),
+}
 
 pub type Stage = draft | proposed(Proposal) | accepted(Proposal, Date) | rejected
 
 pub data Record { file: Text, stage: Stage }
+
+// What took a clause's place, and from which day: a record, or its clause with this label.
+pub data Successor { number: Number, label: Text?, date: Date }
 
 pub type Refusal =
   | number_taken(Number)
@@ -17,16 +31,58 @@ pub type Refusal =
   | already_decided(Number)
   | not_proposed(Number)
   | text_changed(Number)
+  | not_accepted(Number)
+  | other_record(Number, file: Text)
+  | unknown_clause(ClauseId)
+  | already_replaced(ClauseId, Successor)
+  | dated_before(ClauseId, Date)
 
-pub type Register { pub readonly records: Map<Number, Record> = Map() }
+pub type Register {
+  pub readonly records: Map<Number, Record> = Map(),
+  pub readonly successors: Map<ClauseId, Successor> = Map(),
+}
+  // A clause that an accepted record replaces leads to that record, and so to no other.
+  claim every number, record in @records {
+    if record.stage is :accepted(proposal, date) {
+      every target, replacement in proposal.replaces {
+        @successors.get(target) == Successor { number, label: replacement.by, date }
+      }
+    }
+  }
+  // Only an accepted record replaces anything, and only a clause that was accepted no later.
+  claim every target, successor in @successors {
+    replaces_on(@records, successor.number, target, successor.date)
+      and is_accepted_by(@records, target, successor.date)
+  }
   // A number stays with its file, and a decision stays as it was made.
   claim every method { keeps_records(old @records, @records) }
+
+spec fn replaces_on(records: Map<Number, Record>, number: Number, id: ClauseId, day: Date) -> Bool {
+  records.get(number) is some(record)
+    and record.stage is :accepted(proposal, date)
+    and proposal.replaces.has(id)
+    and date == day
+}
+
+spec fn is_accepted_by(records: Map<Number, Record>, id: ClauseId, day: Date) -> Bool {
+  records.get(id.number) is some(record)
+    and record.stage is :accepted(proposal, date)
+    and proposal.clauses.has(id.label)
+    and date <= day
+}
+
+// Whether any accepted record replaces this clause.
+spec fn is_replaced(records: Map<Number, Record>, id: ClauseId) -> Bool {
+  any _, record in records {
+    record.stage is :accepted(proposal, _) and proposal.replaces.has(id)
+  }
+}
 
 spec fn keeps_records(was: Map<Number, Record>, now: Map<Number, Record>) -> Bool {
   every number, record in was {
     now.get(number) is some(kept)
       and kept.file == record.file
-      and (record.stage is :draft | :proposed(_) or kept == record)
+      and (record.stage is :draft | :proposed(_) or identical(kept, record))
   }
 }
 
@@ -43,29 +99,94 @@ pub fn Register.create(edit self, number: Number, file: Str) {
   @records[number] = Record { file, stage: :draft }
 }
 
-// A record can be proposed again, with a new text, until it's decided.
+// A record can be proposed again, with a new text, until it's decided. A target that's replaced
+// already isn't refused here: a proposal from another branch then arrives as sent back.
 pub fn Register.propose(edit self, number: Number, proposal: Proposal) {
-  claim if succeeds { @records[number].stage == :proposed(proposal) }
+  claim if succeeds { identical(@records[number].stage, :proposed(proposal)) }
+  claim identical(@successors, old @successors)
   claim if fails { identical(self, old self) }
 
   file = @open_record(number).file
+  for target, replacement in proposal.replaces {
+    if @record(target.number).file != replacement.file {
+      fail Refusal.other_record(target.number, replacement.file)
+    }
+
+    _ = @acceptance_date(target)
+  }
+
   @records[number] = Record { file, stage: :proposed(proposal) }
+}
+
+// Returns a clause that this proposal replaces and another record has replaced first. While there
+// is one, the proposal is sent back for review.
+pub fn Register.lost_target(self, proposal: Proposal) -> ClauseId? {
+  claim (result is none)
+    == every target, _ in proposal.replaces { not is_replaced(@records, target) }
+  claim if result is some(target) { proposal.replaces.has(target) and @successors.has(target) }
+
+  for target, _ in proposal.replaces {
+    if @successors.has(target) { return target }
+  }
+
+  none
 }
 
 // `digest` identifies the text that the reviewers agreed to.
 pub fn Register.accept(edit self, number: Number, digest: Str, date: Date) {
+  claim succeeds
+    == ((old @records).get(number) is some(record)
+      and record.stage is :proposed(proposal)
+      and proposal.digest == digest
+      and every target, _ in proposal.replaces {
+        is_accepted_by(old @records, target, date) and not is_replaced(old @records, target)
+      })
+
   claim if succeeds {
     (old @records)[number].stage is :proposed(proposal)
-      and proposal.digest == digest
-      and @records[number].stage == :accepted(proposal, date)
+      and identical(@records[number].stage, :accepted(proposal, date))
   }
 
   claim if fails { identical(self, old self) }
 
-  record = @open_record(number)
+  record = copy @open_record(number)
   :proposed(proposal) = record.stage else fail Refusal.not_proposed(number)
   if proposal.digest != digest { fail Refusal.text_changed(number) }
+  if @lost_target(proposal) is some(target) {
+    fail Refusal.already_replaced(target, @successors[target])
+  }
+
+  @check_date(proposal, date)
+  add_successors(edit @successors, proposal.replaces, number, date)
   @records[number] = Record { file: record.file, stage: :accepted(proposal, date) }
+}
+
+fn add_successors(
+  edit successors: Map<ClauseId, Successor>,
+  replaces: Map<ClauseId, Replacement>,
+  number: Number,
+  date: Date,
+) {
+  claim every id: ClauseId {
+    if replaces.get(id) is some(replacement) {
+      successors.get(id) == Successor { number, label: replacement.by, date }
+    } else {
+      successors.get(id) == (old successors).get(id)
+    }
+  }
+
+  for target, replacement in replaces {
+    successors[target] = Successor { number, label: replacement.by, date }
+  }
+}
+
+fn Register.check_date(self, proposal: Proposal, date: Date) {
+  claim succeeds == every target, _ in proposal.replaces { is_accepted_by(@records, target, date) }
+
+  for target, _ in proposal.replaces {
+    since = @acceptance_date(target)
+    if date < since { fail Refusal.dated_before(target, since) }
+  }
 }
 
 pub fn Register.reject(edit self, number: Number) {
@@ -85,4 +206,10 @@ fn Register.open_record(self, number: Number) -> read Record {
   record = @record(number)
   if not record.stage.is_open() { fail Refusal.already_decided(number) }
   record
+}
+
+pub fn Register.acceptance_date(self, id: ClauseId) -> Date {
+  :accepted(proposal, date) = @record(id.number).stage else fail Refusal.not_accepted(id.number)
+  if not proposal.clauses.has(id.label) { fail Refusal.unknown_clause(id) }
+  date
 }

@@ -5,7 +5,7 @@ fn proposal_with(labels: [Str]) -> Proposal {
     title: "Title",
     text: "text",
     digest: "digest",
-    clauses: labels.map(label => Clause { label, topic: "topic", text: "rule" }),
+    clauses: Map.of(labels, label => (copy label, Clause { topic: "topic", text: "rule" })),
   }
 }
 
@@ -38,4 +38,64 @@ test "a decision is final" {
   expect register.accept(1, "digest", january(2)) fails :already_decided(1)
   expect register.reject(1) fails :already_decided(1)
   expect register.reject(2) fails :unknown_record(2)
+}
+
+fn id(number: Number, label: Str) -> ClauseId { ClauseId { number, label } }
+
+// A proposal whose one clause, "new", replaces these.
+fn replacing(targets: [ClauseId]) -> Proposal {
+  replaces =
+    Map.of(targets, target => (target, Replacement { file: "{target.number}.md", by: "new" }))
+  Proposal { ..proposal_with(["new"]), replaces }
+}
+
+// Record 1 is accepted on January 10 with the clauses a and b, and 2 and 3 are drafts.
+fn with_one_accepted() -> Register {
+  var register = with_drafts(3)
+  register.propose(1, proposal_with(["a", "b"]))
+  register.accept(1, "digest", january(10))
+  register
+}
+
+test "a proposal replaces nothing until it's accepted" {
+  var register = with_one_accepted()
+  register.propose(2, replacing([id(1, "a")]))
+  expect register.successors.is_empty()
+  register.accept(2, "digest", january(10))
+  expect register.successors
+    == Map.of_pairs([(id(1, "a"), Successor { number: 2, label: "new", date: january(10) })])
+}
+
+test "of two proposals for one clause, the second goes back for review" {
+  var register = with_one_accepted()
+  late = replacing([id(1, "b"), id(1, "a")])
+  register.propose(2, replacing([id(1, "a")]))
+  register.propose(3, late)
+  expect register.lost_target(late) is none
+  register.accept(2, "digest", january(12))
+  expect register.lost_target(late) == id(1, "a")
+  expect register.accept(3, "digest", january(each(11, 12, 13))) fails :already_replaced(_, _)
+  expect not register.successors.has(id(1, "b"))
+
+  register.propose(3, replacing([id(2, "new")]))
+  register.accept(3, "digest", january(13))
+}
+
+test "only a clause of an accepted record can be replaced" {
+  var register = with_one_accepted()
+  expect register.propose(2, replacing([id(1, "z")])) fails :unknown_clause(_)
+  expect register.propose(2, replacing([id(2, "new")])) fails :not_accepted(2)
+  expect register.propose(2, replacing([id(4, "a")])) fails :unknown_record(4)
+
+  replaces = Map.of_pairs([(id(1, "a"), Replacement { file: "1-from-another-branch.md" })])
+  expect register.propose(2, Proposal { ..proposal_with(["a"]), replaces }) fails :other_record(
+    1,
+    _,
+  )
+}
+
+test "a successor can't be dated before what it replaces" {
+  var register = with_one_accepted()
+  register.propose(2, replacing([id(1, "a")]))
+  expect register.accept(2, "digest", january(9)) fails :dated_before(_, _)
 }
