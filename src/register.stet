@@ -56,6 +56,10 @@ pub type Register {
   }
   // A number stays with its file, and a decision stays as it was made.
   claim every method { keeps_records(old @records, @records) }
+  // Nothing but an acceptance changes what's in force, on any day.
+  claim every method except [accept] {
+    every id: ClauseId, day: Date { applies(@records, id, day) == applies(old @records, id, day) }
+  }
 
 spec fn replaces_on(records: Map<Number, Record>, number: Number, id: ClauseId, day: Date) -> Bool {
   records.get(number) is some(record)
@@ -75,6 +79,17 @@ spec fn is_accepted_by(records: Map<Number, Record>, id: ClauseId, day: Date) ->
 spec fn is_replaced(records: Map<Number, Record>, id: ClauseId) -> Bool {
   any _, record in records {
     record.stage is :accepted(proposal, _) and proposal.replaces.has(id)
+  }
+}
+
+// What "in force" means. It reads only the accepted records, and not the index of successors.
+spec fn applies(records: Map<Number, Record>, id: ClauseId, day: Date) -> Bool {
+  is_accepted_by(records, id, day) and not is_replaced_by(records, id, day)
+}
+
+spec fn is_replaced_by(records: Map<Number, Record>, id: ClauseId, day: Date) -> Bool {
+  any _, record in records {
+    record.stage is :accepted(proposal, date) and proposal.replaces.has(id) and date <= day
   }
 }
 
@@ -212,4 +227,66 @@ pub fn Register.acceptance_date(self, id: ClauseId) -> Date {
   :accepted(proposal, date) = @record(id.number).stage else fail Refusal.not_accepted(id.number)
   if not proposal.clauses.has(id.label) { fail Refusal.unknown_clause(id) }
   date
+}
+
+// A clause is in force from the day of its acceptance, and its successor takes over on its own.
+pub fn Register.is_in_force(self, id: ClauseId, day: Date) -> Bool {
+  claim result == applies(@records, id, day)
+
+  record = @records.get(id.number) else return false
+  :accepted(proposal, date) = record.stage else return false
+  if day < date or not proposal.clauses.has(id.label) { return false }
+  successor = @successors.get(id) else return true
+  day < successor.date
+}
+
+pub fn Register.in_force(self, day: Date) -> List<ClauseId> {
+  claim every id: ClauseId { result.has(id) == applies(@records, id, day) }
+
+  @accepted_clauses().filter(id => @is_in_force(id, day))
+}
+
+fn Register.accepted_clauses(self) -> List<ClauseId> {
+  claim every number, record in @records {
+    if record.stage is :accepted(proposal, _) {
+      every label, _ in proposal.clauses { result.has(ClauseId { number, label }) }
+    }
+  }
+
+  var ids = List<ClauseId>()
+  for number, record in @records {
+    if record.stage is :accepted(proposal, _) { ids.append(proposal.clause_ids(number)) }
+  }
+
+  ids
+}
+
+pub fn Proposal.clause_ids(self, number: Number) -> List<ClauseId> {
+  claim every label, _ in @clauses { result.has(ClauseId { number, label }) }
+
+  @clauses.map((label, _) => ClauseId { number, label })
+}
+
+// Nobody is told to follow both a clause and the record that replaces it, or left with neither.
+pub proof fn hands_over(register: Register, earlier: ClauseId, number: Number, day: Date) {
+  require register.records.has(number)
+
+  claim if register.records[number].stage is :accepted(proposal, date)
+      and proposal.replaces.has(earlier)
+      and is_accepted_by(register.records, earlier, day) {
+    register.is_in_force(earlier, day) == (day < date)
+  }
+}
+
+pub proof fn one_successor(
+  register: Register,
+  id: ClauseId,
+  a: Number,
+  b: Number,
+  x: Date,
+  y: Date,
+) {
+  require replaces_on(register.records, a, id, x), replaces_on(register.records, b, id, y)
+
+  claim a == b
 }

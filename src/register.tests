@@ -99,3 +99,22 @@ test "a successor can't be dated before what it replaces" {
   register.propose(2, replacing([id(1, "a")]))
   expect register.accept(2, "digest", january(9)) fails :dated_before(_, _)
 }
+
+test "a clause is in force from its own day until its successor's" {
+  var register = with_one_accepted()
+  register.propose(2, replacing([id(1, "a")]))
+  expect register.in_force(january(31)) == [id(1, "a"), id(1, "b")]
+  register.accept(2, "digest", january(20))
+  expect register.in_force(january(9)).is_empty()
+  expect register.in_force(january(each(10, 19))) == [id(1, "a"), id(1, "b")]
+  expect register.in_force(january(each(20, 31))) == [id(1, "b"), id(2, "new")]
+}
+
+test "a clause that's replaced on its first day is never in force, and doesn't come back" {
+  var register = with_one_accepted()
+  register.propose(2, replacing([id(1, "a")]))
+  register.accept(2, "digest", january(10))
+  register.propose(3, replacing([id(2, "new")]))
+  register.accept(3, "digest", january(10))
+  expect register.in_force(january(10)) == [id(1, "b"), id(3, "new")]
+}
