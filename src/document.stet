@@ -1,0 +1,177 @@
+// Reads a record's Markdown. Only the title, the clause headings, and the lines that begin with
+// "Topic:" or "Replaces:" mean anything. The rest is for people.
+import unicode
+import ./names { Reference }
+import ./register { Clause }
+
+pub const default_topic = "general"
+
+// Something that a "Replaces:" line names. `by` is the label of the clause that has the line.
+pub data Target { reference: Reference, by: Text? = none }
+
+pub data Document { title: Text, clauses: Map<Text, Clause>, targets: List<Target> }
+
+pub data Mistake { line: Int? = none, message: Text }
+
+pub Mistake is Shown {
+  fn text(self) -> Text {
+    if @line is some(line) { "line {line}: {@message}" } else { @message }
+  }
+}
+
+// Drops what an editor or a checkout changes by itself: a byte-order mark, and CR before LF.
+pub fn normalize(contents: [u8]) -> List<u8> {
+  (contents.strip_prefix("\u{feff}") else contents).replace("\r\n", "\n")
+}
+
+// The title of a text that may be unfinished.
+pub fn title_of(text: Str) -> Text? {
+  text.lines().filter_map(line => heading_of(line)).first_where(heading => heading.level == 1)?.text
+}
+
+pub fn parse(text: Str) -> Document {
+  var parser = Parser {}
+  for line in text.lines() { parser.add_line(line) }
+  parser.finish()
+}
+
+type Heading { level: Int, text: Text }
+
+fn heading_of(line: Str) -> Heading? {
+  level = line.skip(0, "#")
+  if level == 0 or line.get(level) is not some(' ' | '\t') { return none }
+  Heading { level, text: unicode.trim(line[level..]) }
+}
+
+// Returns the value in "Name: value", whatever the name's case.
+fn field(line: Str, name: Str) -> Str? {
+  (before, after) = line.cut(':')
+  if before.trim_end().equals_no_case_ascii(name) { unicode.trim(try after) } else { none }
+}
+
+// Returns the run of backticks or tildes that opens a block of code.
+fn fence_of(line: Str) -> Str? {
+  if line.starts_with("~~~") { return line[..line.skip(0, "~")] }
+  size = line.skip(0, "`")
+  if size >= 3 and not line[size..].has('`') { line[..size] } else { none }
+}
+
+// A block inside which headings and fields are only text.
+type Block = code(fence: Text) | comment
+
+type Section { line: Int, level: Int, label: Text, topic: Text? = none, text: Text = "" }
+
+type Parser {
+  line: Int = 0,
+  title: Text? = none,
+  topic: Text? = none,
+  targets: List<Target> = [],
+  sections: List<Section> = [],
+  is_in_clause: Bool = false,
+  block: Block? = none,
+}
+
+fn Parser.mistake(self, message: Str) -> Mistake { Mistake { line: @line, message } }
+
+fn Parser.add_line(edit self, line: Str) {
+  @line += 1
+  if line.starts_with("<<<<<<< ") { fail @mistake("a merge conflict is left in the text") }
+
+  trimmed = line.trim()
+  if @block is none and trimmed.starts_with("<!--") { @block = :comment }
+  match copy @block {
+    some(:comment) => if trimmed.contains("-->") {
+      if not trimmed.ends_with("-->") { fail @mistake("put the text after --> on its own line") }
+      @block = none
+    }
+    some(:code(fence)) => {
+      if trimmed.starts_with(fence) and fence_of(trimmed) == trimmed { @block = none }
+      @add_text(line)
+    }
+    none => @add_plain_line(line)
+  }
+}
+
+fn Parser.add_plain_line(edit self, line: Str) {
+  // Markdown takes a line that's indented by four spaces as code.
+  unindented = line[min(line.skip(0, " "), 3)..]
+  if heading_of(unindented) is some(heading) {
+    if heading.level == 1 and @title is none {
+      @title = heading.text
+    } else if heading.text.cut(':').0.cut(' ').0.equals_no_case_ascii("clause") {
+      return @start_clause(heading)
+    }
+
+    if @sections.last() is some(section) and heading.level <= section.level {
+      @is_in_clause = false
+    }
+  }
+
+  if field(unindented, "topic") is some(topic) { return @set_topic(topic) }
+  if field(unindented, "replaces") is some(list) { return @add_targets(list) }
+  if fence_of(line.trim()) is some(fence) { @block = :code(fence) }
+  @add_text(line)
+}
+
+fn Parser.start_clause(edit self, heading: Heading) {
+  label = names.parse_label(field(heading.text, "clause") else "")
+    else fail @mistake("write \"## Clause: LABEL\", with a label of letters, digits, - and _")
+  @sections.push(Section { line: @line, level: heading.level, label })
+  @is_in_clause = true
+}
+
+fn Parser.add_text(edit self, line: Str) {
+  if @is_in_clause {
+    @sections[@sections.size - 1].text.add("{line.trim_end()}\n")
+  }
+}
+
+fn Parser.set_topic(edit self, topic: Str) {
+  if topic.is_empty() { fail @mistake("the topic is empty") }
+  second = @mistake("this is a second topic")
+  edit slot = if @is_in_clause { @sections[@sections.size - 1].topic } else { @topic }
+  if slot is not none { fail second }
+  slot = topic
+}
+
+fn Parser.add_targets(edit self, list: Str) {
+  by: Text? = if @is_in_clause { @sections[@sections.size - 1].label } else { none }
+  for item in list.split(',') {
+    reference = names.parse_reference(item.trim())
+      else fail @mistake("list what it replaces as in \"Replaces: 3, 5.backups\"")
+    @targets.push(Target { reference, by })
+  }
+}
+
+fn Parser.finish(self) -> Document {
+  if @block is not none {
+    fail Mistake { message: "a block of code or a comment is never closed" }
+  }
+
+  title = @title else ""
+  if title.is_empty() {
+    fail Mistake { message: "it needs a title, as in \"# Use Postgres\"" }
+  }
+
+  if @sections.is_empty() {
+    fail Mistake { message: "it needs a \"## Clause: LABEL\" section" }
+  }
+
+  var clauses = Map<Text, Clause>()
+  for Section { line, label, topic, text, .. } in @sections {
+    if clauses.has(label) {
+      fail Mistake { line, message: "the label {label} is used twice" }
+    }
+
+    if text.is_blank() {
+      fail Mistake { line, message: "the clause {label} has no text" }
+    }
+
+    clauses[label] = Clause {
+      topic: topic else @topic else default_topic,
+      text: text.trim_chars("\n"),
+    }
+  }
+
+  Document { title, clauses, targets: @targets }
+}

@@ -1,0 +1,97 @@
+const sample = """
+  # Use Postgres
+  Topic: storage
+  Replaces: 3, 0004.Cache
+
+  ## Context
+  MySQL lost our orders.
+
+  ## Clause: engine
+  Orders are kept in Postgres.
+
+  ### Exception
+  Except on Sundays.
+
+  ## clause: Backups
+  TOPIC: operations
+  Replaces: 5.dumps
+
+  Dump it nightly.
+
+  ## Consequences
+  Replaces: 6
+  """
+
+test "a record has a title, clauses and targets" {
+  expect parse(sample) == Document {
+    title: "Use Postgres",
+    clauses: Map.of_pairs([
+      (
+        "engine",
+        Clause {
+          topic: "storage",
+          text: "Orders are kept in Postgres.\n\n### Exception\nExcept on Sundays.",
+        },
+      ),
+      ("backups", Clause { topic: "operations", text: "Dump it nightly." }),
+    ]),
+    targets: [
+      Target { reference: Reference { number: 3 } },
+      Target { reference: Reference { number: 4, label: "cache" } },
+      Target { reference: Reference { number: 5, label: "dumps" }, by: "backups" },
+      Target { reference: Reference { number: 6 } },
+    ],
+  }
+}
+
+test "code is only text, and a comment is left out" {
+  code = "````\n```\n## Clause: b\nReplaces: 1\n````\n    Replaces: 2"
+  expect parse("# T\n## Clause: a\n{code}\n<!--\nReplaces: 3\n-->\n<!-- ## Clause: c -->")
+    == Document {
+      title: "T",
+      clauses: Map.of_pairs([("a", Clause { topic: "general", text: code })]),
+      targets: [],
+    }
+}
+
+test "a title can begin with the word Clause" {
+  expect parse("# Clause numbering\n## Clause: a\nText").title == "Clause numbering"
+}
+
+fn mistake_in(text: Str) -> Text {
+  _ = parse(text) catch mistake { return "{mistake}" }
+  "none"
+}
+
+test "a mistake says where it is" {
+  expect mistake_in("") == "it needs a title, as in \"# Use Postgres\""
+  expect mistake_in("# T") == "it needs a \"## Clause: LABEL\" section"
+  expect mistake_in("# T\n## Clause: a\n\n## Other\nx") == "line 2: the clause a has no text"
+  expect mistake_in("# T\n## Clause: a\nx\n## Clause: A\ny") == "line 4: the label a is used twice"
+  expect mistake_in("# T\n## {each("Clause a", "Clause:", "Clause: a b")}\nx")
+    == "line 2: write \"## Clause: LABEL\", with a label of letters, digits, - and _"
+  expect mistake_in("# T\nReplaces: {each("", "3 4", "3,", "the old one")}")
+    == "line 2: list what it replaces as in \"Replaces: 3, 5.backups\""
+  expect mistake_in("# T\nTopic: a\nTopic: b") == "line 3: this is a second topic"
+  expect mistake_in("# T\nTopic:") == "line 2: the topic is empty"
+  expect mistake_in("# T\n<<<<<<< HEAD") == "line 2: a merge conflict is left in the text"
+  expect mistake_in("# T\n<!-- a --> b") == "line 2: put the text after --> on its own line"
+  expect mistake_in("# T\n## Clause: a\nx\n{each("```", "~~~", "<!--")}")
+    == "a block of code or a comment is never closed"
+}
+
+test "line endings and a byte-order mark aren't part of the text" {
+  expect normalize("\u{feff}a\r\nb\r\n") == "a\nb\n".bytes
+}
+
+test "an unfinished draft has a title" {
+  expect title_of("\n# Use Postgres \n## Clause: a") == "Use Postgres"
+  expect title_of("## Context") is none
+}
+
+test "any line in any place is read or refused" (position: u8, line: Text) {
+  var lines = sample.lines().map(kept => copy kept)
+  lines.insert(Int(position) % lines.size, line)
+  document = parse(lines.join("\n")) catch _ { return }
+  expect not document.title.is_empty() and document.clauses.size > 0
+}
