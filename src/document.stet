@@ -1,15 +1,15 @@
 // Reads a record's Markdown. Only the title, the clause headings, and the lines that begin with
 // "Topic:" or "Replaces:" mean anything. The rest is for people.
 import unicode
-import ./names { Reference }
+import ./names { Label, Reference }
 import ./register { Clause }
 
 pub const default_topic = "general"
 
 // Something that a "Replaces:" line names. `by` is the label of the clause that has the line.
-pub data Target { reference: Reference, by: Text? = none }
+pub data Target { reference: Reference, by: Label? = none }
 
-pub data Document { title: Text, clauses: Map<Text, Clause>, targets: List<Target> }
+pub data Document { title: Text, clauses: Map<Label, Clause>, targets: List<Target> }
 
 pub data Mistake { line: Int? = none, message: Text }
 
@@ -59,7 +59,7 @@ fn fence_of(line: Str) -> Str? {
 // A block inside which headings and fields are only text.
 type Block = code(fence: Text) | comment
 
-type Section { line: Int, level: Int, label: Text, topic: Text? = none, text: Text = "" }
+type Section { line: Int, level: Int, label: Label, topic: Text? = none, text: Text = "" }
 
 type Parser {
   line: Int = 0,
@@ -135,7 +135,7 @@ fn Parser.set_topic(edit self, topic: Str) {
 }
 
 fn Parser.add_targets(edit self, list: Str) {
-  by: Text? = if @is_in_clause { @sections[@sections.size - 1].label } else { none }
+  by: Label? = if @is_in_clause { @sections[@sections.size - 1].label } else { none }
   for item in list.split(',') {
     reference = names.parse_reference(item.trim())
       else fail @mistake("list what it replaces as in \"Replaces: 3, 5.backups\"")
@@ -157,7 +157,7 @@ fn Parser.finish(self) -> Document {
     fail Mistake { message: "it needs a \"## Clause: LABEL\" section" }
   }
 
-  var clauses = Map<Text, Clause>()
+  var clauses = Map<Label, Clause>()
   for Section { line, label, topic, text, .. } in @sections {
     if clauses.has(label) {
       fail Mistake { line, message: "the label {label} is used twice" }

@@ -3,26 +3,32 @@ import unicode
 
 pub type Number = Int where it >= 1
 
+// Labels are kept in lower case, so that two can't differ by case alone.
+pub type Label = Text
+  where not it.is_empty() and it.bytes.all(byte => byte is 'a'..='z' | '0'..='9' | '-' | '_')
+
 // A clause, which is written as 7.backups.
-pub data ClauseId { number: Number, label: Text }
+pub data ClauseId { number: Number, label: Label }
 
 pub ClauseId is Shown {
   fn text(self) -> Text { "{padded(@number)}.{@label}" }
 }
 
+pub ClauseId is FromText {
+  fn read(text: Str) -> ClauseId? {
+    reference = try parse_reference(text)
+    ClauseId { number: reference.number, label: try reference.label }
+  }
+}
+
 // A whole record, as in 7, or one of its clauses, as in 7.backups.
-pub data Reference { number: Number, label: Text? = none }
+pub data Reference { number: Number, label: Label? = none }
 
 pub fn padded(number: Number) -> Text { number.zero_pad(4) }
 
 fn parse_number(digits: Str) -> Number? { Number.of(try digits.parse_digits(10)) }
 
-// Labels are kept in lower case, so that two can't differ by case alone.
-pub fn parse_label(text: Str) -> Text? {
-  is_label = not text.is_empty()
-    and text.bytes.all(byte => byte.is_letter() or byte.is_digit() or byte is '-' | '_')
-  if is_label { text.lower_ascii() } else { none }
-}
+pub fn parse_label(text: Str) -> Label? { Label.of(text.lower_ascii()) }
 
 pub fn parse_reference(text: Str) -> Reference? {
   (digits, rest) = text.cut('.')

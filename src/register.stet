@@ -1,20 +1,20 @@
 // The state of every record, and the rules for changing it. Nothing here touches a file.
 import time { Date }
-import ./names { ClauseId, Number }
+import ./names { ClauseId, Label, Number }
 
 pub data Clause { topic: Text, text: Text }
 
 // How a proposal replaces one clause. `by` is the label of the clause that takes its place, or none
 // if the record as a whole does. `file` is the file of the clause that's replaced, since its number
 // alone can come to mean another record when two branches are merged.
-pub data Replacement { file: Text, by: Text? = none }
+pub data Replacement { file: Text, by: Label? = none }
 
 // What was put up for review. `text` is the whole file, and `digest` identifies that text.
 pub data Proposal {
   title: Text,
   text: Text,
   digest: Text,
-  clauses: Map<Text, Clause>,
+  clauses: Map<Label, Clause>,
   replaces: Map<ClauseId, Replacement> = Map(),
 }
 
@@ -23,7 +23,7 @@ pub type Stage = draft | proposed(Proposal) | accepted(Proposal, Date) | rejecte
 pub data Record { file: Text, stage: Stage }
 
 // What took a clause's place, and from which day: a record, or its clause with this label.
-pub data Successor { number: Number, label: Text?, date: Date }
+pub data Successor { number: Number, label: Label?, date: Date }
 
 pub type Refusal =
   | number_taken(Number)

@@ -1,6 +1,6 @@
 fn january(day: Int) -> Date { Date.of(2026, 1, day) else panic("not a day of January") }
 
-fn proposal_with(labels: [Str]) -> Proposal {
+fn proposal_with(labels: [Label]) -> Proposal {
   Proposal {
     title: "Title",
     text: "text",
@@ -40,7 +40,7 @@ test "a decision is final" {
   expect register.reject(2) fails :unknown_record(2)
 }
 
-fn id(number: Number, label: Str) -> ClauseId { ClauseId { number, label } }
+fn id(number: Number, label: Label) -> ClauseId { ClauseId { number, label } }
 
 // A proposal whose one clause, "new", replaces these.
 fn replacing(targets: [ClauseId]) -> Proposal {

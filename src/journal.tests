@@ -1,0 +1,73 @@
+import time
+
+const day = time.date(Moment.epoch())
+
+fn Journal.act(edit self, file: Str, action: Action) {
+  number = names.number_of(file) else panic("not a record's file")
+  @add(Entry { date: day, number, file, action })
+}
+
+// The lines that a branch adds to `base`, as it takes a new record as far as its acceptance.
+fn accepting(base: Str, file: Str, replaces: Str = "") -> Text {
+  var journal = replay(base)
+  text =
+    "# {file}\n{if replaces.is_empty() { "" } else { "Replaces: {replaces}" }}\n## Clause: a\nA"
+  journal.act(file, :created)
+  journal.act(file, :proposed(proposals.prepare(journal.register, text)))
+  journal.act(file, :accepted(Acceptance { digest: proposals.digest(text), from: day }))
+  journal.unsaved
+}
+
+fn in_force(saved: Str) -> List<Text> { replay(saved).register.in_force(day).map(id => "{id}") }
+
+test "what's saved is read back, whatever a checkout does to its line endings" {
+  first = accepting("", "1-a.md")
+  saved = (first + accepting(first, "2-b.md", "1.a")).replace("\n", each("\n", "\r\n"))
+  expect in_force(saved) == ["0002.a"]
+  expect replay(saved).history.size == 6 and replay(saved).clashes.is_empty()
+}
+
+test "any entry reads back as it was" (date: Date, number: Number, action: Action) {
+  entry = Entry { date, number, file: "{number}.md", action }
+  expect decode(encode(entry), 1) == entry
+}
+
+test "of two branches that replace one clause, the first keeps it" {
+  base = accepting("", "1-a.md")
+  merged = base + accepting(base, "3-ours.md", "1") + accepting(base, "2-theirs.md", "1")
+  expect in_force(merged) == ["0003.a"]
+  expect replay(merged).clashes is [Clash { refusal: :already_replaced(_, _), .. }]
+}
+
+test "a branch that loses a number doesn't replace the winner's clauses by mistake" {
+  theirs = accepting("", "1-theirs.md")
+  merged = accepting("", "1-ours.md") + theirs + accepting(theirs, "2-next.md", "1.a")
+  expect in_force(merged) == ["0001.a"]
+  expect replay(merged).register.record(1).file == "1-ours.md"
+  expect replay(merged).register.record(2).stage is :draft
+}
+
+test "a damaged register is refused, with the line" {
+  saved = accepting("", "1-a.md")
+  expect replay(saved.replace("Clause", "Cause")) fails Damage {
+    line: 2,
+    message: "it was changed after it was saved",
+  }
+
+  expect replay(saved[..saved.size - 5]) fails Damage { line: 3, .. }
+  expect replay(saved + "<<<<<<< HEAD\n") fails Damage { line: 4, .. }
+  expect replay(encode(Entry {
+    date: day,
+    number: 1,
+    file: "notes.txt",
+    action: :created,
+  })) fails Damage { line: 1, message: "its file doesn't have its number" }
+}
+
+test "no changed byte changes an entry unseen" (position: u16, byte: u8) {
+  saved = accepting("", "1-a.md")
+  var damaged = copy saved.bytes
+  damaged[Int(position) % damaged.size] = byte
+  history = replay(saved).history
+  expect (replay(damaged).history == history) catch Damage(_) { true }
+}
