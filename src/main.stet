@@ -1,3 +1,106 @@
-import ./names
+// The command line. It exits with 1 if a rule refuses the command, and with 2 if the command line
+// is wrong or the folder can't be read or written.
+import cli
+import file_changes
+import io
+import printf
+import system
+import time { Date }
+import zone
+import ./changes { Draft, Refused }
+import ./document
+import ./journal { Damage }
+import ./names { Label, Reference }
+import ./register { Refusal }
+import ./storage
+import ./views
+import ./workspace { Workspace }
 
-fn main() { Console.print(names.file_for(1, "Record decisions")) }
+// The saved register is only ever added to.
+claim before file_changes.Snapshot.replace_if_unchanged(seen, _, contents) {
+  if seen.bytes is some(saved) { contents.starts_with(saved) }
+}
+
+// No other file is overwritten or removed.
+claim never uses files except [
+  files.read,
+  io.lock,
+  io.make_folders,
+  io.save_new,
+  file_changes.Snapshot.replace_if_unchanged,
+]
+
+// Keeps a team's numbered decisions, and shows which of their clauses are in force.
+data Options {
+  dir: cli.File?,  // the folder of records (default: decisions)
+  command: Command,
+}
+
+Options is cli.Cli { dir as "-d --dir DIR", command as "COMMAND" }
+
+type Command =
+  | new(title: OneLine, New)  // start a draft with the next number
+  | list                      // list the records
+
+type OneLine = Text where not it.is_blank() and not it.has('\n'), "has to be one line of text"
+
+data New {
+  topic: OneLine = document.default_topic,  // what it's about
+  clauses: List<(Label, Text)>,             // add a clause
+  replaces: List<Reference>,                // a record or a clause to replace, as in 3 or 3.backups
+}
+
+New is cli.Cli {
+  clauses as "--clause LABEL=TEXT", replaces as "--replaces TARGET"
+}
+
+fn today() -> Date { zone.local(system.time_zone()).to_local(Clock.now()).date }
+
+// Records are other people's text, so nothing in them may act on the terminal.
+fn print(text: Str) {
+  for line in text.lines() {
+    Console.print(printf.replace_control_chars(line.replace("\t", "    ")))
+  }
+}
+
+fn view<E>(folder: Path, describe: fn(Workspace) -> Text fails E) {
+  print(describe(storage.read(folder)))
+}
+
+fn change<E>(folder: Path, action: fn(edit Workspace, Date) -> Text fails E) {
+  date = today()
+  var message = ""
+  _ = storage.change(folder, (edit workspace) => message = action(edit workspace, date))
+  print(message)
+}
+
+fn run(folder: Path, command: Command) {
+  match command {
+    :new(title, New { topic, replaces, clauses }) => {
+      storage.create_folder(folder)
+      draft = Draft { title, topic, replaces, clauses }
+      change(folder, (edit workspace, date) => changes.create(edit workspace, draft, date))
+    }
+    :list => view(folder, workspace => views.list(workspace))
+  }
+}
+
+fn report(exit_code: u8, message: Str) -> u8 {
+  io.report(exit_code, "decisions: {system.unquoted_line(message)}")
+}
+
+fn main() -> u8 {
+  options = cli.read<Options>("decisions") catch e { return cli.report(e) }
+  folder: Path = if options.dir is some(dir) { dir.path() } else { "decisions" }
+  run(folder, options.command) catch e {
+    return match e {
+      Refusal(refusal) => report(1, "{refusal}")
+      Refused(refused) => report(1, refused.message)
+      Damage(damage) => report(2, "{storage.register_file}, line {damage.line}: {damage.message}")
+      io.Error(error) => report(2, error.unquoted())
+      zone.UnknownZone(error) => report(2, "{error}")
+    }
+  }
+
+  0
+}

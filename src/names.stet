@@ -5,7 +5,8 @@ pub type Number = Int where it >= 1
 
 // Labels are kept in lower case, so that two can't differ by case alone.
 pub type Label = Text
-  where not it.is_empty() and it.bytes.all(byte => byte is 'a'..='z' | '0'..='9' | '-' | '_')
+  where not it.is_empty() and it.bytes.all(byte => byte is 'a'..='z' | '0'..='9' | '-' | '_'),
+    "needs a label of lower-case letters, digits, - and _"
 
 // A clause, which is written as 7.backups.
 pub data ClauseId { number: Number, label: Label }
@@ -15,6 +16,7 @@ pub ClauseId is Shown {
 }
 
 pub ClauseId is FromText {
+  misfit = "must be a clause, as in 7.backups"
   fn read(text: Str) -> ClauseId? {
     reference = try parse_reference(text)
     ClauseId { number: reference.number, label: try reference.label }
@@ -23,6 +25,17 @@ pub ClauseId is FromText {
 
 // A whole record, as in 7, or one of its clauses, as in 7.backups.
 pub data Reference { number: Number, label: Label? = none }
+
+pub Reference is Shown {
+  fn text(self) -> Text {
+    if @label is some(label) { "{padded(@number)}.{label}" } else { padded(@number) }
+  }
+}
+
+pub Reference is FromText {
+  misfit = "must be a record or a clause, as in 7 or 7.backups"
+  fn read(text: Str) -> Reference? { parse_reference(text) }
+}
 
 pub fn padded(number: Number) -> Text { number.zero_pad(4) }
 

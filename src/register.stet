@@ -1,6 +1,6 @@
 // The state of every record, and the rules for changing it. Nothing here touches a file.
 import time { Date }
-import ./names { ClauseId, Label, Number }
+import ./names { ClauseId, Label, Number, Reference, padded }
 
 pub data Clause { topic: Text, text: Text }
 
@@ -25,6 +25,10 @@ pub data Record { file: Text, stage: Stage }
 // What took a clause's place, and from which day: a record, or its clause with this label.
 pub data Successor { number: Number, label: Label?, date: Date }
 
+pub Successor is Shown {
+  fn text(self) -> Text { "{Reference { number: @number, label: @label }} on {@date}" }
+}
+
 pub type Refusal =
   | number_taken(Number)
   | unknown_record(Number)
@@ -36,6 +40,23 @@ pub type Refusal =
   | unknown_clause(ClauseId)
   | already_replaced(ClauseId, Successor)
   | dated_before(ClauseId, Date)
+
+pub Refusal is Shown {
+  fn text(self) -> Text {
+    match self {
+      :number_taken(number) => "the number {padded(number)} is taken"
+      :unknown_record(number) => "there's no record {padded(number)} in the register"
+      :already_decided(number) => "{padded(number)} has been decided, and that's final"
+      :not_proposed(number) => "{padded(number)} hasn't been proposed"
+      :text_changed(number) => "{padded(number)} isn't the text that was proposed"
+      :not_accepted(number) => "{padded(number)} isn't an accepted record"
+      :other_record(number, file) => "the number {padded(number)} doesn't belong to {file}"
+      :unknown_clause(id) => "there's no clause {id}"
+      :already_replaced(id, successor) => "{id} was replaced by {successor}"
+      :dated_before(id, date) => "it can't replace {id} before that was accepted, on {date}"
+    }
+  }
+}
 
 pub type Register {
   pub readonly records: Map<Number, Record> = Map(),

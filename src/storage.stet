@@ -1,0 +1,58 @@
+// Reads and writes the folder. No other module touches a file.
+import file_changes { Snapshot }
+import io
+import ./journal
+import ./names
+import ./workspace { Workspace }
+
+pub const register_file = "register.jsonl"
+
+pub fn create_folder(folder: Path) { io.make_folders(folder) }
+
+pub fn read(folder: Path) -> Workspace {
+  _lock = io.lock("{folder}/", shared: true)
+  load(folder, file_changes.snapshot("{folder}/{register_file}"))
+}
+
+// Runs `action` while other runs wait, and saves what it did, unless it fails.
+pub fn change<E>(folder: Path, action: fn(edit Workspace) fails E) -> Workspace {
+  _lock = io.lock("{folder}/")
+  saved = file_changes.snapshot("{folder}/{register_file}")
+  var workspace = load(folder, saved)
+  action(edit workspace)
+
+  // The file goes first. A crash in between then leaves a file that has yet to be registered, and
+  // not a record that has no file.
+  match workspace.file_change {
+    some(:create(name, text)) => io.save_new("{folder}/{name}", text)
+    none => {}
+  }
+
+  if not workspace.journal.unsaved.is_empty() {
+    saved.replace_if_unchanged(
+      "{folder}/{register_file}",
+      extended(saved, workspace.journal.unsaved),
+    )
+  }
+
+  workspace
+}
+
+fn extended(saved: Snapshot, lines: Str) -> List<u8> {
+  var contents = copy saved.bytes else []
+
+  // An editor may have dropped the last newline while a merge was resolved.
+  if not contents.is_empty() and not contents.ends_with("\n") { contents.push('\n') }
+  contents.extend(lines)
+  contents
+}
+
+fn load(folder: Path, saved: Snapshot) -> Workspace {
+  var workspace = Workspace(journal.replay(saved.bytes else []))
+  for name in io.list_names(folder) {
+    number = names.number_of(name) else continue
+    workspace.add_file(number, name, io.read("{folder}/{name}"))
+  }
+
+  workspace
+}
