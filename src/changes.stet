@@ -1,8 +1,11 @@
 // The commands that change something. Each edits the workspace, and returns what to print.
 import time { Date }
-import ./journal { Action, Entry }
-import ./names { Label, Number, Reference }
-import ./workspace { Workspace }
+import ./document { Mistake }
+import ./journal { Acceptance, Action, Entry, Rejection }
+import ./names { Label, Number, Reference, padded }
+import ./proposals
+import ./register { Proposal, Refusal }
+import ./workspace { File, Workspace }
 
 pub data Refused { message: Text }
 
@@ -47,4 +50,70 @@ pub fn create(edit workspace: Workspace, draft: Draft, today: Date) -> Text {
 
 fn next_number(workspace: Workspace) -> Number {
   workspace.next_number() else fail Refused { message: "there are no higher numbers left" }
+}
+
+pub fn propose(edit workspace: Workspace, number: Number, today: Date) -> Text {
+  _ = workspace.journal.register.open_record(number)
+  file = current_file(workspace, number)
+  proposal = proposals.prepare(workspace.journal.register, file.contents) catch Mistake(mistake) {
+    fail Refused { message: "{file.name}: {mistake}" }
+  }
+
+  for target, _ in proposal.replaces { refuse_duplicates(workspace, target.number) }
+  add_entry(edit workspace, number, :proposed(proposal), today)
+  "Proposed {padded(number)}: {proposal.title}\n{replacements(number, proposal, "would replace")}"
+}
+
+pub fn accept(edit workspace: Workspace, number: Number, from: Date, today: Date) -> Text {
+  if from > today { fail Refused { message: "{from} is in the future" } }
+  :proposed(proposal) =
+    copy workspace.journal.register.open_record(number).stage else fail Refusal.not_proposed(number)
+  for target, _ in proposal.replaces { refuse_duplicates(workspace, target.number) }
+  digest = proposals.digest(current_file(workspace, number).contents)
+  add_entry(edit workspace, number, :accepted(Acceptance { digest, from }), today) catch e {
+    fail match e {
+      :already_replaced(_, _) => Refused {
+        message: "{padded(number)} is sent back for review, since {e}. Revise it and propose it again",
+      }
+      :text_changed(_) => Refused { message: "{e}. Propose it again" }
+      else => Refused { message: "{e}" }
+    }
+  }
+
+  "Accepted {padded(number)} from {from}: {proposal.title}\n{replacements(number, proposal, "replaces")}"
+}
+
+// This needs no file, so it's also how to close a draft that was deleted.
+pub fn reject(edit workspace: Workspace, number: Number, reason: Text?, today: Date) -> Text {
+  refuse_duplicates(workspace, number)
+  add_entry(edit workspace, number, :rejected(Rejection { reason }), today)
+  "Rejected {padded(number)}\n"
+}
+
+fn add_entry(edit workspace: Workspace, number: Number, action: Action, today: Date) {
+  file = workspace.journal.register.record(number).file
+  workspace.journal.add(Entry { date: today, number, file, action })
+}
+
+fn replacements(number: Number, proposal: Proposal, verb: Str) -> Text {
+  var text = ""
+  for target, replacement in proposal.replaces {
+    text.add("  {Reference { number, label: replacement.by }} {verb} {target}\n")
+  }
+
+  text
+}
+
+fn current_file(workspace: Workspace, number: Number) -> read File {
+  refuse_duplicates(workspace, number)
+  name = workspace.journal.register.record(number).file
+  workspace.file(number, name) else fail Refused { message: "{name} is missing" }
+}
+
+// While another file has a record's number, there's no telling which of them someone means.
+fn refuse_duplicates(workspace: Workspace, number: Number) {
+  name = workspace.journal.register.record(number).file
+  if workspace.files_of(number).first_where(file => file.name != name) is some(other) {
+    fail Refused { message: "{padded(number)} could mean {name} or {other.name}" }
+  }
 }

@@ -10,7 +10,7 @@ import zone
 import ./changes { Draft, Refused }
 import ./document
 import ./journal { Damage }
-import ./names { Label, Reference }
+import ./names { Label, Number, Reference }
 import ./register { Refusal }
 import ./storage
 import ./views
@@ -39,8 +39,11 @@ data Options {
 Options is cli.Cli { dir as "-d --dir DIR", command as "COMMAND" }
 
 type Command =
-  | new(title: OneLine, New)  // start a draft with the next number
-  | list                      // list the records
+  | new(title: OneLine, New)        // start a draft with the next number
+  | propose(number: Number)         // put a record up for review, as its file now reads
+  | accept(number: Number, Accept)  // put a proposal in force
+  | reject(number: Number, Reject)  // close a draft or a proposal for good
+  | list                            // list the records
 
 type OneLine = Text where not it.is_blank() and not it.has('\n'), "has to be one line of text"
 
@@ -53,6 +56,18 @@ data New {
 New is cli.Cli {
   clauses as "--clause LABEL=TEXT", replaces as "--replaces TARGET"
 }
+
+data Accept {
+  on: Date?,  // the day from which it's in force (default: today)
+}
+
+Accept is cli.Cli { on as "--on DATE" }
+
+data Reject {
+  reason: OneLine?,  // why, for the record's history
+}
+
+Reject is cli.Cli
 
 fn today() -> Date { zone.local(system.time_zone()).to_local(Clock.now()).date }
 
@@ -81,6 +96,14 @@ fn run(folder: Path, command: Command) {
       draft = Draft { title, topic, replaces, clauses }
       change(folder, (edit workspace, date) => changes.create(edit workspace, draft, date))
     }
+    :propose(number) =>
+      change(folder, (edit workspace, date) => changes.propose(edit workspace, number, date))
+    :accept(number, Accept { on }) => change(
+      folder,
+      (edit workspace, date) => changes.accept(edit workspace, number, on else date, date),
+    )
+    :reject(number, Reject { reason }) =>
+      change(folder, (edit workspace, date) => changes.reject(edit workspace, number, reason, date))
     :list => view(folder, workspace => views.list(workspace))
   }
 }

@@ -94,3 +94,106 @@ test "whatever fails, a record is created once or not at all" with scenarios {
 test "two new records at once get different numbers" with scenarios {
   with_tool(() => check_concurrent("new A", "new B", reads: ["list"]))
 }
+
+fn edit_file(name: Str, from: Str, to: Str) {
+  text = read_file("decisions/{name}") else panic("no such file")
+  expect text.contains(from)
+  write_file("decisions/{name}", text.replace(from, to))
+}
+
+// Record 1 is accepted, and 2 and 3 are rival proposals for its clause "engine".
+fn given_rivals() {
+  given([
+    "new MySQL --topic storage --clause 'engine=Use MySQL.' --clause 'backups=Dump it nightly.'",
+    "propose 1",
+    "accept 1 --on 2020-01-10",
+    "new Postgres --topic storage --replaces 1.engine --clause 'engine=Use Postgres.'",
+    "new SQLite --topic storage --replaces 1 --clause 'engine=Use SQLite.'",
+    "propose 2",
+    "propose 3",
+  ])
+}
+
+// The last line of what a refused command printed, which follows any warnings.
+fn refusal(arguments: Str) -> Text {
+  saved = read_file("decisions/register.jsonl")
+  result = run_command(arguments)
+  expect (result.exit_code, result.stdout) == (1, "")
+  expect read_file("decisions/register.jsonl") == saved
+  (result.stderr.lines().last() else "").trim_prefix("decisions: ")
+}
+
+test "a proposal whose target was replaced meanwhile is sent back, and can be proposed again"
+    with scenarios {
+  with_tool(() => {
+    given_rivals()
+    expect run_command("accept 2 --on 2020-02-01").stdout
+      == "Accepted 0002 from 2020-02-01: Postgres\n  0002 replaces 0001.engine\n"
+    expect run_command("list").stdout
+      == "0001  partly replaced  MySQL\n0002  accepted         Postgres\n0003  sent back        SQLite\n"
+    expect refusal("accept 3")
+      == "0003 is sent back for review, since 0001.engine was replaced by 0002 on 2020-02-01. Revise it and propose it again"
+
+    edit_file("0003-sqlite.md", "Use SQLite.", "Replaces: 2.engine\nUse SQLite.")
+    expect output("propose 3")
+      == "Proposed 0003: SQLite\n  0003 would replace 0001.backups\n  0003.engine would replace 0002.engine\n"
+    given(["accept 3"])
+    expect output("list")
+      == "0001  replaced  MySQL\n0002  replaced  Postgres\n0003  accepted  SQLite\n"
+  })
+}
+
+test "accept takes only the text that was proposed, on a day that makes sense" with scenarios {
+  with_tool(() => {
+    given_rivals()
+    expect refusal("accept 2 --on 9999-01-01") == "9999-01-01 is in the future"
+    expect refusal("accept 2 --on 2020-01-09")
+      == "it can't replace 0001.engine before that was accepted, on 2020-01-10"
+    edit_file("0002-postgres.md", "Use Postgres.", "Use Oracle.")
+    expect refusal("accept 2") == "0002 isn't the text that was proposed. Propose it again"
+    remove_file("decisions/0002-postgres.md")
+    expect refusal("accept 2") == "0002-postgres.md is missing"
+  })
+}
+
+test "an unfinished draft can't be proposed or accepted, and a decision is final" with scenarios {
+  with_tool(() => {
+    given(["new A"])
+    expect refusal("propose 1") == "0001-a.md: line 9: the clause rule has no text"
+    expect refusal("accept 1") == "0001 hasn't been proposed"
+    expect output("reject 1 --reason 'Not needed'") == "Rejected 0001\n"
+    for command in ["propose", "accept", "reject"] {
+      expect refusal("{command} 1") == "0001 has been decided, and that's final"
+      expect refusal("{command} 2") == "there's no record 0002 in the register"
+    }
+  })
+}
+
+test "nothing is decided by a number that two files have" with scenarios {
+  with_tool(() => {
+    given_rivals()
+    write_file("decisions/0002-other.md", "# Other")
+    for command in ["propose 2", "accept 2", "reject 2"] {
+      expect refusal(command) == "0002 could mean 0002-postgres.md or 0002-other.md"
+    }
+
+    write_file("decisions/1-other.md", "# Other")
+    for command in ["propose 3", "accept 3"] {
+      expect refusal(command) == "0001 could mean 0001-mysql.md or 1-other.md"
+    }
+  })
+}
+
+test "whatever fails, an acceptance is saved whole or not at all" with scenarios {
+  with_tool(() => {
+    given_rivals()
+    check_all_or_nothing("accept 3", reads: ["list"])
+  })
+}
+
+test "rival decisions at once act as if one came after the other" with scenarios {
+  with_tool(() => {
+    given_rivals()
+    check_concurrent("accept 2", each("accept 3", "reject 2", "propose 3", "list"), reads: ["list"])
+  })
+}

@@ -238,7 +238,7 @@ pub fn Register.record(self, number: Number) -> read Record {
   @records.get(number) else fail Refusal.unknown_record(number)
 }
 
-fn Register.open_record(self, number: Number) -> read Record {
+pub fn Register.open_record(self, number: Number) -> read Record {
   record = @record(number)
   if not record.stage.is_open() { fail Refusal.already_decided(number) }
   record
