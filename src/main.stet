@@ -30,10 +30,11 @@ claim never uses files except [
   file_changes.Snapshot.replace_if_unchanged,
 ]
 
-// Keeps a team's numbered decisions, and shows which of their clauses are in force.
+// Keeps a team's numbered decisions, and shows which of their clauses are in force. With no
+// command, it prints those in force today.
 data Options {
   dir: cli.File?,  // the folder of records (default: decisions)
-  command: Command,
+  command: Command?,
 }
 
 Options is cli.Cli { dir as "-d --dir DIR", command as "COMMAND" }
@@ -43,6 +44,7 @@ type Command =
   | propose(number: Number)         // put a record up for review, as its file now reads
   | accept(number: Number, Accept)  // put a proposal in force
   | reject(number: Number, Reject)  // close a draft or a proposal for good
+  | in_force(InForce)               // print the clauses in force, by topic
   | list                            // list the records
 
 type OneLine = Text where not it.is_blank() and not it.has('\n'), "has to be one line of text"
@@ -68,6 +70,13 @@ data Reject {
 }
 
 Reject is cli.Cli
+
+data InForce {
+  on: Date? = none,     // the day to look at (default: today)
+  topic: Text? = none,  // print only this topic
+}
+
+InForce is cli.Cli { on as "--on DATE" }
 
 fn today() -> Date { zone.local(system.time_zone()).to_local(Clock.now()).date }
 
@@ -104,6 +113,10 @@ fn run(folder: Path, command: Command) {
     )
     :reject(number, Reject { reason }) =>
       change(folder, (edit workspace, date) => changes.reject(edit workspace, number, reason, date))
+    :in_force(InForce { on, topic }) => {
+      day = on else today()
+      view(folder, workspace => views.in_force(workspace.journal.register, day, topic))
+    }
     :list => view(folder, workspace => views.list(workspace))
   }
 }
@@ -115,7 +128,7 @@ fn report(exit_code: u8, message: Str) -> u8 {
 fn main() -> u8 {
   options = cli.read<Options>("decisions") catch e { return cli.report(e) }
   folder: Path = if options.dir is some(dir) { dir.path() } else { "decisions" }
-  run(folder, options.command) catch e {
+  run(folder, options.command else :in_force(InForce {})) catch e {
     return match e {
       Refusal(refusal) => report(1, "{refusal}")
       Refused(refused) => report(1, refused.message)

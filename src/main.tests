@@ -197,3 +197,60 @@ test "rival decisions at once act as if one came after the other" with scenarios
     check_concurrent("accept 2", each("accept 3", "reject 2", "propose 3", "list"), reads: ["list"])
   })
 }
+
+test "the clauses in force on a day are printed by topic" with scenarios {
+  with_tool(() => {
+    given_rivals()
+    given(["reject 3", "new Logs --topic Operations --clause 'logs=Keep them.\n\n\tAll of them.'"])
+    edit_file(
+      "0004-logs.md",
+      "## Context",
+      "## Clause: disks\nTopic: STORAGE\nMirror them.\n## Context",
+    )
+    given(["propose 4", "accept 4 --on 2020-01-20", "accept 2 --on 2020-02-01"])
+
+    expect output("in-force --on 2020-01-09") == "Nothing is in force on 2020-01-09.\n"
+    expect output("in-force --on 2020-01-31") == """
+      In force on 2020-01-31
+
+      Operations
+        0004.logs (since 2020-01-20)
+          Keep them.
+
+              All of them.
+
+      storage
+        0001.engine (since 2020-01-10)
+          Use MySQL.
+        0001.backups (since 2020-01-10)
+          Dump it nightly.
+        0004.disks (since 2020-01-20)
+          Mirror them.
+
+      """
+    expect output("in-force --on 2020-02-01 --topic Storage") == """
+      In force on 2020-02-01
+
+      storage
+        0001.backups (since 2020-01-10)
+          Dump it nightly.
+        0002.engine (since 2020-02-01)
+          Use Postgres.
+        0004.disks (since 2020-01-20)
+          Mirror them.
+
+      """
+    expect output("in-force --on 9999-12-31 --topic cats")
+      == "Nothing about cats is in force on 9999-12-31.\n"
+    expect output("") == output("in-force") and output("").contains("Use Postgres.")
+  })
+}
+
+test "a record can't send escapes to the terminal" with scenarios {
+  with_tool(() => {
+    given(["new 'A\u{1b}[2J' --topic '\u{1b}[2J' --clause 'a=\u{1b}[2J'"])
+    for command in ["propose 1", "accept 1", "list", ""] {
+      expect output(command).contains("\u{fffd}[2J")
+    }
+  })
+}

@@ -27,7 +27,7 @@ fn resolve(register: Register, reference: Reference) -> List<ClauseId> {
   number = reference.number
   if reference.label is some(label) {
     id = ClauseId { number, label }
-    _ = register.acceptance_date(id)
+    _ = register.clause(id)
     if register.successors.get(id) is some(successor) {
       fail Refusal.already_replaced(id, successor)
     }

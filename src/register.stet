@@ -244,6 +244,12 @@ pub fn Register.open_record(self, number: Number) -> read Record {
   record
 }
 
+// Looks up a clause of an accepted record.
+pub fn Register.clause(self, id: ClauseId) -> read Clause {
+  :accepted(proposal, _) = @record(id.number).stage else fail Refusal.not_accepted(id.number)
+  proposal.clauses.get(id.label) else fail Refusal.unknown_clause(id)
+}
+
 pub fn Register.acceptance_date(self, id: ClauseId) -> Date {
   :accepted(proposal, date) = @record(id.number).stage else fail Refusal.not_accepted(id.number)
   if not proposal.clauses.has(id.label) { fail Refusal.unknown_clause(id) }
