@@ -4,7 +4,8 @@ import ./document { Mistake }
 import ./journal { Acceptance, Action, Entry, Rejection }
 import ./names { Label, Number, Reference, padded }
 import ./proposals
-import ./register { Proposal, Refusal }
+import ./register { Refusal }
+import ./views { replacements }
 import ./workspace { File, Workspace }
 
 pub data Refused { message: Text }
@@ -93,15 +94,6 @@ pub fn reject(edit workspace: Workspace, number: Number, reason: Text?, today: D
 fn add_entry(edit workspace: Workspace, number: Number, action: Action, today: Date) {
   file = workspace.journal.register.record(number).file
   workspace.journal.add(Entry { date: today, number, file, action })
-}
-
-fn replacements(number: Number, proposal: Proposal, verb: Str) -> Text {
-  var text = ""
-  for target, replacement in proposal.replaces {
-    text.add("  {Reference { number, label: replacement.by }} {verb} {target}\n")
-  }
-
-  text
 }
 
 fn current_file(workspace: Workspace, number: Number) -> read File {

@@ -10,7 +10,7 @@ import zone
 import ./changes { Draft, Refused }
 import ./document
 import ./journal { Damage }
-import ./names { Label, Number, Reference }
+import ./names { ClauseId, Label, Number, Reference }
 import ./register { Refusal }
 import ./storage
 import ./views
@@ -46,6 +46,8 @@ type Command =
   | reject(number: Number, Reject)  // close a draft or a proposal for good
   | in_force(InForce)               // print the clauses in force, by topic
   | list                            // list the records
+  | show(number: Number)            // print a record's clauses and history
+  | trace(clause: ClauseId)         // follow a clause, such as 3.backups, through its successors
 
 type OneLine = Text where not it.is_blank() and not it.has('\n'), "has to be one line of text"
 
@@ -118,6 +120,8 @@ fn run(folder: Path, command: Command) {
       view(folder, workspace => views.in_force(workspace.journal.register, day, topic))
     }
     :list => view(folder, workspace => views.list(workspace))
+    :show(number) => view(folder, workspace => views.show(workspace, number))
+    :trace(clause) => view(folder, workspace => views.trace(workspace.journal.register, clause))
   }
 }
 

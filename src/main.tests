@@ -1,4 +1,5 @@
 // These tests run the real main on a simulated machine.
+import time
 import server/scenarios {
   CommandResult, check_all_or_nothing, check_concurrent, read_file, remove_file, run_command,
   write_file,
@@ -252,5 +253,60 @@ test "a record can't send escapes to the terminal" with scenarios {
     for command in ["propose 1", "accept 1", "list", ""] {
       expect output(command).contains("\u{fffd}[2J")
     }
+  })
+}
+
+test "show prints what became of a record" with scenarios {
+  with_tool(() => {
+    given_rivals()
+    given(["reject 3 --reason 'Too small'"])
+    expect output("show 2")
+      .contains("0002 would replace 0001.engine\n\nClauses\n  0002.engine (storage, not in force)")
+    given(["accept 2 --on 2020-02-01"])
+    date = time.date(Clock.now())
+    expect output("show 1") == """
+      0001: MySQL
+      Status: partly replaced
+      File: 0001-mysql.md
+
+      Clauses
+        0001.engine (storage, replaced by 0002 on 2020-02-01)
+          Use MySQL.
+        0001.backups (storage, in force since 2020-01-10)
+          Dump it nightly.
+
+      History
+        {date}  created
+        {date}  proposed
+        {date}  accepted from 2020-01-10
+
+      """
+    expect output("show 2").contains("Targets\n  0002 replaces 0001.engine\n")
+    expect output("show 3").ends_with("  {date}  rejected: Too small\n")
+    expect refusal("show 4") == "there's no record 0004 in the register"
+  })
+}
+
+test "trace follows a clause to what's in force, and prints each clause once" with scenarios {
+  with_tool(() => {
+    given(["new A --clause a=A", "new B --replaces 1 --clause b=B --clause c=C"])
+    given(["new C --clause d=D --clause 'e=Replaces: 2\nE'"])
+    for number in 1..=3 {
+      given(["propose {number}", "accept {number} --on 202{number}-01-01"])
+    }
+
+    expect output("trace 1.a") == """
+      0001.a (replaced by 0002 on 2022-01-01)
+          A
+      0002.b (replaced by 0003.e on 2023-01-01)
+          B
+      0002.c (replaced by 0003.e on 2023-01-01)
+          C
+      0003.e (in force since 2023-01-01)
+          E
+
+      """
+    expect refusal("trace 1.z") == "there's no clause 0001.z"
+    expect run_command("trace 1").exit_code == 2
   })
 }

@@ -2,8 +2,9 @@
 import time { Date }
 import unicode
 import ./document
-import ./names { ClauseId, Number, padded }
-import ./register { Clause, Register }
+import ./journal { Action }
+import ./names { ClauseId, Number, Reference, padded }
+import ./register { Clause, Proposal, Register, Successor }
 import ./workspace { Workspace }
 
 pub fn list(workspace: Workspace) -> Text {
@@ -68,4 +69,80 @@ pub fn in_force(register: Register, day: Date, only_topic: Text?) -> Text {
 
 fn indented(clause: Clause) -> Text {
   clause.text.lines().map(line => if line.is_empty() { "\n" } else { "    {line}\n" }).join("")
+}
+
+// A proposed or accepted record is shown as the register has it, whatever its file now says.
+pub fn show(workspace: Workspace, number: Number) -> Text {
+  register = workspace.journal.register
+  record = register.record(number)
+  var text = "{padded(number)}: {title(workspace, number)}\n"
+  text.add("Status: {status(register, number)}\nFile: {record.file}\n")
+  if record.stage is :proposed(proposal) | :accepted(proposal, _) {
+    verb = if record.stage.is_open() { "would replace" } else { "replaces" }
+    if not proposal.replaces.is_empty() {
+      text.add("\nTargets\n{replacements(number, proposal, verb)}")
+    }
+
+    text.add("\nClauses\n")
+    for label, clause in proposal.clauses {
+      id = ClauseId { number, label }
+      state = if record.stage.is_open() { "not in force" } else { fate(register, id) }
+      text.add("  {id} ({clause.topic}, {state})\n{indented(clause)}")
+    }
+  }
+
+  text.add("\nHistory\n")
+  for entry in workspace.journal.history {
+    if entry.number == number { text.add("  {entry.date}  {describe(entry.action)}\n") }
+  }
+
+  text
+}
+
+pub fn replacements(number: Number, proposal: Proposal, verb: Str) -> Text {
+  var text = ""
+  for target, replacement in proposal.replaces {
+    text.add("  {Reference { number, label: replacement.by }} {verb} {target}\n")
+  }
+
+  text
+}
+
+fn describe(action: Action) -> Text {
+  match action {
+    :created => "created"
+    :proposed(_) => "proposed"
+    :accepted(acceptance) => "accepted from {acceptance.from}"
+    :rejected(rejection) => if rejection.reason is some(reason) {
+      "rejected: {reason}"
+    } else {
+      "rejected"
+    }
+  }
+}
+
+// What became of an accepted clause.
+fn fate(register: Register, id: ClauseId) -> Text {
+  if register.successors.get(id) is some(successor) { return "replaced by {successor}" }
+  "in force since {register.acceptance_date(id)}"
+}
+
+// Follows a clause to those that are in force in its place. Where the successor is a whole record,
+// it follows each of that record's clauses.
+pub fn trace(register: Register, start: ClauseId) -> Text {
+  var text = "", waiting = Deque<ClauseId>(), seen = Set<Reference>()
+  waiting.push_back(start)
+  while waiting.pop_front() is some(id) {
+    if not seen.add(Reference { number: id.number, label: id.label }) { continue }
+    text.add("{id} ({fate(register, id)})\n{indented(register.clause(id))}")
+    Successor { number, label, .. } = register.successors.get(id) else continue
+    if label is some(heir) {
+      waiting.push_back(ClauseId { number, label: heir })
+    } else if seen.add(Reference { number }) {
+      :accepted(proposal, _) = register.record(number).stage else panic("a successor is accepted")
+      for heir in proposal.clause_ids(number) { waiting.push_back(heir) }
+    }
+  }
+
+  text
 }
