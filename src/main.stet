@@ -1,5 +1,5 @@
-// The command line. It exits with 1 if a rule refuses the command, and with 2 if the command line
-// is wrong or the folder can't be read or written.
+// The command line. It exits with 1 if a rule refuses the command or a check finds a problem, and
+// with 2 if the command line is wrong or the folder can't be read or written.
 import cli
 import file_changes
 import io
@@ -9,6 +9,7 @@ import time { Date }
 import zone
 import ./changes { Draft, Refused }
 import ./document
+import ./findings
 import ./journal { Damage }
 import ./names { ClauseId, Label, Number, Reference }
 import ./register { Refusal }
@@ -40,14 +41,15 @@ data Options {
 Options is cli.Cli { dir as "-d --dir DIR", command as "COMMAND" }
 
 type Command =
-  | new(title: OneLine, New)        // start a draft with the next number
-  | propose(number: Number)         // put a record up for review, as its file now reads
+  | new(title: OneLine, New)  // start a draft with the next number
+  | propose(number: Number)  // put a record up for review, as its file now reads
   | accept(number: Number, Accept)  // put a proposal in force
   | reject(number: Number, Reject)  // close a draft or a proposal for good
-  | in_force(InForce)               // print the clauses in force, by topic
-  | list                            // list the records
-  | show(number: Number)            // print a record's clauses and history
-  | trace(clause: ClauseId)         // follow a clause, such as 3.backups, through its successors
+  | in_force(InForce)  // print the clauses in force, by topic
+  | list  // list the records
+  | show(number: Number)  // print a record's clauses and history
+  | trace(clause: ClauseId)  // follow a clause, such as 3.backups, through its successors
+  | check  // compare the folder with the register, and exit with 1 if there's a problem
 
 type OneLine = Text where not it.is_blank() and not it.has('\n'), "has to be one line of text"
 
@@ -89,18 +91,44 @@ fn print(text: Str) {
   }
 }
 
-fn view<E>(folder: Path, describe: fn(Workspace) -> Text fails E) {
-  print(describe(storage.read(folder)))
+fn warnings(workspace: Workspace) -> List<Text> {
+  findings.compare(workspace).map(finding => findings.describe(workspace, finding))
 }
 
+fn warn(lines: [Text]) {
+  for line in lines { io.print_error(printf.replace_control_chars(line)) }
+}
+
+fn view<E>(folder: Path, describe: fn(Workspace) -> Text fails E) {
+  workspace = storage.read(folder)
+  warn(warnings(workspace))
+  print(describe(workspace))
+}
+
+// Warns of what's left once the change is made, or else of what it found.
 fn change<E>(folder: Path, action: fn(edit Workspace, Date) -> Text fails E) {
   date = today()
-  var message = ""
-  _ = storage.change(folder, (edit workspace) => message = action(edit workspace, date))
+  var message = "", found = List<Text>()
+  changed = storage.change(folder, (edit workspace) => {
+    found = warnings(workspace)
+    message = action(edit workspace, date)
+  }) catch e {
+    warn(found)
+    fail e
+  }
+
+  warn(warnings(changed))
   print(message)
 }
 
-fn run(folder: Path, command: Command) {
+fn check(folder: Path) -> u8 {
+  workspace = storage.read(folder)
+  found = findings.compare(workspace)
+  print(findings.report(workspace, found))
+  if found.any(findings.is_problem) { 1 } else { 0 }
+}
+
+fn run(folder: Path, command: Command) -> u8 {
   match command {
     :new(title, New { topic, replaces, clauses }) => {
       storage.create_folder(folder)
@@ -122,7 +150,10 @@ fn run(folder: Path, command: Command) {
     :list => view(folder, workspace => views.list(workspace))
     :show(number) => view(folder, workspace => views.show(workspace, number))
     :trace(clause) => view(folder, workspace => views.trace(workspace.journal.register, clause))
+    :check => return check(folder)
   }
+
+  0
 }
 
 fn report(exit_code: u8, message: Str) -> u8 {
@@ -133,7 +164,7 @@ fn main() -> u8 {
   options = cli.read<Options>("decisions") catch e { return cli.report(e) }
   folder: Path = if options.dir is some(dir) { dir.path() } else { "decisions" }
   run(folder, options.command else :in_force(InForce {})) catch e {
-    return match e {
+    match e {
       Refusal(refusal) => report(1, "{refusal}")
       Refused(refused) => report(1, refused.message)
       Damage(damage) => report(2, "{storage.register_file}, line {damage.line}: {damage.message}")
@@ -141,6 +172,4 @@ fn main() -> u8 {
       zone.UnknownZone(error) => report(2, "{error}")
     }
   }
-
-  0
 }

@@ -310,3 +310,78 @@ test "trace follows a clause to what's in force, and prints each clause once" wi
     expect run_command("trace 1").exit_code == 2
   })
 }
+
+test "an edit to accepted text is caught by every command, and changes nothing in force"
+    with scenarios {
+  with_tool(() => {
+    given_rivals()
+    expect output("check") == "The folder matches the register.\n"
+    before = output("")
+    edit_file("0001-mysql.md", "nightly", "weekly")
+    warning = "problem: 0001-mysql.md was edited after it was accepted\n"
+    expect run_command("check") == CommandResult {
+      exit_code: 1,
+      stdout: "{warning}  @@ -14,2 +14,2 @@\n   \n  -Dump it nightly.\n  +Dump it weekly.\nFound 1 problem.\n",
+    }
+
+    expect run_command("") == CommandResult { stdout: before, stderr: warning }
+    for command in [
+      "list", "show 2", "trace 1.engine", "new A", "propose 2", "reject 3", "accept 2",
+    ] {
+      result = run_command(command)
+      expect (result.exit_code, result.stderr) == (0, warning)
+    }
+
+    expect run_command("accept 9").stderr.starts_with(warning)
+  })
+}
+
+test "a checkout that changes line endings isn't an edit, but bytes that aren't text are"
+    with scenarios {
+  with_tool(() => {
+    given_rivals()
+    for name in ["0001-mysql.md", "0002-postgres.md", "register.jsonl"] {
+      edit_file(name, "\n", "\r\n")
+    }
+
+    given(["check"])
+    write_file("decisions/0001-mysql.md", [0xff])
+    expect run_command("check").exit_code == 1
+  })
+}
+
+test "check finds missing files, duplicate numbers and unregistered files" with scenarios {
+  with_tool(() => {
+    given_rivals()
+    given(["reject 3"])
+    for name in ["0001-mysql.md", "0003-sqlite.md"] { remove_file("decisions/{name}") }
+    for name in ["0002-x.md", "0003-x.md", "0004-x.md", "0004-y.md", "0005-x.md", "README.md"] {
+      write_file("decisions/{name}", "# X")
+    }
+
+    expect run_command("check") == CommandResult {
+      exit_code: 1,
+      stdout: """
+        problem: 0001-mysql.md is missing
+        problem: 0002-x.md has the number of 0002-postgres.md
+        problem: 0003-x.md has the number of 0003-sqlite.md
+        problem: 0004-x.md shares its number with another new file
+        problem: 0004-y.md shares its number with another new file
+        problem: 0005-x.md isn't in the register
+        Found 6 problems.
+
+        """,
+    }
+  })
+}
+
+test "a proposal that needs another review is noted, and passes the check" with scenarios {
+  with_tool(() => {
+    given_rivals()
+    edit_file("0003-sqlite.md", "Use SQLite.", "Use files.")
+    expect output("check")
+      == "note: 0003 was edited after it was proposed. Propose it again\nThe folder matches the register.\n"
+    expect run_command("accept 2 --on 2020-02-01").stderr
+      == "note: 0003 is sent back for review, since 0001.engine was replaced by 0002 on 2020-02-01\n"
+  })
+}

@@ -1,0 +1,129 @@
+// Compares the folder with the register, as every run does.
+import diff
+import ./names { ClauseId, Number, padded }
+import ./register { Record, Stage }
+import ./workspace { File, Workspace }
+
+pub type Finding =
+  | edited(Number)  // an accepted record's file no longer has the accepted text
+  | missing(Number)
+  | duplicate(Number, file: Text)
+  | unregistered(file: Text)
+  | revised(Number)  // a proposal's file has changed since it was proposed
+  | sent_back(Number, ClauseId)
+
+// The others are a normal part of review, and don't fail a check.
+pub table is_problem(finding: Finding) -> Bool {
+  :edited(_) or :missing(_) or :duplicate(_, _) or :unregistered(_) => true
+  :revised(_) or :sent_back(_, _)                                   => false
+}
+
+pub fn compare(workspace: Workspace) -> List<Finding> {
+  // An accepted record is reported unless its file is there with the accepted text.
+  claim every number, record in workspace.journal.register.records {
+    if record.stage is :accepted(proposal, _) {
+      result.has(:edited(number))
+        or result.has(:missing(number))
+        or any file in workspace.files_of(number) {
+          file.name == record.file and file.contents == proposal.text.bytes
+        }
+    }
+  }
+
+  // A file is reported unless the register gives its number to that file.
+  claim every number, files in workspace.files {
+    every file in files {
+      result.has(:duplicate(number, file.name))
+        or result.has(:unregistered(file.name))
+        or workspace.journal.register.records.get(number)?.file == file.name
+    }
+  }
+
+  var findings = List<Finding>()
+  for number, record in workspace.journal.register.records {
+    findings.append(compare_record(workspace, number, record))
+  }
+
+  for number, files in workspace.files {
+    findings.append(
+      compare_files(number, files, workspace.journal.register.records.get(number)?.file)
+    )
+  }
+
+  findings
+}
+
+fn compare_record(workspace: Workspace, number: Number, record: Record) -> List<Finding> {
+  claim if record.stage is :accepted(proposal, _) {
+    result.has(:edited(number))
+      or result.has(:missing(number))
+      or any file in workspace.files_of(number) {
+        file.name == record.file and file.contents == proposal.text.bytes
+      }
+  }
+
+  if record.stage is :rejected { return [] }
+  file = workspace.file(number, record.file) else return [:missing(number)]
+  match record.stage {
+    :accepted(proposal, _) if file.contents != proposal.text.bytes => [:edited(number)]
+    :proposed(proposal) => if workspace.journal.register.lost_target(proposal) is some(target) {
+      [:sent_back(number, target)]
+    } else if file.contents != proposal.text.bytes {
+      [:revised(number)]
+    } else {
+      []
+    }
+    :draft | :accepted(_, _) | :rejected => []
+  }
+}
+
+// `owner` is the file that the register gives this number to.
+fn compare_files(number: Number, files: [File], owner: Str?) -> List<Finding> {
+  claim every file in files {
+    result.has(:duplicate(number, file.name))
+      or result.has(:unregistered(file.name))
+      or owner == file.name
+  }
+
+  if owner is none and files.size == 1 { return [:unregistered(files[0].name)] }
+  files.filter(file => owner != file.name).map(file => Finding.duplicate(number, file.name))
+}
+
+pub fn describe(workspace: Workspace, finding: Finding) -> Text {
+  register = workspace.journal.register
+  message = match finding {
+    :edited(number) => "{register.records[number].file} was edited after it was accepted"
+    :missing(number) => "{register.records[number].file} is missing"
+    :duplicate(number, file) => if register.records.get(number) is some(record) {
+      "{file} has the number of {record.file}"
+    } else {
+      "{file} shares its number with another new file"
+    }
+    :unregistered(file) => "{file} isn't in the register"
+    :revised(number) => "{padded(number)} was edited after it was proposed. Propose it again"
+    :sent_back(number, target) => "{padded(number)} is sent back for review, since {target} was replaced by {register.successors[target]}"
+  }
+
+  "{if is_problem(finding) { "problem" } else { "note" }}: {message}"
+}
+
+// Lists the findings, with what each edit to an accepted text changed.
+pub fn report(workspace: Workspace, findings: [Finding]) -> Text {
+  var text = ""
+  for finding in findings {
+    text.add("{describe(workspace, finding)}\n")
+    if finding is :edited(number) { text.add(edits(workspace, number)) }
+  }
+
+  problems = findings.count(is_problem)
+  if problems == 0 { return "{text}The folder matches the register.\n" }
+  "{text}Found {problems.with_noun("problem", "problems")}.\n"
+}
+
+fn edits(workspace: Workspace, number: Number) -> Text {
+  record = workspace.journal.register.records[number]
+  :accepted(proposal, _) = record.stage else panic("only an accepted record counts as edited")
+  file = workspace.file(number, record.file) else panic("an edited record has a file")
+  hunks = diff.unified(proposal.text, file.contents, 1).utf8_lossy()
+  hunks.lines().map(line => "  {line}\n").join("")
+}
