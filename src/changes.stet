@@ -49,6 +49,44 @@ pub fn create(edit workspace: Workspace, draft: Draft, today: Date) -> Text {
   "Created {file}\n"
 }
 
+// Registers the files that were written by hand, or that came without their lines of the register.
+pub fn add(edit workspace: Workspace, today: Date) -> Text {
+  var text = ""
+  for number in workspace.unregistered() {
+    file = workspace.files[number][0].name
+    workspace.journal.add(Entry { date: today, number, file, action: :created })
+    text.add("Added {file} as a draft\n")
+  }
+
+  if text.is_empty() { "There's nothing to add.\n" } else { text }
+}
+
+// Gives the next number to a file that has a duplicate one. A registered record never moves.
+pub fn renumber(edit workspace: Workspace, path: Str, today: Date) -> Text {
+  name = path.cut_last('/').1 else path
+  taken = names.number_of(name) else fail Refused { message: "{name} isn't the name of a record" }
+  if workspace.journal.register.records.get(taken)?.file == name {
+    fail Refused { message: "{padded(taken)} belongs to {name}, and stays with it" }
+  }
+
+  number = if workspace.file(taken, name) is none {
+    // A run that was cut short may have moved the file already.
+    workspace.unregistered()
+        .last_where(moved => workspace.file(moved, names.renumbered(name, moved)) is not none)
+      else fail Refused { message: "{name} isn't in the folder" }
+  } else if workspace.unregistered().has(taken) {
+    fail Refused { message: "{name} has a number of its own. Run `decisions add`" }
+  } else {
+    next = next_number(workspace)
+    workspace.move_file(taken, name, next, names.renumbered(name, next))
+    next
+  }
+
+  file = names.renumbered(name, number)
+  workspace.journal.add(Entry { date: today, number, file, action: :created })
+  "{name} is now the draft {file}\nWhere another record means this one by {padded(taken)}, write {padded(number)}.\n"
+}
+
 fn next_number(workspace: Workspace) -> Number {
   workspace.next_number() else fail Refused { message: "there are no higher numbers left" }
 }

@@ -95,11 +95,11 @@ pub fn describe(workspace: Workspace, finding: Finding) -> Text {
     :edited(number) => "{register.records[number].file} was edited after it was accepted"
     :missing(number) => "{register.records[number].file} is missing"
     :duplicate(number, file) => if register.records.get(number) is some(record) {
-      "{file} has the number of {record.file}"
+      "{file} has the number of {record.file}. Run `decisions renumber {file}`"
     } else {
-      "{file} shares its number with another new file"
+      "{file} shares its number with another new file. Run `decisions renumber` on one"
     }
-    :unregistered(file) => "{file} isn't in the register"
+    :unregistered(file) => "{file} isn't in the register. Run `decisions add`"
     :revised(number) => "{padded(number)} was edited after it was proposed. Propose it again"
     :sent_back(number, target) => "{padded(number)} is sent back for review, since {target} was replaced by {register.successors[target]}"
   }

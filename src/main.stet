@@ -27,6 +27,7 @@ claim never uses files except [
   files.read,
   io.lock,
   io.make_folders,
+  io.rename_new,
   io.save_new,
   file_changes.Snapshot.replace_if_unchanged,
 ]
@@ -50,6 +51,8 @@ type Command =
   | show(number: Number)  // print a record's clauses and history
   | trace(clause: ClauseId)  // follow a clause, such as 3.backups, through its successors
   | check  // compare the folder with the register, and exit with 1 if there's a problem
+  | add  // register the files that were written by hand, as drafts
+  | renumber(file: Text)  // give a new number to a file that has a duplicate one
 
 type OneLine = Text where not it.is_blank() and not it.has('\n'), "has to be one line of text"
 
@@ -151,6 +154,9 @@ fn run(folder: Path, command: Command) -> u8 {
     :show(number) => view(folder, workspace => views.show(workspace, number))
     :trace(clause) => view(folder, workspace => views.trace(workspace.journal.register, clause))
     :check => return check(folder)
+    :add => change(folder, (edit workspace, date) => changes.add(edit workspace, date))
+    :renumber(file) =>
+      change(folder, (edit workspace, date) => changes.renumber(edit workspace, file, date))
   }
 
   0

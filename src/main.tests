@@ -363,11 +363,11 @@ test "check finds missing files, duplicate numbers and unregistered files" with 
       exit_code: 1,
       stdout: """
         problem: 0001-mysql.md is missing
-        problem: 0002-x.md has the number of 0002-postgres.md
-        problem: 0003-x.md has the number of 0003-sqlite.md
-        problem: 0004-x.md shares its number with another new file
-        problem: 0004-y.md shares its number with another new file
-        problem: 0005-x.md isn't in the register
+        problem: 0002-x.md has the number of 0002-postgres.md. Run `decisions renumber 0002-x.md`
+        problem: 0003-x.md has the number of 0003-sqlite.md. Run `decisions renumber 0003-x.md`
+        problem: 0004-x.md shares its number with another new file. Run `decisions renumber` on one
+        problem: 0004-y.md shares its number with another new file. Run `decisions renumber` on one
+        problem: 0005-x.md isn't in the register. Run `decisions add`
         Found 6 problems.
 
         """,
@@ -383,5 +383,50 @@ test "a proposal that needs another review is noted, and passes the check" with 
       == "note: 0003 was edited after it was proposed. Propose it again\nThe folder matches the register.\n"
     expect run_command("accept 2 --on 2020-02-01").stderr
       == "note: 0003 is sent back for review, since 0001.engine was replaced by 0002 on 2020-02-01\n"
+  })
+}
+
+test "add registers hand-written files, whose numbers are then never used again" with scenarios {
+  with_tool(() => {
+    for name in ["10-b.md", "9-a.md"] { write_file("decisions/{name}", "# X\n## Clause: a\nA") }
+    expect output("add") == "Added 9-a.md as a draft\nAdded 10-b.md as a draft\n"
+    expect output("add") == "There's nothing to add.\n"
+    remove_file("decisions/10-b.md")
+    given(["reject 10", "propose 9"])
+    expect output("new C") == "Created 0011-c.md\n"
+  })
+}
+
+test "renumber moves a duplicate, and nothing else" with scenarios {
+  with_tool(() => {
+    given(["new A"])
+    for name in ["0001-x.md", "0002-y.md", "0002-z.md"] { write_file("decisions/{name}", name) }
+    expect run_command("add").stdout == "There's nothing to add.\n"
+    expect run_command("renumber decisions/0001-x.md").stdout
+      == "0001-x.md is now the draft 0003-x.md\nWhere another record means this one by 0001, write 0003.\n"
+    expect run_command("renumber 0002-y.md").exit_code == 0
+    expect refusal("renumber 0002-z.md") == "0002-z.md has a number of its own. Run `decisions add`"
+    expect refusal("renumber 0001-a.md") == "0001 belongs to 0001-a.md, and stays with it"
+    expect refusal("renumber 0001-x.md") == "0001-x.md isn't in the folder"
+    expect refusal("renumber README.md") == "README.md isn't the name of a record"
+    given(["add", "check"])
+    expect read_file("decisions/0003-x.md") == "0001-x.md"
+    expect read_file("decisions/0004-y.md") == "0002-y.md"
+  })
+}
+
+test "whatever fails, a duplicate is renumbered once or not at all" with scenarios {
+  with_tool(() => {
+    given(["new A"])
+    write_file("decisions/0001-x.md", "# X")
+    check_all_or_nothing("renumber 0001-x.md", reads: ["list"])
+  })
+}
+
+test "renumber and new at once get different numbers" with scenarios {
+  with_tool(() => {
+    given(["new A"])
+    write_file("decisions/0001-x.md", "# X")
+    check_concurrent("renumber 0001-x.md", each("new B", "add", "check"), reads: ["list", "check"])
   })
 }

@@ -89,3 +89,8 @@ fn file_with_slug(number: Number, slug: Str) -> Text {
   file = "{padded(number)}-{slug}.md"
   if number_of(file) == number { file } else { "{padded(number)}-decision-{slug}.md" }
 }
+
+// The name of a record's file once it has another number.
+pub fn renumbered(file: Str, number: Number) -> Text {
+  file_with_slug(number, file.trim_suffix(".md").cut('-').1 else "decision")
+}

@@ -29,3 +29,8 @@ test "a reference names a record or a clause" {
   expect parse_reference(each("", "0", "-1", "7.", ".a", "7.a b", "7.a.b", "9".repeat(30))) is none
   expect "{ClauseId { number: 7, label: "backups" }}" == "0007.backups"
 }
+
+test "a renumbered file keeps the rest of its name" {
+  expect renumbered("7-Use_it-now.md", 12) == "0012-Use_it-now.md"
+  expect renumbered("7.md", 12) == "0012-decision.md"
+}

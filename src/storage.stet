@@ -25,6 +25,7 @@ pub fn change<E>(folder: Path, action: fn(edit Workspace) fails E) -> Workspace 
   // not a record that has no file.
   match workspace.file_change {
     some(:create(name, text)) => io.save_new("{folder}/{name}", text)
+    some(:rename(from, to)) => io.rename_new("{folder}/{from}", "{folder}/{to}")
     none => {}
   }
 

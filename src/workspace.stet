@@ -6,7 +6,7 @@ import ./names { Number }
 // `contents` has been normalized.
 pub data File { name: Text, contents: List<u8> }
 
-pub type FileChange = create(name: Text, text: Text)
+pub type FileChange = create(name: Text, text: Text) | rename(from: Text, to: Text)
 
 pub type Workspace {
   pub journal: Journal,
@@ -23,6 +23,19 @@ pub fn Workspace.add_file(edit self, number: Number, name: Str, contents: [u8]) 
 pub fn Workspace.create_file(edit self, number: Number, name: Str, text: Str) {
   @add_file(number, name, text)
   @file_change = :create(name, text)
+}
+
+pub fn Workspace.move_file(
+  edit self,
+  number: Number,
+  name: Str,
+  new_number: Number,
+  new_name: Str,
+) {
+  edit files = @files[number]
+  moved = files.remove(files.find_where(file => file.name == name) else panic("no such file"))
+  @add_file(new_number, new_name, moved.contents)
+  @file_change = :rename(name, new_name)
 }
 
 pub fn Workspace.files_of(self, number: Number) -> [File] { @files.get(number) else [] }
