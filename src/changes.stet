@@ -87,6 +87,25 @@ pub fn renumber(edit workspace: Workspace, path: Str, today: Date) -> Text {
   "{name} is now the draft {file}\nWhere another record means this one by {padded(taken)}, write {padded(number)}.\n"
 }
 
+// Writes the text that was proposed or accepted back to the record's file.
+pub fn restore(edit workspace: Workspace, number: Number) -> Text {
+  record = copy workspace.journal.register.record(number)
+  name = record.file
+  :proposed(proposal) | :accepted(proposal, _) = record.stage
+    else fail Refused { message: "the register has no text for {name}" }
+  match workspace.file(number, name).map(file => file.contents == proposal.text.bytes) {
+    some(true) => "{name} matches the register already.\n"
+    some(false) => {
+      workspace.rewrite_file(number, name, proposal.text, "{name}.edited")
+      "Restored {name}, and kept the edit as {name}.edited\n"
+    }
+    none => {
+      workspace.create_file(number, name, proposal.text)
+      "Restored {name}\n"
+    }
+  }
+}
+
 fn next_number(workspace: Workspace) -> Number {
   workspace.next_number() else fail Refused { message: "there are no higher numbers left" }
 }

@@ -20,8 +20,16 @@ pub Mistake is Shown {
 }
 
 // Drops what an editor or a checkout changes by itself: a byte-order mark, and CR before LF.
+// Normalizing again changes nothing, so a file that's restored from its saved text matches it.
 pub fn normalize(contents: [u8]) -> List<u8> {
-  (contents.strip_prefix("\u{feff}") else contents).replace("\r\n", "\n")
+  var rest = contents, text = List<u8>()
+  while rest.strip_prefix("\u{feff}") is some(after) { rest = after }
+  for byte in rest {
+    while byte == '\n' and text.last() == '\r' { _ = text.pop() }
+    text.push(byte)
+  }
+
+  text
 }
 
 // The title of a text that may be unfinished.

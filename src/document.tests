@@ -95,3 +95,15 @@ test "any line in any place is read or refused" (position: u8, line: Text) {
   document = parse(lines.join("\n")) catch _ { return }
   expect not document.title.is_empty() and document.clauses.size > 0
 }
+
+table Piece       | text: Str {
+  mark            | "\u{feff}"
+  carriage_return | "\r"
+  newline         | "\n"
+  letter          | "a"
+}
+
+test "normalizing again changes nothing" (pieces: List<Piece>) {
+  once = normalize(pieces.map(piece => piece.text).join(""))
+  expect normalize(once) == once
+}

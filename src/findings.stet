@@ -92,8 +92,12 @@ fn compare_files(number: Number, files: [File], owner: Str?) -> List<Finding> {
 pub fn describe(workspace: Workspace, finding: Finding) -> Text {
   register = workspace.journal.register
   message = match finding {
-    :edited(number) => "{register.records[number].file} was edited after it was accepted"
-    :missing(number) => "{register.records[number].file} is missing"
+    :edited(number) => "{register.records[number].file} was edited after it was accepted. Run `decisions restore {number}`"
+    :missing(number) => {
+      record = register.records[number]
+      remedy = if record.stage is :draft { "reject" } else { "restore" }
+      "{record.file} is missing. Put it back, or run `decisions {remedy} {number}`"
+    }
     :duplicate(number, file) => if register.records.get(number) is some(record) {
       "{file} has the number of {record.file}. Run `decisions renumber {file}`"
     } else {

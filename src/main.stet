@@ -53,6 +53,7 @@ type Command =
   | check  // compare the folder with the register, and exit with 1 if there's a problem
   | add  // register the files that were written by hand, as drafts
   | renumber(file: Text)  // give a new number to a file that has a duplicate one
+  | restore(number: Number)  // write a record's registered text back to its file
 
 type OneLine = Text where not it.is_blank() and not it.has('\n'), "has to be one line of text"
 
@@ -154,6 +155,8 @@ fn run(folder: Path, command: Command) -> u8 {
     :show(number) => view(folder, workspace => views.show(workspace, number))
     :trace(clause) => view(folder, workspace => views.trace(workspace.journal.register, clause))
     :check => return check(folder)
+    :restore(number) =>
+      change(folder, (edit workspace, _) => changes.restore(edit workspace, number))
     :add => change(folder, (edit workspace, date) => changes.add(edit workspace, date))
     :renumber(file) =>
       change(folder, (edit workspace, date) => changes.renumber(edit workspace, file, date))

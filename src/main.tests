@@ -318,7 +318,7 @@ test "an edit to accepted text is caught by every command, and changes nothing i
     expect output("check") == "The folder matches the register.\n"
     before = output("")
     edit_file("0001-mysql.md", "nightly", "weekly")
-    warning = "problem: 0001-mysql.md was edited after it was accepted\n"
+    warning = "problem: 0001-mysql.md was edited after it was accepted. Run `decisions restore 1`\n"
     expect run_command("check") == CommandResult {
       exit_code: 1,
       stdout: "{warning}  @@ -14,2 +14,2 @@\n   \n  -Dump it nightly.\n  +Dump it weekly.\nFound 1 problem.\n",
@@ -362,7 +362,7 @@ test "check finds missing files, duplicate numbers and unregistered files" with 
     expect run_command("check") == CommandResult {
       exit_code: 1,
       stdout: """
-        problem: 0001-mysql.md is missing
+        problem: 0001-mysql.md is missing. Put it back, or run `decisions restore 1`
         problem: 0002-x.md has the number of 0002-postgres.md. Run `decisions renumber 0002-x.md`
         problem: 0003-x.md has the number of 0003-sqlite.md. Run `decisions renumber 0003-x.md`
         problem: 0004-x.md shares its number with another new file. Run `decisions renumber` on one
@@ -428,5 +428,35 @@ test "renumber and new at once get different numbers" with scenarios {
     given(["new A"])
     write_file("decisions/0001-x.md", "# X")
     check_concurrent("renumber 0001-x.md", each("new B", "add", "check"), reads: ["list", "check"])
+  })
+}
+
+test "restore brings back the accepted text, and loses no edit" with scenarios {
+  with_tool(() => {
+    given_rivals()
+    accepted = read_file("decisions/0001-mysql.md")
+    expect output("restore 1") == "0001-mysql.md matches the register already.\n"
+    remove_file("decisions/0001-mysql.md")
+    expect output("restore 1") == "Restored 0001-mysql.md\n"
+    write_file("decisions/0001-mysql.md", "first edit")
+    expect output("restore 1")
+      == "Restored 0001-mysql.md, and kept the edit as 0001-mysql.md.edited\n"
+    expect read_file("decisions/0001-mysql.md") == accepted
+
+    write_file("decisions/0001-mysql.md", "second edit")
+    expect run_command("restore 1").stderr.ends_with("0001-mysql.md.edited: it already exists\n")
+    expect read_file("decisions/0001-mysql.md.edited") == "first edit"
+    expect read_file("decisions/0001-mysql.md") == "second edit"
+
+    _ = run_command("new A")
+    expect refusal("restore 4") == "the register has no text for 0004-a.md"
+  })
+}
+
+test "whatever fails, restore keeps the edit and can be run again" with scenarios {
+  with_tool(() => {
+    given(["new A --clause a=A", "propose 1", "accept 1"])
+    write_file("decisions/0001-a.md", "edit")
+    check_all_or_nothing("restore 1", reads: ["show 1"])
   })
 }

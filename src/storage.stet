@@ -26,6 +26,10 @@ pub fn change<E>(folder: Path, action: fn(edit Workspace) fails E) -> Workspace 
   match workspace.file_change {
     some(:create(name, text)) => io.save_new("{folder}/{name}", text)
     some(:rename(from, to)) => io.rename_new("{folder}/{from}", "{folder}/{to}")
+    some(:rewrite(name, text, backup)) => {
+      io.rename_new("{folder}/{name}", "{folder}/{backup}")
+      io.save_new("{folder}/{name}", text)
+    }
     none => {}
   }
 

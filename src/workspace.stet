@@ -6,7 +6,10 @@ import ./names { Number }
 // `contents` has been normalized.
 pub data File { name: Text, contents: List<u8> }
 
-pub type FileChange = create(name: Text, text: Text) | rename(from: Text, to: Text)
+pub type FileChange =
+  | create(name: Text, text: Text)
+  | rename(from: Text, to: Text)
+  | rewrite(name: Text, text: Text, backup: Text)
 
 pub type Workspace {
   pub journal: Journal,
@@ -36,6 +39,13 @@ pub fn Workspace.move_file(
   moved = files.remove(files.find_where(file => file.name == name) else panic("no such file"))
   @add_file(new_number, new_name, moved.contents)
   @file_change = :rename(name, new_name)
+}
+
+// The file that's there is kept, under the name `backup`.
+pub fn Workspace.rewrite_file(edit self, number: Number, name: Str, text: Str, backup: Str) {
+  @files[number].retain(file => file.name != name)
+  @add_file(number, name, text)
+  @file_change = :rewrite(name, text, backup)
 }
 
 pub fn Workspace.files_of(self, number: Number) -> [File] { @files.get(number) else [] }
