@@ -148,6 +148,17 @@ pub fn reject(edit workspace: Workspace, number: Number, reason: Text?, today: D
   "Rejected {padded(number)}\n"
 }
 
+// Records that someone has seen what a merge cost this record, so that it's no longer reported.
+pub fn dismiss(edit workspace: Workspace, number: Number, today: Date) -> Text {
+  file = workspace.journal.register.record(number).file
+  if not workspace.journal.clashes.any(clash => clash.entry.file == file) {
+    fail Refused { message: "there's nothing to dismiss for {padded(number)}" }
+  }
+
+  add_entry(edit workspace, number, :dismissed, today)
+  "Dismissed what didn't count for {padded(number)}\n"
+}
+
 fn add_entry(edit workspace: Workspace, number: Number, action: Action, today: Date) {
   file = workspace.journal.register.record(number).file
   workspace.journal.add(Entry { date: today, number, file, action })

@@ -1,7 +1,9 @@
 // Compares the folder with the register, as every run does.
 import diff
+import ./journal { Clash, Entry }
 import ./names { ClauseId, Number, padded }
 import ./register { Record, Stage }
+import ./views
 import ./workspace { File, Workspace }
 
 pub type Finding =
@@ -9,13 +11,14 @@ pub type Finding =
   | missing(Number)
   | duplicate(Number, file: Text)
   | unregistered(file: Text)
+  | clash(Clash)     // a merge brought in a line that doesn't count
   | revised(Number)  // a proposal's file has changed since it was proposed
   | sent_back(Number, ClauseId)
 
 // The others are a normal part of review, and don't fail a check.
 pub table is_problem(finding: Finding) -> Bool {
-  :edited(_) or :missing(_) or :duplicate(_, _) or :unregistered(_) => true
-  :revised(_) or :sent_back(_, _)                                   => false
+  :edited(_) or :missing(_) or :duplicate(_, _) or :unregistered(_) or :clash(_) => true
+  :revised(_) or :sent_back(_, _) => false
 }
 
 pub fn compare(workspace: Workspace) -> List<Finding> {
@@ -50,7 +53,22 @@ pub fn compare(workspace: Workspace) -> List<Finding> {
     )
   }
 
+  for clash in workspace.journal.clashes {
+    if matters(workspace, clash.entry) { findings.push(:clash(clash)) }
+  }
+
   findings
+}
+
+// A file that lost its number is reported as a duplicate, and its lines are of no more interest
+// once it's renumbered.
+fn matters(workspace: Workspace, entry: Entry) -> Bool {
+  entry.action is not :created
+    and (is_registered(workspace, entry) or workspace.file(entry.number, entry.file) is not none)
+}
+
+fn is_registered(workspace: Workspace, entry: Entry) -> Bool {
+  workspace.journal.register.records.get(entry.number)?.file == entry.file
 }
 
 fn compare_record(workspace: Workspace, number: Number, record: Record) -> List<Finding> {
@@ -104,6 +122,15 @@ pub fn describe(workspace: Workspace, finding: Finding) -> Text {
       "{file} shares its number with another new file. Run `decisions renumber` on one"
     }
     :unregistered(file) => "{file} isn't in the register. Run `decisions add`"
+    :clash(Clash { entry, refusal }) => {
+      remedy = if is_registered(workspace, entry) {
+        ". Redo it, or run `decisions dismiss {entry.number}`"
+      } else {
+        ""
+      }
+
+      "{entry.file} was {views.describe(entry.action)} in parallel work, which doesn't count: {refusal}{remedy}"
+    }
     :revised(number) => "{padded(number)} was edited after it was proposed. Propose it again"
     :sent_back(number, target) => "{padded(number)} is sent back for review, since {target} was replaced by {register.successors[target]}"
   }

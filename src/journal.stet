@@ -10,7 +10,12 @@ import ./register { Proposal, Refusal, Register }
 pub data Acceptance { digest: Text, from: Date }
 pub data Rejection { reason: Text? = none }
 
-pub type Action = created | proposed(Proposal) | accepted(Acceptance) | rejected(Rejection)
+pub type Action =
+  | created
+  | proposed(Proposal)
+  | accepted(Acceptance)
+  | rejected(Rejection)
+  | dismissed
 
 pub Action is Json { tag = :member("type") }
 
@@ -32,7 +37,7 @@ pub data Damage { line: Int, message: Text }
 pub type Journal {
   pub readonly register: Register,
   pub readonly history: List<Entry> = [],  // the entries that count
-  pub readonly clashes: List<Clash> = [],
+  pub readonly clashes: List<Clash> = [],  // those that nobody has dealt with
   pub readonly unsaved: Text = "",
 }
 
@@ -42,7 +47,10 @@ pub fn replay(saved: [u8]) -> Journal {
     line += 1
     if text.trim().is_empty() { continue }
     entry = decode(text, line)
-    journal.apply(entry) catch refusal { journal.clashes.push(Clash { entry, refusal }) }
+    journal.apply(entry) catch refusal {
+      // A line that both branches have, as after a cherry-pick, has counted once.
+      if not journal.history.has(entry) { journal.clashes.push(Clash { entry, refusal }) }
+    }
   }
 
   journal
@@ -71,8 +79,10 @@ fn Journal.apply(edit self, entry: Entry) {
     :proposed(proposal) => @register.propose(number, proposal)
     :accepted(acceptance) => @register.accept(number, acceptance.digest, acceptance.from)
     :rejected(_) => @register.reject(number)
+    :dismissed => _ = @register.record(number)
   }
 
+  @clashes.retain(clash => clash.entry.file != entry.file)
   @history.push(entry)
 }
 

@@ -71,3 +71,9 @@ test "no changed byte changes an entry unseen" (position: u16, byte: u8) {
   history = replay(saved).history
   expect (replay(damaged).history == history) catch Damage(_) { true }
 }
+
+test "a line that both branches have counts once, and isn't a clash" {
+  saved = accepting("", "1-a.md")
+  expect replay(saved + saved).history == replay(saved).history
+  expect replay(saved + saved).clashes.is_empty()
+}

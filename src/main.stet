@@ -54,6 +54,7 @@ type Command =
   | add  // register the files that were written by hand, as drafts
   | renumber(file: Text)  // give a new number to a file that has a duplicate one
   | restore(number: Number)  // write a record's registered text back to its file
+  | dismiss(number: Number)  // stop reporting a record's steps that didn't count after a merge
 
 type OneLine = Text where not it.is_blank() and not it.has('\n'), "has to be one line of text"
 
@@ -155,6 +156,8 @@ fn run(folder: Path, command: Command) -> u8 {
     :show(number) => view(folder, workspace => views.show(workspace, number))
     :trace(clause) => view(folder, workspace => views.trace(workspace.journal.register, clause))
     :check => return check(folder)
+    :dismiss(number) =>
+      change(folder, (edit workspace, date) => changes.dismiss(edit workspace, number, date))
     :restore(number) =>
       change(folder, (edit workspace, _) => changes.restore(edit workspace, number))
     :add => change(folder, (edit workspace, date) => changes.add(edit workspace, date))

@@ -460,3 +460,72 @@ test "whatever fails, restore keeps the edit and can be run again" with scenario
     check_all_or_nothing("restore 1", reads: ["show 1"])
   })
 }
+
+// Runs two lists of commands from the same register, and then keeps the lines of both, as a merge
+// does. The files in `our_files` are hidden from the second list.
+fn in_parallel(ours: [Str], theirs: [Str], our_files: [Str] = []) {
+  base = read_file("decisions/register.jsonl") else ""
+  for command in ours { expect run_command(command).exit_code == 0 }
+  our_lines = read_file("decisions/register.jsonl") else ""
+  hidden = our_files.map(name => read_file("decisions/{name}") else panic("no such file"))
+  for name in our_files { remove_file("decisions/{name}") }
+
+  write_file("decisions/register.jsonl", base)
+  for command in theirs { expect run_command(command).exit_code == 0 }
+  their_lines = (read_file("decisions/register.jsonl") else "").trim_prefix(base)
+  write_file("decisions/register.jsonl", our_lines + their_lines)
+  for index, name in our_files { write_file("decisions/{name}", hidden[index]) }
+}
+
+test "when two branches replace one clause, the second is reported until it's redone"
+    with scenarios {
+  with_tool(() => {
+    given_rivals()
+    in_parallel(["accept 2 --on 2020-03-01"], ["accept 3 --on 2020-02-01"])
+    expect run_command("check") == CommandResult {
+      exit_code: 1,
+      stdout: """
+        note: 0003 is sent back for review, since 0001.engine was replaced by 0002 on 2020-03-01
+        problem: 0003-sqlite.md was accepted from 2020-02-01 in parallel work, which doesn't count: 0001.engine was replaced by 0002 on 2020-03-01. Redo it, or run `decisions dismiss 3`
+        Found 1 problem.
+
+        """,
+    }
+
+    expect not run_command("").stdout.contains("SQLite")
+    given(["propose 3", "check"])
+  })
+}
+
+test "when two branches decide one record, the first stands" with scenarios {
+  with_tool(() => {
+    given_rivals()
+    given(["reject 3"])
+    in_parallel(["accept 2"], ["reject 2"])
+    expect run_command("check").stdout
+      .starts_with("problem: 0002-postgres.md was rejected in parallel work")
+    expect refusal("dismiss 1") == "there's nothing to dismiss for 0001"
+    given(["dismiss 2", "check"])
+    expect output("").contains("Use Postgres.")
+  })
+}
+
+test "when two branches take one number, the second is renumbered and accepted again"
+    with scenarios {
+  with_tool(() => {
+    in_parallel(
+      ["new Ours --clause a=Ours", "propose 1", "accept 1"],
+      ["new Theirs --clause a=Theirs", "propose 1", "accept 1 --on 2020-01-01"],
+      our_files: ["0001-ours.md"],
+    )
+    expect run_command("check").stdout == """
+      problem: 0001-theirs.md has the number of 0001-ours.md. Run `decisions renumber 0001-theirs.md`
+      problem: 0001-theirs.md was proposed in parallel work, which doesn't count: the number 0001 doesn't belong to 0001-theirs.md
+      problem: 0001-theirs.md was accepted from 2020-01-01 in parallel work, which doesn't count: the number 0001 doesn't belong to 0001-theirs.md
+      Found 3 problems.
+
+      """
+    given(["renumber 0001-theirs.md", "propose 2", "accept 2 --on 2020-01-01", "check"])
+    expect output("list") == "0001  accepted  Ours\n0002  accepted  Theirs\n"
+  })
+}

@@ -108,9 +108,10 @@ pub fn replacements(number: Number, proposal: Proposal, verb: Str) -> Text {
   text
 }
 
-fn describe(action: Action) -> Text {
+pub fn describe(action: Action) -> Text {
   match action {
     :created => "created"
+    :dismissed => "dismissed what didn't count after a merge"
     :proposed(_) => "proposed"
     :accepted(acceptance) => "accepted from {acceptance.from}"
     :rejected(rejection) => if rejection.reason is some(reason) {
