@@ -1,0 +1,73 @@
+#!/usr/bin/env python3
+"""Runs each command on 10,000 records of five clauses, in one chain of partial replacements.
+
+The register is written here by hand, so this also shows that its saved form is still read.
+"""
+import hashlib
+import json
+import os
+import pathlib
+import subprocess
+import time
+
+COUNT = 10_000
+RULE = "Follow this rule. " * 10 + "Always."
+folder = pathlib.Path("decisions")
+
+
+def digest(text):
+    return hashlib.sha256(text.encode()).hexdigest()
+
+
+def line(number, action):
+    entry = json.dumps(
+        {"date": "2020-01-01", "number": number, "file": f"{number}.md", "action": action}
+    )
+    return f'{{"entry":{entry},"checksum":"{digest(entry)[:16]}"}}\n'
+
+
+def write_record(number, register):
+    text = f"# Record {number}\nTopic: topic {number % 50}\n"
+    text += "".join(f"## Clause: {label}\n{RULE}\n" for label in "abcde")
+    replaces = {}
+    if number > 1:
+        text += f"Replaces: {number - 1}.e\n"
+        replaces[f"{number - 1}.e"] = {"file": f"{number - 1}.md", "by": "e"}
+    (folder / f"{number}.md").write_text(text)
+    clauses = {label: {"topic": f"topic {number % 50}", "text": RULE} for label in "abcde"}
+    proposal = {"title": f"Record {number}", "text": text, "digest": digest(text)}
+    register.write(line(number, {"type": "created"}))
+    register.write(
+        line(number, {"type": "proposed", **proposal, "clauses": clauses, "replaces": replaces})
+    )
+    register.write(line(number, {"type": "accepted", "digest": digest(text), "from": "2020-01-01"}))
+
+
+def run(*arguments):
+    start = time.monotonic()
+    done = subprocess.run([os.environ["PROGRAM"], *arguments], capture_output=True, text=True)
+    assert done.returncode == 0, (arguments, done.stderr)
+    print(f"{arguments[0]}: {time.monotonic() - start:.2f} s")
+    return done.stdout
+
+
+folder.mkdir()
+with open(folder / "register.jsonl", "w") as register:
+    for number in range(1, COUNT + 1):
+        write_record(number, register)
+
+assert run("check") == "The folder matches the register.\n"
+assert run("in-force").count(RULE) == 4 * COUNT + 1
+assert run("list").count("partly replaced") == COUNT - 1
+assert run("trace", "1.e").count(RULE) == COUNT
+assert run("new", "Last", "--replaces", str(COUNT), "--clause", "a=A") == "Created 10001-last.md\n"
+assert run("propose", "10001").count("would replace") == 5
+assert run("accept", "10001").count("replaces") == 5
+assert "Status: replaced" in run("show", str(COUNT))
+(folder / "1.md").write_text("Edited")
+assert run("restore", "1").startswith("Restored")
+(folder / "1-other.md").write_text("# Other")
+assert "10002-other.md" in run("renumber", "1-other.md")
+assert run("reject", "10002") == "Rejected 10002\n"
+(folder / "10003.md").write_text("# By hand")
+assert run("add") == "Added 10003.md as a draft\n"
