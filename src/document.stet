@@ -6,6 +6,8 @@ import ./register { Clause }
 
 pub const default_topic = "general"
 
+const markup = ascii_set(" -+*_#`[")
+
 // Something that a "Replaces:" line names. `by` is the label of the clause that has the line.
 pub data Target { reference: Reference, by: Label? = none }
 
@@ -55,6 +57,13 @@ fn heading_of(line: Str) -> Heading? {
 fn field(line: Str, name: Str) -> Str? {
   (before, after) = line.cut(':')
   if before.trim_end().equals_no_case_ascii(name) { unicode.trim(try after) } else { none }
+}
+
+// Such as "- **Replaces:** 3", which would otherwise be accepted as prose and replace nothing.
+fn is_marked_up_target(line: Str) -> Bool {
+  (name, some(value)) = line.cut(':') else return false
+  name.trim_chars(markup).equals_no_case_ascii("replaces")
+    and value.trim_chars(markup).get(0) is some('0'..='9')
 }
 
 // Returns the run of backticks or tildes that opens a block of code.
@@ -117,6 +126,10 @@ fn Parser.add_plain_line(edit self, line: Str) {
 
   if field(unindented, "topic") is some(topic) { return @set_topic(topic) }
   if field(unindented, "replaces") is some(list) { return @add_targets(list) }
+  if not unindented.starts_with(" ") and is_marked_up_target(unindented) {
+    fail @mistake("write \"Replaces:\" at the start of its line, with no markup")
+  }
+
   if fence_of(line.trim()) is some(fence) { @block = :code(fence) }
   @add_text(line)
 }

@@ -107,3 +107,10 @@ test "normalizing again changes nothing" (pieces: List<Piece>) {
   once = normalize(pieces.map(piece => piece.text).join(""))
   expect normalize(once) == once
 }
+
+test "a target in a list, a heading or bold type isn't passed over as prose" {
+  line = each("- Replaces: 3", "**Replaces:** 3", "* **Replaces**: `3`", "## Replaces: 3")
+  expect mistake_in("# T\n{line}\n## Clause: a\nx")
+    == "line 2: write \"Replaces:\" at the start of its line, with no markup"
+  expect mistake_in("# T\n- Replaces: the old cron job\n## Clause: a\nx") == "none"
+}
