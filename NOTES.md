@@ -16,3 +16,20 @@ SPEC.md is a brief, so these were decided without the owner.
 5. What was accepted stays as it was accepted, and an edit to its file is reported.
 6. The clauses shown for a date are just those accepted by then and not replaced by then.
 7. A crash, or two people running the command at once, loses nothing that was saved.
+
+## Other rules that a user would notice
+- A record's file is NUMBER.md or NUMBER-anything.md, directly in the folder. Other files are ignored, as are number 0 and names that begin with a date, such as 2026-03-01-notes.md.
+- A record is known by its file's name. Renaming it by hand is reported as a missing file and a duplicate number. Two branches that make the same name have made the same record.
+- A hand-written file isn't a record until `add` registers it, but `new` skips its number.
+- A proposal needs a title and at least one clause, each with some text and its own label. Labels are ASCII letters, digits, - and _.
+- A clause ends at the next heading of its own level or above. Code blocks are only text, and an HTML comment that begins a line is left out.
+- A `Replaces:` line in a list, a heading or bold type is refused, and so is naming one clause twice, even through its whole record.
+- Case doesn't matter in labels and topics. The default topic is "general".
+- The whole of an accepted file is protected, and not just its clauses. Line endings and a byte-order mark don't count as edits.
+- What's printed as in force is the accepted text, even if the file has been edited or deleted.
+- A proposal that's sent back or edited is only noted, and doesn't fail `check`. A rejected record's file may be edited or deleted.
+- While two files have one number, that record can't be proposed, accepted, rejected or replaced.
+- A clause is in force on the day of its acceptance, and not on the day of its successor's. It doesn't come back when its successor is replaced. Today is the local date.
+- A step that didn't count after a merge fails `check` until a later step on that record does count, or its file is renumbered.
+- `restore` won't overwrite an earlier FILE.edited.
+- Commands that only read never write, and no command runs on a damaged register.

@@ -1,3 +1,86 @@
 # decisions
 
 Keeps a team's numbered decisions, tracks which clauses later ones replace, and shows what was in force on any date.
+
+Build it with `stet build`, and put tmp/main on your PATH as `decisions`.
+
+    decisions new "Use MySQL" --topic storage \
+      --clause "engine=Orders are kept in MySQL." --clause "backups=Dump it every night."
+    decisions propose 1
+    decisions accept 1 --on 2024-03-01
+
+    decisions new "Use Postgres" --topic storage --replaces 1.engine \
+      --clause "engine=Orders are kept in Postgres."
+    decisions propose 2
+    decisions accept 2 --on 2025-06-01
+
+    decisions in-force --on 2025-12-31
+
+The last command prints:
+
+    In force on 2025-12-31
+
+    storage
+      0001.backups (since 2024-03-01)
+        Dump it every night.
+      0002.engine (since 2025-06-01)
+        Orders are kept in Postgres.
+
+## Commands
+Records are Markdown files in ./decisions, or in the folder that `--dir` names. The register is register.jsonl, beside them. Commit both.
+
+| Command | What it does |
+|-|-|
+| `new TITLE` | Writes a draft with the next number, for you to edit |
+| `propose N` | Puts the file's text up for review. Run it again after an edit |
+| `accept N [--on DATE]` | Puts a proposal in force, from today or an earlier day |
+| `reject N [--reason TEXT]` | Closes a draft or a proposal for good |
+| `in-force [--on DATE] [--topic TOPIC]` | Prints the clauses in force, by topic. With no command, it does this for today |
+| `list`, `show N` | Print every record's status, or one record's clauses and history |
+| `trace N.LABEL` | Follows a clause through its successors |
+| `check` | Lists edits to accepted text, missing files, duplicate numbers and unregistered files |
+| `add` | Registers files that were written by hand, as drafts |
+| `renumber FILE` | Gives the next number to a file that has a duplicate one |
+| `restore N` | Writes the registered text back, and keeps the edit as FILE.edited |
+| `dismiss N` | Stops reporting a step that didn't count after a merge |
+
+Every command compares the folder with the register, and warns on standard error. A warning alone fails no command but `check`, so run that in CI. The exit code is 1 for a refusal or a failed check, and 2 for a wrong command line, a damaged register or a file that can't be read or written.
+
+## A record
+This could be 0003-move-backups.md:
+
+    # Move backups
+    Topic: storage
+    Replaces: 2
+
+    ## Context
+    Any text.
+
+    ## Clause: engine
+    Orders are kept in managed Postgres.
+
+    ## Clause: snapshots
+    Topic: operations
+    Replaces: 1.backups
+    Take a snapshot every hour.
+
+`Replaces:` lists whole records and single clauses, with commas between them. Inside a clause, that clause is the successor. Anywhere else, the record as a whole is. A clause has the record's topic unless it gives its own.
+
+## Merging branches
+If two branches both added to register.jsonl, git reports a conflict. Keep the lines of both, **with the shared branch's first**, and run `decisions check`. Earlier lines win:
+- A record whose number was taken needs `renumber`, and is then a draft.
+- A record whose target clause was taken is sent back for review.
+
+## How far it's checked
+**Proved,** of the register's rules and the comparison with the folder:
+- A registered number stays with its file, and the next number is above every number in the register and the folder.
+- An accepted or rejected record never changes, and nothing but an acceptance changes what's in force.
+- The register accepts a proposal just when it's given that text's digest, and each target was accepted by that date and hasn't been replaced.
+- Every replaced clause has exactly one immediate successor, in an accepted record, and it hands over on the day of that acceptance.
+- The clauses found for a date are just those accepted by then and not replaced by then.
+- The comparison finds every accepted record whose file is missing or has another text, and every record file that doesn't own its number.
+- The program only creates files, renames them to free names, and adds to the end of the register.
+
+**Only tested:** reading Markdown and finding its targets, reading the folder, saving and replaying the register, merges, all that's printed, and that the comparison raises no false alarm. The tests compare the commands with a separate model, cut the power during `new`, `accept`, `renumber` and `restore`, and run commands at the same time. On 10,000 records, a command takes about a quarter of a second.
+
+**Checked at run time:** each line of the register has a checksum, which catches a stray edit but not a forgery. Whole lines that were deleted may go unnoticed, so leave that to version control.

@@ -256,7 +256,7 @@ pub fn Register.acceptance_date(self, id: ClauseId) -> Date {
   date
 }
 
-// A clause is in force from the day of its acceptance, and its successor takes over on its own.
+// A clause is in force on the day of its acceptance, and no longer on the day of its successor's.
 pub fn Register.is_in_force(self, id: ClauseId, day: Date) -> Bool {
   claim result == applies(@records, id, day)
 
