@@ -6,7 +6,7 @@ import ./register { Clause }
 
 pub const default_topic = "general"
 
-const markup = ascii_set(" -+*_#`[")
+const digits = ascii_set("0123456789")
 
 // Something that a "Replaces:" line names. `by` is the label of the clause that has the line.
 pub data Target { reference: Reference, by: Label? = none }
@@ -59,11 +59,29 @@ fn field(line: Str, name: Str) -> Str? {
   if before.trim_end().equals_no_case_ascii(name) { unicode.trim(try after) } else { none }
 }
 
-// Such as "- **Replaces:** 3", which would otherwise be accepted as prose and replace nothing.
+// Such as "1. **Replaces:** ADR-3", which would otherwise be accepted as prose and replace nothing.
+// Markup is all but letters, as well as HTML tags and the one letter of "a." or "[x]".
 fn is_marked_up_target(line: Str) -> Bool {
-  (name, some(value)) = line.cut(':') else return false
-  name.trim_chars(markup).equals_no_case_ascii("replaces")
-    and value.trim_chars(markup).get(0) is some('0'..='9')
+  (name, some(_)) = line.cut(':') else return false
+  var letters = "", is_in_tag = false
+  for character in name.chars {
+    match character {
+      '<' => is_in_tag = true
+      '>' => is_in_tag = false
+      '.' | ')' | ']' => if letters.size == 1 { letters.clear() }
+      else => if not is_in_tag and unicode.is_letter(character) { letters.push_char(character) }
+    }
+
+    if letters.size > "replaces".size { return false }
+  }
+
+  letters.equals_no_case_ascii("replaces")
+}
+
+fn is_list_item(line: Str) -> Bool {
+  marker = line.words().first() else return false
+  size = marker.skip(0, digits)
+  if size == 0 { marker is "-" | "+" | "*" } else { marker[size..] is "." | ")" }
 }
 
 // Returns the run of backticks or tildes that opens a block of code.
@@ -85,6 +103,8 @@ type Parser {
   targets: List<Target> = [],
   sections: List<Section> = [],
   is_in_clause: Bool = false,
+  is_in_list: Bool = false,
+  is_after_blank: Bool = false,
   block: Block? = none,
 }
 
@@ -107,12 +127,22 @@ fn Parser.add_line(edit self, line: Str) {
     }
     none => @add_plain_line(line)
   }
+
+  @is_after_blank = trimmed.is_empty()
 }
 
 fn Parser.add_plain_line(edit self, line: Str) {
-  // Markdown takes a line that's indented by four spaces as code.
+  // Outside a list, Markdown takes a line that's indented by four spaces or a tab as code.
   unindented = line[min(line.skip(0, " "), 3)..]
+  is_indented = unindented.get(0) is some(' ' | '\t')
+  if not is_indented and is_list_item(line) {
+    @is_in_list = true
+  } else if @is_after_blank and line.get(0) is not some(' ' | '\t') | none {
+    @is_in_list = false
+  }
+
   if heading_of(unindented) is some(heading) {
+    @is_in_list = false
     if heading.level == 1 and @title is none {
       @title = heading.text
     } else if heading.text.cut(':').0.cut(' ').0.equals_no_case_ascii("clause") {
@@ -126,7 +156,7 @@ fn Parser.add_plain_line(edit self, line: Str) {
 
   if field(unindented, "topic") is some(topic) { return @set_topic(topic) }
   if field(unindented, "replaces") is some(list) { return @add_targets(list) }
-  if not unindented.starts_with(" ") and is_marked_up_target(unindented) {
+  if (@is_in_list or not is_indented) and is_marked_up_target(unindented) {
     fail @mistake("write \"Replaces:\" at the start of its line, with no markup")
   }
 

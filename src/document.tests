@@ -112,5 +112,29 @@ test "a target in a list, a heading or bold type isn't passed over as prose" {
   line = each("- Replaces: 3", "**Replaces:** 3", "* **Replaces**: `3`", "## Replaces: 3")
   expect mistake_in("# T\n{line}\n## Clause: a\nx")
     == "line 2: write \"Replaces:\" at the start of its line, with no markup"
-  expect mistake_in("# T\n- Replaces: the old cron job\n## Clause: a\nx") == "none"
+}
+
+test "no markup hides a target, however the target is spelled" {
+  before = each("- ", "1. ", "12) ", "a. ", "> ", "- [ ] ", "- [x] ", "| ", "• ", "\u{a0}", "### ")
+  name = each("Replaces:", "**REPLACES:**", "__Replaces__:", "<b>Replaces</b>:", "[Replaces]:")
+  target = each("1", "ADR-0001", "the old cron job", "")
+  expect mistake_in("# T\n{before}{name} {target}\n## Clause: a\nx")
+    == "line 2: write \"Replaces:\" at the start of its line, with no markup"
+}
+
+test "an indented target is refused in a list, and is code once the list has ended" {
+  item = each("- Links", "1. Links", "- Links\n", "- Links,\nwrapped")
+  line = each("    - Replaces: 1", "\t- Replaces: 1", "    Replaces: 1")
+  expect mistake_in("# T\n## Clause: a\n{item}\n{line}").ends_with("with no markup")
+  expect parse("# T\n## Clause: a\n{item}\n{each("\nText", "### More")}\n\n{line}").targets == []
+}
+
+test "prose may use the word replaces" {
+  line = each(
+    "It replaces: nothing",
+    "- Replaces the cron job",
+    "Replaces cron: yes",
+    "これ replaces: 1",
+  )
+  expect parse("# T\n## Clause: a\n{line}").clauses["a"].text == line
 }

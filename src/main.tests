@@ -170,6 +170,16 @@ test "an unfinished draft can't be proposed or accepted, and a decision is final
   })
 }
 
+test "a target that markup would hide is refused, and not proposed as prose" with scenarios {
+  with_tool(() => {
+    given_rivals()
+    line = each("1. Replaces: 1", "**Replaces:** ADR-0001")
+    edit_file("0003-sqlite.md", "Replaces: 0001", line)
+    expect refusal("propose 3")
+      == "0003-sqlite.md: line 4: write \"Replaces:\" at the start of its line, with no markup"
+  })
+}
+
 test "nothing is decided by a number that two files have" with scenarios {
   with_tool(() => {
     given_rivals()
