@@ -58,9 +58,21 @@ type Command =
 
 type OneLine = Text where not it.is_blank() and not it.has('\n'), "has to be one line of text"
 
+// A label as it's typed, in any case.
+data TypedLabel { label: Label }
+
+TypedLabel is Shown {
+  fn text(self) -> Text { @label }
+}
+
+TypedLabel is FromText {
+  misfit = "needs a label of letters, digits, - and _"
+  fn read(text: Str) -> TypedLabel? { TypedLabel { label: try names.parse_label(text) } }
+}
+
 data New {
   topic: OneLine = document.default_topic,  // what it's about
-  clauses: List<(Label, Text)>,             // add a clause
+  clauses: List<(TypedLabel, Text)>,        // add a clause
   replaces: List<Reference>,                // a record or a clause to replace, as in 3 or 3.backups
 }
 
@@ -137,7 +149,8 @@ fn run(folder: Path, command: Command) -> u8 {
   match command {
     :new(title, New { topic, replaces, clauses }) => {
       storage.create_folder(folder)
-      draft = Draft { title, topic, replaces, clauses }
+      labeled = clauses.map(((typed, rule)) => (typed.label, rule))
+      draft = Draft { title, topic, replaces, clauses: labeled }
       change(folder, (edit workspace, date) => changes.create(edit workspace, draft, date))
     }
     :propose(number) =>

@@ -47,6 +47,20 @@ test "new writes a numbered draft" with scenarios {
   })
 }
 
+test "case doesn't matter in a label, wherever it's typed" with scenarios {
+  with_tool(() => {
+    given(["new A --clause Engine=Old", "new B --replaces 1.ENGINE --clause B=New"])
+    given(["propose 1", "accept 1 --on 2020-01-01", "propose 2", "accept 2 --on 2020-01-02"])
+    expect output("trace 1.eNgine")
+      == "0001.engine (replaced by 0002 on 2020-01-02)\n    Old\n0002.b (in force since 2020-01-02)\n    New\n"
+
+    given(["new C --clause a=One --clause A=Two"])
+    expect refusal("propose 3") == "0003-c.md: line 13: the label a is used twice"
+    expect run_command("new D --clause 'A B=c'")
+      == failure(2, "--clause needs a label of letters, digits, - and _ (see --help)")
+  })
+}
+
 test "a deleted record's number isn't used again, and nor is an unregistered file's"
     with scenarios {
   with_tool(() => {
