@@ -4,6 +4,7 @@ import server/scenarios {
   CommandResult, check_all_or_nothing, check_concurrent, read_file, remove_file, run_command,
   write_file,
 }
+import ./walk
 
 fn with_tool(scene: fn()) { scenarios.run(main, autostart: false, scene) }
 
@@ -688,4 +689,10 @@ test "the commands agree with a model of the spec" (steps: Steps) with scenarios
 
     expect_allowed("check", true)
   })
+}
+
+// The test above is dense in rival proposals. This one has a model of all that a team does.
+test "a random walk agrees with the full model" (steps: [walk.Step; 16]) with scenarios {
+  set_time_limit(120s)
+  with_tool(() => walk.walk(steps))
 }

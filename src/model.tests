@@ -1,0 +1,186 @@
+// A slow model of SPEC.md and NOTES.md, which shares no code with the program. Every record has the
+// clauses a and b, and every acceptance is in the first days of January 2020.
+
+pub const labels: List<Text> = ["a", "b"]
+pub const last_day = 3
+
+// A "Replaces:" line, in the clause `by` or else above the clauses.
+pub data Target { number: Int, label: Text?, by: Text? }
+
+// What a record's file says. `wording` tells one text from another.
+pub data Page {
+  wording: Int,
+  topic: Text? = none,
+  topic_of_b: Text? = none,
+  targets: List<Target> = [],
+}
+
+pub fn padded(number: Int) -> Text { number.zero_pad(4) }
+
+pub fn Page.text(self) -> Text {
+  var text = "# T{@wording}\n{topic_line(@topic)}{@target_lines(none)}"
+  text.add("## Clause: a\n{@target_lines("a")}Rule {@wording}a\n")
+  text + "## Clause: B\n{topic_line(@topic_of_b)}Rule {@wording}b\n{@target_lines("b")}"
+}
+
+fn topic_line(topic: Text?) -> Text {
+  if topic is some(name) { "Topic: {name}\n" } else { "" }
+}
+
+fn Page.target_lines(self, by: Text?) -> Text {
+  names =
+    @targets.filter(target => target.by == by).map(target => name_of(target.number, target.label))
+  if names.is_empty() { "" } else { "Replaces: {names.join(", ")}\n" }
+}
+
+fn name_of(number: Int, label: Text?) -> Text {
+  if label is some(name) { "{padded(number)}.{name}" } else { padded(number) }
+}
+
+data Takeover { number: Int, label: Text, by: Text? }
+
+pub data Record {
+  file: Text,
+  page: Page? = none,  // none until it's proposed
+  takeovers: List<Takeover> = [],
+  accepted_on: Int? = none,
+  is_rejected: Bool = false,
+}
+
+pub fn Record.is_open(self) -> Bool { @accepted_on is none and not @is_rejected }
+
+pub data Model { files: Map<Text, Page> = Map(), records: Map<Int, Record> = Map() }
+
+fn number_in(file: Str) -> Int {
+  file[..4].to_int() else panic("a model's file has four digits")
+}
+
+pub fn Model.highest(self) -> Int {
+  (@records.keys() + @files.keys().map(number_in)).max() else 0
+}
+
+fn Model.is_open(self, number: Int) -> Bool {
+  @records.get(number) is some(record) and record.is_open()
+}
+
+// The name of what replaced a clause, and the day.
+pub fn Model.successor(self, number: Int, label: Str) -> (Text, Int)? {
+  var found = List<(Text, Int)>()
+  for heir, record in @records {
+    day = record.accepted_on else continue
+    for takeover in record.takeovers {
+      if takeover.number == number and takeover.label == label {
+        found.push((name_of(heir, takeover.by), day))
+      }
+    }
+  }
+
+  expect found.size <= 1
+  found.pop()
+}
+
+// Each command returns whether it's allowed.
+pub fn Model.create(edit self, slug: Str, page: Page) -> Text {
+  number = @highest() + 1
+  file = "{padded(number)}-{slug}.md"
+  @files[file] = page
+  @records[number] = Record { file }
+  file
+}
+
+pub fn Model.propose(edit self, number: Int) -> Bool {
+  if not @is_open(number) { return false }
+  page = copy @files.get(@records[number].file) else return false
+  var takeovers = List<Takeover>()
+  for Target { number: other, label, by } in page.targets {
+    if @records.get(other)?.accepted_on is none { return false }
+    named =
+      labels.filter(name => (label is none or label == name) and @successor(other, name) is none)
+    if named.is_empty() { return false }
+    for name in named {
+      if takeovers.any(earlier => earlier.number == other and earlier.label == name) {
+        return false
+      }
+
+      takeovers.push(Takeover { number: other, label: name, by })
+    }
+  }
+
+  @records[number].page = page
+  @records[number].takeovers = takeovers
+  true
+}
+
+fn Model.is_sent_back(self, record: Record) -> Bool {
+  record.takeovers.any(takeover => @successor(takeover.number, takeover.label) is not none)
+}
+
+pub fn Model.accept(edit self, number: Int, day: Int) -> Bool {
+  if not @is_open(number) { return false }
+  record = copy @records[number]
+  is_allowed = record.page is not none
+    and @files.get(record.file) == record.page
+    and not @is_sent_back(record)
+    and record.takeovers.all(takeover => {
+      @records[takeover.number].accepted_on is some(since) and since <= day
+    })
+
+  if is_allowed { @records[number].accepted_on = day }
+  is_allowed
+}
+
+pub fn Model.reject(edit self, number: Int) -> Bool {
+  if not @is_open(number) { return false }
+  @records[number].is_rejected = true
+  true
+}
+
+pub fn Model.status(self, number: Int) -> Text {
+  record = @records[number]
+  if record.is_rejected { return "rejected" }
+  if record.page is none { return "draft" }
+  if record.is_open() {
+    return if @is_sent_back(record) { "sent back" } else { "proposed" }
+  }
+
+  match labels.count(label => @successor(number, label) is not none) {
+    0 => "accepted"
+    1 => "partly replaced"
+    else => "replaced"
+  }
+}
+
+// What `in-force` prints for each topic that has a clause.
+pub fn Model.in_force(self, day: Int) -> Map<Text, Text> {
+  var by_topic = Map<Text, Text>()
+  for number in @records.keys().sorted() {
+    Record { page: some(page), accepted_on: some(since), .. } = @records[number] else continue
+    for label in labels {
+      if day < since or (@successor(number, label) is some((_, until)) and until <= day) {
+        continue
+      }
+
+      topic = (if label == "b" { page.topic_of_b } else { none }) else page.topic else "general"
+      by_topic.get_or_insert(topic.lower_ascii(), "\n{topic}\n").add(
+        "  {padded(number)}.{label} (since 2020-01-0{since})\n    Rule {page.wording}{label}\n"
+      )
+    }
+  }
+
+  by_topic
+}
+
+// The first four words of each line that `check` prints about a record or a file.
+pub fn Model.findings(self) -> List<Text> {
+  var lines = List<Text>()
+  for number, record in @records {
+    if not record.is_open() or record.page is none { continue }
+    if @is_sent_back(record) {
+      lines.push("note: {padded(number)} is sent")
+    } else if @files.get(record.file) != record.page {
+      lines.push("note: {padded(number)} was edited")
+    }
+  }
+
+  lines.sorted()
+}

@@ -1,0 +1,148 @@
+// Takes random steps in both the real program and the model, and compares what they then say.
+import sim
+import server/scenarios { read_file, run_command, write_file }
+import ./model { Model, Page, Target, labels, last_day, padded }
+
+pub type Step = create | decide | submit | rewrite | propose | accept | reject
+
+fn one_of<T: Copy>(choices: [T]) -> T { choices[Sim.below(choices.size)] }
+
+// Mostly one of the numbers that suit a step, and now and then any number, even an unused one.
+fn pick(model: Model, suitable: [Int]) -> Int {
+  if suitable.is_empty() or Sim.below(8) == 0 {
+    1 + Sim.below(model.highest() + 1)
+  } else {
+    one_of(suitable)
+  }
+}
+
+fn open_record(model: Model) -> Int {
+  pick(model, model.records.keys().filter(number => model.records[number].is_open()))
+}
+
+fn any_label() -> Text? { labels.get(Sim.below(3)) }
+
+fn any_topic() -> Text? {
+  topics: List<Text> = ["cache", "Storage", "STORAGE"]
+  topics.get(Sim.below(5))
+}
+
+fn any_page(model: Model) -> Page {
+  live =
+    model.records.keys().filter(number => model.status(number) is "accepted" | "partly replaced")
+  var targets = List<Target>()
+  for _ in 0..(if live.is_empty() { 0 } else { one_of([1, 1, 1, 2, 0]) }) {
+    targets.push(Target { number: pick(model, live), label: any_label(), by: any_label() })
+  }
+
+  // They're kept in the order of the text, so that two pages are equal just when their texts are.
+  targets.sort_by(target => target.by else "")
+  Page { wording: Sim.below(100), topic: any_topic(), topic_of_b: any_topic(), targets }
+}
+
+fn saved_register() -> Text { read_file("decisions/register.jsonl") else "" }
+
+fn expect_allowed(command: Str, is_allowed: Bool) {
+  before = saved_register()
+  expect run_command(command).exit_code == if is_allowed { 0 } else { 1 }
+  expect if is_allowed { saved_register().starts_with(before) } else { saved_register() == before }
+}
+
+fn write_page(edit model: Model, file: Str, page: Page) {
+  model.files[file] = page
+  write_file("decisions/{file}", page.text())
+}
+
+fn create(edit model: Model) -> Int {
+  slug = one_of(["x", "y", "z"])
+  page = any_page(model)
+  file = model.create(slug, page)
+  expect run_command("new {slug}").stdout == "Created {file}\n"
+  write_page(edit model, file, page)
+  model.highest()
+}
+
+fn propose(edit model: Model, number: Int) {
+  expect_allowed("propose {number}", model.propose(number))
+}
+
+fn accept(edit model: Model, number: Int) {
+  day = 1 + Sim.below(last_day)
+  expect_allowed("accept {number} --on 2020-01-0{day}", model.accept(number, day))
+}
+
+fn rewrite(edit model: Model, number: Int) {
+  file = copy model.records.get(number)?.file else return
+  if model.records[number].is_open() { write_page(edit model, file, any_page(model)) }
+}
+
+fn take_step(edit model: Model, step: Step) {
+  match step {
+    :create => _ = create(edit model)
+    :submit | :decide => {
+      number = create(edit model)
+      propose(edit model, number)
+      if step is :decide { accept(edit model, number) }
+    }
+    :rewrite => rewrite(edit model, open_record(model))
+    :propose => propose(edit model, open_record(model))
+    :accept => accept(edit model, open_record(model))
+    :reject => {
+      number = open_record(model)
+      expect_allowed("reject {number}", model.reject(number))
+    }
+  }
+}
+
+fn compare_findings(model: Model) {
+  checked = run_command("check")
+  findings = checked.stdout.lines()
+    .filter(line => line.starts_with("problem: ") or line.starts_with("note: "))
+    .map(line => line.words().list().first_items(4).join(" "))
+  expect findings.sorted() == model.findings()
+  expect checked.exit_code == if findings.any(line => line.starts_with("problem")) { 1 } else { 0 }
+  for file, page in model.files { expect read_file("decisions/{file}") == page.text() }
+}
+
+fn compare_in_force(model: Model, day: Int) {
+  date = "2020-01-0{day}"
+  by_topic = model.in_force(day)
+  all = by_topic.keys().sorted().map(topic => by_topic[topic]).join("")
+  expect run_command("in-force --on {date}").stdout
+    == if all.is_empty() { "Nothing is in force on {date}.\n" } else { "In force on {date}\n{all}" }
+  expect run_command("in-force --on {date} --topic storagE").stdout
+    == if by_topic.get("storage") is some(clauses) {
+      "In force on {date}\n{clauses}"
+    } else {
+      "Nothing about storagE is in force on {date}.\n"
+    }
+}
+
+fn compare_record(model: Model, number: Int) {
+  record = model.records[number]
+  shown = run_command("show {number}").stdout
+  expect shown.contains("\nStatus: {model.status(number)}\nFile: {record.file}\n")
+  since = record.accepted_on else return
+  for label in labels {
+    fate = if model.successor(number, label) is some((heir, day)) {
+      "replaced by {heir} on 2020-01-0{day}"
+    } else {
+      "in force since 2020-01-0{since}"
+    }
+
+    expect run_command("trace {number}.{label}").stdout
+      .starts_with("{padded(number)}.{label} ({fate})\n")
+  }
+}
+
+pub fn walk(steps: [Step]) {
+  var model = Model {}
+  take_step(edit model, :decide)
+  for step in steps {
+    take_step(edit model, step)
+    compare_findings(model)
+  }
+
+  for day in 1..=last_day { compare_in_force(model, day) }
+  for number, _ in model.records { compare_record(model, number) }
+}
