@@ -59,8 +59,23 @@ pub fn Model.highest(self) -> Int {
   (@records.keys() + @files.keys().map(number_in)).max() else 0
 }
 
-fn Model.is_open(self, number: Int) -> Bool {
-  @records.get(number) is some(record) and record.is_open()
+fn Model.files_with(self, number: Int) -> List<Text> {
+  @files.keys().filter(file => number_in(file) == number)
+}
+
+fn Model.is_registered(self, file: Str) -> Bool { @records.get(number_in(file))?.file == file }
+
+fn Model.is_ambiguous(self, number: Int) -> Bool {
+  @files_with(number).any(file => not @is_registered(file))
+}
+
+pub fn Model.is_duplicate(self, file: Str) -> Bool {
+  number = number_in(file)
+  not @is_registered(file) and (@records.has(number) or @files_with(number).size > 1)
+}
+
+fn Model.can_move(self, number: Int) -> Bool {
+  @records.get(number) is some(record) and record.is_open() and not @is_ambiguous(number)
 }
 
 // The name of what replaced a clause, and the day.
@@ -79,7 +94,7 @@ pub fn Model.successor(self, number: Int, label: Str) -> (Text, Int)? {
   found.pop()
 }
 
-// Each command returns whether it's allowed.
+// A command returns the file that it makes, or else whether it's allowed.
 pub fn Model.create(edit self, slug: Str, page: Page) -> Text {
   number = @highest() + 1
   file = "{padded(number)}-{slug}.md"
@@ -89,11 +104,11 @@ pub fn Model.create(edit self, slug: Str, page: Page) -> Text {
 }
 
 pub fn Model.propose(edit self, number: Int) -> Bool {
-  if not @is_open(number) { return false }
+  if not @can_move(number) { return false }
   page = copy @files.get(@records[number].file) else return false
   var takeovers = List<Takeover>()
   for Target { number: other, label, by } in page.targets {
-    if @records.get(other)?.accepted_on is none { return false }
+    if @records.get(other)?.accepted_on is none or @is_ambiguous(other) { return false }
     named =
       labels.filter(name => (label is none or label == name) and @successor(other, name) is none)
     if named.is_empty() { return false }
@@ -116,11 +131,12 @@ fn Model.is_sent_back(self, record: Record) -> Bool {
 }
 
 pub fn Model.accept(edit self, number: Int, day: Int) -> Bool {
-  if not @is_open(number) { return false }
+  if not @can_move(number) { return false }
   record = copy @records[number]
   is_allowed = record.page is not none
     and @files.get(record.file) == record.page
     and not @is_sent_back(record)
+    and not record.takeovers.any(takeover => @is_ambiguous(takeover.number))
     and record.takeovers.all(takeover => {
       @records[takeover.number].accepted_on is some(since) and since <= day
     })
@@ -130,8 +146,30 @@ pub fn Model.accept(edit self, number: Int, day: Int) -> Bool {
 }
 
 pub fn Model.reject(edit self, number: Int) -> Bool {
-  if not @is_open(number) { return false }
+  if not @can_move(number) { return false }
   @records[number].is_rejected = true
+  true
+}
+
+pub fn Model.add(edit self) {
+  for file in @files.keys() {
+    if not @is_registered(file) and not @is_duplicate(file) {
+      @records[number_in(file)] = Record { file }
+    }
+  }
+}
+
+pub fn Model.renumber(edit self, file: Str) -> Bool {
+  if not @is_duplicate(file) { return false }
+  _ = @create(file[5..file.size - 3], copy @files[file])
+  _ = @files.swap_remove(file)
+  true
+}
+
+pub fn Model.restore(edit self, number: Int) -> Bool {
+  some(Record { file, page: some(page), is_rejected: false, .. }) =
+    copy @records.get(number) else return false
+  @files[file] = page
   true
 }
 
@@ -174,11 +212,25 @@ pub fn Model.in_force(self, day: Int) -> Map<Text, Text> {
 pub fn Model.findings(self) -> List<Text> {
   var lines = List<Text>()
   for number, record in @records {
-    if not record.is_open() or record.page is none { continue }
-    if @is_sent_back(record) {
+    if record.is_rejected { continue }
+    is_edited = record.page is not none and @files.get(record.file) != record.page
+    if not @files.has(record.file) {
+      lines.push("problem: {record.file} is missing.")
+    } else if not record.is_open() {
+      if is_edited { lines.push("problem: {record.file} was edited") }
+    } else if @is_sent_back(record) {
       lines.push("note: {padded(number)} is sent")
-    } else if @files.get(record.file) != record.page {
+    } else if is_edited {
       lines.push("note: {padded(number)} was edited")
+    }
+  }
+
+  for file, _ in @files {
+    if @is_registered(file) { continue }
+    if @records.has(number_in(file)) {
+      lines.push("problem: {file} has the")
+    } else {
+      lines.push("problem: {file} {if @is_duplicate(file) { "shares its" } else { "isn't in" }}")
     }
   }
 

@@ -1,9 +1,22 @@
 // Takes random steps in both the real program and the model, and compares what they then say.
 import sim
-import server/scenarios { read_file, run_command, write_file }
+import server/scenarios { read_file, remove_file, run_command, write_file }
 import ./model { Model, Page, Target, labels, last_day, padded }
 
-pub type Step = create | decide | submit | rewrite | propose | accept | reject
+pub type Step =
+  | decide  // create, propose and accept
+  | submit  // create and propose
+  | create
+  | rewrite  // edit an open record
+  | propose
+  | accept
+  | reject
+  | tamper  // edit any file
+  | delete
+  | restore
+  | hand_write
+  | add
+  | renumber
 
 fn one_of<T: Copy>(choices: [T]) -> T { choices[Sim.below(choices.size)] }
 
@@ -19,6 +32,14 @@ fn pick(model: Model, suitable: [Int]) -> Int {
 fn open_record(model: Model) -> Int {
   pick(model, model.records.keys().filter(number => model.records[number].is_open()))
 }
+
+fn any_record(model: Model) -> Int { pick(model, model.records.keys()) }
+
+fn any_file(model: Model) -> Text? {
+  if model.files.is_empty() { none } else { one_of(model.files.keys()) }
+}
+
+fn any_slug() -> Text { one_of(["x", "y", "z"]) }
 
 fn any_label() -> Text? { labels.get(Sim.below(3)) }
 
@@ -54,7 +75,7 @@ fn write_page(edit model: Model, file: Str, page: Page) {
 }
 
 fn create(edit model: Model) -> Int {
-  slug = one_of(["x", "y", "z"])
+  slug = any_slug()
   page = any_page(model)
   file = model.create(slug, page)
   expect run_command("new {slug}").stdout == "Created {file}\n"
@@ -73,7 +94,22 @@ fn accept(edit model: Model, number: Int) {
 
 fn rewrite(edit model: Model, number: Int) {
   file = copy model.records.get(number)?.file else return
-  if model.records[number].is_open() { write_page(edit model, file, any_page(model)) }
+  write_page(edit model, file, any_page(model))
+}
+
+fn restore(edit model: Model, number: Int) {
+  file: Text = copy model.records.get(number)?.file else "no record"
+  before = read_file("decisions/{file}")
+  expect_allowed("restore {number}", model.restore(number))
+  is_overwritten = read_file("decisions/{file}") != before
+  expect read_file("decisions/{file}.edited") == if is_overwritten { before } else { none }
+  if is_overwritten and before is not none { remove_file("decisions/{file}.edited") }
+}
+
+fn renumber(edit model: Model) {
+  duplicates = model.files.keys().filter(file => model.is_duplicate(file))
+  file = if duplicates.is_empty() { any_file(model) else return } else { one_of(duplicates) }
+  expect_allowed("renumber {file}", model.renumber(file))
 }
 
 fn take_step(edit model: Model, step: Step) {
@@ -91,6 +127,21 @@ fn take_step(edit model: Model, step: Step) {
       number = open_record(model)
       expect_allowed("reject {number}", model.reject(number))
     }
+    :tamper => if any_file(model) is some(file) { write_page(edit model, file, any_page(model)) }
+    :delete => if any_file(model) is some(file) {
+      _ = model.files.swap_remove(file)
+      remove_file("decisions/{file}")
+    }
+    :restore => restore(edit model, any_record(model))
+    :hand_write => {
+      number = max(1, model.highest() + 2 - Sim.below(5))
+      write_page(edit model, "{padded(number)}-{any_slug()}.md", any_page(model))
+    }
+    :add => {
+      model.add()
+      expect_allowed("add", true)
+    }
+    :renumber => renumber(edit model)
   }
 }
 
