@@ -692,7 +692,7 @@ test "the commands agree with a model of the spec" (steps: Steps) with scenarios
 }
 
 // The test above is dense in rival proposals. This one has a model of all that a team does.
-test "a random walk agrees with the full model" (steps: [walk.Step; 32]) with scenarios {
+test "a random walk agrees with the full model" (steps: [walk.Step; 24]) with scenarios {
   set_time_limit(120s)
   with_tool(() => walk.walk(steps))
 }

@@ -37,7 +37,7 @@ fn name_of(number: Int, label: Text?) -> Text {
   if label is some(name) { "{padded(number)}.{name}" } else { padded(number) }
 }
 
-data Takeover { number: Int, label: Text, by: Text? }
+data Takeover { number: Int, file: Text, label: Text, by: Text? }
 
 pub data Record {
   file: Text,
@@ -49,7 +49,16 @@ pub data Record {
 
 pub fn Record.is_open(self) -> Bool { @accepted_on is none and not @is_rejected }
 
-pub data Model { files: Map<Text, Page> = Map(), records: Map<Int, Record> = Map() }
+type Deed = created | proposed(Page, List<Takeover>) | accepted(Page, Int) | rejected | dismissed
+
+data Event { file: Text, deed: Deed }
+
+pub data Model {
+  files: Map<Text, Page> = Map(),
+  records: Map<Int, Record> = Map(),
+  counted: List<Event> = [],
+  void: List<Event> = [],  // what a merge cost, until it's dealt with
+}
 
 fn number_in(file: Str) -> Int {
   file[..4].to_int() else panic("a model's file has four digits")
@@ -74,10 +83,6 @@ pub fn Model.is_duplicate(self, file: Str) -> Bool {
   not @is_registered(file) and (@records.has(number) or @files_with(number).size > 1)
 }
 
-fn Model.can_move(self, number: Int) -> Bool {
-  @records.get(number) is some(record) and record.is_open() and not @is_ambiguous(number)
-}
-
 // The name of what replaced a clause, and the day.
 pub fn Model.successor(self, number: Int, label: Str) -> (Text, Int)? {
   var found = List<(Text, Int)>()
@@ -94,18 +99,59 @@ pub fn Model.successor(self, number: Int, label: Str) -> (Text, Int)? {
   found.pop()
 }
 
+fn Model.is_sent_back(self, record: Record) -> Bool {
+  record.takeovers.any(takeover => @successor(takeover.number, takeover.label) is not none)
+}
+
+fn Model.can_replace(self, takeover: Takeover, day: Int) -> Bool {
+  @is_registered(takeover.file)
+    and @records[takeover.number].accepted_on is some(since)
+    and since <= day
+}
+
+// Whether a step counts, whichever branch took it.
+fn Model.allows(self, file: Str, deed: Deed) -> Bool {
+  record = @records.get(number_in(file)) else return deed is :created
+  if record.file != file { return false }
+  match deed {
+    :created => false
+    :proposed(_, takeovers) =>
+      record.is_open() and takeovers.all(takeover => @can_replace(takeover, last_day))
+    :accepted(page, day) => record.is_open()
+      and record.page == page
+      and not @is_sent_back(record)
+      and record.takeovers.all(takeover => @can_replace(takeover, day))
+    :rejected => record.is_open()
+    :dismissed => true
+  }
+}
+
+fn Model.attempt(edit self, file: Str, deed: Deed) -> Bool {
+  if not @allows(file, deed) { return false }
+  edit record = @records.get_or_insert(number_in(file), Record { file })
+  match deed {
+    :proposed(page, takeovers) => record = Record { file, page, takeovers }
+    :accepted(_, day) => record.accepted_on = day
+    :rejected => record.is_rejected = true
+    :created | :dismissed => {}
+  }
+
+  @counted.push(Event { file, deed })
+  @void.retain(event => event.file != file)
+  true
+}
+
 // A command returns the file that it makes, or else whether it's allowed.
 pub fn Model.create(edit self, slug: Str, page: Page) -> Text {
-  number = @highest() + 1
-  file = "{padded(number)}-{slug}.md"
+  file = "{padded(@highest() + 1)}-{slug}.md"
   @files[file] = page
-  @records[number] = Record { file }
+  expect @attempt(file, :created)
   file
 }
 
 pub fn Model.propose(edit self, number: Int) -> Bool {
-  if not @can_move(number) { return false }
-  page = copy @files.get(@records[number].file) else return false
+  file = copy @records.get(number)?.file else return false
+  page = copy @files.get(file) else return false
   var takeovers = List<Takeover>()
   for Target { number: other, label, by } in page.targets {
     if @records.get(other)?.accepted_on is none or @is_ambiguous(other) { return false }
@@ -117,45 +163,56 @@ pub fn Model.propose(edit self, number: Int) -> Bool {
         return false
       }
 
-      takeovers.push(Takeover { number: other, label: name, by })
+      takeovers.push(Takeover { number: other, file: @records[other].file, label: name, by })
     }
   }
 
-  @records[number].page = page
-  @records[number].takeovers = takeovers
-  true
-}
-
-fn Model.is_sent_back(self, record: Record) -> Bool {
-  record.takeovers.any(takeover => @successor(takeover.number, takeover.label) is not none)
+  not @is_ambiguous(number) and @attempt(file, :proposed(page, takeovers))
 }
 
 pub fn Model.accept(edit self, number: Int, day: Int) -> Bool {
-  if not @can_move(number) { return false }
-  record = copy @records[number]
-  is_allowed = record.page is not none
-    and @files.get(record.file) == record.page
-    and not @is_sent_back(record)
-    and not record.takeovers.any(takeover => @is_ambiguous(takeover.number))
-    and record.takeovers.all(takeover => {
-      @records[takeover.number].accepted_on is some(since) and since <= day
-    })
+  Record { file, takeovers, .. } = copy @records.get(number) else return false
+  page = copy @files.get(file) else return false
+  if @is_ambiguous(number) or takeovers.any(takeover => @is_ambiguous(takeover.number)) {
+    return false
+  }
 
-  if is_allowed { @records[number].accepted_on = day }
-  is_allowed
+  @attempt(file, :accepted(page, day))
 }
 
 pub fn Model.reject(edit self, number: Int) -> Bool {
-  if not @can_move(number) { return false }
-  @records[number].is_rejected = true
-  true
+  file = copy @records.get(number)?.file else return false
+  not @is_ambiguous(number) and @attempt(file, :rejected)
+}
+
+pub fn Model.has_lost_a_step(self, number: Int) -> Bool {
+  @void.any(event => @records.get(number)?.file == event.file)
+}
+
+pub fn Model.dismiss(edit self, number: Int) -> Bool {
+  file = copy @records.get(number)?.file else return false
+  @has_lost_a_step(number) and @attempt(file, :dismissed)
+}
+
+// Our steps come first, and theirs count where they still can. A file that both changed is ours.
+pub fn Model.merge(edit self, base: Model, theirs: Model) {
+  for event in theirs.counted[base.counted.size..] {
+    if not @attempt(event.file, event.deed) and not @counted.has(event) { @void.push(event) }
+  }
+
+  for file in base.files.keys() + theirs.files.keys() {
+    if @files.get(file) != base.files.get(file) { continue }
+    if theirs.files.get(file) is some(page) {
+      @files[file] = page
+    } else {
+      _ = @files.swap_remove(file)
+    }
+  }
 }
 
 pub fn Model.add(edit self) {
   for file in @files.keys() {
-    if not @is_registered(file) and not @is_duplicate(file) {
-      @records[number_in(file)] = Record { file }
-    }
+    if not @is_registered(file) and not @is_duplicate(file) { expect @attempt(file, :created) }
   }
 }
 
@@ -231,6 +288,17 @@ pub fn Model.findings(self) -> List<Text> {
       lines.push("problem: {file} has the")
     } else {
       lines.push("problem: {file} {if @is_duplicate(file) { "shares its" } else { "isn't in" }}")
+    }
+  }
+
+  for Event { file, deed } in @void {
+    if not @is_registered(file) and not @files.has(file) { continue }
+    match deed {
+      :created => {}  // The file is reported as a duplicate.
+      :proposed(_, _) => lines.push("problem: {file} was proposed")
+      :accepted(_, _) => lines.push("problem: {file} was accepted")
+      :rejected => lines.push("problem: {file} was rejected")
+      :dismissed => lines.push("problem: {file} was dismissed")
     }
   }
 

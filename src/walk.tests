@@ -17,6 +17,7 @@ pub type Step =
   | hand_write
   | add
   | renumber
+  | dismiss
 
 fn one_of<T: Copy>(choices: [T]) -> T { choices[Sim.below(choices.size)] }
 
@@ -142,6 +143,41 @@ fn take_step(edit model: Model, step: Step) {
       expect_allowed("add", true)
     }
     :renumber => renumber(edit model)
+    :dismiss => {
+      number = pick(model, model.records.keys().filter(number => model.has_lost_a_step(number)))
+      expect_allowed("dismiss {number}", model.dismiss(number))
+    }
+  }
+}
+
+// Makes the folder hold another model's files, as a checkout does.
+fn check_out(from: Model, to: Model, register: Str) {
+  for file, _ in from.files { remove_file("decisions/{file}") }
+  for file, page in to.files { write_file("decisions/{file}", page.text()) }
+  write_file("decisions/register.jsonl", register)
+}
+
+// Two branches each take a few steps, and are merged as README.md says.
+fn work_in_parallel(edit ours: Model) {
+  base = copy ours
+  base_lines = saved_register()
+  work_on_a_branch(edit ours)
+  our_lines = saved_register()
+
+  check_out(ours, base, base_lines)
+  var theirs = copy base
+  work_on_a_branch(edit theirs)
+  their_lines = saved_register()
+
+  ours.merge(base, theirs)
+  check_out(theirs, ours, our_lines + their_lines[base_lines.size..])
+}
+
+// Half of the steps are of the kinds that can clash.
+fn work_on_a_branch(edit model: Model) {
+  clashing: List<Step> = [:decide, :decide, :propose, :accept, :accept, :reject]
+  for _ in 0..=Sim.below(3) {
+    take_step(edit model, if Sim.below(2) == 0 { one_of(clashing) } else { one_of(Step.all) })
   }
 }
 
@@ -192,6 +228,10 @@ pub fn walk(steps: [Step]) {
   for step in steps {
     take_step(edit model, step)
     compare_findings(model)
+    if Sim.below(5) == 0 {
+      work_in_parallel(edit model)
+      compare_findings(model)
+    }
   }
 
   for day in 1..=last_day { compare_in_force(model, day) }
