@@ -122,13 +122,26 @@ spec fn keeps_records(was: Map<Number, Record>, now: Map<Number, Record>) -> Boo
   }
 }
 
-pub fn Register.new() -> Register { Register {} }
+spec fn leaves_others_alone(
+  was: Map<Number, Record>,
+  now: Map<Number, Record>,
+  number: Number,
+) -> Bool {
+  every other: Number { other == number or identical(now.get(other), was.get(other)) }
+}
+
+pub fn Register.new() -> Register {
+  claim result.records.is_empty()
+
+  Register {}
+}
 
 pub fn Stage.is_open(self) -> Bool { self is :draft | :proposed(_) }
 
 pub fn Register.create(edit self, number: Number, file: Str) {
   claim fails == (old @records).has(number)
   claim if succeeds { @records.get(number) == Record { file, stage: :draft } }
+  claim leaves_others_alone(old @records, @records, number)
   claim if fails { identical(self, old self) }
 
   if @records.has(number) { fail Refusal.number_taken(number) }
@@ -138,7 +151,18 @@ pub fn Register.create(edit self, number: Number, file: Str) {
 // A record can be proposed again, with a new text, until it's decided. A target that's replaced
 // already isn't refused here: a proposal from another branch then arrives as sent back.
 pub fn Register.propose(edit self, number: Number, proposal: Proposal) {
+  claim succeeds
+    == ((old @records).get(number) is some(record)
+      and record.stage is :draft | :proposed(_)
+      and every target, replacement in proposal.replaces {
+        (old @records).get(target.number) is some(earlier)
+          and earlier.file == replacement.file
+          and earlier.stage is :accepted(accepted, _)
+          and accepted.clauses.has(target.label)
+      })
+
   claim if succeeds { identical(@records[number].stage, :proposed(proposal)) }
+  claim leaves_others_alone(old @records, @records, number)
   claim identical(@successors, old @successors)
   claim if fails { identical(self, old self) }
 
@@ -183,6 +207,7 @@ pub fn Register.accept(edit self, number: Number, digest: Str, date: Date) {
       and identical(@records[number].stage, :accepted(proposal, date))
   }
 
+  claim leaves_others_alone(old @records, @records, number)
   claim if fails { identical(self, old self) }
 
   record = copy @open_record(number)
@@ -228,6 +253,7 @@ fn Register.check_date(self, proposal: Proposal, date: Date) {
 pub fn Register.reject(edit self, number: Number) {
   claim succeeds == ((old @records).get(number) is some(record) and record.stage.is_open())
   claim if succeeds { @records[number].stage is :rejected }
+  claim leaves_others_alone(old @records, @records, number)
   claim if fails { identical(self, old self) }
 
   file = @open_record(number).file
