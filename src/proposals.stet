@@ -1,29 +1,120 @@
 // Turns a record's text into a proposal, by working out just which clauses it would replace.
 import codec
 import sha256
-import ./document { Mistake }
+import ./document { Mistake, Target }
 import ./names { ClauseId, Reference, padded }
-import ./register { Proposal, Refusal, Register, Replacement }
+import ./register { Proposal, Refusal, Register, Replacement, is_replaced }
 
 pub fn digest(text: [u8]) -> Text { codec.hex(sha256.sha256(text)) }
 
-pub fn prepare(register: Register, contents: [u8]) -> Proposal {
-  text = contents.utf8() else fail Mistake { message: "it isn't UTF-8 text" }
-  parsed = document.parse(text)
-  var replaces = Map<ClauseId, Replacement>()
-  for target in parsed.targets {
-    file = register.record(target.reference.number).file
-    for id in resolve(register, target.reference) {
-      if replaces.has(id) { fail Mistake { message: "it replaces {id} twice" } }
-      replaces[id] = Replacement { file, by: target.by }
+// Whether a reference stands for this clause, which has to be accepted and not yet replaced.
+spec fn stands_for(register: Register, reference: Reference, id: ClauseId) -> Bool {
+  id.number == reference.number
+    and (reference.label is none or reference.label == id.label)
+    and register.records.get(id.number) is some(record)
+    and record.stage is :accepted(proposal, _)
+    and proposal.clauses.has(id.label)
+    and not is_replaced(register.records, id)
+}
+
+// `replaces` has the clauses that the targets stand for and no others, each with the successor that
+// its target gives it.
+spec fn has_just(
+  replaces: Map<ClauseId, Replacement>,
+  register: Register,
+  targets: [Target],
+) -> Bool {
+  (every target in targets {
+    every id: ClauseId {
+      if stands_for(register, target.reference, id) {
+        replaces.get(id) is some(replacement)
+          and replacement.by == target.by
+          and replacement.file == register.records[id.number].file
+      }
     }
+  })
+    and every id, _ in replaces {
+      any target in targets { stands_for(register, target.reference, id) }
+    }
+}
+
+// Each target stands for some clause, and no two stand for the same one.
+spec fn are_valid(register: Register, targets: [Target]) -> Bool {
+  (every target in targets {
+    any id: ClauseId { stands_for(register, target.reference, id) }
+  })
+    and every later in 0..targets.size {
+      every earlier in 0..later {
+        every id: ClauseId {
+          not (stands_for(register, targets[earlier].reference, id)
+            and stands_for(register, targets[later].reference, id))
+        }
+      }
+    }
+}
+
+pub fn prepare(register: Register, contents: [u8]) -> Proposal {
+  claim if succeeds {
+    result.text.bytes == contents and result.digest == codec.hex(sha256.sha256(contents))
   }
 
+  claim if contents.utf8() is some(text) and document.parse(text) returns parsed {
+    succeeds == are_valid(register, parsed.targets)
+      and if succeeds {
+        result.title == parsed.title
+          and identical(result.clauses, parsed.clauses)
+          and has_just(result.replaces, register, parsed.targets)
+      }
+  } else {
+    fails
+  }
+
+  text = contents.utf8() else fail Mistake { message: "it isn't UTF-8 text" }
+  parsed = document.parse(text)
+  replaces = resolve_all(register, parsed.targets)
   Proposal { title: parsed.title, text, digest: digest(text), clauses: parsed.clauses, replaces }
+}
+
+fn resolve_all(register: Register, targets: [Target]) -> Map<ClauseId, Replacement> {
+  claim succeeds == are_valid(register, targets)
+  claim if succeeds { has_just(result, register, targets) }
+
+  var replaces = Map<ClauseId, Replacement>()
+  for at, target in targets {
+    invariant has_just(replaces, register, targets[..at])
+    invariant are_valid(register, targets[..at])
+
+    file = register.record(target.reference.number).file
+    ids = resolve(register, target.reference)
+    if ids.first_where(id => replaces.has(id)) is some(id) {
+      fail Mistake { message: "it replaces {id} twice" }
+    }
+
+    put_all(edit replaces, ids, Replacement { file, by: target.by })
+  }
+
+  replaces
+}
+
+fn put_all(edit replaces: Map<ClauseId, Replacement>, ids: [ClauseId], replacement: Replacement) {
+  claim every id: ClauseId {
+    replaces.get(id) == if ids.has(id) { some(replacement) } else { (old replaces).get(id) }
+  }
+
+  for id in ids { replaces[id] = replacement }
 }
 
 // A whole record stands for those of its clauses that haven't been replaced yet.
 fn resolve(register: Register, reference: Reference) -> List<ClauseId> {
+  claim if succeeds {
+    not result.is_empty()
+      and every id: ClauseId { result.has(id) == stands_for(register, reference, id) }
+  }
+
+  claim if fails {
+    every id: ClauseId { not stands_for(register, reference, id) }
+  }
+
   number = reference.number
   if reference.label is some(label) {
     id = ClauseId { number, label }

@@ -47,3 +47,11 @@ test "a target has to be accepted" {
   expect targets(register, "3") fails Refusal.unknown_record(3)
   expect targets(register, "1.z") fails Refusal.unknown_clause(_)
 }
+
+test "each target's successor is the clause that names it, or else the whole record" {
+  text = "# New\nReplaces: 1.b\n## Clause: c\nC\n## Clause: d\nReplaces: 1.a\nD"
+  expect prepare(with_two_clauses(), text).replaces == Map.of_pairs([
+    (ClauseId { number: 1, label: "a" }, Replacement { file: "1.md", by: "d" }),
+    (ClauseId { number: 1, label: "b" }, Replacement { file: "1.md" }),
+  ])
+}

@@ -97,7 +97,7 @@ spec fn is_accepted_by(records: Map<Number, Record>, id: ClauseId, day: Date) ->
 }
 
 // Whether any accepted record replaces this clause.
-spec fn is_replaced(records: Map<Number, Record>, id: ClauseId) -> Bool {
+pub spec fn is_replaced(records: Map<Number, Record>, id: ClauseId) -> Bool {
   any _, record in records {
     record.stage is :accepted(proposal, _) and proposal.replaces.has(id)
   }
@@ -316,6 +316,7 @@ fn Register.accepted_clauses(self) -> List<ClauseId> {
 
 pub fn Proposal.clause_ids(self, number: Number) -> List<ClauseId> {
   claim every label, _ in @clauses { result.has(ClauseId { number, label }) }
+  claim every id in result { id.number == number and @clauses.has(id.label) }
 
   @clauses.map((label, _) => ClauseId { number, label })
 }
