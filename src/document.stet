@@ -13,6 +13,15 @@ pub data Target { reference: Reference, by: Label? = none }
 
 pub data Document { title: Text, clauses: Map<Label, Clause>, targets: List<Target> }
 
+// It has a title and a clause, and a clause that's named as a successor is one of its own.
+spec fn is_complete(document: Document) -> Bool {
+  not document.title.is_empty()
+    and not document.clauses.is_empty()
+    and every target in document.targets {
+      if target.by is some(label) { document.clauses.has(label) }
+    }
+}
+
 pub data Mistake { line: Int? = none, message: Text }
 
 pub Mistake is Shown {
@@ -24,14 +33,32 @@ pub Mistake is Shown {
 // Drops what an editor or a checkout changes by itself: a byte-order mark, and CR before LF.
 // Normalizing again changes nothing, so a file that's restored from its saved text matches it.
 pub fn normalize(contents: [u8]) -> List<u8> {
+  // It hides no other edit.
+  claim without_returns(result) == without_returns(unmarked(contents))
+  claim if not contents.has('\r') { result == unmarked(contents) }
+
   var rest = contents, text = List<u8>()
-  while rest.strip_prefix("\u{feff}") is some(after) { rest = after }
-  for byte in rest {
+  while rest.strip_prefix("\u{feff}") is some(after) {
+    invariant unmarked(rest) == unmarked(contents)
+
+    rest = after
+  }
+
+  for at, byte in rest {
+    invariant without_returns(text) == without_returns(rest[..at])
+    invariant if not contents.has('\r') { text == rest[..at] }
+
     while byte == '\n' and text.last() == '\r' { _ = text.pop() }
     text.push(byte)
   }
 
   text
+}
+
+spec fn without_returns(text: [u8]) -> [u8] { text.filter(byte => byte != '\r') }
+
+spec fn unmarked(text: [u8]) -> [u8] {
+  if text.starts_with("\u{feff}") { unmarked(text[3..]) } else { text }
 }
 
 // The title of a text that may be unfinished.
@@ -40,6 +67,8 @@ pub fn title_of(text: Str) -> Text? {
 }
 
 pub fn parse(text: Str) -> Document {
+  claim if succeeds { is_complete(result) }
+
   var parser = Parser {}
   for line in text.lines() { parser.add_line(line) }
   parser.finish()
@@ -107,6 +136,11 @@ type Parser {
   is_after_blank: Bool = false,
   block: Block? = none,
 }
+  claim every target in @targets {
+    if target.by is some(label) {
+      any section in @sections { section.label == label }
+    }
+  }
 
 fn Parser.mistake(self, message: Str) -> Mistake { Mistake { line: @line, message } }
 
@@ -195,6 +229,8 @@ fn Parser.add_targets(edit self, list: Str) {
 }
 
 fn Parser.finish(self) -> Document {
+  claim if succeeds { is_complete(result) }
+
   if @block is not none {
     fail Mistake { message: "a block of code or a comment is never closed" }
   }

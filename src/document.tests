@@ -82,6 +82,7 @@ test "a mistake says where it is" {
 
 test "line endings and a byte-order mark aren't part of the text" {
   expect normalize("\u{feff}a\r\nb\r\n") == "a\nb\n".bytes
+  expect normalize("a\rb\u{feff}\r") == "a\rb\u{feff}\r".bytes
 }
 
 test "an unfinished draft has a title" {

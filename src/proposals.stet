@@ -69,6 +69,13 @@ pub fn prepare(register: Register, contents: [u8]) -> Proposal {
     fails
   }
 
+  // A replaced clause never leads to a clause that isn't there.
+  claim if succeeds {
+    every _, replacement in result.replaces {
+      if replacement.by is some(label) { result.clauses.has(label) }
+    }
+  }
+
   text = contents.utf8() else fail Mistake { message: "it isn't UTF-8 text" }
   parsed = document.parse(text)
   replaces = resolve_all(register, parsed.targets)
