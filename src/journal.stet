@@ -3,6 +3,7 @@
 // one after the other, and those that would break a rule don't count.
 import json { Json, RawJson }
 import time { Date }
+import ./meaning { agree, counts, with_entry }
 import ./names { Number }
 import ./proposals
 import ./register { Proposal, Refusal, Register }
@@ -42,48 +43,60 @@ pub type Journal {
 }
 
 pub fn replay(saved: [u8]) -> Journal {
-  var journal = Journal { register: Register.new() }, line = 0
+  var register = Register.new(), history = List<Entry>(), clashes = List<Clash>(), line = 0
   for text in saved.split('\n') {
     line += 1
     if text.trim().is_empty() { continue }
     entry = decode(text, line)
-    journal.apply(entry) catch refusal {
+    apply(edit register, entry) catch refusal {
       // A line that both branches have, as after a cherry-pick, has counted once.
-      if not journal.history.has(entry) { journal.clashes.push(Clash { entry, refusal }) }
+      if not history.has(entry) { clashes.push(Clash { entry, refusal }) }
+      continue
     }
+
+    remember(edit history, edit clashes, entry)
   }
 
-  journal
+  Journal { register, history, clashes }
 }
 
 pub fn Journal.add(edit self, entry: Entry) {
-  @apply(entry)
+  apply(edit @register, entry)
+  remember(edit @history, edit @clashes, entry)
   @unsaved.add(encode(entry))
 }
 
-fn Journal.apply(edit self, entry: Entry) {
+fn apply(edit register: Register, entry: Entry) {
   // Another branch's record with the same number never changes this one.
-  claim if (old @register).records.get(entry.number) is some(record) and record.file != entry.file {
+  claim if (old register).records.get(entry.number) is some(record) and record.file != entry.file {
     fails
   }
 
-  claim if fails { identical(@register, old @register) }
+  claim succeeds == counts(SpecMap.of((old register).records), entry)
+  claim agree(register.records, with_entry(SpecMap.of((old register).records), entry))
+  claim if fails { identical(register, old register) }
 
   number = entry.number
-  if @register.records.get(number) is some(record) and record.file != entry.file {
+  if register.records.get(number) is some(record) and record.file != entry.file {
     fail Refusal.other_record(number, entry.file)
   }
 
   match entry.action {
-    :created => @register.create(number, entry.file)
-    :proposed(proposal) => @register.propose(number, proposal)
-    :accepted(acceptance) => @register.accept(number, acceptance.digest, acceptance.from)
-    :rejected(_) => @register.reject(number)
-    :dismissed => _ = @register.record(number)
+    :created => register.create(number, entry.file)
+    :proposed(proposal) => register.propose(number, proposal)
+    :accepted(acceptance) => register.accept(number, acceptance.digest, acceptance.from)
+    :rejected(_) => register.reject(number)
+    :dismissed => _ = register.record(number)
   }
+}
 
-  @clashes.retain(clash => clash.entry.file != entry.file)
-  @history.push(entry)
+// An entry that counts settles the clashes of its own file, and no others.
+fn remember(edit history: List<Entry>, edit clashes: List<Clash>, take entry: Entry) {
+  claim identical(history, old history + [old entry])
+  claim identical(clashes, (old clashes).filter(clash => clash.entry.file != (old entry).file))
+
+  clashes.retain(clash => clash.entry.file != entry.file)
+  history.push(entry)
 }
 
 fn checksum(entry: RawJson) -> Text { proposals.digest(entry.text()).first_bytes(16) }
