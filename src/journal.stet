@@ -3,7 +3,7 @@
 // one after the other, and those that would break a rule don't count.
 import json { Json, RawJson }
 import time { Date }
-import ./meaning { agree, counts, with_entry }
+import ./meaning { agree, counts, records_after, records_in, sealed, with_entry }
 import ./names { Number }
 import ./proposals
 import ./register { Proposal, Refusal, Register }
@@ -35,19 +35,39 @@ pub data Clash { entry: Entry, refusal: Refusal }
 
 pub data Damage { line: Int, message: Text }
 
+data BadLine { message: Text }
+
 pub type Journal {
   pub readonly register: Register,
   pub readonly history: List<Entry> = [],  // the entries that count
   pub readonly clashes: List<Clash> = [],  // those that nobody has dealt with
   pub readonly unsaved: Text = "",
+  pub readonly found: ProofOnly<List<u8>>,  // the saved register that it was read from
 }
+  // A later run will find just these records, once the unsaved lines are added to the file.
+  claim agree(@register.records, records_in(sealed(@found) + @unsaved.bytes))
+  claim @unsaved.is_empty() or @unsaved.ends_with("\n")
 
 pub fn replay(saved: [u8]) -> Journal {
+  claim if succeeds { agree(result.register.records, records_in(saved)) }
+  claim if succeeds { result.found == saved and result.unsaved.is_empty() }
+
+  // No line is passed over for being unreadable, and nothing else stops a run.
+  claim succeeds
+    == every text in saved.parts('\n') { text.trim().is_empty() or entry_in(text) is not none }
+
+  spec lines = saved.parts('\n')
   var register = Register.new(), history = List<Entry>(), clashes = List<Clash>(), line = 0
   for text in saved.split('\n') {
+    invariant 0 <= line <= lines.size and _rest.remaining() == lines[line..]
+    invariant agree(register.records, records_after(lines[..line]))
+    invariant every done in lines[..line] { done.trim().is_empty() or entry_in(done) is not none }
+
+    proof meaning.one_more_line(register.records, lines[..line], text)
+    prove lines[..line + 1] == lines[..line] + [text]
     line += 1
     if text.trim().is_empty() { continue }
-    entry = decode(text, line)
+    entry = decode(text) catch bad { fail Damage { line, message: bad.message } }
     apply(edit register, entry) catch refusal {
       // A line that both branches have, as after a cherry-pick, has counted once.
       if not history.has(entry) { clashes.push(Clash { entry, refusal }) }
@@ -57,13 +77,30 @@ pub fn replay(saved: [u8]) -> Journal {
     remember(edit history, edit clashes, entry)
   }
 
-  Journal { register, history, clashes }
+  proof meaning.sealing_changes_nothing(saved)
+  Journal { register, history, clashes, found: proof_only(saved) }
 }
 
 pub fn Journal.add(edit self, entry: Entry) {
-  apply(edit @register, entry)
-  remember(edit @history, edit @clashes, entry)
-  @unsaved.add(encode(entry))
+  claim succeeds == counts(SpecMap.of(old @register.records), entry)
+  claim every number: Number {
+    @register.records.get(number)
+      == with_entry(SpecMap.of(old @register.records), entry).get(number)
+  }
+
+  claim @found == old @found
+  claim if fails { identical(self, old self) }
+
+  // What takes effect is the entry as a later run will read it. A line that didn't read back would
+  // stop every later run, so it's never saved.
+  line = encode(entry)
+  saved = entry_in(line) else panic("a new line can be read")
+  if saved != entry or line.has('\n') { panic("a new line reads back as it was") }
+
+  proof meaning.appending_a_line(@register.records, sealed(@found) + @unsaved.bytes, line)
+  apply(edit @register, saved)
+  remember(edit @history, edit @clashes, saved)
+  @unsaved.add("{line}\n")
 }
 
 fn apply(edit register: Register, entry: Entry) {
@@ -103,28 +140,31 @@ fn checksum(entry: RawJson) -> Text { proposals.digest(entry.text()).first_bytes
 
 fn encode(entry: Entry) -> Text {
   raw = json.encode_raw(entry)
-  "{json.encode(Line { entry: raw, checksum: checksum(raw) })}\n"
+  json.encode(Line { entry: raw, checksum: checksum(raw) })
 }
 
-fn decode(text: [u8], line: Int) -> Entry {
+// Returns none for a line that's blank or damaged.
+pub fn entry_in(text: [u8]) -> Entry? {
+  if text.trim().is_empty() { return none }
+  decode(text) catch _ { return none }
+}
+
+fn decode(text: [u8]) -> Entry {
   if ["<<<<<<<", "|||||||", "=======", ">>>>>>>"].any(marker => text.starts_with(marker)) {
-    fail Damage {
-      line,
+    fail BadLine {
       message: "a merge conflict is left. Keep the lines of both sides, the shared branch's first",
     }
   }
 
-  saved = json.decode_saved<Line>(text) catch e { fail Damage { line, message: "{e}" } }
+  saved = json.decode_saved<Line>(text) catch e { fail BadLine { message: "{e}" } }
   if saved.checksum != checksum(saved.entry) {
-    fail Damage { line, message: "it was changed after it was saved" }
+    fail BadLine { message: "it was changed after it was saved" }
   }
 
-  entry = json.decode_saved<Entry>(saved.entry.text()) catch e {
-    fail Damage { line, message: "{e}" }
-  }
+  entry = json.decode_saved<Entry>(saved.entry.text()) catch e { fail BadLine { message: "{e}" } }
 
   if names.number_of(entry.file) != entry.number {
-    fail Damage { line, message: "its file doesn't have its number" }
+    fail BadLine { message: "its file doesn't have its number" }
   }
 
   entry

@@ -1,3 +1,5 @@
+import sim
+import tasks
 import time
 
 const day = time.date(Moment.epoch())
@@ -29,7 +31,7 @@ test "what's saved is read back, whatever a checkout does to its line endings" {
 
 test "any entry reads back as it was" (date: Date, number: Number, action: Action) {
   entry = Entry { date, number, file: "{number}.md", action }
-  expect decode(encode(entry), 1) == entry
+  expect decode(encode(entry)) == entry
 }
 
 test "of two branches that replace one clause, the first keeps it" {
@@ -76,4 +78,12 @@ test "a line that both branches have counts once, and isn't a clash" {
   saved = accepting("", "1-a.md")
   expect replay(saved + saved).history == replay(saved).history
   expect replay(saved + saved).clashes.is_empty()
+}
+
+test "a line that a later run would refuse is never added" {
+  sim.allow_panics(1)
+  expect tasks.isolated(() => {
+    var journal = replay("")
+    journal.add(Entry { date: day, number: 1, file: "notes.txt", action: :created })
+  }) fails tasks.StopReport { .. }
 }

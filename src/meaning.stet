@@ -65,3 +65,92 @@ pub spec fn with_entry(records: SpecMap<Number, Record>, entry: Entry) -> SpecMa
 pub spec fn agree(records: Map<Number, Record>, meant: SpecMap<Number, Record>) -> Bool {
   every number: Number { identical(records.get(number), meant.get(number)) }
 }
+
+pub spec fn with_line(records: SpecMap<Number, Record>, line: [u8]) -> SpecMap<Number, Record> {
+  // A proof's lists have no limit, but no run could hold a longer line.
+  if 0 < line.size <= 1 << 48 and journal.entry_in(line) is some(entry) {
+    with_entry(records, entry)
+  } else {
+    records
+  }
+}
+
+pub spec fn records_after(lines: [List<u8>]) -> SpecMap<Number, Record> {
+  last = lines.last() else return SpecMap<Number, Record>()
+  with_line(records_after(lines[..lines.size - 1]), last)
+}
+
+pub spec fn records_in(saved: [u8]) -> SpecMap<Number, Record> { records_after(saved.parts('\n')) }
+
+// A file with its last line ended.
+pub spec fn sealed(saved: [u8]) -> [u8] {
+  if saved.is_empty() or saved.last() == '\n' { saved } else { saved + ['\n'] }
+}
+
+proof fn order_is_ignored(
+  records: Map<Number, Record>,
+  meant: SpecMap<Number, Record>,
+  entry: Entry,
+) {
+  require agree(records, meant)
+
+  claim counts(SpecMap.of(records), entry) == counts(meant, entry)
+  claim every number: Number {
+    identical(
+      with_entry(SpecMap.of(records), entry).get(number),
+      with_entry(meant, entry).get(number),
+    )
+  }
+}
+
+pub proof fn one_more_line(records: Map<Number, Record>, lines: [List<u8>], line: [u8]) {
+  require agree(records, records_after(lines))
+
+  claim every number: Number {
+    identical(
+      records_after(lines + [line]).get(number),
+      with_line(SpecMap.of(records), line).get(number),
+    )
+  }
+
+  prove identical(records_after(lines + [line]), with_line(records_after(lines), line))
+
+  if 0 < line.size <= 1 << 48 and journal.entry_in(line) is some(entry) {
+    order_is_ignored(records, records_after(lines), entry)
+  }
+}
+
+proof fn newline_changes_nothing(saved: [u8]) {
+  claim identical(records_in(saved + ['\n']), records_in(saved))
+
+  parts_join(saved, '\n', [])
+}
+
+pub proof fn sealing_changes_nothing(saved: [u8]) {
+  claim identical(records_in(sealed(saved)), records_in(saved))
+
+  newline_changes_nothing(saved)
+}
+
+pub proof fn appending_a_line(records: Map<Number, Record>, saved: [u8], line: [u8]) {
+  require agree(records, records_in(saved)), saved == sealed(saved), not line.has('\n')
+
+  claim every number: Number {
+    identical(
+      records_in(saved + line + ['\n']).get(number),
+      with_line(SpecMap.of(records), line).get(number),
+    )
+  }
+
+  newline_changes_nothing(saved + line)
+  if saved.is_empty() {
+    parts_one(line, '\n')
+    one_more_line(records, [], line)
+  } else {
+    before = saved[..saved.size - 1]
+    prove saved == before + ['\n']
+    newline_changes_nothing(before)
+    parts_join(before, '\n', line)
+    one_more_line(records, before.parts('\n'), line)
+  }
+}
