@@ -6,7 +6,7 @@ import time { Date }
 import ./meaning { agree, counts, records_after, records_in, sealed, with_entry }
 import ./names { Number }
 import ./proposals
-import ./register { Proposal, Refusal, Register }
+import ./register { Proposal, Refusal, Register, keeps_records }
 
 pub data Acceptance { digest: Text, from: Date }
 pub data Rejection { reason: Text? = none }
@@ -168,4 +168,19 @@ fn decode(text: [u8]) -> Entry {
   }
 
   entry
+}
+
+// Whatever lines are added, by a command, a merge or a forger, no later run gives a number to
+// another file, changes a decision, or gives a replaced clause another successor.
+pub proof fn later_runs_keep_decisions(saved: [u8], longer: [u8]) {
+  require sealed(saved).is_prefix_of(longer)
+
+  claim if replay(saved) returns earlier and replay(longer) returns later {
+    keeps_records(earlier.register.records, later.register.records)
+      and every id, successor in earlier.register.successors {
+        later.register.successors.get(id) == successor
+      }
+  }
+
+  meaning.more_bytes_keep_records(saved, longer)
 }

@@ -154,3 +154,44 @@ pub proof fn appending_a_line(records: Map<Number, Record>, saved: [u8], line: [
     one_more_line(records, before.parts('\n'), line)
   }
 }
+
+pub spec fn keeps(was: SpecMap<Number, Record>, now: SpecMap<Number, Record>) -> Bool {
+  every number: Number {
+    if was.get(number) is some(record) {
+      now.get(number) is some(kept)
+        and kept.file == record.file
+        and (record.stage is :draft | :proposed(_) or identical(kept, record))
+    }
+  }
+}
+
+proof fn one_line_keeps_records(records: SpecMap<Number, Record>, line: [u8]) {
+  claim keeps(records, with_line(records, line))
+}
+
+proof fn more_lines_keep_records(lines: [List<u8>], more: [List<u8>]) {
+  claim keeps(records_after(lines), records_after(lines + more))
+
+  if more.last() is some(last) {
+    before = more[..more.size - 1]
+    more_lines_keep_records(lines, before)
+    one_line_keeps_records(records_after(lines + before), last)
+    prove identical(records_after(lines + more), with_line(records_after(lines + before), last))
+  }
+}
+
+pub proof fn more_bytes_keep_records(saved: [u8], longer: [u8]) {
+  require sealed(saved).is_prefix_of(longer)
+
+  claim keeps(records_in(saved), records_in(longer))
+
+  if not saved.is_empty() {
+    end = sealed(saved).size - 1
+    prove sealed(saved) == longer[..end] + ['\n']
+    prove longer == longer[..end] + ['\n'] + longer[end + 1..]
+    sealing_changes_nothing(saved)
+    newline_changes_nothing(longer[..end])
+    parts_join(longer[..end], '\n', longer[end + 1..])
+    more_lines_keep_records(longer[..end].parts('\n'), longer[end + 1..].parts('\n'))
+  }
+}

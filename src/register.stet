@@ -114,7 +114,7 @@ spec fn is_replaced_by(records: Map<Number, Record>, id: ClauseId, day: Date) ->
   }
 }
 
-spec fn keeps_records(was: Map<Number, Record>, now: Map<Number, Record>) -> Bool {
+pub spec fn keeps_records(was: Map<Number, Record>, now: Map<Number, Record>) -> Bool {
   every number, record in was {
     now.get(number) is some(kept)
       and kept.file == record.file
