@@ -22,6 +22,10 @@ claim before file_changes.Snapshot.replace_if_unchanged(seen, _, contents) {
   if seen.bytes is some(saved) { contents.starts_with(saved) }
 }
 
+// What's saved carries on from the register that this run read, so a later run finds its records.
+claim before storage.save(_, seen, changed) { changed.found == (seen.bytes else []) }
+claim never uses file_changes.Snapshot.replace_if_unchanged except [storage.save]
+
 // No other file is overwritten or removed.
 claim never uses files except [
   files.read,
@@ -117,6 +121,8 @@ fn warn(lines: [Text]) {
 }
 
 fn view<E>(folder: Path, describe: fn(Workspace) -> Text fails E) {
+  claim never uses files except [files.read, io.lock]
+
   workspace = storage.read(folder)
   warn(warnings(workspace))
   print(describe(workspace))
@@ -139,6 +145,8 @@ fn change<E>(folder: Path, action: fn(edit Workspace, Date) -> Text fails E) {
 }
 
 fn check(folder: Path) -> u8 {
+  claim never uses files except [files.read, io.lock]
+
   workspace = storage.read(folder)
   found = findings.compare(workspace)
   print(findings.report(workspace, found))

@@ -1,7 +1,8 @@
 // Reads and writes the folder. No other module touches a file.
 import file_changes { Snapshot }
 import io
-import ./journal
+import ./journal { Journal }
+import ./meaning { agree, records_in, sealed }
 import ./names
 import ./workspace { Workspace }
 
@@ -16,6 +17,10 @@ pub fn read(folder: Path) -> Workspace {
 
 // Runs `action` while other runs wait, and saves what it did, unless it fails.
 pub fn change<E>(folder: Path, action: fn(edit Workspace) fails E) -> Workspace {
+  claim if succeeds and not result.journal.unsaved.is_empty() {
+    any save(_, _, changed) returned _ { identical(changed, result.journal) }
+  } except [action]
+
   _lock = io.lock("{folder}/")
   saved = file_changes.snapshot("{folder}/{register_file}")
   var workspace = load(folder, saved)
@@ -33,17 +38,27 @@ pub fn change<E>(folder: Path, action: fn(edit Workspace) fails E) -> Workspace 
     none => {}
   }
 
-  if not workspace.journal.unsaved.is_empty() {
-    saved.replace_if_unchanged(
-      "{folder}/{register_file}",
-      extended(saved, workspace.journal.unsaved),
-    )
-  }
+  if not workspace.journal.unsaved.is_empty() { save(folder, saved, workspace.journal) }
 
   workspace
 }
 
+// main.stet claims that the journal always is the one that was read from `seen`.
+fn save(folder: Path, seen: Snapshot, changed: Journal) {
+  claim before Snapshot.replace_if_unchanged(_, _, contents) {
+    if changed.found == (seen.bytes else []) {
+      agree(changed.register.records, records_in(contents))
+    }
+  }
+
+  claim if succeeds { Snapshot.replace_if_unchanged returned _ }
+
+  seen.replace_if_unchanged("{folder}/{register_file}", extended(seen, changed.unsaved))
+}
+
 fn extended(saved: Snapshot, lines: Str) -> List<u8> {
+  claim result == sealed(saved.bytes else []) + lines.bytes
+
   var contents = copy saved.bytes else []
 
   // An editor may have dropped the last newline while a merge was resolved.
