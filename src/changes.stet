@@ -4,7 +4,7 @@ import ./document { Mistake }
 import ./journal { Acceptance, Action, Entry, Rejection }
 import ./names { Label, Number, Reference, padded }
 import ./proposals
-import ./register { Refusal }
+import ./register { Proposal, Refusal, Stage, is_accepted_by, is_replaced }
 import ./views { replacements }
 import ./workspace { File, Workspace }
 
@@ -110,7 +110,26 @@ fn next_number(workspace: Workspace) -> Number {
   workspace.next_number() else fail Refused { message: "there are no higher numbers left" }
 }
 
+// It's registered, and no other file has its number.
+spec fn is_unambiguous(workspace: Workspace, number: Number) -> Bool {
+  workspace.journal.register.records.get(number) is some(record)
+    and every file in workspace.files_of(number) { file.name == record.file }
+}
+
+spec fn has_clear_targets(workspace: Workspace, proposal: Proposal) -> Bool {
+  every target, _ in proposal.replaces { is_unambiguous(workspace, target.number) }
+}
+
 pub fn propose(edit workspace: Workspace, number: Number, today: Date) -> Text {
+  // What goes up for review is the record's own file, as it now reads.
+  claim if succeeds {
+    is_unambiguous(old workspace, number)
+      and (old workspace).files_of(number).first() is some(file)
+      and proposals.prepare((old workspace).journal.register, file.contents) returns proposal
+      and has_clear_targets(old workspace, proposal)
+      and workspace.journal.register.records.get(number)?.stage == Stage.proposed(proposal)
+  }
+
   _ = workspace.journal.register.open_record(number)
   file = current_file(workspace, number)
   proposal = proposals.prepare(workspace.journal.register, file.contents) catch Mistake(mistake) {
@@ -122,7 +141,26 @@ pub fn propose(edit workspace: Workspace, number: Number, today: Date) -> Text {
   "Proposed {padded(number)}: {proposal.title}\n{replacements(number, proposal, "would replace")}"
 }
 
+spec fn can_accept(workspace: Workspace, number: Number, from: Date, today: Date) -> Bool {
+  records = workspace.journal.register.records
+  from <= today
+    and is_unambiguous(workspace, number)
+    and records[number].stage is :proposed(proposal)
+    and workspace.files_of(number).first() is some(file)
+    and proposals.digest(file.contents) == proposal.digest
+    and has_clear_targets(workspace, proposal)
+    and every target, _ in proposal.replaces {
+      is_accepted_by(records, target, from) and not is_replaced(records, target)
+    }
+}
+
 pub fn accept(edit workspace: Workspace, number: Number, from: Date, today: Date) -> Text {
+  claim succeeds == can_accept(old workspace, number, from, today)
+  claim if succeeds {
+    (old workspace).journal.register.records[number].stage is :proposed(proposal)
+      and workspace.journal.register.records.get(number)?.stage == Stage.accepted(proposal, from)
+  }
+
   if from > today { fail Refused { message: "{from} is in the future" } }
   :proposed(proposal) =
     copy workspace.journal.register.open_record(number).stage else fail Refusal.not_proposed(number)
@@ -143,6 +181,13 @@ pub fn accept(edit workspace: Workspace, number: Number, from: Date, today: Date
 
 // This needs no file, so it's also how to close a draft that was deleted.
 pub fn reject(edit workspace: Workspace, number: Number, reason: Text?, today: Date) -> Text {
+  claim succeeds
+    == (is_unambiguous(old workspace, number)
+      and (old workspace).journal.register.records[number].stage is :draft | :proposed(_))
+  claim if succeeds {
+    workspace.journal.register.records.get(number)?.stage is some(:rejected)
+  }
+
   refuse_duplicates(workspace, number)
   add_entry(edit workspace, number, :rejected(Rejection { reason }), today)
   "Rejected {padded(number)}\n"
@@ -160,6 +205,10 @@ pub fn dismiss(edit workspace: Workspace, number: Number, today: Date) -> Text {
 }
 
 fn add_entry(edit workspace: Workspace, number: Number, action: Action, today: Date) {
+  claim if succeeds and action is :proposed(proposal) {
+    workspace.journal.register.records.get(number)?.stage == Stage.proposed(proposal)
+  }
+
   file = workspace.journal.register.record(number).file
   workspace.journal.add(Entry { date: today, number, file, action })
 }
@@ -172,6 +221,8 @@ fn current_file(workspace: Workspace, number: Number) -> read File {
 
 // While another file has a record's number, there's no telling which of them someone means.
 fn refuse_duplicates(workspace: Workspace, number: Number) {
+  claim succeeds == is_unambiguous(workspace, number)
+
   name = workspace.journal.register.record(number).file
   if workspace.files_of(number).first_where(file => file.name != name) is some(other) {
     fail Refused { message: "{padded(number)} could mean {name} or {other.name}" }

@@ -89,7 +89,7 @@ spec fn replaces_on(records: Map<Number, Record>, number: Number, id: ClauseId, 
     and date == day
 }
 
-spec fn is_accepted_by(records: Map<Number, Record>, id: ClauseId, day: Date) -> Bool {
+pub spec fn is_accepted_by(records: Map<Number, Record>, id: ClauseId, day: Date) -> Bool {
   records.get(id.number) is some(record)
     and record.stage is :accepted(proposal, date)
     and proposal.clauses.has(id.label)
