@@ -21,6 +21,28 @@ pub table is_problem(finding: Finding) -> Bool {
   :revised(_) or :sent_back(_, _) => false
 }
 
+// Whether a finding about a file is no false alarm.
+spec fn is_true(workspace: Workspace, finding: Finding) -> Bool {
+  records = workspace.journal.register.records
+  match finding {
+    :edited(number) => records.get(number) is some(record)
+      and record.stage is :accepted(proposal, _)
+      and any file in workspace.files_of(number) {
+        file.name == record.file and file.contents != proposal.text.bytes
+      }
+    :missing(number) => records.get(number) is some(record)
+      and record.stage is not :rejected
+      and every file in workspace.files_of(number) { file.name != record.file }
+    :duplicate(number, name) => (any file in workspace.files_of(number) { file.name == name })
+      and if records.get(number) is some(record) {
+        record.file != name
+      } else {
+        workspace.files_of(number).size > 1
+      }
+    :unregistered(_) | :clash(_) | :revised(_) | :sent_back(_, _) => true
+  }
+}
+
 pub fn compare(workspace: Workspace) -> List<Finding> {
   // An accepted record is reported unless its file is there with the accepted text.
   claim every number, record in workspace.journal.register.records {
@@ -41,6 +63,16 @@ pub fn compare(workspace: Workspace) -> List<Finding> {
         or workspace.journal.register.records.get(number)?.file == file.name
     }
   }
+
+  // So is a step that a merge cost a registered record.
+  claim every clash in workspace.journal.clashes {
+    if clash.entry.action is not :created
+        and workspace.journal.register.records.get(clash.entry.number)?.file == clash.entry.file {
+      result.has(:clash(clash))
+    }
+  }
+
+  claim every finding in result { is_true(workspace, finding) }
 
   var findings = List<Finding>()
   for number, record in workspace.journal.register.records {
@@ -80,6 +112,10 @@ fn compare_record(workspace: Workspace, number: Number, record: Record) -> List<
       }
   }
 
+  claim if identical(workspace.journal.register.records.get(number), some(record)) {
+    every finding in result { is_true(workspace, finding) }
+  }
+
   if record.stage is :rejected { return [] }
   file = workspace.file(number, record.file) else return [:missing(number)]
   match record.stage {
@@ -101,6 +137,14 @@ fn compare_files(number: Number, files: [File], owner: Str?) -> List<Finding> {
     result.has(:duplicate(number, file.name))
       or result.has(:unregistered(file.name))
       or owner == file.name
+  }
+
+  claim every finding in result {
+    finding is :unregistered(_)
+      or (finding is :duplicate(its_number, name)
+        and its_number == number
+        and (any file in files { file.name == name })
+        and if owner is none { files.size > 1 } else { owner != name })
   }
 
   if owner is none and files.size == 1 { return [:unregistered(files[0].name)] }

@@ -145,6 +145,11 @@ fn change<E>(folder: Path, action: fn(edit Workspace, Date) -> Text fails E) {
 }
 
 fn check(folder: Path) -> u8 {
+  claim if succeeds {
+    last findings.compare returned found
+      and (result == 0) == every finding in found { finding is :revised(_) | :sent_back(_, _) }
+  }
+
   claim never uses files except [files.read, io.lock]
 
   workspace = storage.read(folder)
