@@ -22,7 +22,7 @@ SPEC.md is a brief, so these were decided without the owner.
 - A record is known by its file's name. Renaming it by hand is reported as a missing file and a duplicate number. Two branches that make the same name have made the same record.
 - A hand-written file isn't a record until `add` registers it, but `new` skips its number.
 - A proposal needs a title and at least one clause, each with some text and its own label. Labels are ASCII letters, digits, - and _.
-- A clause ends at the next heading of its own level or above. Code blocks are only text, and an HTML comment that begins a line is left out.
+- A clause ends at the next clause, or the next heading of its own level or above. Code blocks are only text, and an HTML comment that begins a line is left out.
 - A `Replaces:` line in a list, a heading, bold type or other markup is refused, whatever follows the colon, and so is naming one clause twice, even through its whole record.
 - Case doesn't matter in labels and topics. The default topic is "general".
 - The whole of an accepted file is protected, and not just its clauses. Line endings and a byte-order mark don't count as edits.

@@ -38,8 +38,9 @@ pub fn create(edit workspace: Workspace, draft: Draft, today: Date) -> Text {
   text = draft.text()
 
   // A run that was cut short may have written the file already.
+  contents = document.normalize(text)
   leftover = workspace.unregistered().first_where(number => {
-    workspace.file(number, names.file_for(number, draft.title))?.contents == text.bytes
+    workspace.file(number, names.file_for(number, draft.title))?.contents == contents
   })
 
   number = leftover else next_number(workspace)

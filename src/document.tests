@@ -54,6 +54,12 @@ test "code is only text, and a comment is left out" {
     }
 }
 
+test "a clause ends at the next clause, even a deeper one" {
+  parsed = parse("# T\n## Clause: a\nA\n### Clause: b\nB\n### Notes\nReplaces: 1\nC")
+  expect parsed.clauses.map((label, clause) => "{label}={clause.text}") == ["a=A", "b=B"]
+  expect parsed.targets == [Target { reference: Reference { number: 1 } }]
+}
+
 test "a title can begin with the word Clause" {
   expect parse("# Clause numbering\n## Clause: a\nText").title == "Clause numbering"
 }

@@ -33,6 +33,7 @@ claim never uses files except [
   io.make_folders,
   io.rename_new,
   io.save_new,
+  io.sync_parent,
   file_changes.Snapshot.replace_if_unchanged,
 ]
 

@@ -91,6 +91,28 @@ test "a wrong command line, a missing folder and a damaged register exit with 2"
   })
 }
 
+test "no command runs on a damaged register" with scenarios {
+  with_tool(() => {
+    given_rivals()
+    write_file("decisions/0002-x.md", "# X")
+    remove_file("decisions/0001-mysql.md")
+    edit_file("register.jsonl", "nightly", "weekly")
+    damaged = read_file("decisions/register.jsonl")
+    for command in [
+      "", "list", "show 1", "trace 1.engine", "check", "new A", "add", "propose 3", "accept 3",
+      "reject 3", "renumber 0002-x.md", "restore 1", "dismiss 1",
+    ] {
+      expect run_command(command)
+        == failure(2, "register.jsonl, line 2: it was changed after it was saved")
+    }
+
+    expect read_file("decisions/register.jsonl") == damaged
+    expect ["0001-mysql.md", "0004-a.md", "0004-x.md"].all(
+      name => read_file("decisions/{name}") is none
+    )
+  })
+}
+
 test "a register with no last newline can be added to" with scenarios {
   with_tool(() => {
     given(["new A"])
@@ -104,6 +126,15 @@ test "whatever fails, a record is created once or not at all" with scenarios {
   with_tool(() => {
     if each(true, false) { given(["new A"]) } else { write_file("decisions/README.md", "") }
     check_all_or_nothing("new B", reads: ["list"])
+  })
+}
+
+test "a new that was cut short is finished by the next, whatever its line endings" with scenarios {
+  with_tool(() => {
+    command = "new A --clause 'a=One{each("\n", "\r\n")}Two'"
+    given([command])
+    remove_file("decisions/register.jsonl")
+    expect output(command) == "Created 0001-a.md\n"
   })
 }
 
@@ -400,6 +431,23 @@ test "check finds missing files, duplicate numbers and unregistered files" with 
   })
 }
 
+test "a file that's renamed by hand is missing and a duplicate, and stays in force" with scenarios {
+  with_tool(() => {
+    given(["new A --clause a=A", "propose 1", "accept 1"])
+    before = output("")
+    write_file("decisions/0001-b.md", read_file("decisions/0001-a.md") else "")
+    remove_file("decisions/0001-a.md")
+    expect run_command("") == CommandResult {
+      stdout: before,
+      stderr: """
+        problem: 0001-a.md is missing. Put it back, or run `decisions restore 1`
+        problem: 0001-b.md has the number of 0001-a.md. Run `decisions renumber 0001-b.md`
+
+        """,
+    }
+  })
+}
+
 test "a proposal that needs another review is noted, and passes the check" with scenarios {
   with_tool(() => {
     given_rivals()
@@ -419,6 +467,14 @@ test "add registers hand-written files, whose numbers are then never used again"
     remove_file("decisions/10-b.md")
     given(["reject 10", "propose 9"])
     expect output("new C") == "Created 0011-c.md\n"
+  })
+}
+
+test "whatever fails, add registers all of the files or none" with scenarios {
+  with_tool(() => {
+    given(["new A"])
+    for name in ["2-b.md", "3-c.md"] { write_file("decisions/{name}", "# X") }
+    check_all_or_nothing("add", reads: ["list"])
   })
 }
 

@@ -23,6 +23,11 @@ test "a new file always has the number that it was given" (number: Number, title
   expect number_of(file_for(number, title)) == number
 }
 
+test "so does a renumbered one" (number: Number, rest: Text) {
+  expect number_of(renumbered("7-{rest}.md", number)) == number
+  expect number_of(renumbered("7-03-01-notes.md", 2026)) == 2026
+}
+
 test "a reference names a record or a clause" {
   expect parse_reference("7") == Reference { number: 7 }
   expect parse_reference("0007.Backups") == Reference { number: 7, label: "backups" }

@@ -38,7 +38,12 @@ pub fn change<E>(folder: Path, action: fn(edit Workspace) fails E) -> Workspace 
     none => {}
   }
 
-  if not workspace.journal.unsaved.is_empty() { save(folder, saved, workspace.journal) }
+  if workspace.journal.unsaved.is_empty() {
+    // An earlier run may have done the work, and then failed to make it last.
+    io.sync_parent("{folder}/{register_file}")
+  } else {
+    save(folder, saved, workspace.journal)
+  }
 
   workspace
 }
