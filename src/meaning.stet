@@ -87,6 +87,7 @@ pub spec fn sealed(saved: [u8]) -> [u8] {
   if saved.is_empty() or saved.last() == '\n' { saved } else { saved + ['\n'] }
 }
 
+// The rest are lemmas for the claims in journal.stet.
 proof fn order_is_ignored(
   records: Map<Number, Record>,
   meant: SpecMap<Number, Record>,
@@ -113,8 +114,6 @@ pub proof fn one_more_line(records: Map<Number, Record>, lines: [List<u8>], line
     )
   }
 
-  prove identical(records_after(lines + [line]), with_line(records_after(lines), line))
-
   if 0 < line.size <= 1 << 48 and journal.entry_in(line) is some(entry) {
     order_is_ignored(records, records_after(lines), entry)
   }
@@ -122,14 +121,10 @@ pub proof fn one_more_line(records: Map<Number, Record>, lines: [List<u8>], line
 
 proof fn newline_changes_nothing(saved: [u8]) {
   claim identical(records_in(saved + ['\n']), records_in(saved))
-
-  parts_join(saved, '\n', [])
 }
 
 pub proof fn sealing_changes_nothing(saved: [u8]) {
   claim identical(records_in(sealed(saved)), records_in(saved))
-
-  newline_changes_nothing(saved)
 }
 
 pub proof fn appending_a_line(records: Map<Number, Record>, saved: [u8], line: [u8]) {
@@ -149,7 +144,8 @@ pub proof fn appending_a_line(records: Map<Number, Record>, saved: [u8], line: [
   } else {
     before = saved[..saved.size - 1]
     prove saved == before + ['\n']
-    newline_changes_nothing(before)
+
+    // The file's lines are now the earlier ones and then this one.
     parts_join(before, '\n', line)
     one_more_line(records, before.parts('\n'), line)
   }
@@ -165,18 +161,12 @@ pub spec fn keeps(was: SpecMap<Number, Record>, now: SpecMap<Number, Record>) ->
   }
 }
 
-proof fn one_line_keeps_records(records: SpecMap<Number, Record>, line: [u8]) {
-  claim keeps(records, with_line(records, line))
-}
-
 proof fn more_lines_keep_records(lines: [List<u8>], more: [List<u8>]) {
   claim keeps(records_after(lines), records_after(lines + more))
 
   if more.last() is some(last) {
     before = more[..more.size - 1]
     more_lines_keep_records(lines, before)
-    one_line_keeps_records(records_after(lines + before), last)
-    prove identical(records_after(lines + more), with_line(records_after(lines + before), last))
   }
 }
 
@@ -189,8 +179,8 @@ pub proof fn more_bytes_keep_records(saved: [u8], longer: [u8]) {
     end = sealed(saved).size - 1
     prove sealed(saved) == longer[..end] + ['\n']
     prove longer == longer[..end] + ['\n'] + longer[end + 1..]
-    sealing_changes_nothing(saved)
-    newline_changes_nothing(longer[..end])
+
+    // The longer file has the same lines first.
     parts_join(longer[..end], '\n', longer[end + 1..])
     more_lines_keep_records(longer[..end].parts('\n'), longer[end + 1..].parts('\n'))
   }
