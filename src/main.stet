@@ -160,6 +160,10 @@ fn check(folder: Path) -> u8 {
 }
 
 fn run(folder: Path, command: Command) -> u8 {
+  claim if command is :in_force(_) | :list | :show(_) | :trace(_) | :check {
+    storage.change never called and storage.create_folder never called
+  }
+
   match command {
     :new(title, New { topic, replaces, clauses }) => {
       storage.create_folder(folder)
