@@ -6,6 +6,7 @@ SPEC.md is a brief, so these were decided without the owner.
 - **May an acceptance be dated in the past?** Yes, so that old decisions can be brought in. That changes what is shown for the days since then. It can't be dated in the future, or before a record that it replaces.
 - **What does replacing a whole record mean, if part of it is replaced already?** It replaces the clauses that are still in force when it's proposed.
 - **Who keeps a number, or a clause, that two branches both took?** The one whose lines come first in the merged register. The other is reported, and has to be proposed and accepted again.
+- **Does an acceptance name its targets, or only its text?** Only its text. So if two branches each make their own record 2, and both propose the very same text with `Replaces: 2`, the second branch's acceptance replaces the first branch's 2 after the merge. `check` reports the duplicate number, but not that. Saving the targets in each acceptance would close this, but older builds couldn't read the register.
 - **Is a rejection final?** Yes. To try again, make a new record.
 
 ## Rules that must always hold
@@ -22,7 +23,7 @@ SPEC.md is a brief, so these were decided without the owner.
 - A record is known by its file's name. Renaming it by hand is reported as a missing file and a duplicate number. Two branches that make the same name have made the same record.
 - A hand-written file isn't a record until `add` registers it, but `new` skips its number.
 - A proposal needs a title and at least one clause, each with some text and its own label. Labels are ASCII letters, digits, - and _.
-- A clause ends at the next clause, or the next heading of its own level or above. Code blocks are only text, and an HTML comment that begins a line is left out.
+- A clause ends at the next clause, or the next heading of its own level or above. Code blocks are only text, but an indented line in a list isn't code, and an HTML comment that begins a line is left out.
 - A `Replaces:` line in a list, a heading, bold type or other markup is refused, whatever follows the colon, and so is naming one clause twice, even through its whole record.
 - Case doesn't matter in labels and topics. The default topic is "general".
 - The whole of an accepted file is protected, and not just its clauses. Line endings and a byte-order mark don't count as edits.

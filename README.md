@@ -72,15 +72,35 @@ If two branches both added to register.jsonl, git reports a conflict. Keep the l
 - A record whose target clause was taken is sent back for review.
 
 ## How far it's checked
-**Proved,** of the register's rules and the comparison with the folder:
+### Proved
+**The register's rules** (src/register.stet, src/workspace.stet)
 - A registered number stays with its file, and the next number is above every number in the register and the folder.
+- Creating, proposing, accepting or rejecting a record leaves every other record alone.
 - An accepted or rejected record never changes, and nothing but an acceptance changes what's in force.
 - The register accepts a proposal just when it's given that text's digest, and each target was accepted by that date and hasn't been replaced.
 - Every replaced clause has exactly one immediate successor, in an accepted record, and it hands over on the day of that acceptance.
-- The clauses found for a date are just those accepted by then and not replaced by then.
-- The comparison finds every accepted record whose file is missing or has another text, and every record file that doesn't own its number.
-- The program only creates files, renames them to free names, and adds to the end of the register.
+- The clauses found for a date are just those accepted by then and not replaced by then. Grouping and printing them is only tested.
 
-**Only tested:** reading Markdown and finding its targets, reading the folder, saving and replaying the register, merges, all that's printed, and that the comparison raises no false alarm. The tests compare the commands with a separate model, cut the power during `new`, `accept`, `renumber` and `restore`, and run commands at the same time. On 10,000 records, a command takes about a quarter of a second.
+**Proposing and deciding** (src/proposals.stet, src/changes.stet)
+- `propose` registers the text of the record's own file, with the SHA-256 digest of that text.
+- The proposal replaces just the clauses that its `Replaces:` lines stand for. Each one's successor is the whole record or a clause that it has, as the parser found. Finding those lines, and the clause that each is in, is only tested.
+- `accept` is allowed just when the register's rule above holds for the file as it now reads, the date isn't after today, and no other file has its number or a target's. `propose` and `reject` refuse a duplicate number too.
 
-**Checked at run time:** each line of the register has a checksum, which catches a stray edit but not a forgery. Whole lines that were deleted may go unnoticed, so leave that to version control.
+**From one run to the next** (src/journal.stet, src/storage.stet)
+- Replaying gives just the records that the lines mean, by a separate statement of the rules in src/meaning.stet, and passes over no unreadable line. Reading one line's JSON is only tested.
+- What a command writes to the register replays to the records that it ended with, and a change that succeeds has been written. This rests on the read-back check below.
+- No lines added at the end, by a command or a merge, can give a number to another file, change a decision, or give a clause another successor. That only protects the branch whose lines come first.
+- The program only creates files, renames them to free names, syncs them, and adds to the end of the register. The commands that only read never write.
+
+**The comparison with the folder** (src/findings.stet)
+- It finds every accepted record whose file is missing or has another text, and every record file that doesn't own its number. Only carriage returns and leading byte-order marks are ever left out of a text.
+- What it reports as edited, missing or a duplicate really is, and `check` passes just when nothing but notes was found.
+
+### Checked at run time
+- Each new line of the register is read back before it takes effect. If it differed, the command would stop with nothing saved.
+- Each line has a checksum, which catches a stray edit but not a forgery. A saved proposal isn't checked against its text again. Whole lines that were deleted may go unnoticed, so leave that to version control.
+
+### Only tested
+Reading the command line, Markdown, the folder and the local date; `new`, `add`, `renumber`, `restore` and `dismiss`, beyond the rules above; noticing the steps that a merge cost; the notes on proposals; crashes and locking; and all that's printed.
+
+The tests compare the commands with two separate models. One walks at random through topics, targets inside clauses, edits, deleted and hand-written files, renumbering and merges. Other tests cut the power during `new`, `add`, `accept`, `renumber` and `restore`, run commands at the same time, and merge with real git. On 10,000 records, a command takes about a quarter of a second.
