@@ -611,6 +611,50 @@ test "when two branches take one number, the second is renumbered and accepted a
   })
 }
 
+test "an acceptance doesn't count for the same text with another branch's target" with scenarios {
+  with_tool(() => {
+    in_parallel(
+      [
+        "new Ours --clause a=Ours",
+        "propose 1",
+        "accept 1",
+        "new X --replaces 1 --clause a=X",
+        "propose 2",
+      ],
+      [
+        "new Theirs --clause a=Theirs",
+        "propose 1",
+        "accept 1",
+        "new X --replaces 1 --clause a=X",
+        "propose 2",
+        "accept 2",
+      ],
+      our_files: ["0001-ours.md", "0002-x.md"],
+    )
+    expect run_command("list").stdout == "0001  accepted  Ours\n0002  proposed  X\n"
+    expect run_command("check").stdout.contains("problem: 0002-x.md was accepted")
+  })
+}
+
+test "an acceptance doesn't count once a whole record has come to stand for fewer clauses"
+    with scenarios {
+  with_tool(() => {
+    given_rivals()
+    in_parallel(["accept 2 --on 2020-03-01", "propose 3"], ["accept 3 --on 2020-02-01"])
+    expect run_command("check") == CommandResult {
+      exit_code: 1,
+      stdout: """
+        problem: 0003-sqlite.md was accepted from 2020-02-01 in parallel work, which doesn't count: 0003 is now proposed with other targets. Redo it, or run `decisions dismiss 3`
+        Found 1 problem.
+
+        """,
+    }
+
+    expect not run_command("").stdout.contains("SQLite")
+    given(["accept 3", "check"])
+  })
+}
+
 // A slow model of SPEC.md, which shares no code with the program. There are four records, and each
 // has the clauses a and b.
 type RecordNumber = Int where 1 <= it <= 4
