@@ -2,9 +2,10 @@
 import time { Date }
 import ./document { Mistake }
 import ./journal { Acceptance, Action, Entry, Rejection }
+import ./meaning { counts }
 import ./names { Label, Number, Reference, padded }
 import ./proposals
-import ./register { Proposal, Refusal, Stage, is_accepted_by, is_replaced }
+import ./register { Proposal, Refusal, Register, Stage, is_accepted_by, is_replaced }
 import ./views { replacements }
 import ./workspace { File, Workspace }
 
@@ -155,11 +156,30 @@ spec fn can_accept(workspace: Workspace, number: Number, from: Date, today: Date
     }
 }
 
+// Whatever register a line with this action is merged into, it accepts what was reviewed or
+// nothing.
+spec fn accepts_just(action: Action, reviewed: Proposal) -> Bool {
+  every merged: Register, line: Entry {
+    if line.action == action and counts(SpecMap.of(merged.records), line) {
+      merged.records.get(line.number)?.stage is some(:proposed(proposal))
+        and proposal.digest == reviewed.digest
+        and proposal.replaces == reviewed.replaces
+    }
+  }
+}
+
 pub fn accept(edit workspace: Workspace, number: Number, from: Date, today: Date) -> Text {
   claim succeeds == can_accept(old workspace, number, from, today)
   claim if succeeds {
     (old workspace).journal.register.records[number].stage is :proposed(proposal)
       and workspace.journal.register.records.get(number)?.stage == Stage.accepted(proposal, from)
+  }
+
+  claim before add_entry(_, _, action, _) {
+    if can_accept(old workspace, number, from, today) {
+      (old workspace).journal.register.records[number].stage is :proposed(reviewed)
+        and accepts_just(action, reviewed)
+    }
   }
 
   if from > today { fail Refused { message: "{from} is in the future" } }
