@@ -187,7 +187,8 @@ pub fn accept(edit workspace: Workspace, number: Number, from: Date, today: Date
     copy workspace.journal.register.open_record(number).stage else fail Refusal.not_proposed(number)
   for target, _ in proposal.replaces { refuse_duplicates(workspace, target.number) }
   digest = proposals.digest(current_file(workspace, number).contents)
-  add_entry(edit workspace, number, :accepted(Acceptance { digest, from }), today) catch e {
+  acceptance = Acceptance { digest, from, replaces: proposal.replaces }
+  add_entry(edit workspace, number, :accepted(acceptance), today) catch e {
     fail match e {
       :already_replaced(_, _) => Refused {
         message: "{padded(number)} is sent back for review, since {e}. Revise it and propose it again",

@@ -4,11 +4,14 @@
 import json { Json, RawJson }
 import time { Date }
 import ./meaning { agree, counts, records_after, records_in, sealed, with_entry }
-import ./names { Number }
+import ./names { ClauseId, Number }
 import ./proposals
-import ./register { Proposal, Refusal, Register, keeps_records }
+import ./register { Proposal, Refusal, Register, Replacement, keeps_records }
 
-pub data Acceptance { digest: Text, from: Date }
+// It names both the text and the targets that were reviewed, since one text can stand for other
+// clauses on another branch. Lines that early builds saved have no `replaces`.
+pub data Acceptance { digest: Text, from: Date, replaces: Map<ClauseId, Replacement>? = none }
+
 pub data Rejection { reason: Text? = none }
 
 pub type Action =
@@ -121,7 +124,8 @@ fn apply(edit register: Register, entry: Entry) {
   match entry.action {
     :created => register.create(number, entry.file)
     :proposed(proposal) => register.propose(number, proposal)
-    :accepted(acceptance) => register.accept(number, acceptance.digest, acceptance.from)
+    :accepted(acceptance) =>
+      register.accept(number, acceptance.digest, acceptance.from, acceptance.replaces)
     :rejected(_) => register.reject(number)
     :dismissed => _ = register.record(number)
   }

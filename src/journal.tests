@@ -29,6 +29,18 @@ test "what's saved is read back, whatever a checkout does to its line endings" {
   expect replay(saved).history.size == 6 and replay(saved).clashes.is_empty()
 }
 
+test "lines that early builds saved, which say less about their targets, still count" {
+  lines = [
+    `{"entry":{"date":"2027-01-06","number":1,"file":"1.md","action":{"type":"created"}},"checksum":"8fc6160ed915d3a9"}`,
+    `{"entry":{"date":"2027-01-06","number":2,"file":"2.md","action":{"type":"created"}},"checksum":"2e16b44f4d057cb9"}`,
+    `{"entry":{"date":"2027-01-06","number":1,"file":"1.md","action":{"type":"proposed","title":"A","text":"# A\n## Clause: a\nA\n","digest":"681552e1ba377059207acc3f508cc1b6e0336914c50bec3292fe90f91a13df22","clauses":{"a":{"topic":"general","text":"A"}},"replaces":{}}},"checksum":"337214d703077874"}`,
+    `{"entry":{"date":"2027-01-06","number":1,"file":"1.md","action":{"type":"accepted","digest":"681552e1ba377059207acc3f508cc1b6e0336914c50bec3292fe90f91a13df22","from":"1970-01-01"}},"checksum":"8e7617ca6c75776e"}`,
+    `{"entry":{"date":"2027-01-06","number":2,"file":"2.md","action":{"type":"proposed","title":"B","text":"# B\nReplaces: 1\n## Clause: a\nB\n","digest":"e9fb1158ab343c38a87bdf001f02c9234843fe9605db4167ad15fa192aea2fb4","clauses":{"a":{"topic":"general","text":"B"}},"replaces":{"0001.a":{"file":"1.md"}}}},"checksum":"3de01fc13f60bfba"}`,
+    `{"entry":{"date":"2027-01-06","number":2,"file":"2.md","action":{"type":"accepted","digest":"e9fb1158ab343c38a87bdf001f02c9234843fe9605db4167ad15fa192aea2fb4","from":"1970-01-01"}},"checksum":"a2b7b17d1a185950"}`,
+  ]
+  expect in_force(lines.join("\n")) == ["0002.a"]
+}
+
 test "any entry reads back as it was" (date: Date, number: Number, action: Action) {
   entry = Entry { date, number, file: "{number}.md", action }
   expect decode(encode(entry)) == entry

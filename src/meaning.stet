@@ -17,6 +17,7 @@ pub spec fn counts(records: SpecMap<Number, Record>, entry: Entry) -> Bool {
       }
     :accepted(acceptance) => record.stage is :proposed(proposal)
       and proposal.digest == acceptance.digest
+      and (acceptance.replaces is none or acceptance.replaces == proposal.replaces)
       and every target, _ in proposal.replaces {
         accepted_on(records, target) is some(since)
           and since <= acceptance.from

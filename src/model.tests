@@ -49,7 +49,12 @@ pub data Record {
 
 pub fn Record.is_open(self) -> Bool { @accepted_on is none and not @is_rejected }
 
-type Deed = created | proposed(Page, List<Takeover>) | accepted(Page, Int) | rejected | dismissed
+type Deed =
+  | created
+  | proposed(Page, List<Takeover>)
+  | accepted(Page, List<Takeover>, Int)
+  | rejected
+  | dismissed
 
 data Event { file: Text, deed: Deed }
 
@@ -117,8 +122,9 @@ fn Model.allows(self, file: Str, deed: Deed) -> Bool {
     :created => false
     :proposed(_, takeovers) =>
       record.is_open() and takeovers.all(takeover => @can_replace(takeover, last_day))
-    :accepted(page, day) => record.is_open()
+    :accepted(page, takeovers, day) => record.is_open()
       and record.page == page
+      and record.takeovers == takeovers
       and not @is_sent_back(record)
       and record.takeovers.all(takeover => @can_replace(takeover, day))
     :rejected => record.is_open()
@@ -131,7 +137,7 @@ fn Model.attempt(edit self, file: Str, deed: Deed) -> Bool {
   edit record = @records.get_or_insert(number_in(file), Record { file })
   match deed {
     :proposed(page, takeovers) => record = Record { file, page, takeovers }
-    :accepted(_, day) => record.accepted_on = day
+    :accepted(_, _, day) => record.accepted_on = day
     :rejected => record.is_rejected = true
     :created | :dismissed => {}
   }
@@ -177,7 +183,7 @@ pub fn Model.accept(edit self, number: Int, day: Int) -> Bool {
     return false
   }
 
-  @attempt(file, :accepted(page, day))
+  @attempt(file, :accepted(page, takeovers, day))
 }
 
 pub fn Model.reject(edit self, number: Int) -> Bool {
@@ -296,7 +302,7 @@ pub fn Model.findings(self) -> List<Text> {
     match deed {
       :created => {}  // The file is reported as a duplicate.
       :proposed(_, _) => lines.push("problem: {file} was proposed")
-      :accepted(_, _) => lines.push("problem: {file} was accepted")
+      :accepted(_, _, _) => lines.push("problem: {file} was accepted")
       :rejected => lines.push("problem: {file} was rejected")
       :dismissed => lines.push("problem: {file} was dismissed")
     }

@@ -35,6 +35,7 @@ pub type Refusal =
   | already_decided(Number)
   | not_proposed(Number)
   | text_changed(Number)
+  | targets_changed(Number)
   | not_accepted(Number)
   | other_record(Number, file: Text)
   | unknown_clause(ClauseId)
@@ -49,6 +50,7 @@ pub Refusal is Shown {
       :already_decided(number) => "{padded(number)} has been decided, and that's final"
       :not_proposed(number) => "{padded(number)} hasn't been proposed"
       :text_changed(number) => "{padded(number)} isn't the text that was proposed"
+      :targets_changed(number) => "{padded(number)} is now proposed with other targets"
       :not_accepted(number) => "{padded(number)} isn't an accepted record"
       :other_record(number, file) => "the number {padded(number)} doesn't belong to {file}"
       :unknown_clause(id) => "there's no clause {id}"
@@ -192,12 +194,20 @@ pub fn Register.lost_target(self, proposal: Proposal) -> ClauseId? {
   none
 }
 
-// `digest` identifies the text that the reviewers agreed to.
-pub fn Register.accept(edit self, number: Number, digest: Str, date: Date) {
+// `digest` identifies the text that the reviewers agreed to, and `replaces` has its targets, if
+// they're known.
+pub fn Register.accept(
+  edit self,
+  number: Number,
+  digest: Str,
+  date: Date,
+  replaces: Map<ClauseId, Replacement>? = none,
+) {
   claim succeeds
     == ((old @records).get(number) is some(record)
       and record.stage is :proposed(proposal)
       and proposal.digest == digest
+      and (replaces is none or replaces == proposal.replaces)
       and every target, _ in proposal.replaces {
         is_accepted_by(old @records, target, date) and not is_replaced(old @records, target)
       })
@@ -213,6 +223,10 @@ pub fn Register.accept(edit self, number: Number, digest: Str, date: Date) {
   record = copy @open_record(number)
   :proposed(proposal) = record.stage else fail Refusal.not_proposed(number)
   if proposal.digest != digest { fail Refusal.text_changed(number) }
+  if replaces is some(reviewed) and reviewed != proposal.replaces {
+    fail Refusal.targets_changed(number)
+  }
+
   if @lost_target(proposal) is some(target) {
     fail Refusal.already_replaced(target, @successors[target])
   }
