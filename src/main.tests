@@ -655,6 +655,28 @@ test "an acceptance doesn't count once a whole record has come to stand for fewe
   })
 }
 
+test "a proposal doesn't count if its target was accepted with another text on its branch"
+    with scenarios {
+  with_tool(() => {
+    in_parallel(
+      ["new Logs --clause 'a=Keep them.'", "propose 1", "accept 1"],
+      [
+        "new Logs --clause 'a=Use syslog.'",
+        "propose 1",
+        "accept 1",
+        "new Journal --replaces 1 --clause 'a=Use journald.'",
+        "propose 2",
+        "accept 2",
+      ],
+      our_files: ["0001-logs.md"],
+    )
+    expect run_command("list").stdout == "0001  accepted  Logs\n0002  draft     Journal\n"
+    expect run_command("check").stdout.contains(
+      "problem: 0002-journal.md was proposed in parallel work, which doesn't count: 0001 was accepted with another text."
+    )
+  })
+}
+
 // A slow model of SPEC.md, which shares no code with the program. There are four records, and each
 // has the clauses a and b.
 type RecordNumber = Int where 1 <= it <= 4
