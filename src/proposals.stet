@@ -2,6 +2,8 @@
 import codec
 import sha256
 import ./document { Mistake, Target }
+import ./journal { Entry }
+import ./meaning { counts }
 import ./names { ClauseId, Reference, padded }
 import ./register { Proposal, Refusal, Register, Replacement, is_replaced }
 
@@ -140,4 +142,23 @@ fn resolve(register: Register, reference: Reference) -> List<ClauseId> {
   }
 
   ids
+}
+
+// Whatever register a proposal's line is merged into, it only counts if each target is still the
+// accepted text that its author saw.
+pub proof fn merging_keeps_targets(
+  register: Register,
+  contents: [u8],
+  merged: Register,
+  line: Entry,
+) {
+  claim if prepare(register, contents) returns proposal
+      and line.action == :proposed(proposal)
+      and counts(SpecMap.of(merged.records), line) {
+    every id, _ in proposal.replaces {
+      register.records.get(id.number)?.stage is some(:accepted(seen, _))
+        and merged.records.get(id.number)?.stage is some(:accepted(found, _))
+        and found.digest == seen.digest
+    }
+  }
 }
