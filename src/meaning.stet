@@ -14,6 +14,8 @@ pub spec fn counts(records: SpecMap<Number, Record>, entry: Entry) -> Bool {
       and every target, replacement in proposal.replaces {
         records.get(target.number)?.file == replacement.file
           and accepted_on(records, target) is not none
+          and records.get(target.number)?.stage is some(:accepted(accepted, _))
+          and (replacement.digest is none or replacement.digest == accepted.digest)
       }
     :accepted(acceptance) => record.stage is :proposed(proposal)
       and proposal.digest == acceptance.digest

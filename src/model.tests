@@ -37,7 +37,7 @@ fn name_of(number: Int, label: Text?) -> Text {
   if label is some(name) { "{padded(number)}.{name}" } else { padded(number) }
 }
 
-data Takeover { number: Int, file: Text, label: Text, by: Text? }
+data Takeover { number: Int, file: Text, page: Page?, label: Text, by: Text? }
 
 pub data Record {
   file: Text,
@@ -110,6 +110,7 @@ fn Model.is_sent_back(self, record: Record) -> Bool {
 
 fn Model.can_replace(self, takeover: Takeover, day: Int) -> Bool {
   @is_registered(takeover.file)
+    and @records[takeover.number].page == takeover.page
     and @records[takeover.number].accepted_on is some(since)
     and since <= day
 }
@@ -169,7 +170,14 @@ pub fn Model.propose(edit self, number: Int) -> Bool {
         return false
       }
 
-      takeovers.push(Takeover { number: other, file: @records[other].file, label: name, by })
+      earlier = @records[other]
+      takeovers.push(Takeover {
+        number: other,
+        file: earlier.file,
+        page: earlier.page,
+        label: name,
+        by,
+      })
     }
   }
 

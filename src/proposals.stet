@@ -32,6 +32,8 @@ spec fn has_just(
         replaces.get(id) is some(replacement)
           and replacement.by == target.by
           and replacement.file == register.records[id.number].file
+          and register.records[id.number].stage is :accepted(accepted, _)
+          and replacement.digest == accepted.digest
       }
     }
   })
@@ -99,7 +101,8 @@ fn resolve_all(register: Register, targets: [Target]) -> Map<ClauseId, Replaceme
       fail Mistake { message: "it replaces {id} twice" }
     }
 
-    put_all(edit replaces, ids, Replacement { file, by: target.by })
+    accepted = register.accepted_proposal(target.reference.number)
+    put_all(edit replaces, ids, Replacement { file, digest: accepted.digest, by: target.by })
   }
 
   replaces
@@ -135,8 +138,9 @@ fn resolve(register: Register, reference: Reference) -> List<ClauseId> {
     return [id]
   }
 
-  :accepted(proposal, _) = register.record(number).stage else fail Refusal.not_accepted(number)
-  ids = proposal.clause_ids(number).filter(id => not register.successors.has(id))
+  ids = register.accepted_proposal(number)
+    .clause_ids(number)
+    .filter(id => not register.successors.has(id))
   if ids.is_empty() {
     fail Mistake { message: "every clause of {padded(number)} is replaced already" }
   }

@@ -10,9 +10,11 @@ fn accept(edit register: Register, text: Str) {
 
 fn replacing(list: Str) -> Text { "# New\nReplaces: {list}\n## Clause: c\nC" }
 
+const two_clauses = "# Old\n## Clause: a\nA\n## Clause: b\nB"
+
 fn with_two_clauses() -> Register {
   var register = Register.new()
-  accept(edit register, "# Old\n## Clause: a\nA\n## Clause: b\nB")
+  accept(edit register, two_clauses)
   register
 }
 
@@ -50,8 +52,9 @@ test "a target has to be accepted" {
 
 test "each target's successor is the clause that names it, or else the whole record" {
   text = "# New\nReplaces: 1.b\n## Clause: c\nC\n## Clause: d\nReplaces: 1.a\nD"
+  whole = Replacement { file: "1.md", digest: digest(two_clauses) }
   expect prepare(with_two_clauses(), text).replaces == Map.of_pairs([
-    (ClauseId { number: 1, label: "a" }, Replacement { file: "1.md", by: "d" }),
-    (ClauseId { number: 1, label: "b" }, Replacement { file: "1.md" }),
+    (ClauseId { number: 1, label: "a" }, Replacement { ..whole, by: "d" }),
+    (ClauseId { number: 1, label: "b" }, whole),
   ])
 }

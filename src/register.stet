@@ -5,9 +5,10 @@ import ./names { ClauseId, Label, Number, Reference, padded }
 pub data Clause { topic: Text, text: Text }
 
 // How a proposal replaces one clause. `by` is the label of the clause that takes its place, or none
-// if the record as a whole does. `file` is the file of the clause that's replaced, since its number
-// alone can come to mean another record when two branches are merged.
-pub data Replacement { file: Text, by: Label? = none }
+// if the record as a whole does. `file` and `digest` identify the accepted text that has the
+// clause, since its number alone can come to mean another when two branches are merged. Lines that
+// early builds saved have no `digest`.
+pub data Replacement { file: Text, digest: Text? = none, by: Label? = none }
 
 // What was put up for review. `text` is the whole file, and `digest` identifies that text.
 pub data Proposal {
@@ -38,6 +39,7 @@ pub type Refusal =
   | targets_changed(Number)
   | not_accepted(Number)
   | other_record(Number, file: Text)
+  | other_text(Number)
   | unknown_clause(ClauseId)
   | already_replaced(ClauseId, Successor)
   | dated_before(ClauseId, Date)
@@ -53,6 +55,7 @@ pub Refusal is Shown {
       :targets_changed(number) => "{padded(number)} is now proposed with other targets"
       :not_accepted(number) => "{padded(number)} isn't an accepted record"
       :other_record(number, file) => "the number {padded(number)} doesn't belong to {file}"
+      :other_text(number) => "{padded(number)} was accepted with another text"
       :unknown_clause(id) => "there's no clause {id}"
       :already_replaced(id, successor) => "{id} was replaced by {successor}"
       :dated_before(id, date) => "it can't replace {id} before that was accepted, on {date}"
@@ -160,6 +163,7 @@ pub fn Register.propose(edit self, number: Number, proposal: Proposal) {
         (old @records).get(target.number) is some(earlier)
           and earlier.file == replacement.file
           and earlier.stage is :accepted(accepted, _)
+          and (replacement.digest is none or replacement.digest == accepted.digest)
           and accepted.clauses.has(target.label)
       })
 
@@ -172,6 +176,10 @@ pub fn Register.propose(edit self, number: Number, proposal: Proposal) {
   for target, replacement in proposal.replaces {
     if @record(target.number).file != replacement.file {
       fail Refusal.other_record(target.number, replacement.file)
+    }
+
+    if replacement.digest is some(seen) and seen != @accepted_proposal(target.number).digest {
+      fail Refusal.other_text(target.number)
     }
 
     _ = @acceptance_date(target)
@@ -284,10 +292,14 @@ pub fn Register.open_record(self, number: Number) -> read Record {
   record
 }
 
+pub fn Register.accepted_proposal(self, number: Number) -> read Proposal {
+  :accepted(proposal, _) = @record(number).stage else fail Refusal.not_accepted(number)
+  proposal
+}
+
 // Looks up a clause of an accepted record.
 pub fn Register.clause(self, id: ClauseId) -> read Clause {
-  :accepted(proposal, _) = @record(id.number).stage else fail Refusal.not_accepted(id.number)
-  proposal.clauses.get(id.label) else fail Refusal.unknown_clause(id)
+  @accepted_proposal(id.number).clauses.get(id.label) else fail Refusal.unknown_clause(id)
 }
 
 pub fn Register.acceptance_date(self, id: ClauseId) -> Date {
