@@ -677,6 +677,20 @@ test "a proposal doesn't count if its target was accepted with another text on i
   })
 }
 
+test "two branches' records don't become one because their titles aren't in ASCII" with scenarios {
+  with_tool(() => {
+    (ours, theirs) = each(("Хранить заказы", "Писать логи"), ("Use C++", "Use C#"))
+    our_file = names.file_for(1, ours)
+    in_parallel(
+      ["new '{ours}' --clause a=Ours", "propose 1"],
+      ["new '{theirs}' --clause a=Theirs", "propose 1"],
+      our_files: [our_file],
+    )
+    expect run_command("list").stdout == "0001  proposed  {ours}\n"
+    expect run_command("check").stdout.contains("has the number of {our_file}")
+  })
+}
+
 // A slow model of SPEC.md, which shares no code with the program. There are four records, and each
 // has the clauses a and b.
 type RecordNumber = Int where 1 <= it <= 4
