@@ -39,3 +39,26 @@ test "a renumbered file keeps the rest of its name" {
   expect renumbered("7-Use_it-now.md", 12) == "0012-Use_it-now.md"
   expect renumbered("7.md", 12) == "0012-decision.md"
 }
+
+table Word   | text: Str {
+  plain      | "use"
+  letter     | "C"
+  plus       | "C++"
+  sharp      | "C#"
+  number     | "2"
+  less       | "<2"
+  percent    | "2%"
+  russian    | "заказы"
+  greek      | "αρχεία"
+  japanese   | "決定"
+  half_latin | "Cø"
+  emoji      | "👍"
+  long       | "internationalization-and-localization-of-every-message-we-ever-print"
+}
+
+fn file_for_words(words: [Word]) -> Text { file_for(7, words.map(word => word.text).join(" ")) }
+
+test "titles that differ in a word get different files" (before: List<Word>, after: List<Word>) {
+  files = Word.all.map(word => file_for_words(before + [word] + after))
+  expect Set.of(files + [file_for_words(before + after)]).size == files.size + 1
+}
