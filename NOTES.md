@@ -21,6 +21,7 @@ SPEC.md is a brief, so these were decided without the owner.
 ## Other rules that a user would notice
 - A record's file is NUMBER.md or NUMBER-anything.md, directly in the folder. Other files are ignored, as are number 0 and names that begin with a date, such as 2026-03-01-notes.md.
 - A record is known by its file's name. Renaming it by hand is reported as a missing file and a duplicate number. Two branches that make the same name have made the same record.
+- `new` names the file for its title, in ASCII. If that loses more than case, accents and punctuation, the name ends with a digest of the title, as in 0007-use-c-529aeaee.md for "Use C++".
 - A hand-written file isn't a record until `add` registers it, but `new` skips its number.
 - A proposal needs a title and at least one clause, each with some text and its own label. Labels are ASCII letters, digits, - and _.
 - A clause ends at the next clause, or the next heading of its own level or above. Code blocks are only text, but an indented line in a list isn't code, and an HTML comment that begins a line is left out.

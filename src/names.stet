@@ -1,4 +1,6 @@
 // How records and clauses are named, both in the folder and in what people type.
+import codec
+import sha256
 import unicode
 
 pub type Number = Int where it >= 1
@@ -70,10 +72,21 @@ fn has_digits(text: Str, count: Int) -> Bool {
 // Well below the 255 bytes that file systems allow in a name.
 const max_slug_bytes = 60
 
-// Names a file for its title. The name is ASCII, so that every system spells it the same way.
+const punctuation = ascii_set(" .,:;!?'\"()/_-")
+
+// Whether a title means the same once this is dropped from it, as an accent is.
+fn is_ornament(character: Char) -> Bool {
+  character is '\u{300}'..='\u{36f}'
+    or (u8.of(Int(character)) is some(byte) and punctuation.has(byte))
+}
+
+// Names a file for its title. The name is ASCII, so that every system spells it the same way. Two
+// branches that make one name have made one record, so a name that can't hold all of its title ends
+// with a digest of it.
 pub fn file_for(number: Number, title: Str) -> Text {
+  decomposed = unicode.nfkd(title)
   var slug = ""
-  for byte in unicode.nfkd(title).bytes {
+  for byte in decomposed.bytes {
     if byte.is_letter() or byte.is_digit() {
       slug.push(byte.lower_ascii())
     } else if byte < 0x80 and not slug.ends_with("-") {
@@ -82,7 +95,10 @@ pub fn file_for(number: Number, title: Str) -> Text {
   }
 
   words = slug.first_bytes(max_slug_bytes).trim_chars("-")
-  file_with_slug(number, if words.is_empty() { "decision" } else { words })
+  is_whole = slug.size <= max_slug_bytes
+    and decomposed.char_list().all(c => c is 'a'..='z' | 'A'..='Z' | '0'..='9' or is_ornament(c))
+  ending = if is_whole { "" } else { "-{codec.hex(sha256.sha256(decomposed)).first_bytes(8)}" }
+  file_with_slug(number, "{if words.is_empty() { "decision" } else { words }}{ending}")
 }
 
 fn file_with_slug(number: Number, slug: Str) -> Text {

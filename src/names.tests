@@ -14,8 +14,8 @@ test "other files aren't records" {
 test "a file is named for its title" {
   expect file_for(7, "Use Postgres, not MySQL!") == "0007-use-postgres-not-mysql.md"
   expect file_for(7, "../Café menu") == "0007-cafe-menu.md"
-  expect file_for(7, "決定") == "0007-decision.md"
-  expect file_for(7, "x".repeat(300)) == "0007-{"x".repeat(60)}.md"
+  expect file_for(7, "決定") == "0007-decision-df3535a6.md"
+  expect file_for(7, "x".repeat(300)) == "0007-{"x".repeat(60)}-0d4e2ca9.md"
   expect file_for(2026, "24/07 support") == "2026-decision-24-07-support.md"
 }
 
