@@ -75,6 +75,13 @@ test "a deleted record's number isn't used again, and nor is an unregistered fil
   })
 }
 
+test "a dated note doesn't use up the numbers as far as its year" with scenarios {
+  with_tool(() => {
+    write_file("decisions/{each("2026-03-01_notes.md", "2026-03-01 Standup.md")}", "# Notes")
+    expect run_command("new A") == CommandResult { stdout: "Created 0001-a.md\n" }
+  })
+}
+
 test "a wrong command line, a missing folder and a damaged register exit with 2" with scenarios {
   with_tool(() => {
     for wrong in ["new", "new ' '", "new A --clause 'a b=c'", "new A --replaces x", "frobnicate"] {
