@@ -11,6 +11,22 @@ test "other files aren't records" {
   expect number_of(file) is none
 }
 
+type Year = Int where 1000 <= it <= 9999
+type Month = Int where 1 <= it <= 12
+type Day = Int where 1 <= it <= 31
+
+test "no name that begins with a date is a record's" (
+  year: Year,
+  month: Month,
+  day: Day,
+  rest: Text,
+) {
+  width = each(1, 2)
+  after = each("", "-", "_", " ", ".", "T", "th", "—")
+  if after.is_empty() and rest.get(0) is some('0'..='9') { return }  // That's another day, or none.
+  expect number_of("{year}-{month.zero_pad(width)}-{day.zero_pad(width)}{after}{rest}.md") is none
+}
+
 test "a file is named for its title" {
   expect file_for(7, "Use Postgres, not MySQL!") == "0007-use-postgres-not-mysql.md"
   expect file_for(7, "../Café menu") == "0007-cafe-menu.md"
