@@ -19,7 +19,7 @@ SPEC.md is a brief, so these were decided without the owner.
 7. A crash, or two people running the command at once, loses nothing that was saved.
 
 ## Other rules that a user would notice
-- A record's file is NUMBER.md or NUMBER-anything.md, directly in the folder. Other files are ignored, as are number 0 and names that begin with a date, such as 2026-03-01-notes.md.
+- A record's file is NUMBER.md or NUMBER-anything.md, directly in the folder. Other files are ignored, as are number 0 and unregistered names that begin like a date, such as 2026-03-01-notes.md or 2026-3-1_notes.md.
 - A record is known by its file's name. Renaming it by hand is reported as a missing file and a duplicate number. Two branches that make the same name have made the same record.
 - `new` names the file for its title, in ASCII. If that loses more than case, accents and punctuation, the name ends with a digest of the title, as in 0007-use-c-529aeaee.md for "Use C++".
 - A hand-written file isn't a record until `add` registers it, but `new` skips its number.

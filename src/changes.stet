@@ -66,7 +66,8 @@ pub fn add(edit workspace: Workspace, today: Date) -> Text {
 // Gives the next number to a file that has a duplicate one. A registered record never moves.
 pub fn renumber(edit workspace: Workspace, path: Str, today: Date) -> Text {
   name = path.cut_last('/').1 else path
-  taken = names.number_of(name) else fail Refused { message: "{name} isn't the name of a record" }
+  taken = workspace.number_of(name)
+    else fail Refused { message: "{name} isn't the name of a record" }
   if workspace.journal.register.records.get(taken)?.file == name {
     fail Refused { message: "{padded(taken)} belongs to {name}, and stays with it" }
   }

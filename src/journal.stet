@@ -167,7 +167,7 @@ fn decode(text: [u8]) -> Entry {
 
   entry = json.decode_saved<Entry>(saved.entry.text()) catch e { fail BadLine { message: "{e}" } }
 
-  if names.number_of(entry.file) != entry.number {
+  if names.leading_number(entry.file) != entry.number {
     fail BadLine { message: "its file doesn't have its number" }
   }
 

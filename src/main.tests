@@ -82,6 +82,18 @@ test "a dated note doesn't use up the numbers as far as its year" with scenarios
   })
 }
 
+test "a registered file is a record, even if its name looks like a date" with scenarios {
+  with_tool(() => {
+    write_file(
+      "decisions/register.jsonl",
+      `{"entry":{"date":"2026-01-01","number":1024,"file":"1024-10-20x-faster.md","action":{"type":"created"}},"checksum":"28846af0d1c18094"}`,
+    )
+    write_file("decisions/1024-10-20x-faster.md", "# Faster\n## Clause: a\nA")
+    given(["check", "propose 1024"])
+    expect output("new '10-20x faster'") == "Created 1025-decision-10-20x-faster.md\n"
+  })
+}
+
 test "a wrong command line, a missing folder and a damaged register exit with 2" with scenarios {
   with_tool(() => {
     for wrong in ["new", "new ' '", "new A --clause 'a b=c'", "new A --replaces x", "frobnicate"] {

@@ -55,19 +55,28 @@ pub fn parse_reference(text: Str) -> Reference? {
 // Returns none for a file that isn't a record. That includes dated notes such as
 // 2026-03-01-meeting.md, which would otherwise use up every number as far as their year.
 pub fn number_of(file: Str) -> Number? {
+  if starts_with_date(file) { none } else { leading_number(file) }
+}
+
+// The number in a registered file's name. That's a record even if it looks like a dated note.
+pub fn leading_number(file: Str) -> Number? {
   stem = try file.strip_suffix(".md")
-  if starts_with_date(stem) { return none }
   parse_number(stem.cut('-').0)
 }
 
+const decimal_digits = ascii_set("0123456789")
+
 fn starts_with_date(name: Str) -> Bool {
   [year, month, day, ..] = name.split('-').list() else return false
-  has_digits(year, 4) and not year.starts_with("0") and has_digits(month, 2) and has_digits(day, 2)
+  year.size == 4
+    and leading_digits(year) == 4
+    and not year.starts_with("0")
+    and 1 <= month.size <= 2
+    and leading_digits(month) == month.size
+    and 1 <= leading_digits(day) <= 2
 }
 
-fn has_digits(text: Str, count: Int) -> Bool {
-  text.size == count and text.bytes.all(byte => byte.is_digit())
-}
+fn leading_digits(text: Str) -> Int { text.skip(0, decimal_digits) }
 
 // Well below the 255 bytes that file systems allow in a name.
 const max_slug_bytes = 60

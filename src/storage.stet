@@ -3,7 +3,6 @@ import file_changes { Snapshot }
 import io
 import ./journal { Journal }
 import ./meaning { agree, records_in, sealed }
-import ./names
 import ./workspace { Workspace }
 
 pub const register_file = "register.jsonl"
@@ -75,7 +74,7 @@ fn extended(saved: Snapshot, lines: Str) -> List<u8> {
 fn load(folder: Path, saved: Snapshot) -> Workspace {
   var workspace = Workspace(journal.replay(saved.bytes else []))
   for name in io.list_names(folder) {
-    number = names.number_of(name) else continue
+    number = workspace.number_of(name) else continue
     workspace.add_file(number, name, io.read("{folder}/{name}"))
   }
 

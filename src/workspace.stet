@@ -19,6 +19,12 @@ pub type Workspace {
 
 pub fn Workspace.new(take journal: Journal) -> Workspace { Workspace { journal } }
 
+// Returns none for a file that isn't a record.
+pub fn Workspace.number_of(self, name: Str) -> Number? {
+  number = try names.leading_number(name)
+  if @journal.register.records.get(number)?.file == name { number } else { names.number_of(name) }
+}
+
 pub fn Workspace.add_file(edit self, number: Number, name: Str, contents: [u8]) {
   @files.get_or_insert(number, []).push(File { name, contents: document.normalize(contents) })
 }
