@@ -145,3 +145,17 @@ test "prose may use the word replaces" {
   )
   expect parse("# T\n## Clause: a\n{line}").clauses["a"].text == line
 }
+
+test "a clause or a topic in markup isn't passed over as prose" {
+  heading =
+    each("## **Clause: b**", "## 2. Clause: b", "##Clause: b", "## Clause-b", "**Clause:** b")
+  expect mistake_in("# T\n## Clause: a\nA\n{heading}\nB")
+    == "line 4: write \"## Clause: LABEL\", with a label of letters, digits, - and _"
+  expect mistake_in("# T\n**Topic:** storage\n## Clause: a\nA")
+    == "line 2: write \"Topic:\" at the start of its line, with no markup"
+}
+
+test "a colon inside the markup doesn't hide a target" {
+  line = each(`<span style="color:red">Replaces:</span> 1`, "[Replaces](https://wiki/adr): 1")
+  expect mistake_in("# T\n{line}\n## Clause: a\nx").ends_with("with no markup")
+}
