@@ -159,3 +159,45 @@ test "a colon inside the markup doesn't hide a target" {
   line = each(`<span style="color:red">Replaces:</span> 1`, "[Replaces](https://wiki/adr): 1")
   expect mistake_in("# T\n{line}\n## Clause: a\nx").ends_with("with no markup")
 }
+
+table Markup    | before: Str                | after: Str {
+  bullet        | "- "                       | ""
+  number        | "12. "                     | ""
+  letter        | "a) "                      | ""
+  roman         | "iv. "                     | ""
+  task          | "- [x] "                   | ""
+  quote         | "> "                       | ""
+  cell          | "| "                       | ""
+  heading       | "## "                      | ""
+  tight_heading | "##"                       | ""
+  emoji         | "📌 "                      | ""
+  hard_space    | "\u{a0}"                   | "\u{a0}"
+  entity        | "&nbsp;"                   | ""
+  bold          | "**"                       | "**"
+  code          | "`"                        | "`"
+  tag           | "<b>"                      | "</b>"
+  style         | `<span style="color:red">` | "</span>"
+  link          | "["                        | "](https://wiki/adr)"
+}
+
+type Layers = List<Markup> where it.size <= 3
+
+fn with_line(line: Str) -> Text { "# T\n## Clause: a\nA\n{line}\nB" }
+
+test "in any markup, a field means what it does without, or is refused" (layers: Layers) {
+  (prefix, name, value) = each(("## ", "Clause", "b"), ("", "Topic", "cats"), ("", "Replaces", "1"))
+  colon = each(":", "")  // It's inside the markup, or else after it.
+  var marked = "{name}{colon}"
+  for layer in layers { marked = "{layer.before}{marked}{layer.after}" }
+
+  plain = parse(with_line("{prefix}{name}: {value}"))
+  line = "{marked}{if colon.is_empty() { ":" } else { "" }} {value}"
+  expect (parse(with_line(line)) == plain) catch Mistake(mistake) { mistake.line == 4 }
+}
+
+test "prose and titles may use the words clause and topic" {
+  line = each("Clause 4: the vendor pays", "- Topic 1: cats", "This clause: no", "### Clauses: all")
+  expect parse("# T\n## Clause: a\n{line}").clauses["a"].text == line
+  title = each("Topic: how to name one", "Clause: what it is")
+  expect parse("# {title}\n## Clause: a\nA").title == title
+}
