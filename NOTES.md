@@ -25,7 +25,8 @@ SPEC.md is a brief, so these were decided without the owner.
 - A hand-written file isn't a record until `add` registers it, but `new` skips its number.
 - A proposal needs a title and at least one clause, each with some text and its own label. Labels are ASCII letters, digits, - and _.
 - A clause ends at the next clause, or the next heading of its own level or above. Code blocks are only text, but an indented line in a list isn't code, and an HTML comment that begins a line is left out.
-- A `Replaces:` line in a list, a heading, bold type or other markup is refused, whatever follows the colon, and so is naming one clause twice, even through its whole record.
+- A `Replaces:`, `Topic:` or `Clause:` line in a list, bold type or other markup is refused, whatever follows the colon. So is any other heading that begins with the word Clause, apart from the title.
+- Naming one clause twice as a target is refused, even through its whole record.
 - Case doesn't matter in labels and topics. The default topic is "general".
 - The whole of an accepted file is protected, and not just its clauses. Line endings and a byte-order mark don't count as edits.
 - What's printed as in force is the accepted text, even if the file has been edited or deleted.

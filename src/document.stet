@@ -7,6 +7,10 @@ import ./register { Clause }
 pub const default_topic = "general"
 
 const digits = ascii_set("0123456789")
+const roman_digits = ascii_set("ivx")
+const non_letters = ascii_set_where(byte => not byte.is_letter())
+
+const clause_advice = "write \"## Clause: LABEL\", with a label of letters, digits, - and _"
 
 // Something that a "Replaces:" line names. `by` is the label of the clause that has the line.
 pub data Target { reference: Reference, by: Label? = none }
@@ -88,23 +92,36 @@ fn field(line: Str, name: Str) -> Str? {
   if before.trim_end().equals_no_case_ascii(name) { unicode.trim(try after) } else { none }
 }
 
-// Such as "1. **Replaces:** ADR-3", which would otherwise be accepted as prose and replace nothing.
-// Markup is all but letters, as well as HTML tags and the one letter of "a." or "[x]".
-fn is_marked_up_target(line: Str) -> Bool {
-  (name, some(_)) = line.cut(':') else return false
-  var letters = "", is_in_tag = false
-  for character in name.chars {
+// What comes before a line's colon, without its markup and in lower case. That's "replaces" for
+// "1. **Replaces:** ADR-3", and "topic1" for "- Topic 1: cats". Markup is all but letters and the
+// digits after them, as well as HTML tags, a link's address, and the letters of "a.", "iv." or
+// "[x]".
+fn name_under_markup(line: Str) -> Text? {
+  var name = "", previous = Char(' '), skip_until: Char? = none
+  spaced = line.replace("&nbsp;", " ").lower_ascii()
+  for character in spaced.chars {
     match character {
-      '<' => is_in_tag = true
-      '>' => is_in_tag = false
-      '.' | ')' | ']' => if letters.size == 1 { letters.clear() }
-      else => if not is_in_tag and unicode.is_letter(character) { letters.push_char(character) }
+      _ if skip_until is not none => if skip_until == character { skip_until = none }
+      ':' => return name
+      '<' => skip_until = '>'
+      '(' if previous == ']' => skip_until = ')'
+      '.' | ')' | ']' => if name.size == 1 or name.trim_chars(roman_digits).is_empty() {
+        name.clear()
+      }
+      '0'..='9' => if not name.is_empty() { name.push_char(character) }
+      else => if unicode.is_letter(character) { name.push_char(character) }
     }
 
-    if letters.size > "replaces".size { return false }
+    previous = character
   }
 
-  letters.equals_no_case_ascii("replaces")
+  none
+}
+
+fn is_about_a_clause(heading: Heading) -> Bool {
+  words = heading.text.split_in(non_letters)
+  words.first_where(word => not word.is_empty()) is some(word)
+    and word.equals_no_case_ascii("clause")
 }
 
 fn is_list_item(line: Str) -> Bool {
@@ -175,11 +192,13 @@ fn Parser.add_plain_line(edit self, line: Str) {
     @is_in_list = false
   }
 
+  var is_title = false
   if heading_of(unindented) is some(heading) {
     @is_in_list = false
-    if heading.level == 1 and @title is none {
+    is_title = heading.level == 1 and @title is none
+    if is_title {
       @title = heading.text
-    } else if heading.text.cut(':').0.cut(' ').0.equals_no_case_ascii("clause") {
+    } else if is_about_a_clause(heading) {
       return @start_clause(heading)
     }
 
@@ -190,17 +209,29 @@ fn Parser.add_plain_line(edit self, line: Str) {
 
   if field(unindented, "topic") is some(topic) { return @set_topic(topic) }
   if field(unindented, "replaces") is some(list) { return @add_targets(list) }
-  if (@is_in_list or not is_indented) and is_marked_up_target(unindented) {
-    fail @mistake("write \"Replaces:\" at the start of its line, with no markup")
-  }
+  if @is_in_list or not is_indented { @refuse_hidden_field(line, is_title) }
 
   if fence_of(line.trim()) is some(fence) { @block = :code(fence) }
   @add_text(line)
 }
 
+// A field in markup would otherwise pass as prose, and the record be accepted without it.
+fn Parser.refuse_hidden_field(self, line: Str, is_title: Bool) {
+  name = name_under_markup(line) else return
+  if name.trim_chars(digits) == "replaces" {
+    fail @mistake("write \"Replaces:\" at the start of its line, with no markup")
+  }
+
+  if is_title { return }
+  if name == "topic" {
+    fail @mistake("write \"Topic:\" at the start of its line, with no markup")
+  }
+
+  if name == "clause" { fail @mistake(clause_advice) }
+}
+
 fn Parser.start_clause(edit self, heading: Heading) {
-  label = names.parse_label(field(heading.text, "clause") else "")
-    else fail @mistake("write \"## Clause: LABEL\", with a label of letters, digits, - and _")
+  label = names.parse_label(field(heading.text, "clause") else "") else fail @mistake(clause_advice)
   @sections.push(Section { line: @line, level: heading.level, label })
   @is_in_clause = true
 }
