@@ -201,3 +201,39 @@ test "prose and titles may use the words clause and topic" {
   title = each("Topic: how to name one", "Clause: what it is")
   expect parse("# {title}\n## Clause: a\nA").title == title
 }
+
+test "a fence in a list or in indented code doesn't swallow the next clause" {
+  code = each("- ```\n  x\n  ```", "    ```")
+  expect parse("# T\n## Clause: a\n{code}\n## Clause: b\n{code}").clauses.keys() == ["a", "b"]
+}
+
+test "a comment in indented code is part of the clause" {
+  text = "Every page begins with:\n\n    <!-- license -->"
+  expect parse("# T\n## Clause: a\n{text}").clauses["a"].text == text
+}
+
+test "text between two comments isn't lost" {
+  expect mistake_in(with_line("<!-- a --> Never on Fridays. <!-- b -->"))
+    == "line 4: put the text after --> on its own line"
+}
+
+test "a target that's commented out doesn't take effect" {
+  expect mistake_in(with_line("Soon. <!-- Not yet:\nReplaces: 1\n-->"))
+    == "line 4: begin a comment of several lines on its own line"
+  expect mistake_in(with_line(each("Begin with `<!--`.", "Soon. <!-- Why? -->"))) == "none"
+}
+
+test "a target that's indented below a line of text isn't code" {
+  expect mistake_in("# T\nTopic: a\n    Replaces: 1\n## Clause: a\nA").ends_with("with no markup")
+}
+
+test "an underlined heading doesn't become part of a clause" {
+  expect mistake_in(with_line("\nRejected options\n{each("---", "=====")}"))
+    == "line 6: begin a heading with #, or put a blank line above this one"
+  expect mistake_in(with_line(each("\n---", "- Item\n---"))) == "none"
+  expect mistake_in("---\nTopic: a\n---\n# T\nContext\n---\n## Clause: a\nA") == "none"
+}
+
+test "a draft's title isn't taken from a comment or from code" {
+  expect title_of("<!--\n# Hint\n-->\n```\n# Code\n```\nReplaces: ?\n# Real") == "Real"
+}
