@@ -237,3 +237,47 @@ test "an underlined heading doesn't become part of a clause" {
 test "a draft's title isn't taken from a comment or from code" {
   expect title_of("<!--\n# Hint\n-->\n```\n# Code\n```\nReplaces: ?\n# Real") == "Real"
 }
+
+// The ways to write a line that isn't to be obeyed. LINE stands for it.
+table Wrapper       | text: Str                                     | is_shown: Bool {
+  backticks         | "````\nLINE\n````"                            | true
+  tildes            | "  ~~~ md\nLINE\n~~~~"                        | true
+  deep_fences       | "~~~\n    ~~~\nLINE\n    ~~~\n~~~"            | true
+  spaces            | "    LINE"                                    | true
+  tab               | "\tLINE"                                      | true
+  after_marker      | "- ~~~\n  LINE\n  ~~~"                        | true
+  after_two_markers | "1. - ~~~\n     LINE\n     ~~~"               | true
+  in_item           | "1. Run\nthis:\n\n    ~~~\n    LINE\n    ~~~" | true
+  in_inner_item     | "- A\n\t- B\n\t\t~~~\n\t\tLINE\n\t\t~~~"      | true
+  html              | "<pre>\nLINE\n</pre>"                         | true
+  comment           | "<!--\nLINE\n-->"                             | false
+  short_comment     | "  <!-- LINE -->"                             | false
+}
+
+table Bait      | text: Str {
+  target        | "Replaces: 99"
+  marked_target | "- **Replaces:** 99"
+  topic         | "Topic: cats"
+  clause        | "## Clause: z"
+  heading       | "# Heading"
+  underline     | "---"
+  fence         | "```"
+  comment       | "<!-- x"
+}
+
+test "code is kept and a comment is left out, and neither changes what's around it" (
+  blocks: List<(Wrapper, Bait)>,
+) {
+  var text = "# T\n## Clause: first\nA\n"
+  var expected = parse(text)
+  for index, (wrapper, bait) in blocks {
+    block = wrapper.text.replace("LINE", bait.text)
+    label = Label("c{index}")
+    text.add("## Clause: {label}\nBefore\n\n{block}\nReplaces: {index + 1}\nAfter\n")
+    shown = if wrapper.is_shown { "{block}\n" } else { "" }
+    expected.clauses[label] = Clause { topic: "general", text: "Before\n\n{shown}After" }
+    expected.targets.push(Target { reference: Reference { number: index + 1 }, by: label })
+  }
+
+  expect parse(text) == expected
+}
