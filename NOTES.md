@@ -24,7 +24,9 @@ SPEC.md is a brief, so these were decided without the owner.
 - `new` names the file for its title, in ASCII. If that loses more than case, accents and punctuation, the name ends with a digest of the title, as in 0007-use-c-529aeaee.md for "Use C++".
 - A hand-written file isn't a record until `add` registers it, but `new` skips its number.
 - A proposal needs a title and at least one clause, each with some text and its own label. Labels are ASCII letters, digits, - and _.
-- A clause ends at the next clause, or the next heading of its own level or above. Code blocks are only text, but an indented line in a list isn't code, and an HTML comment that begins a line is left out.
+- A clause ends at the next clause, or the next heading of its own level or above. An underlined heading in a clause is refused.
+- Code blocks and `<pre>` are only text, but an indented field is refused in a list or directly below text. Fenced code in a list has to be indented with its item.
+- An HTML comment that begins a line is left out, and nothing may follow it on that line. One that begins in mid-line is kept as text, and has to end on that line.
 - A `Replaces:`, `Topic:` or `Clause:` line in a list, bold type or other markup is refused, whatever follows the colon. So is any other heading that begins with the word Clause, apart from the title.
 - Naming one clause twice as a target is refused, even through its whole record.
 - Case doesn't matter in labels and topics. The default topic is "general".

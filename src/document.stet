@@ -67,7 +67,13 @@ spec fn unmarked(text: [u8]) -> [u8] {
 
 // The title of a text that may be unfinished.
 pub fn title_of(text: Str) -> Text? {
-  text.lines().filter_map(line => heading_of(line)).first_where(heading => heading.level == 1)?.text
+  var parser = Parser {}
+  for line in text.lines() {
+    parser.add_line(line) catch Mistake(_) {}
+    if parser.title is not none { break }
+  }
+
+  parser.title
 }
 
 pub fn parse(text: Str) -> Document {
@@ -124,10 +130,53 @@ fn is_about_a_clause(heading: Heading) -> Bool {
     and word.equals_no_case_ascii("clause")
 }
 
-fn is_list_item(line: Str) -> Bool {
-  marker = line.words().first() else return false
+// Returns the "-" or "1." that begins an item of a list.
+fn list_marker(line: Str) -> Str? {
+  marker = try line.words().first()
   size = marker.skip(0, digits)
-  if size == 0 { marker is "-" | "+" | "*" } else { marker[size..] is "." | ")" }
+  is_marker = if size == 0 { marker is "-" | "+" | "*" } else { marker[size..] is "." | ")" }
+  if is_marker { marker } else { none }
+}
+
+// Markdown's tab stops are this far apart, and a line that's indented this far is code.
+const code_indent = 4
+
+fn indent_of(line: Str) -> Int {
+  var columns = 0
+  for byte in line.bytes {
+    match byte {
+      ' ' => columns += 1
+      '\t' => columns += code_indent - columns % code_indent
+      else => break
+    }
+  }
+
+  columns
+}
+
+// Whether this ends a paragraph, and so can't be a wrapped line of one.
+fn begins_block(text: Str) -> Bool {
+  heading_of(text) is not none
+    or fence_of(text) is not none
+    or list_marker(text) is not none
+    or is_rule(text)
+    or text.starts_with("<!--")
+}
+
+// Below a line of text, this makes that text a heading.
+fn is_rule(text: Str) -> Bool {
+  text.trim_chars("-").is_empty() or text.trim_chars("=").is_empty()
+}
+
+fn leaves_comment_open(line: Str) -> Bool {
+  var is_open = false
+  for index, part in line.split('`').list() {
+    if index % 2 == 1 { continue }  // It's between backticks.
+    pieces = part.split_text("<!--")
+    is_open = (is_open or pieces.size > 1) and not pieces[pieces.size - 1].contains("-->")
+  }
+
+  is_open
 }
 
 // Returns the run of backticks or tildes that opens a block of code.
@@ -138,7 +187,7 @@ fn fence_of(line: Str) -> Str? {
 }
 
 // A block inside which headings and fields are only text.
-type Block = code(fence: Text) | comment
+type Block = code(fence: Text) | html_code | comment
 
 type Section { line: Int, level: Int, label: Label, topic: Text? = none, text: Text = "" }
 
@@ -149,8 +198,8 @@ type Parser {
   targets: List<Target> = [],
   sections: List<Section> = [],
   is_in_clause: Bool = false,
-  is_in_list: Bool = false,
-  is_after_blank: Bool = false,
+  is_in_paragraph: Bool = false,
+  margins: List<Int> = [],  // where the text of each open list item begins, the innermost last
   block: Block? = none,
 }
   claim every target in @targets {
@@ -165,36 +214,99 @@ fn Parser.add_line(edit self, line: Str) {
   @line += 1
   if line.starts_with("<<<<<<< ") { fail @mistake("a merge conflict is left in the text") }
 
+  if @block is none { return @add_line_outside_block(line) }
+  @add_line_of_block(line)
+}
+
+// How far a line is indented inside its list item, if it's in one.
+fn Parser.depth_of(self, line: Str) -> Int { indent_of(line) - (@margins.last() else 0) }
+
+fn Parser.add_line_of_block(edit self, line: Str) {
   trimmed = line.trim()
-  if @block is none and trimmed.starts_with("<!--") { @block = :comment }
-  match copy @block {
-    some(:comment) => if trimmed.contains("-->") {
-      if not trimmed.ends_with("-->") { fail @mistake("put the text after --> on its own line") }
+  match copy @block else panic("a block is open") {
+    :comment => if trimmed.cut_text("-->").1 is some(after) {
       @block = none
+      if not after.is_empty() { fail @mistake("put the text after --> on its own line") }
     }
-    some(:code(fence)) => {
-      if trimmed.starts_with(fence) and fence_of(trimmed) == trimmed { @block = none }
+    :code(fence) => {
+      depth = @depth_of(line)
+      if depth < 0 and not trimmed.is_empty() {
+        fail @mistake("indent the code as far as the text of its list item")
+      }
+
+      if depth < code_indent and trimmed.starts_with(fence) and fence_of(trimmed) == trimmed {
+        @block = none
+      }
+
       @add_text(line)
     }
-    none => @add_plain_line(line)
+    :html_code => {
+      if trimmed.contains("</pre>") { @block = none }
+      @add_text(line)
+    }
+  }
+}
+
+fn Parser.add_line_outside_block(edit self, line: Str) {
+  is_below_text = replace(edit @is_in_paragraph, false)
+  trimmed = line.trim()
+  if trimmed.is_empty() { return @add_text(line) }
+
+  if @is_in_clause
+      and is_below_text
+      and @margins.is_empty()
+      and is_rule(trimmed)
+      and indent_of(line) < code_indent {
+    fail @mistake("begin a heading with #, or put a blank line above this one")
   }
 
-  @is_after_blank = trimmed.is_empty()
+  if not is_below_text or begins_block(trimmed) {
+    indent = indent_of(line)
+    @margins.retain(margin => margin <= indent)
+  }
+
+  is_deep = @depth_of(line) >= code_indent
+  if is_deep and not is_below_text {
+    // In a list it's too easy to indent by too much, so a field is refused even there.
+    if not @margins.is_empty() { @refuse_hidden_field(line, is_title: false) }
+    return @add_text(line)
+  }
+
+  if trimmed.starts_with("<!--") or trimmed.starts_with("<pre>") or trimmed.starts_with("<pre ") {
+    @block = if trimmed.starts_with("<!--") { :comment } else { :html_code }
+    return @add_line_of_block(line)
+  }
+
+  if not is_deep and fence_of(@enter_list_items(line)) is some(fence) {
+    @block = :code(fence)
+    return @add_text(line)
+  }
+
+  @is_in_paragraph = heading_of(trimmed) is none and not is_rule(trimmed)
+  @add_plain_line(line)
+}
+
+// Returns what follows the line's list markers.
+fn Parser.enter_list_items(edit self, line: Str) -> Text {
+  var column = indent_of(line), rest = line.trim()
+  while list_marker(rest) is some(marker) {
+    after = rest[marker.size..].trim_start()
+    column += rest.size - after.size
+    @margins.push(column)
+    rest = after
+  }
+
+  rest
 }
 
 fn Parser.add_plain_line(edit self, line: Str) {
-  // Outside a list, Markdown takes a line that's indented by four spaces or a tab as code.
-  unindented = line[min(line.skip(0, " "), 3)..]
-  is_indented = unindented.get(0) is some(' ' | '\t')
-  if not is_indented and is_list_item(line) {
-    @is_in_list = true
-  } else if @is_after_blank and line.get(0) is not some(' ' | '\t') | none {
-    @is_in_list = false
+  if leaves_comment_open(line) {
+    fail @mistake("begin a comment of several lines on its own line")
   }
 
+  unindented = line[min(line.skip(0, " "), code_indent - 1)..]
   var is_title = false
   if heading_of(unindented) is some(heading) {
-    @is_in_list = false
     is_title = heading.level == 1 and @title is none
     if is_title {
       @title = heading.text
@@ -209,9 +321,7 @@ fn Parser.add_plain_line(edit self, line: Str) {
 
   if field(unindented, "topic") is some(topic) { return @set_topic(topic) }
   if field(unindented, "replaces") is some(list) { return @add_targets(list) }
-  if @is_in_list or not is_indented { @refuse_hidden_field(line, is_title) }
-
-  if fence_of(line.trim()) is some(fence) { @block = :code(fence) }
+  @refuse_hidden_field(line, is_title)
   @add_text(line)
 }
 
