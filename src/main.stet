@@ -37,6 +37,9 @@ claim never uses files except [
   file_changes.Snapshot.replace_if_unchanged,
 ]
 
+// These two are the only ways to write, and `run` claims that no reading command takes either.
+claim never uses files except [files.read, io.lock, storage.change, storage.create_folder]
+
 // Keeps a team's numbered decisions, and shows which of their clauses are in force. With no
 // command, it prints those in force today.
 data Options {
