@@ -6,7 +6,11 @@ SPEC.md is a brief, so these were decided without the owner.
 - **May an acceptance be dated in the past?** Yes, so that old decisions can be brought in. That changes what is shown for the days since then. It can't be dated in the future, or before a record that it replaces.
 - **What does replacing a whole record mean, if part of it is replaced already?** It replaces the clauses that are still in force when it's proposed.
 - **Who keeps a number, or a clause, that two branches both took?** The one whose lines come first in the merged register. The other is reported, and has to be proposed and accepted again.
-- **Does an acceptance name its targets, or only its text?** Only its text. So if two branches each make their own record 2, and both propose the very same text with `Replaces: 2`, the second branch's acceptance replaces the first branch's 2 after the merge. `check` reports the duplicate number, but not that. Saving the targets in each acceptance would close this, but older builds couldn't read the register.
+- **May a new build write a register that older builds refuse?** Yes. Acceptances and targets now carry what was reviewed, so once one is saved, the whole team needs this build. The alternative is that a merge can retire a clause that nobody meant. Lines that older builds saved still count, without that protection.
+- **Are two records with the same number and the same title one record?** Yes, since they have one file name. Git reports a conflict in that file, but `check` sees no duplicate, and the later branch's proposal takes the place of an open one. A random id in each record would tell them apart.
+- **Should deleted lines of the register be noticed?** They aren't always. Without its last line, an accepted record is a proposal again and can be edited, and without its first line and its file, its number is given out again. A chain of checksums would catch only some of that, and every merge would break it. So it's left to version control.
+- **Is 20260301-notes.md or 2026-roadmap.md a record?** Yes, since some teams number their records that way. `new` then carries on from that number, for good. The alternative is to refuse `new` while any file is unregistered.
+- **Does anything but `Replaces:` name a target?** No. "Supersedes: 3", a table row with no colon and a section headed "Replaces" are prose, and the only sign is that `propose` lists no targets. They could be refused.
 - **Is a rejection final?** Yes. To try again, make a new record.
 
 ## Rules that must always hold
@@ -16,7 +20,8 @@ SPEC.md is a brief, so these were decided without the owner.
 4. Every replaced clause leads to exactly one immediate successor.
 5. What was accepted stays as it was accepted, and an edit to its file is reported.
 6. The clauses shown for a date are just those accepted by then and not replaced by then.
-7. A crash, or two people running the command at once, loses nothing that was saved.
+7. An acceptance puts in force just the text that was reviewed, and replaces just the clauses that were, even after a merge.
+8. A crash, or two people running the command at once, loses nothing that was saved.
 
 ## Other rules that a user would notice
 - A record's file is NUMBER.md or NUMBER-anything.md, directly in the folder. Other files are ignored, as are number 0 and unregistered names that begin like a date, such as 2026-03-01-notes.md or 2026-3-1_notes.md.
@@ -36,5 +41,6 @@ SPEC.md is a brief, so these were decided without the owner.
 - While two files have one number, that record can't be proposed, accepted, rejected or replaced.
 - A clause is in force on the day of its acceptance, and not on the day of its successor's. It doesn't come back when its successor is replaced. Today is the local date.
 - A step that didn't count after a merge fails `check` until a later step on that record does count, or its file is renumbered.
+- If the file that `renumber` names is gone, it registers an unregistered one with the same name and another number, as a run that was cut short would have left.
 - `restore` won't overwrite an earlier FILE.edited.
 - Commands that only read never write, and no command runs on a damaged register.

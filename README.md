@@ -44,7 +44,7 @@ Records are Markdown files in ./decisions, or in the folder that `--dir` names. 
 | `restore N` | Writes the registered text back, and keeps the edit as FILE.edited |
 | `dismiss N` | Stops reporting a step that didn't count after a merge |
 
-Every command compares the folder with the register, and warns on standard error. A warning alone fails no command but `check`, so run that in CI. The exit code is 1 for a refusal or a failed check, and 2 for a wrong command line, a damaged register or a file that can't be read or written.
+Every command compares the folder with the register, and warns on standard error. A warning alone fails no command but `check`, so run that in CI. The exit code is 1 for a refusal or a failed check, and 2 for a wrong command line, a damaged register or a file that can't be read or written. It's 101 if the output can't be written, though the change has then been saved.
 
 ## A record
 This could be 0003-move-backups.md:
@@ -70,6 +70,7 @@ This could be 0003-move-backups.md:
 If two branches both added to register.jsonl, git reports a conflict. Keep the lines of both, **with the shared branch's first**, and run `decisions check`. Earlier lines win:
 - A record whose number was taken needs `renumber`, and is then a draft.
 - A record whose target clause was taken is sent back for review.
+- A proposal doesn't count if its target was accepted with another text, and an acceptance doesn't if the record is now proposed with another text or other targets.
 
 ## How far it's checked
 ### Proved
@@ -77,7 +78,7 @@ If two branches both added to register.jsonl, git reports a conflict. Keep the l
 - A registered number stays with its file, and the next number is above every number in the register and the folder.
 - Creating, proposing, accepting or rejecting a record leaves every other record alone.
 - An accepted or rejected record never changes, and nothing but an acceptance changes what's in force.
-- The register accepts a proposal just when it's given that text's digest, and each target was accepted by that date and hasn't been replaced.
+- The register accepts a proposal just when the acceptance has that text's digest and names no other targets, and each target was accepted by that date and hasn't been replaced.
 - Every replaced clause has exactly one immediate successor, in an accepted record, and it hands over on the day of that acceptance.
 - The clauses found for a date are just those accepted by then and not replaced by then. Grouping and printing them is only tested.
 
@@ -89,11 +90,12 @@ If two branches both added to register.jsonl, git reports a conflict. Keep the l
 **From one run to the next** (src/journal.stet, src/storage.stet)
 - Replaying gives just the records that the lines mean, by a separate statement of the rules in src/meaning.stet, and passes over no unreadable line. Reading one line's JSON is only tested.
 - What a command writes to the register replays to the records that it ended with, and a change that succeeds has been written. This rests on the read-back check below.
-- No lines added at the end, by a command or a merge, can give a number to another file, change a decision, or give a clause another successor. That only protects the branch whose lines come first.
+- No lines added at the end, by a command or a merge, can give a number to another file, change a decision, or give a clause another successor.
+- The branch whose lines come later gets what it reviewed, or nothing. Its acceptance only counts for the same text and the same targets, and its proposal only if each target has the accepted text that it saw. Texts are compared by digest, and lines that early builds saved aren't covered.
 - The program only creates files, renames them to free names, syncs them, and adds to the end of the register. The commands that only read never write.
 
 **The comparison with the folder** (src/findings.stet)
-- It finds every accepted record whose file is missing or has another text, and every record file that doesn't own its number. Only carriage returns and leading byte-order marks are ever left out of a text.
+- It finds every accepted record whose file is missing or has another text, and every record file that doesn't own its number. Normalizing a text leaves out only carriage returns and leading byte-order marks. Loading the files to compare is only tested.
 - What it reports as edited, missing or a duplicate really is, and `check` passes just when nothing but notes was found.
 
 ### Checked at run time
@@ -101,6 +103,6 @@ If two branches both added to register.jsonl, git reports a conflict. Keep the l
 - Each line has a checksum, which catches a stray edit but not a forgery. A saved proposal isn't checked against its text again. Whole lines that were deleted may go unnoticed, so leave that to version control.
 
 ### Only tested
-Reading the command line, Markdown, the folder and the local date; `new`, `add`, `renumber`, `restore` and `dismiss`, beyond the rules above; noticing the steps that a merge cost; the notes on proposals; crashes and locking; and all that's printed.
+Reading the command line, Markdown, the folder and the local date, and passing those to the commands; naming files; `new`, `add`, `renumber`, `restore` and `dismiss`, beyond the rules above; noticing the steps that a merge cost; the notes on proposals; crashes and locking; and all that's printed.
 
-The tests compare the commands with two separate models. One walks at random through topics, targets inside clauses, edits, deleted and hand-written files, renumbering and merges. Other tests cut the power during `new`, `add`, `accept`, `renumber` and `restore`, run commands at the same time, and merge with real git. On 10,000 records, a command takes about a quarter of a second.
+The tests compare the commands with two separate models. One walks at random through topics, targets inside clauses, edits, deleted and hand-written files, renumbering and merges. The Markdown reader is tried on generated markup, code and comments. Other tests cut the power during `new`, `add`, `accept`, `renumber` and `restore`, run commands at the same time, and merge with real git. On 10,000 records, a command takes about a quarter of a second.
