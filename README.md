@@ -105,4 +105,4 @@ If two branches both added to register.jsonl, git reports a conflict. Keep the l
 ### Only tested
 Reading the command line, Markdown, the folder and the local date, and passing those to the commands; naming files; `new`, `add`, `renumber`, `restore` and `dismiss`, beyond the rules above; noticing the steps that a merge cost; the notes on proposals; crashes and locking; and all that's printed.
 
-The tests compare the commands with two separate models. One walks at random through topics, targets inside clauses, edits, deleted and hand-written files, renumbering and merges. The Markdown reader is tried on generated markup, code and comments. Other tests cut the power during `new`, `add`, `accept`, `renumber` and `restore`, run commands at the same time, and merge with real git. On 10,000 records, a command takes about a quarter of a second.
+The tests compare the commands with two separate models. One walks at random through topics, targets inside clauses, edits, deleted and hand-written files, renumbering and merges. The Markdown reader is tried on generated markup, code and comments. Other tests cut the power during `new`, `add`, `accept`, `renumber` and `restore`, run commands at the same time, and merge with real git. On 10,000 records, a command takes under half a second.
