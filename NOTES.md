@@ -3,15 +3,8 @@
 ## Open questions about the spec
 SPEC.md is a brief, so these were decided without the owner.
 
-- **May an acceptance be dated in the past?** Yes, so that old decisions can be brought in. That changes what is shown for the days since then. It can't be dated in the future, or before a record that it replaces.
-- **What does replacing a whole record mean, if part of it is replaced already?** It replaces the clauses that are still in force when it's proposed.
-- **Who keeps a number, or a clause, that two branches both took?** The one whose lines come first in the merged register. The other is reported, and has to be proposed and accepted again.
-- **May a new build write a register that older builds refuse?** Yes. Acceptances and targets now carry what was reviewed, so once one is saved, the whole team needs this build. The alternative is that a merge can retire a clause that nobody meant. Lines that older builds saved still count, without that protection.
-- **Are two records with the same number and the same title one record?** Yes, since they have one file name. Git reports a conflict in that file, but `check` sees no duplicate, and the later branch's proposal takes the place of an open one. A random id in each record would tell them apart.
-- **Should deleted lines of the register be noticed?** They aren't always. Without its last line, an accepted record is a proposal again and can be edited, and without its first line and its file, its number is given out again. A chain of checksums would catch only some of that, and every merge would break it. So it's left to version control.
 - **Is 20260301-notes.md or 2026-roadmap.md a record?** Yes, since some teams number their records that way. `new` then carries on from that number, for good. The alternative is to refuse `new` while any file is unregistered.
 - **Does anything but `Replaces:` name a target?** No. "Supersedes: 3", a table row with no colon and a section headed "Replaces" are prose, and the only sign is that `propose` lists no targets. They could be refused.
-- **Is a rejection final?** Yes. To try again, make a new record.
 
 ## Rules that must always hold
 1. A number that was given to one record is never given to another.
@@ -22,10 +15,11 @@ SPEC.md is a brief, so these were decided without the owner.
 6. The clauses shown for a date are just those accepted by then and not replaced by then.
 7. An acceptance puts in force just the text that was reviewed, and replaces just the clauses that were, even after a merge.
 8. A crash, or two people running the command at once, loses nothing that was saved.
+9. Every register that an older build opens still opens, with the same clauses in force on every date. Older builds needn't read a newer one's.
 
 ## Other rules that a user would notice
 - A record's file is NUMBER.md or NUMBER-anything.md, directly in the folder. Other files are ignored, as are number 0 and unregistered names that begin like a date, such as 2026-03-01-notes.md or 2026-3-1_notes.md.
-- A record is known by its file's name. Renaming it by hand is reported as a missing file and a duplicate number. Two branches that make the same name have made the same record.
+- A record is known by its file's name. Renaming it by hand is reported as a missing file and a duplicate number. The same number and title on two branches make one name, and so one record.
 - `new` names the file for its title, in ASCII. If that loses more than case, accents and punctuation, the name ends with a digest of the title, as in 0007-use-c-529aeaee.md for "Use C++".
 - A hand-written file isn't a record until `add` registers it, but `new` skips its number.
 - A proposal needs a title and at least one clause, each with some text and its own label. Labels are ASCII letters, digits, - and _.
@@ -33,6 +27,9 @@ SPEC.md is a brief, so these were decided without the owner.
 - Code blocks and `<pre>` are only text, but an indented field is refused in a list or directly below text. Fenced code in a list has to be indented with its item.
 - An HTML comment that begins a line is left out, and nothing may follow it on that line. One that begins in mid-line is kept as text, and has to end on that line.
 - A `Replaces:`, `Topic:` or `Clause:` line in a list, bold type or other markup is refused, whatever follows the colon. So is any other heading that begins with the word Clause, apart from the title.
+- An acceptance may be backdated, which changes what's shown for the days since. It can't be dated in the future, or before a record that it replaces.
+- A rejection is final. To try again, make a new record.
+- Replacing a whole record takes those of its clauses that are still in force when it's proposed.
 - Naming one clause twice as a target is refused, even through its whole record.
 - Case doesn't matter in labels and topics. The default topic is "general".
 - The whole of an accepted file is protected, and not just its clauses. Line endings and a byte-order mark don't count as edits.
@@ -40,6 +37,8 @@ SPEC.md is a brief, so these were decided without the owner.
 - A proposal that's sent back or edited is only noted, and doesn't fail `check`. A rejected record's file may be edited or deleted.
 - While two files have one number, that record can't be proposed, accepted, rejected or replaced.
 - A clause is in force on the day of its acceptance, and not on the day of its successor's. It doesn't come back when its successor is replaced. Today is the local date.
+- Earlier lines win a merge. If two branches took one number or one clause, the later one is reported, and has to be proposed and accepted again.
+- Deleted lines of the register are left to version control. They can reopen a decision or free a number unnoticed.
 - A step that didn't count after a merge fails `check` until a later step on that record does count, or its file is renumbered.
 - If the file that `renumber` names is gone, it registers an unregistered one with the same name and another number, as a run that was cut short would have left.
 - `restore` won't overwrite an earlier FILE.edited.

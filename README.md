@@ -72,6 +72,11 @@ If two branches both added to register.jsonl, git reports a conflict. Keep the l
 - A record whose target clause was taken is sent back for review.
 - A proposal doesn't count if its target was accepted with another text, and an acceptance doesn't if the record is now proposed with another text or other targets.
 
+**The same number and title on two branches make one record,** since they make one file name. Git reports a conflict in that file if the texts differ, but `check` sees no duplicate, and the later branch's proposal takes the place of an open one. If two decisions were meant:
+1. Merge the register as above, and run `show N` to see which text it holds. Keep that one in the file, or either if it's still a draft.
+2. Give the other text a record of its own with `new`, and propose it there.
+3. If `check` reports steps that didn't count for N, run `dismiss N`.
+
 ## How far it's checked
 ### Proved
 **The register's rules** (src/register.stet, src/workspace.stet)
