@@ -245,6 +245,42 @@ test "a target that markup would hide is refused, and not proposed as prose" wit
   })
 }
 
+test "a record that says Supersedes is refused, and not proposed as prose" with scenarios {
+  with_tool(() => {
+    for (name, title, line) in [
+      ("0100-a.md", "Use Postgres", "Supersedes: 1"),
+      ("0200-b.md", "Move to Postgres", "Supersedes [1. Use MySQL](0001-use-mysql.md)"),
+      ("0201-c.md", "One server", "Replaces 3 servers with one."),
+    ] {
+      write_file(
+        "decisions/{name}",
+        "# {title}\nTopic: storage\n\n{line}\n\n## Clause: engine\nOrders are kept in Postgres.\n",
+      )
+    }
+
+    expect output("add")
+      == "Added 0100-a.md as a draft\nAdded 0200-b.md as a draft\nAdded 0201-c.md as a draft\n"
+    advice = "this replaces nothing. Write a line such as \"Replaces: 3, 5.backups\", or reword it"
+    expect refusal("propose 100") == "0100-a.md: line 4: {advice}"
+    expect refusal("propose 200") == "0200-b.md: line 4: {advice}"
+    expect output("propose 201") == "Proposed 0201: One server\n"
+  })
+}
+
+test "a proposal that an earlier build saved with Supersedes in it stands" with scenarios {
+  with_tool(() => {
+    lines = [
+      `{"entry":{"date":"2027-01-06","number":2,"file":"2.md","action":{"type":"created"}},"checksum":"2e16b44f4d057cb9"}`,
+      `{"entry":{"date":"2027-01-06","number":2,"file":"2.md","action":{"type":"proposed","title":"B","text":"# B\nSupersedes: 1\n## Clause: a\nB\n","digest":"1938eee64c545d45de8f43d0f971e23d706aba5b100bc36354021ce42e83df1c","clauses":{"a":{"topic":"general","text":"B"}},"replaces":{}}},"checksum":"92148b354666bf2e"}`,
+    ]
+    write_file("decisions/register.jsonl", lines.join("\n"))
+    write_file("decisions/2.md", "# B\nSupersedes: 1\n## Clause: a\nB\n")
+    given(["check", "accept 2 --on 2020-01-01", "check"])
+    expect output("in-force --on 2020-01-01")
+      == "In force on 2020-01-01\n\ngeneral\n  0002.a (since 2020-01-01)\n    B\n"
+  })
+}
+
 test "nothing is decided by a number that two files have" with scenarios {
   with_tool(() => {
     given_rivals()
