@@ -187,12 +187,134 @@ fn with_line(line: Str) -> Text { "# T\n## Clause: a\nA\n{line}\nB" }
 test "in any markup, a field means what it does without, or is refused" (layers: Layers) {
   (prefix, name, value) = each(("## ", "Clause", "b"), ("", "Topic", "cats"), ("", "Replaces", "1"))
   colon = each(":", "")  // It's inside the markup, or else after it.
-  var marked = "{name}{colon}"
-  for layer in layers { marked = "{layer.before}{marked}{layer.after}" }
+  marked = marked_up("{name}{colon}", layers)
 
   plain = parse(with_line("{prefix}{name}: {value}"))
   line = "{marked}{if colon.is_empty() { ":" } else { "" }} {value}"
   expect (parse(with_line(line)) == plain) catch Mistake(mistake) { mistake.line == 4 }
+}
+
+fn marked_up(text: Str, layers: Layers) -> Text {
+  var marked = "{text}"
+  for layer in layers { marked = "{layer.before}{marked}{layer.after}" }
+  marked
+}
+
+type Verb = replaces | supersedes | supercedes
+
+// Each bit of `capitals` puts one letter in upper case.
+data Spelling { verb: Verb, capitals: u16 }
+
+fn Spelling.word(self) -> Text {
+  var word = ""
+  for at in 0..@verb.name.size {
+    letter = @verb.name[at..at + 1]
+    word.add(if ((Int(@capitals) >> at) & 1) == 1 { letter.upper_ascii() } else { letter })
+  }
+
+  word
+}
+
+// The ways to go on from such a word to a target.
+table Pointer    | text: Str {
+  colon          | ": the old cron job"
+  spaced_colon   | " : ADR-1"
+  number         | " 1"
+  sentence       | " 0001."
+  hash           | " #1"
+  clauses        | " 1.engine, 2."
+  long_label     | "\t1.Cold-store_2; 3"
+  marked_numbers | " **1**, `2`.`a` &amp; _3_"
+  dash           | " — “1”"
+  hard_space     | "&nbsp;1"
+  cell           | " | 1 |"
+  html_cell      | "</td><td>1</td>"
+  comment        | " 1 <!-- old > new -->"
+  link           | " [1. Use MySQL](0001-use-mysql.md)"
+  link_and_text  | " [1](1.md), which was too slow"
+  bold_link      | " [**1**. Use MySQL](https://wiki/1)"
+  link_in_cell   | " | [0001 MySQL](1.md) |"
+  reference_link | " [1. Use MySQL][mysql]"
+  hash_link      | " [#1][mysql]"
+  wiki_link      | " [[0001-use-mysql]]"
+  html_link      | ` <a href="https://wiki/1">1. Use MySQL</a>`
+}
+
+// The places where a line is read, which LINE stands for.
+table Place    | text: Str {
+  above_title  | "LINE\n# T\n## Clause: a\nA"
+  below_title  | "# T\nLINE\n## Clause: a\nA"
+  below_text   | "# T\n## Clause: a\nA\nLINE"
+  indented     | "# T\n## Clause: a\nA\n    LINE"
+  in_list      | "# T\n## Clause: a\n- A\n\n    LINE"
+  after_code   | "# T\n## Clause: a\n~~~\n~~~\nLINE"
+  after_clause | "# T\n## Clause: a\nA\n## Status\n\nLINE"
+}
+
+fn expect_refused(place: Place, line: Str) {
+  number = place.text.cut_text("LINE").0.count("\n") + 1
+  mistake = mistake_in(place.text.replace("LINE", line))
+  expect mistake.starts_with("line {number}: ") and mistake.contains("\"Replaces:")
+}
+
+test "a line that points to a target in another way is refused, in any markup and any place" (
+  spelling: Spelling,
+  layers: Layers,
+  place: Place,
+) {
+  for pointer in Pointer.all {
+    expect_refused(place, marked_up(spelling.word(), layers) + pointer.text)
+    expect_refused(place, marked_up(spelling.word() + pointer.text, layers))
+  }
+}
+
+test "so is a heading of just such a word" (spelling: Spelling, layers: Layers, place: Place) {
+  for heading in [
+    "## WORD", "### WORD ###", "## WORD?", "> ## WORD", "WORD\n---", "<h2>WORD</h2>",
+  ] {
+    expect_refused(place, heading.replace("WORD", marked_up(spelling.word(), layers)))
+  }
+}
+
+test "prose may begin with such a word" (spelling: Spelling, layers: Layers, place: Place) {
+  for rest in [
+    " 3 servers with one.",
+    " 3rd-party tools",
+    " 1 and 2",
+    " 3 台",
+    " cron: yes",
+    " < 3 servers",
+    " [the cron job](1.md)",
+    "[^1] the cron job",
+    " <https://wiki/cron>",
+    " cron, see [1](1.md)",
+  ] {
+    line = marked_up(spelling.word(), layers) + rest
+    expect parse(place.text.replace("LINE", line)).targets == []
+  }
+}
+
+test "such a word is only text in a title, in code, in a comment or at the end of a sentence" (
+  spelling: Spelling,
+  pointer: Pointer,
+) {
+  line = spelling.word() + pointer.text
+  for wrapper in Wrapper.all.filter(wrapper => wrapper.is_shown or pointer is not :comment) {
+    expect parse(with_line("\n" + wrapper.text.replace("LINE", line))).targets == []
+  }
+
+  for text in [
+    "- Sample:\n\n      Supersedes{pointer.text}",
+    "- <!-- > {spelling.word()} 1 -->",
+    "It {line}",
+    "Delete what it\n{spelling.word()}.",
+  ] {
+    expect parse(with_line(text)).clauses["a"].text == "A\n{text}\nB"
+  }
+
+  for title in [spelling.word(), "{spelling.word()} 1", "Supersedes{pointer.text}"] {
+    expect parse("# {title}\n## Clause: a\nA").title == title
+  }
 }
 
 test "prose and titles may use the words clause and topic" {
