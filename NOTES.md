@@ -4,7 +4,7 @@
 SPEC.md is a brief, so these were decided without the owner.
 
 - **Is 20260301-notes.md or 2026-roadmap.md a record?** Yes, since some teams number their records that way. `new` then carries on from that number, for good. The alternative is to refuse `new` while any file is unregistered.
-- **Does anything but `Replaces:` name a target?** No. "Supersedes: 3", a table row with no colon and a section headed "Replaces" are prose, and the only sign is that `propose` lists no targets. They could be refused.
+- **Is Replaces, Supersedes or Supercedes refused when no number follows it, outside a heading?** Yes, as in a line of just `**Supersedes**` or `| Replaces | - |`, since the targets may be on the next line. But a plain "replaces." stays prose, as the end of a wrapped sentence.
 
 ## Rules that must always hold
 1. A number that was given to one record is never given to another.
@@ -16,6 +16,7 @@ SPEC.md is a brief, so these were decided without the owner.
 7. An acceptance puts in force just the text that was reviewed, and replaces just the clauses that were, even after a merge.
 8. A crash, or two people running the command at once, loses nothing that was saved.
 9. Every register that an older build opens still opens, with the same clauses in force on every date. Older builds needn't read a newer one's.
+10. A line that seems to name a target, in one of the ways that README.md lists, never gets into a new proposal as mere prose.
 
 ## Other rules that a user would notice
 - A record's file is NUMBER.md or NUMBER-anything.md, directly in the folder. Other files are ignored, as are number 0 and unregistered names that begin like a date, such as 2026-03-01-notes.md or 2026-3-1_notes.md.
@@ -24,7 +25,7 @@ SPEC.md is a brief, so these were decided without the owner.
 - A hand-written file isn't a record until `add` registers it, but `new` skips its number.
 - A proposal needs a title and at least one clause, each with some text and its own label. Labels are ASCII letters, digits, - and _.
 - A clause ends at the next clause, or the next heading of its own level or above. An underlined heading in a clause is refused.
-- Code blocks and `<pre>` are only text, but an indented field is refused in a list or directly below text. Fenced code in a list has to be indented with its item.
+- Code blocks and `<pre>` are only text, but an indented field is refused in a list or directly below text. Fenced code in a list has to be indented with its item, and code in a block quote is read as ordinary lines.
 - An HTML comment that begins a line is left out, and nothing may follow it on that line. One that begins in mid-line is kept as text, and has to end on that line.
 - A `Replaces:`, `Topic:` or `Clause:` line in a list, bold type or other markup is refused, whatever follows the colon. So is any other heading that begins with the word Clause, apart from the title.
 - An acceptance may be backdated, which changes what's shown for the days since. It can't be dated in the future, or before a record that it replaces.

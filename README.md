@@ -66,6 +66,13 @@ This could be 0003-move-backups.md:
 
 `Replaces:` lists whole records and single clauses, with commas between them. Inside a clause, that clause is the successor. Anywhere else, the record as a whole is. A clause has the record's topic unless it gives its own.
 
+That's the only way to name a target. Outside the title, code and comments, `propose` refuses any other line whose first word, markup aside, is Replaces, Supersedes or Supercedes, in any case, if that word stands alone, as in a heading, or is followed by:
+- a colon;
+- a link whose text begins with a digit, as in `Supersedes [1. Use MySQL](0001-use-mysql.md)`;
+- or only record or clause numbers and punctuation, as in `Replaces 1.engine, 2.` or `| Replaces | 1 |`.
+
+**Other wordings go unnoticed.** "This supersedes 1" and "Replaces 1 and 2" are prose, just as "Replaces 3 servers with one." is, so read the targets that `propose` lists before you accept. Proposals and acceptances that are saved already stand.
+
 ## Merging branches
 If two branches both added to register.jsonl, git reports a conflict. Keep the lines of both, **with the shared branch's first**, and run `decisions check`. Earlier lines win:
 - A record whose number was taken needs `renumber`, and is then a draft.

@@ -3,6 +3,7 @@
 import unicode
 import ./names { Label, Reference }
 import ./register { Clause }
+import ./wording
 
 pub const default_topic = "general"
 
@@ -11,6 +12,9 @@ const roman_digits = ascii_set("ivx")
 const non_letters = ascii_set_where(byte => not byte.is_letter())
 
 const clause_advice = "write \"## Clause: LABEL\", with a label of letters, digits, - and _"
+
+const target_advice =
+  "this replaces nothing. Write a line such as \"Replaces: 3, 5.backups\", or reword it"
 
 // Something that a "Replaces:" line names. `by` is the label of the clause that has the line.
 pub data Target { reference: Reference, by: Label? = none }
@@ -241,7 +245,11 @@ fn Parser.add_line_of_block(edit self, line: Str) {
       @add_text(line)
     }
     :html_code => {
-      if trimmed.contains("</pre>") { @block = none }
+      if trimmed.cut_text("</pre>").1 is some(after) {
+        @block = none
+        @refuse_other_wording(after)
+      }
+
       @add_text(line)
     }
   }
@@ -322,6 +330,7 @@ fn Parser.add_plain_line(edit self, line: Str) {
   if field(unindented, "topic") is some(topic) { return @set_topic(topic) }
   if field(unindented, "replaces") is some(list) { return @add_targets(list) }
   @refuse_hidden_field(line, is_title)
+  if not is_title { @refuse_other_wording(line) }
   @add_text(line)
 }
 
@@ -338,6 +347,10 @@ fn Parser.refuse_hidden_field(self, line: Str, is_title: Bool) {
   }
 
   if name == "clause" { fail @mistake(clause_advice) }
+}
+
+fn Parser.refuse_other_wording(self, line: Str) {
+  if wording.seems_to_name_a_target(line) { fail @mistake(target_advice) }
 }
 
 fn Parser.start_clause(edit self, heading: Heading) {

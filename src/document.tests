@@ -248,6 +248,7 @@ table Place    | text: Str {
   indented     | "# T\n## Clause: a\nA\n    LINE"
   in_list      | "# T\n## Clause: a\n- A\n\n    LINE"
   after_code   | "# T\n## Clause: a\n~~~\n~~~\nLINE"
+  after_pre    | "# T\n## Clause: a\n<pre>\n</pre>LINE"
   after_clause | "# T\n## Clause: a\nA\n## Status\n\nLINE"
 }
 
