@@ -525,6 +525,40 @@ test "add registers hand-written files, whose numbers are then never used again"
   })
 }
 
+fn jump_advice(file: Str) -> Text {
+  "{file} would make the numbers jump by more than 100. Move it away or, if it really is a record, run `decisions add --allow-gap`"
+}
+
+test "a stray file doesn't use up the numbers" with scenarios {
+  with_tool(() => {
+    given(["new A"])
+    stray = each("2026-roadmap.md", "20260301-notes.md")
+    for name in [stray, "0001-x.md", "0002-y.md"] { write_file("decisions/{name}", "# X") }
+    for command in ["new Next", "renumber 0001-x.md", "add"] {
+      expect refusal(command) == jump_advice(stray)
+    }
+
+    checked = run_command("check")
+    expect checked.exit_code == 1
+    expect checked.stdout.ends_with("problem: {jump_advice(stray)}\nFound 3 problems.\n")
+
+    remove_file("decisions/{stray}")
+    expect run_command("new Next").stdout == "Created 0003-next.md\n"
+    expect read_file("decisions/0001-x.md") == "# X"
+  })
+}
+
+test "add --allow-gap registers a file that's too far ahead" with scenarios {
+  with_tool(() => {
+    write_file("decisions/2026-roadmap.md", "# Roadmap\n")
+    for command in ["new Next", "add"] { expect refusal(command) == jump_advice("2026-roadmap.md") }
+    expect output("add --allow-gap") == "Added 2026-roadmap.md as a draft\n"
+    expect output("new Next") == "Created 2027-next.md\n"
+    write_file("decisions/1000-between.md", "# X")
+    given(["add", "check"])
+  })
+}
+
 test "whatever fails, add registers all of the files or none" with scenarios {
   with_tool(() => {
     given(["new A"])
