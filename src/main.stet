@@ -10,7 +10,7 @@ import zone
 import ./changes { Draft, Refused }
 import ./document
 import ./findings
-import ./journal { Damage }
+import ./journal { Damage, Journal }
 import ./names { ClauseId, Label, Number, Reference }
 import ./register { Refusal }
 import ./storage
@@ -165,6 +165,14 @@ fn check(folder: Path) -> u8 {
 fn run(folder: Path, command: Command) -> u8 {
   claim if command is :in_force(_) | :list | :show(_) | :trace(_) | :check {
     storage.change never called and storage.create_folder never called
+  }
+
+  // No command registers a number that's more than 100 above the highest before it.
+  claim before Journal.add(so_far, entry) {
+    if entry.action is :created {
+      entry.number <= 100
+        or any number, _ in so_far.register.records { entry.number <= number + 100 }
+    }
   }
 
   match command {

@@ -73,11 +73,13 @@ pub fn Model.highest(self) -> Int {
   (@records.keys() + @files.keys().map(number_in)).max() else 0
 }
 
+fn Model.highest_registered(self) -> Int { @records.keys().max() else 0 }
+
 fn Model.files_with(self, number: Int) -> List<Text> {
   @files.keys().filter(file => number_in(file) == number)
 }
 
-fn Model.is_registered(self, file: Str) -> Bool { @records.get(number_in(file))?.file == file }
+pub fn Model.is_registered(self, file: Str) -> Bool { @records.get(number_in(file))?.file == file }
 
 fn Model.is_ambiguous(self, number: Int) -> Bool {
   @files_with(number).any(file => not @is_registered(file))
@@ -149,7 +151,8 @@ fn Model.attempt(edit self, file: Str, deed: Deed) -> Bool {
 }
 
 // A command returns the file that it makes, or else whether it's allowed.
-pub fn Model.create(edit self, slug: Str, page: Page) -> Text {
+pub fn Model.create(edit self, slug: Str, page: Page) -> Text? {
+  if @highest() + 1 > @highest_registered() + 100 { return none }
   file = "{padded(@highest() + 1)}-{slug}.md"
   @files[file] = page
   expect @attempt(file, :created)
@@ -224,15 +227,27 @@ pub fn Model.merge(edit self, base: Model, theirs: Model) {
   }
 }
 
-pub fn Model.add(edit self) {
-  for file in @files.keys() {
-    if not @is_registered(file) and not @is_duplicate(file) { expect @attempt(file, :created) }
-  }
+fn Model.new_files(self) -> List<Text> {
+  @files.keys().filter(file => not @is_registered(file) and not @is_duplicate(file))
+}
+
+// Whether no steps of 100 or less, over new files, lead from the register to this one.
+fn Model.is_too_far(self, file: Str) -> Bool {
+  number = number_in(file)
+  if number <= @highest_registered() + 100 { return false }
+  below = copy @new_files().filter(other => number_in(other) < number).max() else return true
+  number > number_in(below) + 100 or @is_too_far(below)
+}
+
+pub fn Model.add(edit self, allows_gap: Bool) -> Bool {
+  if not allows_gap and @new_files().any(file => @is_too_far(file)) { return false }
+  for file in @new_files() { expect @attempt(file, :created) }
+  true
 }
 
 pub fn Model.renumber(edit self, file: Str) -> Bool {
   if not @is_duplicate(file) { return false }
-  _ = @create(file[5..file.size - 3], copy @files[file])
+  if @create(file[5..file.size - 3], copy @files[file]) is none { return false }
   _ = @files.swap_remove(file)
   true
 }
@@ -300,8 +315,10 @@ pub fn Model.findings(self) -> List<Text> {
     if @is_registered(file) { continue }
     if @records.has(number_in(file)) {
       lines.push("problem: {file} has the")
+    } else if @is_duplicate(file) {
+      lines.push("problem: {file} shares its")
     } else {
-      lines.push("problem: {file} {if @is_duplicate(file) { "shares its" } else { "isn't in" }}")
+      lines.push("problem: {file} {if @is_too_far(file) { "would make" } else { "isn't in" }}")
     }
   }
 

@@ -15,6 +15,7 @@ pub type Step =
   | delete
   | restore
   | hand_write
+  | stray  // hand-write files that may be too far ahead, and deal with them
   | add
   | renumber
   | dismiss
@@ -75,10 +76,14 @@ fn write_page(edit model: Model, file: Str, page: Page) {
   write_file("decisions/{file}", page.text())
 }
 
-fn create(edit model: Model) -> Int {
+fn create(edit model: Model) -> Int? {
   slug = any_slug()
   page = any_page(model)
-  file = model.create(slug, page)
+  file = model.create(slug, page) else {
+    expect_allowed("new {slug}", false)
+    return none
+  }
+
   expect run_command("new {slug}").stdout == "Created {file}\n"
   write_page(edit model, file, page)
   model.highest()
@@ -113,11 +118,33 @@ fn renumber(edit model: Model) {
   expect_allowed("renumber {file}", model.renumber(file))
 }
 
+// It leaves nothing that's too far ahead, which would stop the rest of the walk creating records.
+fn stray(edit model: Model) {
+  var files = List<Text>()
+  for _ in 0..=Sim.below(3) {
+    file = "{padded(model.highest() + one_of([0, 1, 99, 100, 101]))}-{any_slug()}.md"
+    write_page(edit model, file, any_page(model))
+    files.push(file)
+  }
+
+  take_step(edit model, one_of([Step.create, Step.renumber, Step.add]))
+  compare_findings(model)
+  if Sim.below(2) == 0 {
+    expect_allowed("add --allow-gap", model.add(allows_gap: true))
+  }
+
+  for file in files {
+    if not model.is_registered(file) and model.files.swap_remove(file) is not none {
+      remove_file("decisions/{file}")
+    }
+  }
+}
+
 fn take_step(edit model: Model, step: Step) {
   match step {
     :create => _ = create(edit model)
     :submit | :decide => {
-      number = create(edit model)
+      number = create(edit model) else return
       propose(edit model, number)
       if step is :decide { accept(edit model, number) }
     }
@@ -138,10 +165,8 @@ fn take_step(edit model: Model, step: Step) {
       number = max(1, model.highest() + 2 - Sim.below(5))
       write_page(edit model, "{padded(number)}-{any_slug()}.md", any_page(model))
     }
-    :add => {
-      model.add()
-      expect_allowed("add", true)
-    }
+    :stray => stray(edit model)
+    :add => expect_allowed("add", model.add(allows_gap: false))
     :renumber => renumber(edit model)
     :dismiss => {
       number = pick(model, model.records.keys().filter(number => model.has_lost_a_step(number)))
