@@ -3,7 +3,6 @@
 ## Open questions about the spec
 SPEC.md is a brief, so these were decided without the owner.
 
-- **Is 20260301-notes.md or 2026-roadmap.md a record?** Yes, since some teams number their records that way. `new` then carries on from that number, for good. The alternative is to refuse `new` while any file is unregistered.
 - **Is Replaces, Supersedes or Supercedes refused when no number follows it, outside a heading?** Yes, as in a line of just `**Supersedes**` or `| Replaces | - |`, since the targets may be on the next line. But a plain "replaces." stays prose, as the end of a wrapped sentence.
 
 ## Rules that must always hold
@@ -17,12 +16,14 @@ SPEC.md is a brief, so these were decided without the owner.
 8. A crash, or two people running the command at once, loses nothing that was saved.
 9. Every register that an older build opens still opens, with the same clauses in force on every date. Older builds needn't read a newer one's.
 10. A line that seems to name a target, in one of the ways that README.md lists, never gets into a new proposal as mere prose.
+11. Without `--allow-gap`, no command registers a number more than 100 above the highest before it.
 
 ## Other rules that a user would notice
 - A record's file is NUMBER.md or NUMBER-anything.md, directly in the folder. Other files are ignored, as are number 0 and unregistered names that begin like a date, such as 2026-03-01-notes.md or 2026-3-1_notes.md.
 - A record is known by its file's name. Renaming it by hand is reported as a missing file and a duplicate number. The same number and title on two branches make one name, and so one record.
 - `new` names the file for its title, in ASCII. If that loses more than case, accents and punctuation, the name ends with a digest of the title, as in 0007-use-c-529aeaee.md for "Use C++".
-- A hand-written file isn't a record until `add` registers it, but `new` skips its number.
+- A hand-written file isn't a record until `add` registers it, but `new` skips its number. So a file that's exactly 100 ahead can be added, and stops `new` and `renumber` until it is.
+- When several files are too far ahead, `add` names the lowest, `new` and `renumber` name the highest, and `check` lists them all. Files that share a number are reported as duplicates, and even `add --allow-gap` passes over them.
 - A proposal needs a title and at least one clause, each with some text and its own label. Labels are ASCII letters, digits, - and _.
 - A clause ends at the next clause, or the next heading of its own level or above. An underlined heading in a clause is refused.
 - Code blocks and `<pre>` are only text, but an indented field is refused in a list or directly below text. Fenced code in a list has to be indented with its item, and code in a block quote is read as ordinary lines.

@@ -39,12 +39,14 @@ Records are Markdown files in ./decisions, or in the folder that `--dir` names. 
 | `list`, `show N` | Print every record's status, or one record's clauses and history |
 | `trace N.LABEL` | Follows a clause through its successors |
 | `check` | Lists edits to accepted text, missing files, duplicate numbers and unregistered files |
-| `add` | Registers files that were written by hand, as drafts |
+| `add [--allow-gap]` | Registers files that were written by hand, as drafts |
 | `renumber FILE` | Gives the next number to a file that has a duplicate one |
 | `restore N` | Writes the registered text back, and keeps the edit as FILE.edited |
 | `dismiss N` | Stops reporting a step that didn't count after a merge |
 
 Every command compares the folder with the register, and warns on standard error. A warning alone fails no command but `check`, so run that in CI. The exit code is 1 for a refusal or a failed check, and 2 for a wrong command line, a damaged register or a file that can't be read or written. It's 101 if the output can't be written, though the change has then been saved.
+
+Numbers are never given back, so `new`, `renumber` and `add` refuse to register one that's more than 100 above the highest registered. They name the file that causes the jump, such as a stray 2026-roadmap.md. Move it away or, if it really is a record, run `add --allow-gap`. `add` goes in rising order and counts the files that it has just taken, and if one is too far ahead it adds none. Gaps that are in the register already, or that a merge brings, are fine.
 
 ## A record
 This could be 0003-move-backups.md:
@@ -86,8 +88,9 @@ If two branches both added to register.jsonl, git reports a conflict. Keep the l
 
 ## How far it's checked
 ### Proved
-**The register's rules** (src/register.stet, src/workspace.stet)
+**The register's rules** (src/register.stet, src/workspace.stet, src/main.stet)
 - A registered number stays with its file, and the next number is above every number in the register and the folder.
+- Without `--allow-gap`, no command registers a number more than 100 above the highest before it. That nearer numbers are allowed, and which file a refusal or `check` names, is only tested.
 - Creating, proposing, accepting or rejecting a record leaves every other record alone.
 - An accepted or rejected record never changes, and nothing but an acceptance changes what's in force.
 - The register accepts a proposal just when the acceptance has that text's digest and names no other targets, and each target was accepted by that date and hasn't been replaced.

@@ -1,13 +1,14 @@
 // The commands that change something. Each edits the workspace, and returns what to print.
 import time { Date }
 import ./document { Mistake }
+import ./findings { jump_advice }
 import ./journal { Acceptance, Action, Entry, Rejection }
 import ./meaning { counts }
 import ./names { Label, Number, Reference, padded }
 import ./proposals
 import ./register { Proposal, Refusal, Register, Stage, is_accepted_by, is_replaced }
 import ./views { replacements }
-import ./workspace { File, Workspace }
+import ./workspace { File, Workspace, max_jump }
 
 pub data Refused { message: Text }
 
@@ -46,15 +47,26 @@ pub fn create(edit workspace: Workspace, draft: Draft, today: Date) -> Text {
 
   number = leftover else next_number(workspace)
   file = names.file_for(number, draft.title)
+  refuse_jump(workspace, number)
   if leftover is none { workspace.create_file(number, file, text) }
   workspace.journal.add(Entry { date: today, number, file, action: :created })
   "Created {file}\n"
 }
 
 // Registers the files that were written by hand, or that came without their lines of the register.
-pub fn add(edit workspace: Workspace, today: Date) -> Text {
+pub fn add(edit workspace: Workspace, allow_gap: Bool, today: Date) -> Text {
+  if not allow_gap and workspace.first_jump() is some(number) {
+    fail Refused { message: jump_advice(workspace.files[number][0].name) }
+  }
+
   var text = ""
-  for number in workspace.unregistered() {
+  numbers = workspace.unregistered()
+  for at, number in numbers {
+    invariant every done in numbers[..at] { workspace.journal.register.records.has(done) }
+    invariant every kept, _ in (old workspace).journal.register.records {
+      workspace.journal.register.records.has(kept)
+    }
+
     file = workspace.files[number][0].name
     workspace.journal.add(Entry { date: today, number, file, action: :created })
     text.add("Added {file} as a draft\n")
@@ -72,7 +84,8 @@ pub fn renumber(edit workspace: Workspace, path: Str, today: Date) -> Text {
     fail Refused { message: "{padded(taken)} belongs to {name}, and stays with it" }
   }
 
-  number = if workspace.file(taken, name) is none {
+  is_gone = workspace.file(taken, name) is none
+  number = if is_gone {
     // A run that was cut short may have moved the file already.
     workspace.unregistered()
         .last_where(moved => workspace.file(moved, names.renumbered(name, moved)) is not none)
@@ -80,12 +93,12 @@ pub fn renumber(edit workspace: Workspace, path: Str, today: Date) -> Text {
   } else if workspace.unregistered().has(taken) {
     fail Refused { message: "{name} has a number of its own. Run `decisions add`" }
   } else {
-    next = next_number(workspace)
-    workspace.move_file(taken, name, next, names.renumbered(name, next))
-    next
+    next_number(workspace)
   }
 
   file = names.renumbered(name, number)
+  refuse_jump(workspace, number)
+  if not is_gone { workspace.move_file(taken, name, number, file) }
   workspace.journal.add(Entry { date: today, number, file, action: :created })
   "{name} is now the draft {file}\nWhere another record means this one by {padded(taken)}, write {padded(number)}.\n"
 }
@@ -111,6 +124,18 @@ pub fn restore(edit workspace: Workspace, number: Number) -> Text {
 
 fn next_number(workspace: Workspace) -> Number {
   workspace.next_number() else fail Refused { message: "there are no higher numbers left" }
+}
+
+// `number` is that of a file that an earlier run left, or else it follows the highest in use.
+fn refuse_jump(workspace: Workspace, number: Number) {
+  if number - workspace.journal.register.highest_number() <= max_jump { return }
+  causes = workspace.files.get(number) else workspace.files[number - 1]
+  var message = jump_advice(causes[0].name)
+  if causes.get(1) is some(other) {
+    message.add(". Either way, first move {other.name} away, since it has the same number")
+  }
+
+  fail Refused { message }
 }
 
 // It's registered, and no other file has its number.

@@ -4,21 +4,23 @@ import ./journal { Clash, Entry }
 import ./names { ClauseId, Number, padded }
 import ./register { Record, Stage }
 import ./views
-import ./workspace { File, Workspace }
+import ./workspace { File, Workspace, max_jump }
 
 pub type Finding =
   | edited(Number)  // an accepted record's file no longer has the accepted text
   | missing(Number)
   | duplicate(Number, file: Text)
   | unregistered(file: Text)
-  | clash(Clash)     // a merge brought in a line that doesn't count
-  | revised(Number)  // a proposal's file has changed since it was proposed
+  | too_far_ahead(file: Text)  // it's unregistered, and a plain `add` would refuse it
+  | clash(Clash)               // a merge brought in a line that doesn't count
+  | revised(Number)            // a proposal's file has changed since it was proposed
   | sent_back(Number, ClauseId)
 
 // The others are a normal part of review, and don't fail a check.
 pub table is_problem(finding: Finding) -> Bool {
-  :edited(_) or :missing(_) or :duplicate(_, _) or :unregistered(_) or :clash(_) => true
-  :revised(_) or :sent_back(_, _) => false
+  :edited(_) or :missing(_) or :duplicate(_, _) or :clash(_) => true
+  :unregistered(_) or :too_far_ahead(_)                      => true
+  :revised(_) or :sent_back(_, _)                            => false
 }
 
 // Whether a finding about a file is no false alarm.
@@ -39,7 +41,7 @@ spec fn is_true(workspace: Workspace, finding: Finding) -> Bool {
       } else {
         workspace.files_of(number).size > 1
       }
-    :unregistered(_) | :clash(_) | :revised(_) | :sent_back(_, _) => true
+    :unregistered(_) | :too_far_ahead(_) | :clash(_) | :revised(_) | :sent_back(_, _) => true
   }
 }
 
@@ -60,6 +62,7 @@ pub fn compare(workspace: Workspace) -> List<Finding> {
     every file in files {
       result.has(:duplicate(number, file.name))
         or result.has(:unregistered(file.name))
+        or result.has(:too_far_ahead(file.name))
         or workspace.journal.register.records.get(number)?.file == file.name
     }
   }
@@ -79,10 +82,10 @@ pub fn compare(workspace: Workspace) -> List<Finding> {
     findings.append(compare_record(workspace, number, record))
   }
 
+  first_jump = workspace.first_jump()
   for number, files in workspace.files {
-    findings.append(
-      compare_files(number, files, workspace.journal.register.records.get(number)?.file)
-    )
+    owner = workspace.journal.register.records.get(number)?.file
+    findings.append(compare_files(number, files, owner, first_jump))
   }
 
   for clash in workspace.journal.clashes {
@@ -132,23 +135,32 @@ fn compare_record(workspace: Workspace, number: Number, record: Record) -> List<
 }
 
 // `owner` is the file that the register gives this number to.
-fn compare_files(number: Number, files: [File], owner: Str?) -> List<Finding> {
+fn compare_files(number: Number, files: [File], owner: Str?, first_jump: Number?) -> List<Finding> {
   claim every file in files {
     result.has(:duplicate(number, file.name))
       or result.has(:unregistered(file.name))
+      or result.has(:too_far_ahead(file.name))
       or owner == file.name
   }
 
   claim every finding in result {
-    finding is :unregistered(_)
+    finding is :unregistered(_) | :too_far_ahead(_)
       or (finding is :duplicate(its_number, name)
         and its_number == number
         and (any file in files { file.name == name })
         and if owner is none { files.size > 1 } else { owner != name })
   }
 
-  if owner is none and files.size == 1 { return [:unregistered(files[0].name)] }
+  if owner is none and files.size == 1 {
+    if first_jump is some(first) and first <= number { return [:too_far_ahead(files[0].name)] }
+    return [:unregistered(files[0].name)]
+  }
+
   files.filter(file => owner != file.name).map(file => Finding.duplicate(number, file.name))
+}
+
+pub fn jump_advice(file: Str) -> Text {
+  "{file} would make the numbers jump by more than {max_jump}. Move it away or, if it really is a record, run `decisions add --allow-gap`"
 }
 
 pub fn describe(workspace: Workspace, finding: Finding) -> Text {
@@ -166,6 +178,7 @@ pub fn describe(workspace: Workspace, finding: Finding) -> Text {
       "{file} shares its number with another new file. Run `decisions renumber` on one"
     }
     :unregistered(file) => "{file} isn't in the register. Run `decisions add`"
+    :too_far_ahead(file) => jump_advice(file)
     :clash(Clash { entry, refusal }) => {
       remedy = if is_registered(workspace, entry) {
         ". Redo it, or run `decisions dismiss {entry.number}`"

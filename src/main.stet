@@ -59,7 +59,7 @@ type Command =
   | show(number: Number)  // print a record's clauses and history
   | trace(clause: ClauseId)  // follow a clause, such as 3.backups, through its successors
   | check  // compare the folder with the register, and exit with 1 if there's a problem
-  | add  // register the files that were written by hand, as drafts
+  | add(Add)  // register the files that were written by hand, as drafts
   | renumber(file: Text)  // give a new number to a file that has a duplicate one
   | restore(number: Number)  // write a record's registered text back to its file
   | dismiss(number: Number)  // stop reporting a record's steps that didn't count after a merge
@@ -106,6 +106,12 @@ data InForce {
 }
 
 InForce is cli.Cli { on as "--on DATE" }
+
+data Add {
+  allow_gap: Bool,  // add them even if the numbers then jump by more than 100
+}
+
+Add is cli.Cli
 
 fn today() -> Date { zone.local(system.time_zone()).to_local(Clock.now()).date }
 
@@ -167,9 +173,9 @@ fn run(folder: Path, command: Command) -> u8 {
     storage.change never called and storage.create_folder never called
   }
 
-  // No command registers a number that's more than 100 above the highest before it.
+  // Without --allow-gap, no command registers a number more than 100 above the highest before it.
   claim before Journal.add(so_far, entry) {
-    if entry.action is :created {
+    if entry.action is :created and command is not :add(Add { allow_gap: true }) {
       entry.number <= 100
         or any number, _ in so_far.register.records { entry.number <= number + 100 }
     }
@@ -202,7 +208,8 @@ fn run(folder: Path, command: Command) -> u8 {
       change(folder, (edit workspace, date) => changes.dismiss(edit workspace, number, date))
     :restore(number) =>
       change(folder, (edit workspace, _) => changes.restore(edit workspace, number))
-    :add => change(folder, (edit workspace, date) => changes.add(edit workspace, date))
+    :add(Add { allow_gap }) =>
+      change(folder, (edit workspace, date) => changes.add(edit workspace, allow_gap, date))
     :renumber(file) =>
       change(folder, (edit workspace, date) => changes.renumber(edit workspace, file, date))
   }

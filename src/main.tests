@@ -559,6 +559,42 @@ test "add --allow-gap registers a file that's too far ahead" with scenarios {
   })
 }
 
+test "add counts the files that it has just taken" with scenarios {
+  with_tool(() => {
+    for number in 1..=300 { write_file("decisions/{number}.md", "# X") }
+    write_file("decisions/401.md", "# X")
+    expect refusal("add") == jump_advice("401.md")
+    write_file("decisions/400.md", "# X")
+    expect output("add").lines().size == 302
+  })
+}
+
+test "a run that's finished later can't jump either" with scenarios {
+  with_tool(() => {
+    given(["new A"])
+    write_file("decisions/0102-a.md", read_file("decisions/0001-a.md") else "")
+    expect refusal(each("new A", "renumber 1-a.md")) == jump_advice("0102-a.md")
+  })
+}
+
+test "if two stray files share a number, which add passes over, both are named" with scenarios {
+  with_tool(() => {
+    for name in ["2026-a.md", "2026-b.md"] { write_file("decisions/{name}", "# X") }
+    expect refusal(each("new A", "renumber 2026-a.md"))
+      == "{jump_advice("2026-a.md")}. Either way, first move 2026-b.md away, since it has the same number"
+  })
+}
+
+test "a gap that a merge brings is fine" with scenarios {
+  with_tool(() => {
+    given(["new A"])
+    write_file("decisions/2026-roadmap.md", "# Roadmap")
+    in_parallel(["reject 1"], ["add --allow-gap"])
+    given(["check"])
+    expect output("new B") == "Created 2027-b.md\n"
+  })
+}
+
 test "whatever fails, add registers all of the files or none" with scenarios {
   with_tool(() => {
     given(["new A"])

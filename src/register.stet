@@ -282,6 +282,16 @@ pub fn Register.reject(edit self, number: Number) {
   @records[number] = Record { file, stage: :rejected }
 }
 
+// Returns 0 if there are no records.
+pub fn Register.highest_number(self) -> Int {
+  claim every number, _ in @records { number <= result }
+  claim result == 0 or any number, _ in @records { number == result }
+
+  var highest = 0
+  for number, _ in @records { highest = max(highest, number) }
+  highest
+}
+
 pub fn Register.record(self, number: Number) -> read Record {
   @records.get(number) else fail Refusal.unknown_record(number)
 }
