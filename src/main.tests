@@ -621,6 +621,13 @@ test "renumber moves a duplicate, and nothing else" with scenarios {
   })
 }
 
+test "a mistyped renumber doesn't register another file" with scenarios {
+  with_tool(() => {
+    write_file("decisions/0005-x.md", "# X\n")
+    expect refusal("renumber 0009-x.md") == "0009-x.md isn't in the folder"
+  })
+}
+
 test "whatever fails, a duplicate is renumbered once or not at all" with scenarios {
   with_tool(() => {
     given(["new A"])
