@@ -2,7 +2,7 @@
 import time { Date }
 import ./document { Mistake }
 import ./findings { jump_advice }
-import ./journal { Acceptance, Action, Entry, Rejection }
+import ./journal { Acceptance, Action, Entry, Journal, Rejection }
 import ./meaning { counts }
 import ./names { Label, Number, Reference, padded }
 import ./proposals
@@ -77,6 +77,16 @@ pub fn add(edit workspace: Workspace, allow_gap: Bool, today: Date) -> Text {
 
 // Gives the next number to a file that has a duplicate one. A registered record never moves.
 pub fn renumber(edit workspace: Workspace, path: Str, today: Date) -> Text {
+  // It registers nothing unless another record or file has the old number, and it only goes up.
+  claim before Journal.add(_, entry) {
+    named = path.cut_last('/').1 else path
+    names.leading_number(named) is some(was)
+      and was < entry.number
+      and (((old workspace).journal.register.records.get(was) is some(record)
+          and record.file != named)
+        or any other in (old workspace).files_of(was) { other.name != named })
+  }
+
   name = path.cut_last('/').1 else path
   taken = workspace.number_of(name)
     else fail Refused { message: "{name} isn't the name of a record" }

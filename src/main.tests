@@ -628,6 +628,26 @@ test "a mistyped renumber doesn't register another file" with scenarios {
   })
 }
 
+type Holder = nobody | file | record | deleted_record
+
+test "renumber finishes a run that was cut short just where there could have been one"
+    with scenarios {
+  with_tool(() => {
+    holder = each(Holder.all)
+    if holder is not :nobody { write_file("decisions/0005-other.md", "# Other") }
+    if holder is :record | :deleted_record { given(["add"]) }
+    if holder is :deleted_record { remove_file("decisions/0005-other.md") }
+
+    number = each(4, 5, 6)
+    write_file("decisions/000{number}-x.md", "# X")
+    if holder is not :nobody and number > 5 {
+      expect run_command("renumber 5-x.md").stdout.starts_with("5-x.md is now the draft 0006-x.md")
+    } else {
+      expect refusal("renumber 5-x.md") == "5-x.md isn't in the folder"
+    }
+  })
+}
+
 test "whatever fails, a duplicate is renumbered once or not at all" with scenarios {
   with_tool(() => {
     given(["new A"])
