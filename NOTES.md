@@ -42,6 +42,6 @@ SPEC.md is a brief, so these were decided without the owner.
 - Earlier lines win a merge. If two branches took one number or one clause, the later one is reported, and has to be proposed and accepted again.
 - Deleted lines of the register are left to version control. They can reopen a decision or free a number unnoticed.
 - A step that didn't count after a merge fails `check` until a later step on that record does count, or its file is renumbered.
-- If the file that `renumber` names is gone, it registers an unregistered one with the same name and another number, as a run that was cut short would have left.
+- If the file that `renumber` names isn't in the folder, it refuses, unless a run could have been cut short: another record or file has the old number, and an unregistered file has the same name with a higher one. It then registers that file.
 - `restore` won't overwrite an earlier FILE.edited.
 - Commands that only read never write, and no command runs on a damaged register.

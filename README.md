@@ -91,6 +91,7 @@ If two branches both added to register.jsonl, git reports a conflict. Keep the l
 **The register's rules** (src/register.stet, src/workspace.stet, src/main.stet)
 - A registered number stays with its file, and the next number is above every number in the register and the folder.
 - Without `--allow-gap`, no command registers a number more than 100 above the highest before it. That nearer numbers are allowed, and which file a refusal or `check` names, is only tested.
+- `renumber` registers nothing unless another record or file has the old number, and the new number is higher.
 - Creating, proposing, accepting or rejecting a record leaves every other record alone.
 - An accepted or rejected record never changes, and nothing but an acceptance changes what's in force.
 - The register accepts a proposal just when the acceptance has that text's digest and names no other targets, and each target was accepted by that date and hasn't been replaced.

@@ -75,6 +75,13 @@ pub fn add(edit workspace: Workspace, allow_gap: Bool, today: Date) -> Text {
   if text.is_empty() { "There's nothing to add.\n" } else { text }
 }
 
+// Whether a record or a file besides this one has the number. Of two files, one has to be another.
+spec fn another_has(workspace: Workspace, number: Number, name: Str) -> Bool {
+  (workspace.journal.register.records.get(number) is some(record) and record.file != name)
+    or workspace.files_of(number).size > 1
+    or any file in workspace.files_of(number) { file.name != name }
+}
+
 // Gives the next number to a file that has a duplicate one. A registered record never moves.
 pub fn renumber(edit workspace: Workspace, path: Str, today: Date) -> Text {
   // It registers nothing unless another record or file has the old number, and it only goes up.
@@ -82,9 +89,7 @@ pub fn renumber(edit workspace: Workspace, path: Str, today: Date) -> Text {
     named = path.cut_last('/').1 else path
     names.leading_number(named) is some(was)
       and was < entry.number
-      and (((old workspace).journal.register.records.get(was) is some(record)
-          and record.file != named)
-        or any other in (old workspace).files_of(was) { other.name != named })
+      and another_has(old workspace, was, named)
   }
 
   name = path.cut_last('/').1 else path
@@ -96,10 +101,7 @@ pub fn renumber(edit workspace: Workspace, path: Str, today: Date) -> Text {
 
   is_gone = workspace.file(taken, name) is none
   number = if is_gone {
-    // A run that was cut short may have moved the file already.
-    workspace.unregistered()
-        .last_where(moved => workspace.file(moved, names.renumbered(name, moved)) is not none)
-      else fail Refused { message: "{name} isn't in the folder" }
+    moved_to(workspace, taken, name) else fail Refused { message: "{name} isn't in the folder" }
   } else if workspace.unregistered().has(taken) {
     fail Refused { message: "{name} has a number of its own. Run `decisions add`" }
   } else {
@@ -111,6 +113,18 @@ pub fn renumber(edit workspace: Workspace, path: Str, today: Date) -> Text {
   if not is_gone { workspace.move_file(taken, name, number, file) }
   workspace.journal.add(Entry { date: today, number, file, action: :created })
   "{name} is now the draft {file}\nWhere another record means this one by {padded(taken)}, write {padded(number)}.\n"
+}
+
+// The number that a run may have given this file, before it was cut short. A run only moves a file
+// whose number another has, and only to a higher one.
+fn moved_to(workspace: Workspace, taken: Number, name: Str) -> Number? {
+  if not workspace.journal.register.records.has(taken) and workspace.files_of(taken).is_empty() {
+    return none
+  }
+
+  workspace.unregistered().last_where(moved => {
+    moved > taken and workspace.file(moved, names.renumbered(name, moved)) is not none
+  })
 }
 
 // Writes the text that was proposed or accepted back to the record's file.
