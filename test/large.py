@@ -43,10 +43,10 @@ def write_record(number, register):
     register.write(line(number, {"type": "accepted", "digest": digest(text), "from": "2020-01-01"}))
 
 
-def run(*arguments):
+def run(*arguments, exit_code=0):
     start = time.monotonic()
     done = subprocess.run([os.environ["PROGRAM"], *arguments], capture_output=True, text=True)
-    assert done.returncode == 0, (arguments, done.stderr)
+    assert done.returncode == exit_code, (arguments, done.stderr)
     print(f"{arguments[0]}: {time.monotonic() - start:.2f} s")
     return done.stdout
 
@@ -71,3 +71,19 @@ assert "10002-other.md" in run("renumber", "1-other.md")
 assert run("reject", "10002") == "Rejected 10002\n"
 (folder / "10003.md").write_text("# By hand")
 assert run("add") == "Added 10003.md as a draft\n"
+
+# As many files again, each as far ahead as it may be, but with one missing in the middle.
+ahead = [10003 + 100 * step for step in range(1, COUNT + 2)]
+middle = ahead.pop(COUNT // 2)
+for number in ahead:
+    (folder / f"{number}.md").write_text("# By hand")
+assert run("check", exit_code=1).count("--allow-gap") == COUNT // 2
+assert run("add", exit_code=1) == ""
+assert run("new", "Next", exit_code=1) == ""
+
+# The missing one has lines of a megabyte or more, which only prove to be prose at their ends.
+pieces = ["1.a, ", "<b>1</b> ", "< 1 ", "& 1 ", "[#1](a) "]
+prose = "".join(f"Supersedes {piece * 250_000}servers\n" for piece in pieces)
+(folder / f"{middle}.md").write_text(f"# Long\n{prose}## Clause: a\nA\n")
+assert run("add").count("Added") == COUNT + 1
+assert run("propose", str(middle)) == f"Proposed {middle}: Long\n"
