@@ -1,7 +1,7 @@
 # Notes
 
 ## Open questions about the spec
-SPEC.md is a brief, so these were decided without the owner.
+This was decided without the owner.
 
 - **Is Replaces, Supersedes or Supercedes refused when no number follows it, outside a heading?** Yes, as in a line of just `**Supersedes**` or `| Replaces | - |`, since the targets may be on the next line. But a plain "replaces." stays prose, as the end of a wrapped sentence.
 

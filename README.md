@@ -88,7 +88,7 @@ If two branches both added to register.jsonl, git reports a conflict. Keep the l
 
 ## How far it's checked
 ### Proved
-**The register's rules** (src/register.stet, src/workspace.stet, src/main.stet)
+**The register's rules** (src/register.stet, src/workspace.stet, src/changes.stet, src/main.stet)
 - A registered number stays with its file, and the next number is above every number in the register and the folder.
 - Without `--allow-gap`, no command registers a number more than 100 above the highest before it. That nearer numbers are allowed, and which file a refusal or `check` names, is only tested.
 - `renumber` registers nothing unless another record or file has the old number, and the new number is higher.
@@ -119,6 +119,6 @@ If two branches both added to register.jsonl, git reports a conflict. Keep the l
 - Each line has a checksum, which catches a stray edit but not a forgery. A saved proposal isn't checked against its text again. Whole lines that were deleted may go unnoticed, so leave that to version control.
 
 ### Only tested
-Reading the command line, Markdown, the folder and the local date, and passing those to the commands; naming files; `new`, `add`, `renumber`, `restore` and `dismiss`, beyond the rules above; noticing the steps that a merge cost; the notes on proposals; crashes and locking; and all that's printed.
+Reading the command line, Markdown, the folder and the local date, and passing those to the commands; noticing a line that seems to name a target; naming files; `new`, `add`, `renumber`, `restore` and `dismiss`, beyond the rules above; noticing the steps that a merge cost; the notes on proposals; crashes and locking; and all that's printed.
 
-The tests compare the commands with two separate models. One walks at random through topics, targets inside clauses, edits, deleted and hand-written files, renumbering and merges. The Markdown reader is tried on generated markup, code and comments. Other tests cut the power during `new`, `add`, `accept`, `renumber` and `restore`, run commands at the same time, and merge with real git. On 10,000 records, a command takes under half a second.
+The tests compare the commands with two separate models. One walks at random through topics, targets inside clauses, edits, deleted, hand-written and stray files, renumbering and merges. The Markdown reader is tried on generated markup, code and comments. Other tests cut the power during `new`, `add`, `accept`, `renumber` and `restore`, run commands at the same time, and merge with real git. On 10,000 records, a command takes about half a second.
