@@ -142,7 +142,10 @@ pub proof fn appending_a_line(records: Map<Number, Record>, saved: [u8], line: [
 
   newline_changes_nothing(saved + line)
   if saved.is_empty() {
+    // This is the file's only line.
     parts_one(line, '\n')
+
+    // So it's replayed with no lines before it.
     one_more_line(records, [], line)
   } else {
     before = saved[..saved.size - 1]
@@ -181,6 +184,8 @@ pub proof fn more_bytes_keep_records(saved: [u8], longer: [u8]) {
   if not saved.is_empty() {
     end = sealed(saved).size - 1
     prove sealed(saved) == longer[..end] + ['\n']
+
+    // That newline splits the longer file into the old lines and the new.
     prove longer == longer[..end] + ['\n'] + longer[end + 1..]
 
     // The longer file has the same lines first.
