@@ -1,22 +1,27 @@
 # Notes
 
 ## Open questions about the spec
-This was decided without the owner.
+These were decided without the owner.
 
-- **Is Replaces, Supersedes or Supercedes refused when no number follows it, outside a heading?** Yes, as in a line of just `**Supersedes**` or `| Replaces | - |`, since the targets may be on the next line. But a plain "replaces." stays prose, as the end of a wrapped sentence.
+- **Does `merge` revive a step that didn't count on the branch itself,** after an earlier merge? No, even if what it lost to is gone. It's still reported.
+- **If a branch has a record under the name that the shared side moved it from, is that the same record?** Yes, even if it was made apart, as with any same number and title. So is one that the shared side merged by hand and renumbered.
+- **What if git leaves a moved record's file under both names,** as after a squash? `merge` removes one only if the other file or the register has its text. Otherwise the old one stays, and is reported as a duplicate.
 
 ## Rules that must always hold
-1. A number that was given to one record is never given to another.
+1. A number that was given to one record is never given to another. If two branches gave out one number, the shared branch's record keeps it.
 2. A proposal changes nothing that's in force until it's accepted.
 3. A proposal can't be accepted if a clause that it replaces was replaced meanwhile. It goes back for review.
 4. Every replaced clause leads to exactly one immediate successor.
-5. What was accepted stays as it was accepted, and an edit to its file is reported.
+5. What was accepted stays as it was accepted, and an edit to its file is reported. The only exception is the number of a moved target, which `merge` corrects in the branch's texts.
 6. The clauses shown for a date are just those accepted by then and not replaced by then.
 7. An acceptance puts in force just the text that was reviewed, and replaces just the clauses that were, even after a merge.
 8. A crash, or two people running the command at once, loses nothing that was saved.
 9. Every register that an older build opens still opens, with the same clauses in force on every date. Older builds needn't read a newer one's.
 10. A line that seems to name a target, in one of the ways that README.md lists, never gets into a new proposal as mere prose.
-11. Without `--allow-gap`, no command registers a number more than 100 above the highest before it.
+11. Without `--allow-gap`, no command registers a number more than 100 above the highest before it. For `merge`, that's the highest on either side.
+12. `merge` never changes a number, a decision or a successor that the shared side had.
+13. A merged acceptance puts in force the same clauses, from the same date, and replaces the same clauses as on its branch. Otherwise it doesn't count, and `check` says so.
+14. `merge` takes no step twice, and running it again finishes a run that was cut short, with the same result.
 
 ## Other rules that a user would notice
 - A record's file is NUMBER.md or NUMBER-anything.md, directly in the folder. Other files are ignored, as are number 0 and unregistered names that begin like a date, such as 2026-03-01-notes.md or 2026-3-1_notes.md.
@@ -29,6 +34,7 @@ This was decided without the owner.
 - Code blocks and `<pre>` are only text, but an indented field is refused in a list or directly below text. Fenced code in a list has to be indented with its item, and code in a block quote is read as ordinary lines.
 - An HTML comment that begins a line is left out, and nothing may follow it on that line. One that begins in mid-line is kept as text, and has to end on that line.
 - A `Replaces:`, `Topic:` or `Clause:` line in a list, bold type or other markup is refused, whatever follows the colon. So is any other heading that begins with the word Clause, apart from the title.
+- Replaces, Supersedes or Supercedes is refused with no number after it outside a heading too, as in a line of just `**Supersedes**` or `| Replaces | - |`, since the targets may be on the next line. But a plain "replaces." stays prose, as the end of a wrapped sentence.
 - An acceptance may be backdated, which changes what's shown for the days since. It can't be dated in the future, or before a record that it replaces.
 - A rejection is final. To try again, make a new record.
 - Replacing a whole record takes those of its clauses that are still in force when it's proposed.
@@ -39,7 +45,12 @@ This was decided without the owner.
 - A proposal that's sent back or edited is only noted, and doesn't fail `check`. A rejected record's file may be edited or deleted.
 - While two files have one number, that record can't be proposed, accepted, rejected or replaced.
 - A clause is in force on the day of its acceptance, and not on the day of its successor's. It doesn't come back when its successor is replaced. Today is the local date.
-- Earlier lines win a merge. If two branches took one number or one clause, the later one is reported, and has to be proposed and accepted again.
+- Earlier lines win a merge, and `merge` puts the shared side's first. If two branches took one clause, or one number in a merge by hand, the later one is reported, and has to be proposed and accepted again.
+- `merge` moves a record of the branch only if the shared side has its number for another file. In rising order, each gets the next number above all those on either side and in the folder, and keeps its steps.
+- `merge` corrects a moved target's number in each text that the branch proposed, and in a file that has such a text or whose record it brings in. It changes no other byte, and no text that the shared side accepted.
+- `merge` ignores the base's lines in a diff3 conflict, even damaged ones.
+- A step that git joins under a moved record's old name doesn't count, and is reported under the new one.
+- A branch's `dismiss` doesn't count if the merge cost that record another step.
 - Deleted lines of the register are left to version control. They can reopen a decision or free a number unnoticed.
 - A step that didn't count after a merge fails `check` until a later step on that record does count, or its file is renumbered.
 - If the file that `renumber` names isn't in the folder, it refuses, unless a run could have been cut short: another record or file has the old number, and an unregistered file has the same name with a higher one. It then registers that file.
