@@ -28,6 +28,9 @@ pub data Entry { date: Date, number: Number, file: Text, action: Action }
 
 pub Entry is Json { is_saved = true }
 
+// Tells this step from others, on any branch.
+pub fn Entry.step(self) -> Text { checksum(json.encode_raw(self)) }
+
 // The checksum keeps a search and replace over the whole folder from rewording a decision unseen.
 data Line { entry: RawJson, checksum: Text }
 
@@ -70,7 +73,7 @@ pub fn replay(saved: [u8]) -> Journal {
     prove lines[..line + 1] == lines[..line] + [text]
     line += 1
     if text.trim().is_empty() { continue }
-    entry = decode(text) catch bad { fail Damage { line, message: bad.message } }
+    entry = read_line(text, line)
     apply(edit register, entry) catch refusal {
       // A line that both branches have, as after a cherry-pick, has counted once.
       if not history.has(entry) { clashes.push(Clash { entry, refusal }) }
@@ -106,7 +109,7 @@ pub fn Journal.add(edit self, entry: Entry) {
   @unsaved.add("{line}\n")
 }
 
-fn apply(edit register: Register, entry: Entry) {
+pub fn apply(edit register: Register, entry: Entry) {
   // Another branch's record with the same number never changes this one.
   claim if (old register).records.get(entry.number) is some(record) and record.file != entry.file {
     fails
@@ -131,6 +134,26 @@ fn apply(edit register: Register, entry: Entry) {
   }
 }
 
+pub fn would_count(register: Register, entry: Entry) -> Bool {
+  claim result == counts(SpecMap.of(register.records), entry)
+
+  record = register.records.get(entry.number) else return entry.action is :created
+  if record.file != entry.file { return false }
+  match entry.action {
+    :created => return false
+    :proposed(proposal) => register.check_proposal(entry.number, proposal) catch _ { return false }
+    :accepted(Acceptance { digest, from, replaces }) => _ = register.check_acceptance(
+      entry.number, digest, from, replaces,
+    ) catch _ {
+      return false
+    }
+    :rejected(_) => return record.stage.is_open()
+    :dismissed => {}
+  }
+
+  true
+}
+
 // An entry that counts settles the clashes of its own file, and no others.
 fn remember(edit history: List<Entry>, edit clashes: List<Clash>, take entry: Entry) {
   claim identical(history, old history + [old entry])
@@ -142,7 +165,7 @@ fn remember(edit history: List<Entry>, edit clashes: List<Clash>, take entry: En
 
 fn checksum(entry: RawJson) -> Text { proposals.digest(entry.text()).first_bytes(16) }
 
-fn encode(entry: Entry) -> Text {
+pub fn encode(entry: Entry) -> Text {
   raw = json.encode_raw(entry)
   json.encode(Line { entry: raw, checksum: checksum(raw) })
 }
@@ -151,6 +174,10 @@ fn encode(entry: Entry) -> Text {
 pub fn entry_in(text: [u8]) -> Entry? {
   if text.trim().is_empty() { return none }
   decode(text) catch _ { return none }
+}
+
+pub fn read_line(text: [u8], line: Int) -> Entry {
+  decode(text) catch bad { fail Damage { line, message: bad.message } }
 }
 
 fn decode(text: [u8]) -> Entry {

@@ -8,6 +8,7 @@ import system
 import time { Date }
 import zone
 import ./changes { Draft, Refused }
+import ./conflicts { Side }
 import ./document
 import ./findings
 import ./journal { Damage, Journal }
@@ -17,14 +18,18 @@ import ./storage
 import ./views
 import ./workspace { Workspace }
 
-// The saved register is only ever added to.
+// The saved register is only ever added to, or else the shared side of its conflict is.
 claim before file_changes.Snapshot.replace_if_unchanged(seen, _, contents) {
-  if seen.bytes is some(saved) { contents.starts_with(saved) }
+  if seen.bytes is some(saved) {
+    contents.starts_with(saved) or any conflicts.split(lines, _) returned some(sides) {
+      lines == saved and contents.starts_with(sides.shared_lines)
+    }
+  }
 }
 
 // What's saved carries on from the register that this run read, so a later run finds its records.
 claim before storage.save(_, seen, changed) { changed.found == (seen.bytes else []) }
-claim never uses file_changes.Snapshot.replace_if_unchanged except [storage.save]
+claim never uses file_changes.Snapshot.replace_if_unchanged except [storage.save, storage.resolve]
 
 // No other file is overwritten or removed.
 claim never uses files except [
@@ -37,8 +42,14 @@ claim never uses files except [
   file_changes.Snapshot.replace_if_unchanged,
 ]
 
-// These two are the only ways to write, and `run` claims that no reading command takes either.
-claim never uses files except [files.read, io.lock, storage.change, storage.create_folder]
+// These are the only ways to write, and `run` claims that no reading command takes any.
+claim never uses files except [
+  files.read,
+  io.lock,
+  storage.change,
+  storage.create_folder,
+  storage.resolve,
+]
 
 // Keeps a team's numbered decisions, and shows which of their clauses are in force. With no
 // command, it prints those in force today.
@@ -62,6 +73,7 @@ type Command =
   | add(Add)  // register the files that were written by hand, as drafts
   | renumber(file: Text)  // give a new number to a file that has a duplicate one
   | restore(number: Number)  // write a record's registered text back to its file
+  | merge(Merge)  // resolve git's conflict in the register, and keep the branch's decisions
   | dismiss(number: Number)  // stop reporting a record's steps that didn't count after a merge
 
 type OneLine = Text where not it.is_blank() and not it.has('\n'), "has to be one line of text"
@@ -112,6 +124,12 @@ data Add {
 }
 
 Add is cli.Cli
+
+data Merge {
+  shared: Side,  // which side of the conflict is the shared branch: ours is the upper one
+}
+
+Merge is cli.Cli { shared as "--shared" }
 
 fn today() -> Date { zone.local(system.time_zone()).to_local(Clock.now()).date }
 
@@ -170,7 +188,9 @@ fn check(folder: Path) -> u8 {
 
 fn run(folder: Path, command: Command) -> u8 {
   claim if command is :in_force(_) | :list | :show(_) | :trace(_) | :check {
-    storage.change never called and storage.create_folder never called
+    storage.change never called
+      and storage.create_folder never called
+      and storage.resolve never called
   }
 
   // Without --allow-gap, no command registers a number more than 100 above the highest before it.
@@ -212,6 +232,11 @@ fn run(folder: Path, command: Command) -> u8 {
       change(folder, (edit workspace, date) => changes.add(edit workspace, allow_gap, date))
     :renumber(file) =>
       change(folder, (edit workspace, date) => changes.renumber(edit workspace, file, date))
+    :merge(Merge { shared }) => {
+      (merged, message) = storage.resolve(folder, shared)
+      warn(warnings(merged))
+      print(message)
+    }
   }
 
   0
@@ -221,7 +246,7 @@ fn report(exit_code: u8, message: Str) -> u8 {
   io.report(exit_code, "decisions: {system.unquoted_line(message)}")
 }
 
-fn main() -> u8 {
+pub fn main() -> u8 {
   options = cli.read<Options>("decisions") catch e { return cli.report(e) }
   folder: Path = if options.dir is some(dir) { dir.path() } else { "decisions" }
   run(folder, options.command else :in_force(InForce {})) catch e {

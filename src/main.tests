@@ -118,8 +118,20 @@ test "no command runs on a damaged register" with scenarios {
     edit_file("register.jsonl", "nightly", "weekly")
     damaged = read_file("decisions/register.jsonl")
     for command in [
-      "", "list", "show 1", "trace 1.engine", "check", "new A", "add", "propose 3", "accept 3",
-      "reject 3", "renumber 0002-x.md", "restore 1", "dismiss 1",
+      "",
+      "list",
+      "show 1",
+      "trace 1.engine",
+      "check",
+      "new A",
+      "add",
+      "propose 3",
+      "accept 3",
+      "reject 3",
+      "renumber 0002-x.md",
+      "restore 1",
+      "dismiss 1",
+      "merge --shared ours",
     ] {
       expect run_command(command)
         == failure(2, "register.jsonl, line 2: it was changed after it was saved")

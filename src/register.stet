@@ -172,7 +172,12 @@ pub fn Register.propose(edit self, number: Number, proposal: Proposal) {
   claim identical(@successors, old @successors)
   claim if fails { identical(self, old self) }
 
-  file = @open_record(number).file
+  @check_proposal(number, proposal)
+  @records[number] = Record { file: @records[number].file, stage: :proposed(proposal) }
+}
+
+pub fn Register.check_proposal(self, number: Number, proposal: Proposal) {
+  _ = @open_record(number)
   for target, replacement in proposal.replaces {
     if @record(target.number).file != replacement.file {
       fail Refusal.other_record(target.number, replacement.file)
@@ -184,8 +189,6 @@ pub fn Register.propose(edit self, number: Number, proposal: Proposal) {
 
     _ = @acceptance_date(target)
   }
-
-  @records[number] = Record { file, stage: :proposed(proposal) }
 }
 
 // Returns a clause that this proposal replaces and another record has replaced first. While there
@@ -228,8 +231,20 @@ pub fn Register.accept(
   claim leaves_others_alone(old @records, @records, number)
   claim if fails { identical(self, old self) }
 
-  record = copy @open_record(number)
-  :proposed(proposal) = record.stage else fail Refusal.not_proposed(number)
+  proposal = copy @check_acceptance(number, digest, date, replaces)
+  add_successors(edit @successors, proposal.replaces, number, date)
+  @records[number] = Record { file: @records[number].file, stage: :accepted(proposal, date) }
+}
+
+// Returns the proposal that would be accepted.
+pub fn Register.check_acceptance(
+  self,
+  number: Number,
+  digest: Str,
+  date: Date,
+  replaces: Map<ClauseId, Replacement>?,
+) -> read Proposal {
+  :proposed(proposal) = @open_record(number).stage else fail Refusal.not_proposed(number)
   if proposal.digest != digest { fail Refusal.text_changed(number) }
   if replaces is some(reviewed) and reviewed != proposal.replaces {
     fail Refusal.targets_changed(number)
@@ -240,8 +255,7 @@ pub fn Register.accept(
   }
 
   @check_date(proposal, date)
-  add_successors(edit @successors, proposal.replaces, number, date)
-  @records[number] = Record { file: record.file, stage: :accepted(proposal, date) }
+  proposal
 }
 
 fn add_successors(

@@ -1,8 +1,10 @@
 // Reads and writes the folder. No other module touches a file.
 import file_changes { Snapshot }
 import io
+import ./conflicts { Side }
 import ./journal { Journal }
 import ./meaning { agree, records_in, sealed }
+import ./merge { Merge }
 import ./workspace { Workspace }
 
 pub const register_file = "register.jsonl"
@@ -11,7 +13,8 @@ pub fn create_folder(folder: Path) { io.make_folders(folder) }
 
 pub fn read(folder: Path) -> Workspace {
   _lock = io.lock("{folder}/", shared: true)
-  load(folder, file_changes.snapshot("{folder}/{register_file}"))
+  saved = file_changes.snapshot("{folder}/{register_file}")
+  load(folder, journal.replay(saved.bytes else []))
 }
 
 // Runs `action` while other runs wait, and saves what it did, unless it fails.
@@ -22,7 +25,7 @@ pub fn change<E>(folder: Path, action: fn(edit Workspace) fails E) -> Workspace 
 
   _lock = io.lock("{folder}/")
   saved = file_changes.snapshot("{folder}/{register_file}")
-  var workspace = load(folder, saved)
+  var workspace = load(folder, journal.replay(saved.bytes else []))
   action(edit workspace)
 
   // The file goes first. A crash in between then leaves a file that has yet to be registered, and
@@ -71,8 +74,26 @@ fn extended(saved: Snapshot, lines: Str) -> List<u8> {
   contents
 }
 
-fn load(folder: Path, saved: Snapshot) -> Workspace {
-  var workspace = Workspace(journal.replay(saved.bytes else []))
+// Resolves the register's conflict while other runs wait. Returns what's then in the folder, and
+// what to print.
+pub fn resolve(folder: Path, shared: Side) -> (Workspace, Text) {
+  _lock = io.lock("{folder}/")
+  saved = file_changes.snapshot("{folder}/{register_file}")
+  sides = conflicts.split(saved.bytes else [], shared) else {
+    workspace = load(folder, journal.replay(saved.bytes else []))
+
+    // An earlier run may have done the work, and then failed to make it last.
+    io.sync_parent("{folder}/{register_file}")
+    return (workspace, "There's nothing to merge.\n")
+  }
+
+  merged = merge.plan(sides)
+  saved.replace_if_unchanged("{folder}/{register_file}", merged.lines)
+  (load(folder, merged.journal), "Merged.\n")
+}
+
+fn load(folder: Path, take saved: Journal) -> Workspace {
+  var workspace = Workspace(saved)
   for name in io.list_names(folder) {
     number = workspace.number_of(name) else continue
     workspace.add_file(number, name, io.read("{folder}/{name}"))

@@ -1,0 +1,73 @@
+// Reads the two sides of a register that has git's conflicts in it.
+import ./journal { Damage, Entry }
+
+// Ours is the upper side of a conflict.
+pub type Side = ours | theirs
+
+// Each side has the lines outside the conflicts too.
+pub data Sides { shared_lines: List<u8>, shared: List<Entry>, branch: List<Entry> }
+
+data Marker { sign: Char, size: Int, label: Text }
+
+// Git's markers are this long, unless they're nested or it's told otherwise.
+const min_marker_size = 7
+
+fn marker_of(line: [u8]) -> Marker? {
+  sign = try line.first()
+  if sign is not '<' | '|' | '=' | '>' { return none }
+  size = line.find_where(byte => byte != sign) else line.size
+  if size < min_marker_size { return none }
+  Marker { sign: Char(sign), size, label: line[size..].trim().utf8_lossy() }
+}
+
+type Part = outside | ours | base | theirs
+
+table part_after(part: Part, sign: Char, has_label: Bool) -> Part? {
+  :outside       | '<' | _     => :ours
+  :ours          | '|' | _     => :base
+  :ours or :base | '=' | false => :theirs
+  :theirs        | '>' | _     => :outside
+  _              | _   | _     => none
+}
+
+// Returns none if there's no conflict.
+pub fn split(saved: [u8], shared: Side) -> Sides? {
+  lines = (saved.strip_suffix("\n") else saved).split('\n').list()
+  if lines.all(text => marker_of(text) is none) { return none }
+
+  (shared_part, branch_part): (Part, Part) = if shared is :ours {
+    (:ours, :theirs)
+  } else {
+    (:theirs, :ours)
+  }
+
+  var sides = Sides { shared_lines: [], shared: [], branch: [] }
+  var part: Part = :outside, marker_size = 0, opened_at = 0
+  for index, text in lines {
+    line = index + 1
+    if marker_of(text) is some(Marker { sign, size, label }) {
+      if part is :outside {
+        marker_size = size
+        opened_at = line
+      }
+
+      // A base that git merged from several can have conflicts of its own, with longer markers.
+      if part is :base and size > marker_size { continue }
+      misplaced = Damage { line, message: "a conflict's marker is out of place" }
+      if size != marker_size { fail misplaced }
+      part = part_after(part, sign, not label.is_empty()) else fail misplaced
+    } else if part is not :base {
+      if part != branch_part { sides.shared_lines.append(concat([text, "\n"])) }
+      if text.trim().is_empty() { continue }
+      entry = journal.read_line(text, line)
+      if part != branch_part { sides.shared.push(entry) }
+      if part != shared_part { sides.branch.push(entry) }
+    }
+  }
+
+  if part is not :outside {
+    fail Damage { line: opened_at, message: "a conflict is never closed" }
+  }
+
+  sides
+}
