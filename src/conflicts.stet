@@ -20,6 +20,21 @@ fn marker_of(line: [u8]) -> Marker? {
   Marker { sign: Char(sign), size, label: line[size..].trim().utf8_lossy() }
 }
 
+pub fn is_marker(line: [u8]) -> Bool { marker_of(line) is not none }
+
+// What to do about the register's conflict, with git's label for each side.
+pub fn advice(saved: [u8]) -> Text {
+  markers = saved.split('\n').filter_map(marker_of)
+  ours = label_of(markers, '<') else "the upper side"
+  theirs = label_of(markers, '>') else "the lower side"
+  "a merge conflict is left. Run `decisions merge --shared ours` if {ours} is the shared branch, or `--shared theirs` if {theirs} is"
+}
+
+fn label_of(markers: [Marker], sign: Char) -> Text? {
+  marker = try markers.first_where(found => found.sign == sign and found.size == markers[0].size)
+  if marker.label.is_empty() { none } else { marker.label }
+}
+
 type Part = outside | ours | base | theirs
 
 table part_after(part: Part, sign: Char, has_label: Bool) -> Part? {
@@ -33,7 +48,7 @@ table part_after(part: Part, sign: Char, has_label: Bool) -> Part? {
 // Returns none if there's no conflict.
 pub fn split(saved: [u8], shared: Side) -> Sides? {
   lines = (saved.strip_suffix("\n") else saved).split('\n').list()
-  if lines.all(text => marker_of(text) is none) { return none }
+  if not lines.any(is_marker) { return none }
 
   (shared_part, branch_part): (Part, Part) = if shared is :ours {
     (:ours, :theirs)

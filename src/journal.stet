@@ -3,6 +3,7 @@
 // one after the other, and those that would break a rule don't count.
 import json { Json, RawJson }
 import time { Date }
+import ./conflicts
 import ./meaning { agree, counts, records_after, records_in, sealed, with_entry }
 import ./names { ClauseId, Number }
 import ./proposals
@@ -73,7 +74,14 @@ pub fn replay(saved: [u8]) -> Journal {
     prove lines[..line + 1] == lines[..line] + [text]
     line += 1
     if text.trim().is_empty() { continue }
-    entry = read_line(text, line)
+    entry = read_line(text, line) catch damage {
+      fail if conflicts.is_marker(text) {
+        Damage { line, message: conflicts.advice(saved) }
+      } else {
+        damage
+      }
+    }
+
     apply(edit register, entry) catch refusal {
       // A line that both branches have, as after a cherry-pick, has counted once.
       if not history.has(entry) { clashes.push(Clash { entry, refusal }) }
@@ -181,12 +189,6 @@ pub fn read_line(text: [u8], line: Int) -> Entry {
 }
 
 fn decode(text: [u8]) -> Entry {
-  if ["<<<<<<<", "|||||||", "=======", ">>>>>>>"].any(marker => text.starts_with(marker)) {
-    fail BadLine {
-      message: "a merge conflict is left. Keep the lines of both sides, the shared branch's first",
-    }
-  }
-
   saved = json.decode_saved<Line>(text) catch e { fail BadLine { message: "{e}" } }
   if saved.checksum != checksum(saved.entry) {
     fail BadLine { message: "it was changed after it was saved" }

@@ -104,7 +104,7 @@ test "a wrong command line, a missing folder and a damaged register exit with 2"
     write_file("docs/register.jsonl", "<<<<<<< HEAD\n")
     expect run_command("--dir docs new A") == failure(
       2,
-      "register.jsonl, line 1: a merge conflict is left. Keep the lines of both sides, the shared branch's first",
+      "register.jsonl, line 1: a merge conflict is left. Run `decisions merge --shared ours` if HEAD is the shared branch, or `--shared theirs` if the lower side is",
     )
     expect read_file("docs/0001-a.md") is none
   })

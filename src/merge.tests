@@ -136,3 +136,24 @@ test "a missing option, broken markers or a damaged line changes nothing" with s
     }
   })
 }
+
+test "other commands refuse a conflict, and give git's label for each side" with scenarios {
+  with_tool(() => {
+    base = rivals()
+    conflict(base, base.after(["reject 2"]), base.after(["reject 3"]))
+    nested = "||||||| base\n<<<<<<<<< one\n=========\n>>>>>>>>> two\n======="
+    write_file(
+      "decisions/register.jsonl",
+      commit().register().replace("=======", each("=======", nested)),
+    )
+    before = commit()
+    for command in ["", "list", "check", "new A", "add", "accept 2", "restore 1"] {
+      expect run_command(command) == CommandResult {
+        exit_code: 2,
+        stderr: "decisions: register.jsonl, line 9: a merge conflict is left. Run `decisions merge --shared ours` if HEAD is the shared branch, or `--shared theirs` if feature is\n",
+      }
+    }
+
+    expect commit() == before
+  })
+}
