@@ -1,7 +1,7 @@
 // Reads a record's Markdown. Only the title, the clause headings, and the lines that begin with
 // "Topic:" or "Replaces:" mean anything. The rest is for people.
 import unicode
-import ./names { Label, Reference }
+import ./names { Label, Number, Reference, padded }
 import ./register { Clause }
 import ./wording
 
@@ -86,6 +86,31 @@ pub fn parse(text: Str) -> Document {
   var parser = Parser {}
   for line in text.lines() { parser.add_line(line) }
   parser.finish()
+}
+
+// Gives targets their new numbers, on the lines that `parse` takes them from, and changes no other
+// byte. The text may be unfinished.
+pub fn retarget(contents: [u8], numbers: Map<Number, Number>) -> List<u8> {
+  var parser = Parser {}
+  for line in normalize(contents).utf8_lossy().lines() {
+    parser.add_line(line) catch Mistake(_) {}
+  }
+
+  var lines: List<List<u8>> = contents.split('\n').map(line => copy line)
+  for line in parser.target_lines {
+    (name, some(list)) = copy lines[line - 1].cut(':') else panic("a field has a colon")
+    items = list.split(',').map(item => retarget_item(item, numbers))
+    lines[line - 1] = concat([name, ":", items.join(",".bytes)])
+  }
+
+  lines.join("\n".bytes)
+}
+
+fn retarget_item(item: [u8], numbers: Map<Number, Number>) -> List<u8> {
+  reference = names.parse_reference(unicode.trim(item.utf8_lossy())) else return item
+  number = numbers.get(reference.number) else return item
+  start = item.find_in(digits) else panic("a reference has a number")
+  concat([item[..start], padded(number), item[item.skip(start, digits)..]])
 }
 
 type Heading { level: Int, text: Text }
@@ -200,6 +225,7 @@ type Parser {
   title: Text? = none,
   topic: Text? = none,
   targets: List<Target> = [],
+  target_lines: List<Int> = [],
   sections: List<Section> = [],
   is_in_clause: Bool = false,
   is_in_paragraph: Bool = false,
@@ -374,6 +400,7 @@ fn Parser.set_topic(edit self, topic: Str) {
 }
 
 fn Parser.add_targets(edit self, list: Str) {
+  @target_lines.push(@line)
   by: Label? = if @is_in_clause { @sections[@sections.size - 1].label } else { none }
   for item in list.split(',') {
     reference = names.parse_reference(item.trim())

@@ -404,3 +404,46 @@ test "code is kept and a comment is left out, and neither changes what's around 
 
   expect parse(text) == expected
 }
+
+const swapped = Map<Number, Number>.of_pairs([(2, 3), (3, 12345)])
+
+test "a moved target gets its new number, padded, and no other byte changes" {
+  (before, after) = each(
+    ("Replaces: 2", "Replaces: 0003"),
+    ("\u{feff}Replaces: 2\r\r\nReplaces: 1\r\n", "\u{feff}Replaces: 0003\r\r\nReplaces: 1\r\n"),
+    ("  REPLACES :\u{a0}00002.A2 ,\t3,1.2, 20 \n", "  REPLACES :\u{a0}0003.A2 ,\t12345,1.2, 20 \n"),
+    ("## Clause: no good\nReplaces: TBD, 2,\n", "## Clause: no good\nReplaces: TBD, 0003,\n"),
+  )
+  expect retarget(before, swapped) == after.bytes
+  expect retarget(concat([before, [0xa, 0xff]]), swapped) == concat([after, [0xa, 0xff]])
+}
+
+test "a number that isn't a target isn't corrected" {
+  text = each(
+    "# 2\nSee 0002, or [it](0002-a.md).\nTopic: 2\n",
+    "```\nReplaces: 2\n```\n",
+    "<!--\nReplaces: 2\n-->\n",
+    "<pre>\nReplaces: 2\n</pre>\n",
+    "\n    Replaces: 2\n",
+    "Replaces: 2 servers\n",
+  )
+  expect retarget(text, swapped) == text.bytes
+}
+
+test "any bytes stay as they are if nothing moved" (before: List<u8>, after: List<u8>) {
+  contents = concat([before, "\nReplaces: 2,", after])
+  expect retarget(contents, Map()) == contents
+}
+
+test "a corrected text reads as it did, but for its targets' numbers" (position: u8, line: Text) {
+  var lines = sample.lines().map(kept => copy kept)
+  lines.insert(Int(position) % lines.size, each(line, "Replaces: 3.x, 2", "```", "<!--", "- List"))
+  text = lines.join("\n")
+  before = parse(text) catch _ { return }
+  targets = before.targets.map(target => {
+    number = swapped.get(target.reference.number) else target.reference.number
+    Target { ..target, reference: Reference { ..target.reference, number } }
+  })
+
+  expect parse(retarget(text, swapped).utf8_lossy()) == Document { ..before, targets }
+}
