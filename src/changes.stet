@@ -12,6 +12,8 @@ import ./workspace { File, Workspace, max_jump }
 
 pub data Refused { message: Text }
 
+pub const no_numbers_left = "there are no higher numbers left"
+
 pub data Draft {
   title: Text,
   topic: Text,
@@ -147,19 +149,24 @@ pub fn restore(edit workspace: Workspace, number: Number) -> Text {
 }
 
 fn next_number(workspace: Workspace) -> Number {
-  workspace.next_number() else fail Refused { message: "there are no higher numbers left" }
+  workspace.next_number() else fail Refused { message: no_numbers_left }
 }
 
 // `number` is that of a file that an earlier run left, or else it follows the highest in use.
 fn refuse_jump(workspace: Workspace, number: Number) {
   if number - workspace.journal.register.highest_number() <= max_jump { return }
   causes = workspace.files.get(number) else workspace.files[number - 1]
-  var message = jump_advice(causes[0].name)
+  fail jump_refusal(causes.map(file => copy file.name))
+}
+
+// `causes` has the files with the number that's too far ahead.
+pub fn jump_refusal(causes: [Text]) -> Refused {
+  var message = jump_advice(causes[0])
   if causes.get(1) is some(other) {
-    message.add(". Either way, first move {other.name} away, since it has the same number")
+    message.add(". Either way, first move {other} away, since it has the same number")
   }
 
-  fail Refused { message }
+  Refused { message }
 }
 
 // It's registered, and no other file has its number.

@@ -1,11 +1,19 @@
 // Reads the two sides of a register that has git's conflicts in it.
 import ./journal { Damage, Entry }
+import ./names
 
 // Ours is the upper side of a conflict.
 pub type Side = ours | theirs
 
 // Each side has the lines outside the conflicts too.
 pub data Sides { shared_lines: List<u8>, shared: List<Entry>, branch: List<Entry> }
+
+// A registered file is a record, even if its name looks like a date.
+pub fn Sides.is_record(self, file: Str) -> Bool {
+  names.number_of(file) is not none
+    or @shared.any(entry => entry.file == file)
+    or @branch.any(entry => entry.file == file)
+}
 
 data Marker { sign: Char, size: Int, label: Text }
 

@@ -24,13 +24,23 @@ pub type Action =
 
 pub Action is Json { tag = :member("type") }
 
+// What a step was before `merge` rewrote its line.
+pub data Origin {
+  step: Text,
+  files: List<Text> = [],  // the names that its record had, the earliest first
+}
+
 // `date` is the day on which it was recorded.
-pub data Entry { date: Date, number: Number, file: Text, action: Action }
+pub data Entry { date: Date, number: Number, file: Text, action: Action, origin: Origin? = none }
 
 pub Entry is Json { is_saved = true }
 
-// Tells this step from others, on any branch.
-pub fn Entry.step(self) -> Text { checksum(json.encode_raw(self)) }
+// Tells this step from others, on any branch and however a merge has rewritten it.
+pub fn Entry.step(self) -> Text { @origin?.step else checksum(json.encode_raw(self)) }
+
+pub fn Entry.former_files(self) -> [Text] {
+  if @origin is some(origin) { origin.files } else { [] }
+}
 
 // The checksum keeps a search and replace over the whole folder from rewording a decision unseen.
 data Line { entry: RawJson, checksum: Text }

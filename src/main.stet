@@ -31,7 +31,7 @@ claim before file_changes.Snapshot.replace_if_unchanged(seen, _, contents) {
 claim before storage.save(_, seen, changed) { changed.found == (seen.bytes else []) }
 claim never uses file_changes.Snapshot.replace_if_unchanged except [storage.save, storage.resolve]
 
-// No other file is overwritten or removed.
+// No other file is overwritten or removed, except by a merge.
 claim never uses files except [
   files.read,
   io.lock,
@@ -40,7 +40,10 @@ claim never uses files except [
   io.save_new,
   io.sync_parent,
   file_changes.Snapshot.replace_if_unchanged,
+  storage.refile,
 ]
+
+claim never uses storage.refile except [storage.resolve]
 
 // These are the only ways to write, and `run` claims that no reading command takes any.
 claim never uses files except [

@@ -1,5 +1,6 @@
 // These tests run the real main on a simulated machine.
-import server/scenarios { CommandResult, read_file, run_command, write_file }
+import time
+import server/scenarios { CommandResult, read_file, remove_file, run_command, write_file }
 import ./branches { Commit, check_out, commit, conflict, joined }
 import ./main
 
@@ -155,5 +156,154 @@ test "other commands refuse a conflict, and give git's label for each side" with
     }
 
     expect commit() == before
+  })
+}
+
+fn postgres(base: Commit) -> Commit {
+  base.after(
+    decide(
+      2,
+      "'Use Postgres' --topic storage --replaces 1.engine --clause engine=Postgres.",
+      "2025-01-01",
+    )
+  )
+}
+
+fn redis(base: Commit) -> Commit {
+  base.after(decide(2, "'Use Redis' --topic cache --clause cache=Redis.", "2025-02-01"))
+}
+
+fn valkey(base: Commit) -> Commit {
+  base.after(
+    decide(3, "'Use Valkey' --topic cache --replaces 2 --clause cache=Valkey.", "2025-04-01")
+  )
+}
+
+// Leaves the conflict of the ticket's example, with the shared side as theirs.
+fn given_valkey_conflict() {
+  base = mysql()
+  conflict(base, valkey(redis(base)), postgres(base))
+}
+
+fn edit_file(name: Str, from: Str, to: Str) {
+  text = read_file("decisions/{name}") else panic("no such file")
+  expect text.contains(from)
+  write_file("decisions/{name}", text.replace(from, to))
+}
+
+test "a record whose number was taken moves, and its successor follows it" with scenarios {
+  with_tool(() => {
+    base = mysql()
+    (shared, branch) = (postgres(base), valkey(redis(base)))
+    conflict(base, branch, shared)
+    date = time.date(Clock.now())
+    scenarios.move_clock(72h)
+    expect output("merge --shared theirs")
+      == "Moved 0002-use-redis.md to 0004-use-redis.md\nCorrected 0003-use-valkey.md\nMerged.\n"
+    expect output("in-force --on 2025-03-01")
+      == "In force on 2025-03-01\n\ncache\n  0004.cache (since 2025-02-01)\n    Redis.\n\nstorage\n  0001.backups (since 2024-03-01)\n    Nightly.\n  0002.engine (since 2025-01-01)\n    Postgres.\n"
+    expect output("trace 4.cache")
+      == "0004.cache (replaced by 0003 on 2025-04-01)\n    Redis.\n0003.cache (in force since 2025-04-01)\n    Valkey.\n"
+    expect output("check") == "The folder matches the register.\n"
+    expect commit().register().starts_with(shared.register())
+
+    shown = output("show 4")
+    expect shown.contains("File: 0004-use-redis.md\nFormerly: 0002\n")
+    expect shown.ends_with(
+      "History\n  {date}  created\n  {date}  proposed\n  {date}  accepted from 2025-02-01\n"
+    )
+    expect not output("show 3").contains("Formerly")
+  })
+}
+
+test "a moved record that lost its target is sent back, and a draft still names it" with scenarios {
+  with_tool(() => {
+    base = mysql()
+    branch = base.after(
+      decide(
+        2,
+        "'Use SQLite' --topic storage --replaces 1.engine --clause engine=SQLite.",
+        "2024-12-01",
+      )
+        + [
+          "new 'Tune SQLite' --topic storage --replaces 2.engine --clause 'engine=SQLite, in WAL mode.'",
+        ]
+    )
+    conflict(base, postgres(base), branch)
+    edit_file("register.jsonl", "=======", "||||||| 25a4685\n=======")
+    merged = run_command("merge --shared ours")
+    expect (merged.exit_code, merged.stdout)
+      == (
+        0,
+        "Moved 0002-use-sqlite.md to 0004-use-sqlite.md\nCorrected 0003-tune-sqlite.md\nMerged.\n",
+      )
+    expect merged.stderr.starts_with("note: 0004 is sent back")
+    expect merged.stderr.ends_with("Redo it, or run `decisions dismiss 4`\n")
+    expect run_command("list").stdout
+      == "0001  partly replaced  Use MySQL\n0002  accepted         Use Postgres\n0003  draft            Tune SQLite\n0004  sent back        Use SQLite\n"
+    proposed = run_command("propose 3")
+    expect proposed.exit_code == 1 and proposed.stderr.ends_with("0004 isn't an accepted record\n")
+  })
+}
+
+test "a stray file doesn't use up the numbers, but a gap on either side is fine" with scenarios {
+  with_tool(() => {
+    given_valkey_conflict()
+    stray = each("2026-roadmap.md", "0103-x.md")
+    write_file("decisions/{stray}", "# Roadmap\n")
+    before = commit()
+    expect run_command("merge --shared theirs") == CommandResult {
+      exit_code: 1,
+      stderr: "decisions: {stray} would make the numbers jump by more than 100. Move it away or, if it really is a record, run `decisions add --allow-gap`\n",
+    }
+
+    expect commit() == before
+    remove_file("decisions/{stray}")
+    for name in ["0102-x.md", "2026-03-01-notes.md"] { write_file("decisions/{name}", "# X") }
+    expect run_command("merge --shared theirs").stdout.contains("to 0103-use-redis.md")
+
+    base = mysql()
+    var gap = redis(base)
+    gap.files["2026-roadmap.md"] = "# Roadmap\n"
+    conflict(base, gap.after(["add --allow-gap"]), postgres(base))
+    expect output("merge --shared {each("ours", "theirs")}").contains("to 2027-use-")
+  })
+}
+
+test "an edit is kept and reported, and a missing file stays missing" with scenarios {
+  with_tool(() => {
+    given_valkey_conflict()
+    remove_file("decisions/0002-use-redis.md")
+    edit_file("0003-use-valkey.md", "\n", "\r\n")
+    edit_file("0003-use-valkey.md", "Valkey.", "Valkey, unlike 0002.")
+    edited = commit().files["0003-use-valkey.md"]
+    expect run_command("merge --shared theirs") == CommandResult {
+      stdout: "Moved 0002-use-redis.md to 0004-use-redis.md\nCorrected 0003-use-valkey.md\nMerged.\n",
+      stderr: """
+        problem: 0004-use-redis.md is missing. Put it back, or run `decisions restore 4`
+        problem: 0003-use-valkey.md was edited after it was accepted. Run `decisions restore 3`
+
+        """,
+    }
+
+    expect commit().files["0003-use-valkey.md"] == edited.replace(": 0002", ": 0004")
+  })
+}
+
+test "a record that both sides have is corrected only for a text that's the branch's"
+    with scenarios {
+  with_tool(() => {
+    // One text stands for Postgres on the shared side, and for Redis on the branch.
+    base = mysql()
+    create = "new Next --replaces 2 --clause a=A"
+    ours = each(0..3)
+    theirs = each(0..3)
+    steps: List<Text> = [create, "propose 3", "accept 3"]
+    conflict(base, postgres(base).after(steps[..ours + 1]), redis(base).after(steps[..theirs + 1]))
+    is_corrected = ours < 2 and theirs > 0
+    expect run_command("merge --shared ours").stdout.contains("Corrected 0003-next.md")
+      == is_corrected
+    expect commit().files["0003-next.md"].contains(if is_corrected { "0004" } else { "0002" })
+    expect run_command("check").exit_code == if ours == 2 and theirs > 0 { 1 } else { 0 }
   })
 }

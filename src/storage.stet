@@ -4,7 +4,8 @@ import io
 import ./conflicts { Side }
 import ./journal { Journal }
 import ./meaning { agree, records_in, sealed }
-import ./merge { Merge }
+import ./merge
+import ./refiling { Folder, Refiling }
 import ./workspace { Workspace }
 
 pub const register_file = "register.jsonl"
@@ -87,9 +88,21 @@ pub fn resolve(folder: Path, shared: Side) -> (Workspace, Text) {
     return (workspace, "There's nothing to merge.\n")
   }
 
-  merged = merge.plan(sides)
+  var found = Folder { files: Map() }
+  for name in io.list_names(folder) {
+    if sides.is_record(name) { found.files[name] = io.read("{folder}/{name}") }
+  }
+
+  // The register goes last, so that no other command runs until the files are done.
+  merged = merge.plan(sides, found)
+  refile(folder, merged.refiling)
   saved.replace_if_unchanged("{folder}/{register_file}", merged.lines)
-  (load(folder, merged.journal), "Merged.\n")
+  (load(folder, merged.journal), "{merged.refiling.report}Merged.\n")
+}
+
+fn refile(folder: Path, refiling: Refiling) {
+  for name, contents in refiling.corrected { io.save("{folder}/{name}", contents) }
+  for from, to in refiling.renamed { io.rename_new("{folder}/{from}", "{folder}/{to}") }
 }
 
 fn load(folder: Path, take saved: Journal) -> Workspace {

@@ -77,6 +77,13 @@ pub fn show(workspace: Workspace, number: Number) -> Text {
   record = register.record(number)
   var text = "{padded(number)}: {title(workspace, number)}\n"
   text.add("Status: {status(register, number)}\nFile: {record.file}\n")
+  history = workspace.journal.history.filter(entry => entry.number == number)
+  for file in Set.of(history.flat_map(entry => copy entry.former_files())) {
+    if names.leading_number(file) is some(former) and former != number {
+      text.add("Formerly: {padded(former)}\n")
+    }
+  }
+
   if record.stage is :proposed(proposal) | :accepted(proposal, _) {
     verb = if record.stage.is_open() { "would replace" } else { "replaces" }
     if not proposal.replaces.is_empty() {
@@ -92,9 +99,7 @@ pub fn show(workspace: Workspace, number: Number) -> Text {
   }
 
   text.add("\nHistory\n")
-  for entry in workspace.journal.history {
-    if entry.number == number { text.add("  {entry.date}  {describe(entry.action)}\n") }
-  }
+  for entry in history { text.add("  {entry.date}  {describe(entry.action)}\n") }
 
   text
 }

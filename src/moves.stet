@@ -1,0 +1,53 @@
+// Works out which number and file each of the branch's records has after a merge.
+import ./changes { Refused }
+import ./journal { Entry }
+import ./names { Number }
+import ./register { Register }
+import ./workspace { max_jump }
+
+pub data Place { number: Number, file: Text }
+
+// A record goes by the name that its file has on the branch.
+pub data Moves {
+  places: Map<Text, Place> = Map(),      // of the records that move
+  numbers: Map<Number, Number> = Map(),  // the same, for a text that has only their numbers
+  brought_in: Set<Text> = Set(),         // the records that the shared side doesn't have
+}
+
+pub fn Moves.place(self, number: Number, file: Str) -> Place {
+  @places.get(file) else Place { number, file }
+}
+
+fn Moves.add(edit self, from: Place, to: Place) {
+  @places[from.file] = to
+  @numbers[from.number] = to.number
+}
+
+// `created` has the entry that made each of the branch's records, and `folder` the records' files.
+pub fn plan(shared: Register, created: [Entry], folder: [Text]) -> Moves {
+  var moves = Moves {}, displaced = List<Place>()
+  for Entry { number, file, .. } in created {
+    owner = shared.records.get(number)?.file
+    if owner == file { continue }
+    moves.brought_in.add(file)
+    if owner is not none { displaced.push(Place { number, file }) }
+  }
+
+  if displaced.is_empty() { return moves }
+  displaced.sort_by(place => place.number)
+  registered = max(shared.highest_number(), created.map(entry => entry.number).max() else 0)
+  by_number = folder.group_by(number_in)
+  highest = max(registered, by_number.keys().max() else 0)
+  if highest - registered >= max_jump { fail changes.jump_refusal(by_number[Number(highest)]) }
+  for at, place in displaced {
+    number =
+      Number(highest.checked_add(at + 1) else fail Refused { message: changes.no_numbers_left })
+    moves.add(place, Place { number, file: names.renumbered(place.file, number) })
+  }
+
+  moves
+}
+
+pub fn number_in(file: Str) -> Number {
+  names.leading_number(file) else panic("a record's file has a number")
+}
