@@ -41,6 +41,7 @@ claim never uses files except [
   io.sync_parent,
   file_changes.Snapshot.replace_if_unchanged,
   storage.refile,
+  storage.remove_receipts,
 ]
 
 claim never uses storage.refile except [storage.resolve]

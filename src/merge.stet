@@ -3,6 +3,7 @@ import ./conflicts { Sides }
 import ./corrections { Corrections }
 import ./journal { Entry, Journal, Origin }
 import ./moves { Place }
+import ./proposals
 import ./refiling { Folder, Refiling }
 import ./register { Refusal, Register }
 
@@ -26,7 +27,13 @@ pub fn plan(sides: Sides, folder: Folder) -> Merge {
   merged = journal.replay(lines)
   records = created.map(entry => Place { number: entry.number, file: entry.file })
   Merge {
-    refiling: refiling.plan(folder, records, merger.corrections, merged.register),
+    refiling: refiling.plan(
+      folder,
+      records,
+      merger.corrections,
+      merged.register,
+      proposals.digest(lines),
+    ),
     lines,
     journal: merged,
   }

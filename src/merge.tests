@@ -1,6 +1,9 @@
 // These tests run the real main on a simulated machine.
 import time
-import server/scenarios { CommandResult, read_file, remove_file, run_command, write_file }
+import server/scenarios {
+  CommandResult, check_all_or_nothing, check_concurrent, read_file, remove_file, run_command,
+  write_file,
+}
 import ./branches { Commit, check_out, commit, conflict, joined }
 import ./main
 
@@ -305,5 +308,51 @@ test "a record that both sides have is corrected only for a text that's the bran
       == is_corrected
     expect commit().files["0003-next.md"].contains(if is_corrected { "0004" } else { "0002" })
     expect run_command("check").exit_code == if ours == 2 and theirs > 0 { 1 } else { 0 }
+  })
+}
+
+test "whatever fails, running it again finishes a merge" with scenarios {
+  set_time_limit(120s)
+  with_tool(() => {
+    given_valkey_conflict()
+    check_all_or_nothing("merge --shared theirs", reads: ["list"])
+  })
+}
+
+test "records move in rising order, and keep their numbers if some files were renamed already"
+    with scenarios {
+  with_tool(() => {
+    base = mysql()
+    branch = base.after(["new X", "new X --replaces 2", "new X --replaces 3", "new Y --replaces 4"])
+    conflict(base, base.after(["new A", "new B", "new C"]), branch)
+    highest = each(5, 9)
+    if highest == 9 { write_file("decisions/0009-x.md", "# By hand") }
+    if each(true, false) { remove_file("decisions/0002-x.md") }
+    before = commit()
+    merged = run_command("merge --shared ours")
+    expect merged.stdout.lines()[..3].map(line => copy line)
+      == [2, 3, 4].map(was => "Moved 000{was}-x.md to {(highest + was - 1).zero_pad(4)}-x.md")
+    after = commit()
+
+    check_out(before)
+    for was in 2..=4 {
+      text = before.files.get("000{was}-x.md") else continue
+      if each(true, false) { continue }
+      remove_file("decisions/000{was}-x.md")
+      write_file("decisions/{(highest + was - 1).zero_pad(4)}-x.md", text)
+    }
+
+    expect run_command("merge --shared ours") == merged
+    expect commit() == after
+  })
+}
+
+test "a merge and another command at once act as if one came after the other" with scenarios {
+  set_time_limit(120s)
+  with_tool(() => {
+    given_valkey_conflict()
+    check_concurrent("merge --shared theirs", each("merge --shared theirs", "new A"), reads: [
+      "list", "check",
+    ])
   })
 }

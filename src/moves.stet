@@ -36,9 +36,11 @@ pub fn plan(shared: Register, created: [Entry], folder: [Text]) -> Moves {
   if displaced.is_empty() { return moves }
   displaced.sort_by(place => place.number)
   registered = max(shared.highest_number(), created.map(entry => entry.number).max() else 0)
-  by_number = folder.group_by(number_in)
-  highest = max(registered, by_number.keys().max() else 0)
-  if highest - registered >= max_jump { fail changes.jump_refusal(by_number[Number(highest)]) }
+  highest = highest_in_use(registered, displaced, folder)
+  if highest - registered >= max_jump {
+    fail changes.jump_refusal(folder.filter(file => number_in(file) == highest))
+  }
+
   for at, place in displaced {
     number =
       Number(highest.checked_add(at + 1) else fail Refused { message: changes.no_numbers_left })
@@ -46,6 +48,25 @@ pub fn plan(shared: Register, created: [Entry], folder: [Text]) -> Moves {
   }
 
   moves
+}
+
+// It leaves out the files that a run renamed before it was cut short, so they keep those numbers.
+fn highest_in_use(registered: Int, displaced: [Place], folder: [Text]) -> Int {
+  present = Set.of(folder)
+  ahead = folder.filter(file => number_in(file) > registered).sorted_by(number_in)
+  var highest = registered
+  for at, next in ahead {
+    are_renamed = ahead[at..].all(file => {
+      displaced.get(number_in(file) - highest - 1) is some(place)
+        and names.renumbered(place.file, number_in(file)) == file
+        and not present.has(place.file)
+    })
+
+    if are_renamed { break }
+    highest = number_in(next)
+  }
+
+  highest
 }
 
 pub fn number_in(file: Str) -> Number {

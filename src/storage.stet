@@ -1,7 +1,7 @@
 // Reads and writes the folder. No other module touches a file.
 import file_changes { Snapshot }
 import io
-import ./conflicts { Side }
+import ./conflicts { Side, Sides }
 import ./journal { Journal }
 import ./meaning { agree, records_in, sealed }
 import ./merge
@@ -9,6 +9,9 @@ import ./refiling { Folder, Refiling }
 import ./workspace { Workspace }
 
 pub const register_file = "register.jsonl"
+
+// It's only there while a merge is unfinished.
+const receipts_file = "merge.pending"
 
 pub fn create_folder(folder: Path) { io.make_folders(folder) }
 
@@ -83,24 +86,39 @@ pub fn resolve(folder: Path, shared: Side) -> (Workspace, Text) {
   sides = conflicts.split(saved.bytes else [], shared) else {
     workspace = load(folder, journal.replay(saved.bytes else []))
 
-    // An earlier run may have done the work, and then failed to make it last.
-    io.sync_parent("{folder}/{register_file}")
+    // An earlier run may have done the work, and then failed to finish it or to make it last.
+    remove_receipts(folder)
     return (workspace, "There's nothing to merge.\n")
   }
 
-  var found = Folder { files: Map() }
-  for name in io.list_names(folder) {
-    if sides.is_record(name) { found.files[name] = io.read("{folder}/{name}") }
-  }
-
   // The register goes last, so that no other command runs until the files are done.
-  merged = merge.plan(sides, found)
+  merged = merge.plan(sides, read_for_merge(folder, sides))
   refile(folder, merged.refiling)
   saved.replace_if_unchanged("{folder}/{register_file}", merged.lines)
+  remove_receipts(folder)
   (load(folder, merged.journal), "{merged.refiling.report}Merged.\n")
 }
 
+fn read_for_merge(folder: Path, sides: Sides) -> Folder {
+  var found = Folder {}
+  for name in io.list_names(folder) {
+    if sides.is_record(name) { found.files[name] = io.read("{folder}/{name}") }
+    if name == receipts_file {
+      for line in io.read_text("{folder}/{name}").lines() { found.receipts.add(line) }
+    }
+  }
+
+  found
+}
+
+// This syncs the folder, even if there are none.
+fn remove_receipts(folder: Path) { io.remove("{folder}/{receipts_file}") }
+
 fn refile(folder: Path, refiling: Refiling) {
+  if not refiling.receipts.is_empty() {
+    io.save("{folder}/{receipts_file}", refiling.receipts.join("\n"))
+  }
+
   for name, contents in refiling.corrected { io.save("{folder}/{name}", contents) }
   for from, to in refiling.renamed { io.rename_new("{folder}/{from}", "{folder}/{to}") }
 }
