@@ -28,6 +28,7 @@ pub Action is Json { tag = :member("type") }
 pub data Origin {
   step: Text,
   files: List<Text> = [],  // the names that its record had, the earliest first
+  merges: Int = 1,         // how many have rewritten it, so that each leaves a different line
 }
 
 // `date` is the day on which it was recorded.
@@ -41,6 +42,8 @@ pub fn Entry.step(self) -> Text { @origin?.step else checksum(json.encode_raw(se
 pub fn Entry.former_files(self) -> [Text] {
   if @origin is some(origin) { origin.files } else { [] }
 }
+
+pub fn Entry.first_file(self) -> Text { @former_files().first() else @file }
 
 // The checksum keeps a search and replace over the whole folder from rewording a decision unseen.
 data Line { entry: RawJson, checksum: Text }

@@ -2,7 +2,7 @@
 import ./conflicts { Sides }
 import ./corrections { Corrections }
 import ./journal { Entry, Journal, Origin }
-import ./moves { Place }
+import ./moves
 import ./proposals
 import ./refiling { Folder, Refiling }
 import ./register { Refusal, Register }
@@ -18,22 +18,18 @@ pub fn plan(sides: Sides, folder: Folder) -> Merge {
     if entry.action is :created { created.push(entry) }
   }
 
-  corrections = Corrections(moves.plan(shared, created, folder.files.keys()))
-  var merger = Merger { register: shared, corrections }
+  corrections = Corrections(moves.plan(sides, shared, created, folder.files.keys()))
+  has_other_records =
+    shared.records.any((number, record) => branch.records.get(number)?.file != record.file)
+  var merger = Merger { register: shared, corrections, rewrites_all: has_other_records }
   for entry in sides.shared { merger.shared_steps.increment(entry.step()) }
   for entry in sides.branch { merger.bring_in(entry) }
 
   lines = concat([sides.shared_lines, merger.lines])
   merged = journal.replay(lines)
-  records = created.map(entry => Place { number: entry.number, file: entry.file })
+  records = created.map(moves.place_of)
   Merge {
-    refiling: refiling.plan(
-      folder,
-      records,
-      merger.corrections,
-      merged.register,
-      proposals.digest(lines),
-    ),
+    refiling: refiling.plan(folder, records, merger.corrections, merged, proposals.digest(lines)),
     lines,
     journal: merged,
   }
@@ -42,6 +38,10 @@ pub fn plan(sides: Sides, folder: Folder) -> Merge {
 type Merger {
   register: Register,
   corrections: Corrections,
+
+  // Git joins later steps to a line that it finds unchanged, and they may mean other records by
+  // their numbers. If no line is, it stops at a conflict that has the whole of their branch.
+  rewrites_all: Bool,
   lines: Text = "",
   // those that have yet to be met on the branch, and how many
   shared_steps: Map<Text, Int> = Map(),
@@ -50,7 +50,7 @@ type Merger {
 
 fn Merger.bring_in(edit self, original: Entry) {
   var entry = @corrections.step(original)
-  if entry != original { entry.origin = origin_of(entry, original) }
+  if @rewrites_all or entry != original { entry.origin = origin_of(entry, original) }
 
   // A step that both sides have is only taken again if a new one has undone it, as when the branch
   // went back to an earlier proposal.
@@ -68,7 +68,7 @@ fn Merger.bring_in(edit self, original: Entry) {
 fn origin_of(entry: Entry, original: Entry) -> Origin {
   var files = copy original.former_files()
   if entry.file != original.file { files.push(original.file) }
-  Origin { step: original.step(), files }
+  Origin { step: original.step(), files, merges: (original.origin?.merges else 0) + 1 }
 }
 
 // Whether the shared side has this step. One can be taken twice in a day, so they're paired off.

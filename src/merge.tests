@@ -234,14 +234,14 @@ test "a moved record that lost its target is sent back, and a draft still names 
     )
     conflict(base, postgres(base), branch)
     edit_file("register.jsonl", "=======", "||||||| 25a4685\n=======")
-    merged = run_command("merge --shared ours")
-    expect (merged.exit_code, merged.stdout)
+    result = run_command("merge --shared ours")
+    expect (result.exit_code, result.stdout)
       == (
         0,
         "Moved 0002-use-sqlite.md to 0004-use-sqlite.md\nCorrected 0003-tune-sqlite.md\nMerged.\n",
       )
-    expect merged.stderr.starts_with("note: 0004 is sent back")
-    expect merged.stderr.ends_with("Redo it, or run `decisions dismiss 4`\n")
+    expect result.stderr.starts_with("note: 0004 is sent back")
+    expect result.stderr.ends_with("Redo it, or run `decisions dismiss 4`\n")
     expect run_command("list").stdout
       == "0001  partly replaced  Use MySQL\n0002  accepted         Use Postgres\n0003  draft            Tune SQLite\n0004  sent back        Use SQLite\n"
     proposed = run_command("propose 3")
@@ -329,8 +329,8 @@ test "records move in rising order, and keep their numbers if some files were re
     if highest == 9 { write_file("decisions/0009-x.md", "# By hand") }
     if each(true, false) { remove_file("decisions/0002-x.md") }
     before = commit()
-    merged = run_command("merge --shared ours")
-    expect merged.stdout.lines()[..3].map(line => copy line)
+    result = run_command("merge --shared ours")
+    expect result.stdout.lines()[..3].map(line => copy line)
       == [2, 3, 4].map(was => "Moved 000{was}-x.md to {(highest + was - 1).zero_pad(4)}-x.md")
     after = commit()
 
@@ -342,7 +342,7 @@ test "records move in rising order, and keep their numbers if some files were re
       write_file("decisions/{(highest + was - 1).zero_pad(4)}-x.md", text)
     }
 
-    expect run_command("merge --shared ours") == merged
+    expect run_command("merge --shared ours") == result
     expect commit() == after
   })
 }
@@ -354,5 +354,115 @@ test "a merge and another command at once act as if one came after the other" wi
     check_concurrent("merge --shared theirs", each("merge --shared theirs", "new A"), reads: [
       "list", "check",
     ])
+  })
+}
+
+// Merges a branch into the shared one, and returns the commit.
+fn merged(base: Commit, shared: Commit, branch: Commit) -> Commit {
+  conflict(base, shared, branch)
+  expect run_command("merge --shared ours").exit_code == 0
+  commit()
+}
+
+const decided: List<Text> = ["created", "proposed", "accepted from 2025-02-01"]
+
+test "at a rebase's next stop, no step is taken twice, and later ones follow their record"
+    with scenarios {
+  with_tool(() => {
+    base = mysql()
+    first = base.after(["new 'Use Redis' --topic cache --clause cache=Redis.", "propose 2"])
+    second = valkey(first.after(["accept 2 --on 2025-02-01"]))
+    third = second.after(["new Next --replaces 3.cache --clause a=A", "propose 4"])
+    conflict(first, merged(base, postgres(base), first), second)
+    expect output("merge --shared ours")
+      == "Moved 0003-use-valkey.md to 0004-use-valkey.md\nCorrected 0004-use-valkey.md\nMerged.\n"
+    conflict(second, commit(), third)
+    expect output("merge --shared ours")
+      == "Moved 0004-next.md to 0005-next.md\nCorrected 0005-next.md\nMerged.\n"
+    expect history(3) == decided
+    expect output("accept 5").ends_with("0005 replaces 0004.cache\n")
+    expect output("trace 3.cache").starts_with("0003.cache (replaced by 0004 on 2025-04-01)")
+  })
+}
+
+test "whatever fails, a draft's target moves just once" with scenarios {
+  set_time_limit(120s)
+  with_tool(() => {
+    base = mysql()
+    first = redis(base)
+    second = first.after(["new A --replaces 2", "new B --replaces 2 --replaces 3"])
+    conflict(first, merged(base, postgres(base), first), second)
+    before = commit()
+    _ = output("merge --shared ours")
+    expect commit().files["0004-b.md"].contains("Replaces: 0003, 0005\n")
+    check_out(before)
+    check_all_or_nothing("merge --shared ours", reads: ["list"])
+  })
+}
+
+test "a record that has moved twice, or elsewhere on each side, is still one record"
+    with scenarios {
+  with_tool(() => {
+    base = mysql()
+    (first, trunk) = (redis(base), postgres(base))
+    once = merged(base, trunk, first)
+    twice = merged(trunk, trunk.after(["new Logs"]), once)
+    expect output("show 4").contains("Formerly: 0002\nFormerly: 0003\n")
+    (cut_from, number) = each((first, 2), (once, 3))
+    branch = cut_from.after(["new Next --replaces {number} --clause a=A", "propose {number + 1}"])
+    _ = merged(cut_from, twice, branch)
+    expect history(4) == decided
+    expect output("accept 5").ends_with("0005 replaces 0004.cache\n")
+  })
+}
+
+test "two records with one title stay two, though one moved to the other's name" with scenarios {
+  with_tool(() => {
+    base = mysql()
+    first = base.after(["new X --clause a=One", "reject 2"])
+    second = first.after(["new X --clause a=Two", "propose 3"])
+    _ = merged(first, merged(base, postgres(base), first), second)
+    expect history(3) == ["created", "rejected"] and history(4) == ["created", "proposed"]
+    expect commit().files["0003-x.md"].contains("One")
+  })
+}
+
+test "after a squash, a file that's under both names is kept once, and no text is lost"
+    with scenarios {
+  with_tool(() => {
+    base = mysql()
+    first = base.after(["new X --clause a=One", "propose 2"])
+    (shared_text, shared_steps, text, steps, kept): (Str, List<Text>, Str, List<Text>, List<Text>) =
+      each(
+        ("One", [], "One", [], ["One"]),
+        ("One", [], "Two", ["propose 2"], ["Two"]),
+        ("Two", ["propose 3"], "One", [], ["Two"]),
+        ("One", [], "Two", [], ["Two", "One"]),
+        ("Three", [], "Two", ["propose 2"], ["Two", "Three"]),
+      )
+    _ = merged(base, postgres(base), first)
+    edit_file("0003-x.md", "One", shared_text)
+    shared = commit().after(shared_steps)
+    check_out(first)
+    edit_file("0002-x.md", "One", text)
+    files = merged(base, shared, commit().after(steps)).files
+    expect ["0002-x.md", "0003-x.md"].filter_map(
+      name => files.get(name).map(found => copy found.words().last() else "")
+    ) == kept
+    expect run_command("check").exit_code == kept.size - 1
+  })
+}
+
+test "a record that was merged by hand and renumbered isn't brought in again" with scenarios {
+  with_tool(() => {
+    base = mysql()
+    first = redis(base)
+    var by_hand = postgres(base)
+    by_hand.files["register.jsonl"].add(first.register().trim_prefix(base.register()))
+    by_hand.files["0002-use-redis.md"] = first.files["0002-use-redis.md"]
+    shared = by_hand.after(["renumber 0002-use-redis.md", "propose 3", "accept 3 --on 2025-02-01"])
+    _ = merged(base, shared, valkey(first))
+    expect output("list")
+      == "0001  partly replaced  Use MySQL\n0002  accepted         Use Postgres\n0003  replaced         Use Redis\n0004  accepted         Use Valkey\n"
   })
 }

@@ -1,5 +1,6 @@
 // Works out which number and file each of the branch's records has after a merge.
 import ./changes { Refused }
+import ./conflicts { Sides }
 import ./journal { Entry }
 import ./names { Number }
 import ./register { Register }
@@ -19,35 +20,77 @@ pub fn Moves.place(self, number: Number, file: Str) -> Place {
 }
 
 fn Moves.add(edit self, from: Place, to: Place) {
+  if from == to { return }
   @places[from.file] = to
   @numbers[from.number] = to.number
 }
 
+pub fn place_of(entry: Entry) -> Place { Place { number: entry.number, file: entry.file } }
+
 // `created` has the entry that made each of the branch's records, and `folder` the records' files.
-pub fn plan(shared: Register, created: [Entry], folder: [Text]) -> Moves {
-  var moves = Moves {}, displaced = List<Place>()
-  for Entry { number, file, .. } in created {
-    owner = shared.records.get(number)?.file
-    if owner == file { continue }
-    moves.brought_in.add(file)
-    if owner is not none { displaced.push(Place { number, file }) }
+pub fn plan(sides: Sides, shared: Register, created: [Entry], folder: [Text]) -> Moves {
+  // An earlier merge may have moved a record on either side, so it's known by its first name.
+  homes = by_first_name(sides.shared, shared)
+  var moves = Moves {}, matched = Set<Text>(), unmatched = List<Place>()
+  for entry in created {
+    if homes.get(entry.first_file()) is some(home) and matched.add(home.file) {
+      moves.add(place_of(entry), home)
+    } else {
+      unmatched.push(place_of(entry))
+    }
   }
 
-  if displaced.is_empty() { return moves }
-  displaced.sort_by(place => place.number)
+  var displaced = List<Place>()
+  for place in unmatched.sorted_by(place => place.number) {
+    owner = shared.records.get(place.number)?.file
+    if owner == place.file and not matched.has(place.file) { continue }
+    moves.brought_in.add(place.file)
+    if owner is not none { displaced.push(place) }
+  }
+
   registered = max(shared.highest_number(), created.map(entry => entry.number).max() else 0)
+  for at, number in new_numbers(registered, displaced, folder) {
+    moves.add(displaced[at], Place { number, file: names.renumbered(displaced[at].file, number) })
+  }
+
+  moves
+}
+
+// Where a side has each record, by the name that the record was created with.
+fn by_first_name(steps: [Entry], register: Register) -> Map<Text, Place> {
+  var homes = Map<Text, Place>(), duplicates = Map<Text, Text>()
+  for entry in steps {
+    if entry.action is not :created { continue }
+    title = names.renumbered(entry.file, 1)
+    if register.records.get(entry.number)?.file != entry.file {
+      duplicates[title] = entry.first_file()
+      continue
+    }
+
+    _ = homes.get_or_insert(entry.first_file(), place_of(entry))
+
+    // It lost its number in a merge by hand, and `renumber` then made this of it.
+    if duplicates.swap_remove(title) is some(first) {
+      _ = homes.get_or_insert(first, place_of(entry))
+    }
+  }
+
+  homes
+}
+
+// `registered` is the highest number on either side.
+fn new_numbers(registered: Int, displaced: [Place], folder: [Text]) -> List<Number> {
+  if displaced.is_empty() { return [] }
   highest = highest_in_use(registered, displaced, folder)
   if highest - registered >= max_jump {
     fail changes.jump_refusal(folder.filter(file => number_in(file) == highest))
   }
 
-  for at, place in displaced {
-    number =
-      Number(highest.checked_add(at + 1) else fail Refused { message: changes.no_numbers_left })
-    moves.add(place, Place { number, file: names.renumbered(place.file, number) })
+  if highest > Int.max_value() - displaced.size {
+    fail Refused { message: changes.no_numbers_left }
   }
 
-  moves
+  List.filled_by(displaced.size, at => Number(highest + at + 1))
 }
 
 // It leaves out the files that a run renamed before it was cut short, so they keep those numbers.
@@ -69,6 +112,6 @@ fn highest_in_use(registered: Int, displaced: [Place], folder: [Text]) -> Int {
   highest
 }
 
-pub fn number_in(file: Str) -> Number {
+fn number_in(file: Str) -> Number {
   names.leading_number(file) else panic("a record's file has a number")
 }

@@ -1,7 +1,8 @@
 // Works out what a merge does to the records' files.
 import ./corrections { Corrections }
 import ./document
-import ./moves { Place }
+import ./journal { Journal }
+import ./moves { Moves, Place }
 import ./proposals
 import ./register { Register }
 
@@ -10,10 +11,11 @@ pub data Folder {
   receipts: Set<Text> = Set(),         // those that a run saved before it was cut short
 }
 
-// A file is corrected under the name that it has, and then renamed. Correcting it twice could take
-// a target from 2 to 3 and on to 4, so a receipt for each corrected text is saved first.
+// It's done in this order, so a file is corrected under the name that it has. Correcting it twice
+// could take a target from 2 to 3 and on to 4, so there's a receipt for each corrected text.
 pub data Refiling {
   receipts: List<Text> = [],
+  removed: List<Text> = [],
   corrected: Map<Text, List<u8>> = Map(),
   renamed: Map<Text, Text> = Map(),
   report: Text = "",
@@ -25,22 +27,33 @@ pub fn plan(
   folder: Folder,
   records: [Place],
   corrections: Corrections,
-  merged: Register,
+  merged: Journal,
   merge_id: Str,
 ) -> Refiling {
   moves = corrections.moves
   var refiling = Refiling {}, corrected = ""
   for was in records.sorted_by(record => moves.place(record.number, record.file).number) {
     now = moves.place(was.number, was.file)
-    if now != was { refiling.report.add("Moved {was.file} to {now.file}\n") }
-    name = if folder.files.has(was.file) { was.file } else { now.file }
+    is_new = moves.brought_in.has(was.file)
+    var name = copy now.file
+    if now != was {
+      // An earlier merge may have given its old name to another record of the same title.
+      is_there =
+        folder.files.has(was.file) and merged.register.records.get(was.number)?.file != was.file
+      spare = if is_there { spare_copy(folder, was, moves, merged) } else { none }
+      if spare is some(file) { refiling.removed.push(file) }
+      if is_there and (spare == now.file or not folder.files.has(now.file)) { name = was.file }
+      if is_new or spare is not none or name == was.file {
+        refiling.report.add("Moved {was.file} to {now.file}\n")
+      }
+    }
+
     contents = folder.files.get(name) else continue
     if name != now.file { refiling.renamed[name] = now.file }
 
     var wanted = copy contents
     if not folder.receipts.has(receipt(merge_id, now.file, contents)) {
-      is_new = moves.brought_in.has(was.file)
-      if is_registered_text(merged, now, contents) and not (is_new and name == was.file) {
+      if is_registered_text(merged.register, now, contents) and not (is_new and name == was.file) {
         continue
       }
 
@@ -60,6 +73,28 @@ pub fn plan(
 
   refiling.report.add(corrected)
   refiling
+}
+
+// Git can leave a file under both names, as when it replays a commit that was merged already.
+// Returns one that can go, because the other file or the register has its text.
+fn spare_copy(folder: Folder, was: Place, moves: Moves, merged: Journal) -> Text? {
+  now = moves.place(was.number, was.file)
+  moved = document.normalize(try folder.files.get(now.file))
+  left = document.normalize(document.retarget(folder.files[was.file], moves.numbers))
+  if left == moved { return was.file }
+  (name, text) = if is_registered_text(merged.register, now, left) {
+    (now.file, moved)
+  } else {
+    (was.file, left)
+  }
+
+  is_saved = merged.history.any(entry => {
+    entry.number == now.number
+      and entry.action is :proposed(proposal)
+      and proposal.text.bytes == text
+  })
+
+  if is_saved { name } else { none }
 }
 
 fn receipt(merge_id: Str, file: Str, contents: [u8]) -> Text {

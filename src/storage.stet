@@ -119,6 +119,7 @@ fn refile(folder: Path, refiling: Refiling) {
     io.save("{folder}/{receipts_file}", refiling.receipts.join("\n"))
   }
 
+  for name in refiling.removed { io.remove("{folder}/{name}") }
   for name, contents in refiling.corrected { io.save("{folder}/{name}", contents) }
   for from, to in refiling.renamed { io.rename_new("{folder}/{from}", "{folder}/{to}") }
 }
