@@ -29,6 +29,7 @@ pub data Origin {
   step: Text,
   files: List<Text> = [],  // the names that its record had, the earliest first
   merges: Int = 1,         // how many have rewritten it, so that each leaves a different line
+  is_void: Bool = false,   // it mustn't count, since it wouldn't do what it did on its branch
 }
 
 // `date` is the day on which it was recorded.
@@ -38,6 +39,8 @@ pub Entry is Json { is_saved = true }
 
 // Tells this step from others, on any branch and however a merge has rewritten it.
 pub fn Entry.step(self) -> Text { @origin?.step else checksum(json.encode_raw(self)) }
+
+fn Entry.is_void(self) -> Bool { @origin is some(origin) and origin.is_void }
 
 pub fn Entry.former_files(self) -> [Text] {
   if @origin is some(origin) { origin.files } else { [] }
@@ -145,6 +148,8 @@ pub fn apply(edit register: Register, entry: Entry) {
     fail Refusal.other_record(number, entry.file)
   }
 
+  if entry.is_void() { fail Refusal.void }
+
   match entry.action {
     :created => register.create(number, entry.file)
     :proposed(proposal) => register.propose(number, proposal)
@@ -158,6 +163,7 @@ pub fn apply(edit register: Register, entry: Entry) {
 pub fn would_count(register: Register, entry: Entry) -> Bool {
   claim result == counts(SpecMap.of(register.records), entry)
 
+  if entry.is_void() { return false }
   record = register.records.get(entry.number) else return entry.action is :created
   if record.file != entry.file { return false }
   match entry.action {

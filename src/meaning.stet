@@ -7,6 +7,7 @@ import ./register { Record, Stage }
 
 // Whether an entry counts, given the records that the lines before it leave.
 pub spec fn counts(records: SpecMap<Number, Record>, entry: Entry) -> Bool {
+  if entry.origin is some(origin) and origin.is_void { return false }
   record = records.get(entry.number) else return entry.action is :created
   record.file == entry.file and match entry.action {
     :created => false

@@ -1,4 +1,5 @@
 // Resolves a conflict in the register, by putting the branch's steps after the shared side's lines.
+import ./branch { Branch, Step }
 import ./conflicts { Sides }
 import ./corrections { Corrections }
 import ./journal { Entry, Journal, Origin }
@@ -11,28 +12,26 @@ import ./register { Refusal, Register }
 pub data Merge { lines: List<u8>, journal: Journal, refiling: Refiling }
 
 pub fn plan(sides: Sides, folder: Folder) -> Merge {
-  shared = journal.replay(sides.shared_lines).register
-  var branch = Register.new(), created = List<Entry>()
-  for entry in sides.branch {
-    journal.apply(edit branch, entry) catch Refusal(_) { continue }
-    if entry.action is :created { created.push(entry) }
+  shared = journal.replay(sides.shared_lines)
+  incoming = branch.replay(sides.branch)
+  created = incoming.created()
+  var merger = Merger {
+    register: shared.register,
+    corrections: Corrections(moves.plan(sides, shared.register, created, folder.files.keys())),
+    rewrites_all: shared.register.records.any(
+      (number, record) => incoming.register.records.get(number)?.file != record.file
+    ),
+    reported: Set.of(shared.clashes.map(clash => clash.entry.step())),
   }
 
-  corrections = Corrections(moves.plan(sides, shared, created, folder.files.keys()))
-  has_other_records =
-    shared.records.any((number, record) => branch.records.get(number)?.file != record.file)
-  var merger = Merger { register: shared, corrections, rewrites_all: has_other_records }
   for entry in sides.shared { merger.shared_steps.increment(entry.step()) }
-  for entry in sides.branch { merger.bring_in(entry) }
+  for step in incoming.steps { merger.bring_in(step, incoming) }
 
   lines = concat([sides.shared_lines, merger.lines])
   merged = journal.replay(lines)
   records = created.map(moves.place_of)
-  Merge {
-    refiling: refiling.plan(folder, records, merger.corrections, merged, proposals.digest(lines)),
-    lines,
-    journal: merged,
-  }
+  files = refiling.plan(folder, records, merger.corrections, merged, proposals.digest(lines))
+  Merge { lines, journal: merged, refiling: files }
 }
 
 type Merger {
@@ -42,27 +41,44 @@ type Merger {
   // Git joins later steps to a line that it finds unchanged, and they may mean other records by
   // their numbers. If no line is, it stops at a conflict that has the whole of their branch.
   rewrites_all: Bool,
-  lines: Text = "",
-  // those that have yet to be met on the branch, and how many
+
+  // The shared side's steps that `check` reports, and those that the branch has yet to match.
+  reported: Set<Text>,
   shared_steps: Map<Text, Int> = Map(),
-  changed: Set<Text> = Set(),  // the files of the records that a new step has counted for
+
+  // The files of the records that a new step has counted for, and of those that have lost one.
+  changed: Set<Text> = Set(),
+  lost: Set<Text> = Set(),
+  lines: Text = "",
 }
 
-fn Merger.bring_in(edit self, original: Entry) {
-  var entry = @corrections.step(original)
-  if @rewrites_all or entry != original { entry.origin = origin_of(entry, original) }
+fn Merger.bring_in(edit self, step: Step, incoming: Branch) {
+  var entry = @corrections.step(step.entry)
+  origin = origin_of(entry, step.entry)
+  if @rewrites_all or entry != step.entry { entry.origin = origin }
+
+  // The branch can't have dismissed what a merge has since cost it.
+  would_count = journal.would_count(@register, entry)
+  may_count = would_count
+    and incoming.agrees(step, entry, @register, @corrections.moves.numbers)
+    and not (entry.action is :dismissed and @lost.has(entry.file))
+  is_lost = step.counted and not may_count and entry.action is not :created
 
   // A step that both sides have is only taken again if a new one has undone it, as when the branch
   // went back to an earlier proposal.
-  if not @corrections.moves.brought_in.has(original.file)
-      and @meet(entry.step())
-      and not (@changed.has(entry.file) and journal.would_count(@register, entry)) {
+  if not @corrections.moves.brought_in.has(step.entry.file)
+      and @meet(origin.step)
+      and not (may_count and @changed.has(entry.file)) {
+    if is_lost and @reported.has(origin.step) { @lost.add(entry.file) }
     return
   }
 
+  if would_count and not may_count { entry.origin = Origin { ..origin, is_void: true } }
   @lines.add("{journal.encode(entry)}\n")
+  if is_lost { @lost.add(entry.file) }
   journal.apply(edit @register, entry) catch Refusal(_) { return }
   @changed.add(entry.file)
+  _ = @lost.swap_remove(entry.file)
 }
 
 fn origin_of(entry: Entry, original: Entry) -> Origin {

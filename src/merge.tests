@@ -5,6 +5,7 @@ import server/scenarios {
   write_file,
 }
 import ./branches { Commit, check_out, commit, conflict, joined }
+import ./journal { Acceptance, Entry }
 import ./main
 
 fn with_tool(scene: fn()) { scenarios.run(main.main, autostart: false, scene) }
@@ -364,6 +365,16 @@ fn merged(base: Commit, shared: Commit, branch: Commit) -> Commit {
   commit()
 }
 
+// The same, by keeping the lines of both sides.
+fn by_hand(base: Commit, shared: Commit, branch: Commit) -> Commit {
+  conflict(base, shared, branch)
+  write_file(
+    "decisions/register.jsonl",
+    joined(commit().register().lines().filter(line => line.starts_with("\{"))),
+  )
+  commit()
+}
+
 const decided: List<Text> = ["created", "proposed", "accepted from 2025-02-01"]
 
 test "at a rebase's next stop, no step is taken twice, and later ones follow their record"
@@ -457,12 +468,91 @@ test "a record that was merged by hand and renumbered isn't brought in again" wi
   with_tool(() => {
     base = mysql()
     first = redis(base)
-    var by_hand = postgres(base)
-    by_hand.files["register.jsonl"].add(first.register().trim_prefix(base.register()))
-    by_hand.files["0002-use-redis.md"] = first.files["0002-use-redis.md"]
-    shared = by_hand.after(["renumber 0002-use-redis.md", "propose 3", "accept 3 --on 2025-02-01"])
+    shared = by_hand(base, postgres(base), first)
+      .after(["renumber 0002-use-redis.md", "propose 3", "accept 3 --on 2025-02-01"])
     _ = merged(base, shared, valkey(first))
     expect output("list")
       == "0001  partly replaced  Use MySQL\n0002  accepted         Use Postgres\n0003  replaced         Use Redis\n0004  accepted         Use Valkey\n"
+  })
+}
+
+test "a step that didn't count on its branch isn't revived when its rival loses" with scenarios {
+  with_tool(() => {
+    base = rivals().after(["new All --replaces 1 --clause a=A", "propose 5"])
+    shared = base.after(decide(6, "Backups --replaces 1.backups --clause a=A", "2025-01-01"))
+    branch = by_hand(base, base.after(["accept 5"]), base.after(["accept 2 --on 2025-01-01"]))
+    _ = merged(base, shared, branch)
+    expect run_command("trace 1.engine").stdout.starts_with("0001.engine (in force")
+    expect run_command("check").stdout.contains(
+      "0002-postgres.md was accepted from 2025-01-01 in parallel work, which doesn't count: it wouldn't do what it did on its branch. Redo it"
+    )
+  })
+}
+
+test "a duplicate that the branch renumbered by hand isn't moved as well" with scenarios {
+  with_tool(() => {
+    base = mysql()
+    trunk = postgres(base)
+    branch = by_hand(base, trunk, redis(base)).after(["renumber 0002-use-redis.md"])
+    conflict(trunk, trunk.after(["new Logs"]), branch)
+    expect output("merge --shared ours")
+      == "Moved 0003-use-redis.md to 0004-use-redis.md\nMerged.\n"
+    expect output("list").lines().size == 4 and history(4) == ["created"]
+  })
+}
+
+test "the branch's dismissal doesn't hide an acceptance that the merge cost it" with scenarios {
+  with_tool(() => {
+    base = rivals()
+    var (accepted, shared) = (base.after(["accept 3 --on 2025-01-01"]), base.after(["accept 2"]))
+    branch = by_hand(base, accepted, base.after(["reject 3"])).after(["dismiss 3"])
+    if each(true, false) { shared = merged(base, shared, accepted) }
+    _ = merged(base, shared, branch)
+    expect run_command("check").stdout.contains("problem: 0003-sqlite.md was accepted")
+    expect run_command("dismiss 3").exit_code == 0 and run_command("check").exit_code == 0
+  })
+}
+
+// Early builds saved no digest for a target, and no targets for an acceptance.
+fn Commit.as_early_build(self, base: Commit) -> Commit {
+  var lines = base.register(), early = copy self
+  for line in @register().trim_prefix(lines).lines() {
+    var entry = journal.read_line(line, 1)
+    match edit entry.action {
+      :proposed(proposal) => for _, edit replacement in proposal.replaces {
+        replacement.digest = none
+      }
+      :accepted(acceptance) => acceptance.replaces = none
+      else => {}
+    }
+
+    lines.add("{journal.encode(entry)}\n")
+  }
+
+  early.files["register.jsonl"] = lines
+  early
+}
+
+test "an early build's steps follow a record too, and replace nothing else" with scenarios {
+  with_tool(() => {
+    base = mysql()
+    branch = valkey(redis(base)).as_early_build(base)
+    _ = merged(base, postgres(base), branch)
+    expect output("trace 4.cache").starts_with("0004.cache (replaced by 0003 on 2025-04-01)")
+
+    _ = merged(
+      base,
+      base.after(decide(2, "'Use Redis' --clause cache=Other.", "2025-01-01")),
+      branch,
+    )
+    expect run_command("trace 2.cache").stdout.starts_with("0002.cache (in force")
+    expect run_command("check").stdout.contains("problem: 0003-use-valkey.md was accepted")
+
+    // The shared side proposes the same text again, when it stands for fewer clauses.
+    open = rivals().after(["new All --replaces 1 --clause a=A", "propose 5"])
+    late = open.after(["accept 5"]).as_early_build(open)
+    _ = merged(open, open.after(["accept 2", "propose 5"]), late)
+    expect run_command("trace 1.backups").stdout.starts_with("0001.backups (in force")
+    expect run_command("check").stdout.contains("problem: 0005-all.md was accepted")
   })
 }

@@ -43,6 +43,7 @@ pub type Refusal =
   | unknown_clause(ClauseId)
   | already_replaced(ClauseId, Successor)
   | dated_before(ClauseId, Date)
+  | void
 
 pub Refusal is Shown {
   fn text(self) -> Text {
@@ -59,6 +60,7 @@ pub Refusal is Shown {
       :unknown_clause(id) => "there's no clause {id}"
       :already_replaced(id, successor) => "{id} was replaced by {successor}"
       :dated_before(id, date) => "it can't replace {id} before that was accepted, on {date}"
+      :void => "it wouldn't do what it did on its branch"
     }
   }
 }
