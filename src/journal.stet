@@ -99,8 +99,7 @@ pub fn replay(saved: [u8]) -> Journal {
     }
 
     apply(edit register, entry) catch refusal {
-      // A line that both branches have, as after a cherry-pick, has counted once.
-      if not history.has(entry) { clashes.push(Clash { entry, refusal }) }
+      if not has_counted(history, entry) { clashes.push(clash_of(history, entry, refusal)) }
       continue
     }
 
@@ -179,6 +178,29 @@ pub fn would_count(register: Register, entry: Entry) -> Bool {
   }
 
   true
+}
+
+// A step that both branches have, as after a cherry-pick, counts once.
+fn has_counted(history: [Entry], entry: Entry) -> Bool {
+  step = entry.step()
+  history.any(earlier => {
+    (earlier.origin is some(origin) and origin.step == step)
+      or (earlier.number == entry.number
+        and earlier.date == entry.date
+        and earlier.file == entry.file
+        and earlier.action == entry.action)
+  })
+}
+
+// A step that names a record as it was before a merge moved it is reported where that record is.
+fn clash_of(history: [Entry], entry: Entry, refusal: Refusal) -> Clash {
+  if refusal is :other_record(number, _) | :unknown_record(number)
+      and number == entry.number
+      and history.last_where(earlier => earlier.former_files().has(entry.file)) is some(moved) {
+    return Clash { entry: Entry { ..entry, number: moved.number, file: moved.file }, refusal }
+  }
+
+  Clash { entry, refusal }
 }
 
 // An entry that counts settles the clashes of its own file, and no others.

@@ -556,3 +556,23 @@ test "an early build's steps follow a record too, and replace nothing else" with
     expect run_command("check").stdout.contains("problem: 0005-all.md was accepted")
   })
 }
+
+test "later steps that are joined without a merge are reported under the new number"
+    with scenarios {
+  with_tool(() => {
+    base = mysql()
+    first = base.after(["new 'Use Redis' --clause cache=Redis.", "propose 2"])
+    later = first.after(["accept 2 --on 2025-02-01"]).register()
+    shared = merged(base, postgres(base), first)
+    write_file(
+      "decisions/register.jsonl",
+      shared.register() + later.trim_prefix(each(first, base).register()),
+    )
+    expect run_command("check") == CommandResult {
+      exit_code: 1,
+      stdout: "problem: 0003-use-redis.md was accepted from 2025-02-01 in parallel work, which doesn't count: the number 0002 doesn't belong to 0002-use-redis.md. Redo it, or run `decisions dismiss 3`\nFound 1 problem.\n",
+    }
+
+    _ = output(each("accept 3", "dismiss 3"))
+  })
+}
