@@ -15,7 +15,18 @@ pub type Corrections {
   texts: Map<(Text, Text), Correction> = Map(),
 }
 
-pub fn Corrections.new(take moves: Moves) -> Corrections { Corrections { moves } }
+// It starts from what earlier merges made of the shared side's texts.
+pub fn Corrections.new(take moves: Moves, shared: [Entry]) -> Corrections {
+  var texts = Map<(Text, Text), Correction>()
+  for entry in shared {
+    (:proposed(proposal), some(origin)) = (entry.action, entry.origin) else continue
+    for digest in origin.digests {
+      texts[(entry.file, digest)] = Correction { numbers: Map(), digest: proposal.digest }
+    }
+  }
+
+  Corrections { moves, texts }
+}
 
 // The steps have to come in order, since later ones name a proposal by its digest.
 pub fn Corrections.step(edit self, entry: Entry) -> Entry {

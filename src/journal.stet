@@ -27,9 +27,10 @@ pub Action is Json { tag = :member("type") }
 // What a step was before `merge` rewrote its line.
 pub data Origin {
   step: Text,
-  files: List<Text> = [],  // the names that its record had, the earliest first
-  merges: Int = 1,         // how many have rewritten it, so that each leaves a different line
-  is_void: Bool = false,   // it mustn't count, since it wouldn't do what it did on its branch
+  files: List<Text> = [],    // the names that its record had, the earliest first
+  digests: List<Text> = [],  // those that a proposal's text had
+  merges: Int = 1,           // how many have rewritten it, so that each leaves a different line
+  is_void: Bool = false,     // it mustn't count, since it wouldn't do what it did on its branch
 }
 
 // `date` is the day on which it was recorded.
@@ -237,7 +238,8 @@ fn decode(text: [u8]) -> Entry {
 
   entry = json.decode_saved<Entry>(saved.entry.text()) catch e { fail BadLine { message: "{e}" } }
 
-  if names.leading_number(entry.file) != entry.number {
+  if names.leading_number(entry.file) != entry.number
+      or entry.former_files().any(file => names.leading_number(file) is none) {
     fail BadLine { message: "its file doesn't have its number" }
   }
 

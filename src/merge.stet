@@ -13,14 +13,17 @@ pub data Merge { lines: List<u8>, journal: Journal, refiling: Refiling }
 
 pub fn plan(sides: Sides, folder: Folder) -> Merge {
   shared = journal.replay(sides.shared_lines)
-  incoming = branch.replay(sides.branch)
-  created = incoming.created()
+  incoming = branch.replay(sides)
   var merger = Merger {
     register: shared.register,
-    corrections: Corrections(moves.plan(sides, shared.register, created, folder.files.keys())),
-    rewrites_all: shared.register.records.any(
-      (number, record) => incoming.register.records.get(number)?.file != record.file
+    corrections: Corrections(
+      moves.plan(sides, shared.register, incoming, folder.files.keys()),
+      sides.shared,
     ),
+    rewrites_all: not incoming.unseen.is_empty()
+      or shared.register.records.any(
+        (number, record) => incoming.register.records.get(number)?.file != record.file
+      ),
     reported: Set.of(shared.clashes.map(clash => clash.entry.step())),
   }
 
@@ -29,7 +32,7 @@ pub fn plan(sides: Sides, folder: Folder) -> Merge {
 
   lines = concat([sides.shared_lines, merger.lines])
   merged = journal.replay(lines)
-  records = created.map(moves.place_of)
+  records = incoming.created().map(moves.place_of)
   files = refiling.plan(folder, records, merger.corrections, merged, proposals.digest(lines))
   Merge { lines, journal: merged, refiling: files }
 }
@@ -54,7 +57,7 @@ type Merger {
 
 fn Merger.bring_in(edit self, step: Step, incoming: Branch) {
   var entry = @corrections.step(step.entry)
-  origin = origin_of(entry, step.entry)
+  origin = origin_of(entry, step)
   if @rewrites_all or entry != step.entry { entry.origin = origin }
 
   // The branch can't have dismissed what a merge has since cost it.
@@ -66,10 +69,9 @@ fn Merger.bring_in(edit self, step: Step, incoming: Branch) {
 
   // A step that both sides have is only taken again if a new one has undone it, as when the branch
   // went back to an earlier proposal.
-  if not @corrections.moves.brought_in.has(step.entry.file)
-      and @meet(origin.step)
-      and not (may_count and @changed.has(entry.file)) {
-    if is_lost and @reported.has(origin.step) { @lost.add(entry.file) }
+  is_undone = may_count and entry.action is not :dismissed and @changed.has(entry.file)
+  if not @corrections.moves.brought_in.has(step.entry.file) and @meet(step.id) and not is_undone {
+    if is_lost and @reported.has(step.id) { @lost.add(entry.file) }
     return
   }
 
@@ -81,10 +83,16 @@ fn Merger.bring_in(edit self, step: Step, incoming: Branch) {
   _ = @lost.swap_remove(entry.file)
 }
 
-fn origin_of(entry: Entry, original: Entry) -> Origin {
-  var files = copy original.former_files()
-  if entry.file != original.file { files.push(original.file) }
-  Origin { step: original.step(), files, merges: (original.origin?.merges else 0) + 1 }
+fn origin_of(corrected: Entry, step: Step) -> Origin {
+  var origin = copy step.entry.origin else Origin { step: step.id, merges: 0 }
+  if corrected.file != step.entry.file { origin.files.push(step.entry.file) }
+  if step.entry.action is :proposed(was)
+      and corrected.action is :proposed(now)
+      and was.digest != now.digest {
+    origin.digests.push(was.digest)
+  }
+
+  Origin { ..origin, merges: origin.merges + 1, is_void: false }
 }
 
 // Whether the shared side has this step. One can be taken twice in a day, so they're paired off.

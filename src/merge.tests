@@ -576,3 +576,31 @@ test "later steps that are joined without a merge are reported under the new num
     _ = output(each("accept 3", "dismiss 3"))
   })
 }
+
+test "later steps follow their record even if git leaves the earlier ones out of the conflict"
+    with scenarios {
+  with_tool(() => {
+    base = mysql()
+    first = redis(base).after(["new 'Use Valkey' --replaces 2 --clause cache=Valkey.", "propose 3"])
+    second = first.after([
+      "accept 3 --on 2025-04-01",
+      "new A --replaces 2",
+      "new B --replaces 3 --clause b=B",
+      "propose 5",
+    ])
+    is_seen = each(true, false)
+    second_lines = second.register().trim_prefix(first.register())
+    shared = merged(base, postgres(base), first)
+    conflict(first, shared, second)
+    common = if is_seen { shared.register() } else { base.register() }
+    write_file(
+      "decisions/register.jsonl",
+      "{common}<<<<<<<\n{shared.register().trim_prefix(common)}=======\n{second_lines}>>>>>>>\n",
+    )
+    expect output("merge --shared ours")
+      == "Moved 0004-a.md to 0006-a.md\nCorrected 0006-a.md\nMerged.\n"
+    expect commit().files["0006-a.md"].contains("Replaces: 0004\n")
+    expect output("trace 4.cache").starts_with("0004.cache (replaced by 0003 on 2025-04-01)")
+    expect output("accept 5").ends_with("0005 replaces 0003.cache\n")
+  })
+}

@@ -1,4 +1,5 @@
 // Works out which number and file each of the branch's records has after a merge.
+import ./branch { Branch }
 import ./changes { Refused }
 import ./conflicts { Sides }
 import ./journal { Entry }
@@ -27,8 +28,10 @@ fn Moves.add(edit self, from: Place, to: Place) {
 
 pub fn place_of(entry: Entry) -> Place { Place { number: entry.number, file: entry.file } }
 
-// `created` has the entry that made each of the branch's records, and `folder` the records' files.
-pub fn plan(sides: Sides, shared: Register, created: [Entry], folder: [Text]) -> Moves {
+// `folder` has the names of the records' files.
+pub fn plan(sides: Sides, shared: Register, incoming: Branch, folder: [Text]) -> Moves {
+  created = incoming.created()
+
   // An earlier merge may have moved a record on either side, so it's known by its first name.
   homes = by_first_name(sides.shared, shared)
   var moves = Moves {}, matched = Set<Text>(), unmatched = List<Place>()
@@ -37,6 +40,14 @@ pub fn plan(sides: Sides, shared: Register, created: [Entry], folder: [Text]) ->
       moves.add(place_of(entry), home)
     } else {
       unmatched.push(place_of(entry))
+    }
+  }
+
+  for entry in sides.shared {
+    for file in entry.former_files() {
+      if incoming.unseen.has(file) {
+        moves.add(Place { number: number_in(file), file }, place_of(entry))
+      }
     }
   }
 
