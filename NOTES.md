@@ -48,6 +48,7 @@ These were decided without the owner.
 - Earlier lines win a merge, and `merge` puts the shared side's first. If two branches took one clause, or one number in a merge by hand, the later one is reported, and has to be proposed and accepted again.
 - `merge` moves a record of the branch only if the shared side has its number for another file. In rising order, each gets the next number above all those on either side and in the folder, and keeps its steps.
 - `merge` corrects a moved target's number in each text that the branch proposed, and in a file that has such a text or whose record it brings in. It changes no other byte, and no text that the shared side accepted.
+- If a moving record's file is missing, and an unregistered file has just the name that it would get, `merge` takes that as its file, since a run could have been cut short.
 - `merge` ignores the base's lines in a diff3 conflict, even damaged ones.
 - A step that git joins under a moved record's old name doesn't count, and is reported under the new one.
 - A branch's `dismiss` doesn't count if the merge cost that record another step.

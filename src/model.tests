@@ -211,12 +211,17 @@ pub fn Model.dismiss(edit self, number: Int) -> Bool {
   @has_lost_a_step(number) and @attempt(file, :dismissed)
 }
 
-// Our steps come first, and theirs count where they still can. A file that both changed is ours.
+// A merge by hand. Our steps come first, and theirs count where they still can.
 pub fn Model.merge(edit self, base: Model, theirs: Model) {
   for event in theirs.counted[base.counted.size..] {
     if not @attempt(event.file, event.deed) and not @counted.has(event) { @void.push(event) }
   }
 
+  @merge_files(base, theirs)
+}
+
+// A file that both changed is ours.
+pub fn Model.merge_files(edit self, base: Model, theirs: Model) {
   for file in base.files.keys() + theirs.files.keys() {
     if @files.get(file) != base.files.get(file) { continue }
     if theirs.files.get(file) is some(page) {
@@ -225,6 +230,100 @@ pub fn Model.merge(edit self, base: Model, theirs: Model) {
       _ = @files.swap_remove(file)
     }
   }
+}
+
+fn renamed(file: Str, number: Int) -> Text { "{padded(number)}{file[4..]}" }
+
+// The new number of each of their records whose number we have for another file.
+fn Model.moves(self, theirs: Model) -> Map<Int, Int> {
+  taken = theirs.records.keys()
+    .sorted()
+    .filter(number => @records.has(number) and not @is_registered(theirs.records[number].file))
+  registered = max(@highest_registered(), theirs.highest_registered())
+  in_use = @files.keys().map(number_in).filter(number => number > registered).sorted()
+
+  // A file that's just where a missing one would go is taken to have been moved already.
+  highest = ([registered] + in_use).first_where(top => @files.keys().all(file => {
+    number_in(file) <= top
+      or (taken.get(number_in(file) - top - 1) is some(was)
+        and not @files.has(theirs.records[was].file)
+        and renamed(theirs.records[was].file, number_in(file)) == file)
+  })) else panic("no file is above the highest")
+
+  var moves = Map<Int, Int>()
+  for at, number in taken { moves[number] = highest + 1 + at }
+  moves
+}
+
+fn moved(file: Str, moves: Map<Int, Int>) -> Text {
+  renamed(file, moves.get(number_in(file)) else number_in(file))
+}
+
+fn Page.following(self, moves: Map<Int, Int>) -> Page {
+  targets =
+    @targets.map(target => Target { ..target, number: moves.get(target.number) else target.number })
+  Page { ..self, targets }
+}
+
+fn Takeover.following(self, moves: Map<Int, Int>) -> Takeover {
+  file = moved(@file, moves)
+  Takeover { ..self, number: number_in(file), file, page: @page.map(page => page.following(moves)) }
+}
+
+fn Event.following(self, moves: Map<Int, Int>) -> Event {
+  deed: Deed = match @deed {
+    :proposed(page, takeovers) =>
+      :proposed(page.following(moves), takeovers.map(one => one.following(moves)))
+    :accepted(page, takeovers, day) =>
+      :accepted(page.following(moves), takeovers.map(one => one.following(moves)), day)
+    else => @deed
+  }
+
+  Event { file: moved(@file, moves), deed }
+}
+
+// The `merge` command, once the files are merged. We're the shared side. Returns what it prints.
+pub fn Model.merge_by_command(edit self, base: Model, theirs: Model) -> Text {
+  moves = @moves(theirs)
+  shared = copy self
+  var ours = copy @counted[base.counted.size..], changed = Set<Text>(), lost = Set<Text>()
+  for original in theirs.counted[base.counted.size..] {
+    event = original.following(moves)
+    if ours.find(event) is some(at) {
+      _ = ours.remove(at)
+      if event.deed is :dismissed or not changed.has(event.file) { continue }
+    }
+
+    if not (event.deed is :dismissed and lost.has(event.file))
+        and @attempt(event.file, event.deed) {
+      changed.add(event.file)
+      _ = lost.swap_remove(event.file)
+    } else if event.deed is not :created {
+      lost.add(event.file)
+      if not @counted.has(event) { @void.push(event) }
+    }
+  }
+
+  var printed = "", corrected = List<Text>()
+  for number in theirs.records.keys().sorted() {
+    was = theirs.records[number].file
+    file = moved(was, moves)
+    if file != was { printed.add("Moved {was} to {file}\n") }
+    page = @files.swap_remove(was) else copy @files.get(file) else continue
+    is_proposed = theirs.counted.any(
+      event => event.file == was and event.deed is :proposed(text, _) and text == page
+    )
+    is_ours = @records[number_in(file)].page == page and shared.is_registered(file)
+    @files[file] = if (is_proposed and not is_ours) or not shared.is_registered(file) {
+      page.following(moves)
+    } else {
+      page
+    }
+
+    if @files[file] != page { corrected.push("Corrected {file}\n") }
+  }
+
+  "{printed}{corrected.sorted().join("")}Merged.\n"
 }
 
 fn Model.new_files(self) -> List<Text> {

@@ -182,7 +182,7 @@ fn check_out(from: Model, to: Model, register: Str) {
   write_file("decisions/register.jsonl", register)
 }
 
-// Two branches each take a few steps, and are merged as README.md says.
+// Two branches each take a few steps, and are merged by hand or by the command.
 fn work_in_parallel(edit ours: Model) {
   base = copy ours
   base_lines = saved_register()
@@ -194,8 +194,23 @@ fn work_in_parallel(edit ours: Model) {
   work_on_a_branch(edit theirs)
   their_lines = saved_register()
 
-  ours.merge(base, theirs)
-  check_out(theirs, ours, our_lines + their_lines[base_lines.size..])
+  if Sim.below(3) == 0 {
+    ours.merge(base, theirs)
+    return check_out(theirs, ours, our_lines + their_lines[base_lines.size..])
+  }
+
+  ours.merge_files(base, theirs)
+  (shared, branch) = (our_lines[base_lines.size..], their_lines[base_lines.size..])
+  (side, upper, lower) = if Sim.below(2) == 0 {
+    ("ours", shared, branch)
+  } else {
+    ("theirs", branch, shared)
+  }
+
+  check_out(theirs, ours, "{base_lines}<<<<<<< a\n{upper}=======\n{lower}>>>>>>> b\n")
+  merged = run_command("merge --shared {side}")
+  expect (merged.exit_code, merged.stdout) == (0, ours.merge_by_command(base, theirs))
+  expect saved_register().starts_with(our_lines)
 }
 
 // Half of the steps are of the kinds that can clash.
