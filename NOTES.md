@@ -3,7 +3,7 @@
 ## Open questions about the spec
 These were decided without the owner.
 
-- **Does `merge` revive a step that didn't count on the branch itself,** after an earlier merge? No, even if what it lost to is gone. It's still reported.
+- **Does `merge` revive a step that didn't count on the branch itself,** after an earlier merge? No, even if what it lost to is gone. It's still reported. But a duplicate of a shared number whose file is still there does move, and the branch's new steps are then all tried. That looks just like a conflict that git has partly settled.
 - **If a branch has a record under the name that the shared side moved it from, is that the same record?** Yes, even if it was made apart, as with any same number and title. So is one that the shared side merged by hand and renumbered.
 - **What if git leaves a moved record's file under both names,** as after a squash? `merge` removes one only if the other file or the register has its text. Otherwise the old one stays, and is reported as a duplicate.
 

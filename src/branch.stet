@@ -7,12 +7,18 @@ import ./register { Clause, Proposal, Refusal, Register, Replacement }
 // A step may have lost an earlier merge, and so never have counted.
 pub data Step { entry: Entry, id: Text, counted: Bool }
 
-// Git leaves out of a conflict the lines that only an earlier merge changed, if one that it didn't
-// change follows them. `unseen` has the files and digests that new steps name from such lines.
-// There's then no replaying those steps, so they're taken to have counted.
-pub data Branch { steps: List<Step>, register: Register, unseen: Set<Text> }
+// Git may settle part of the register by itself, where an earlier merge left a line unchanged. What
+// looks like the branch then has some of the shared side's lines, and may lack some of its own. So
+// it isn't exact, and can't be replayed, and its new steps are taken to have counted.
+pub data Branch {
+  steps: List<Step>,
+  register: Register,
+  is_exact: Bool,
+  unseen: Set<Text>,  // the files and digests that new steps name from lines that it lacks
+}
 
-pub fn replay(sides: Sides) -> Branch {
+// `folder` has the names of the records' files.
+pub fn replay(sides: Sides, folder: [Text]) -> Branch {
   var register = Register.new(), steps = List<Step>()
   for entry in sides.branch {
     steps.push(Step { entry, id: entry.step(), counted: journal.would_count(register, entry) })
@@ -22,11 +28,33 @@ pub fn replay(sides: Sides) -> Branch {
   shared = Set.of(sides.shared.map(entry => entry.step()))
   named = steps.flat_map(step => if shared.has(step.id) { [] } else { mentioned(step.entry) })
   unseen = Set.of(named).difference(Set.of(sides.branch.filter_map(introduced)))
+  crowded_out = find_crowded_out(sides, register, folder)
+  is_exact = unseen.is_empty() and crowded_out.is_empty()
   for edit step in steps {
-    if not unseen.is_empty() and not shared.has(step.id) { step.counted = true }
+    if not is_exact and (not shared.has(step.id) or crowded_out.has(step.entry.file)) {
+      step.counted = true
+    }
   }
 
-  Branch { steps, register, unseen }
+  Branch { steps, register, is_exact, unseen }
+}
+
+// The records that seem to have lost their numbers on the branch to the shared side's lines. One
+// that really did, and was renumbered or deleted, no longer has a file.
+fn find_crowded_out(sides: Sides, register: Register, folder: [Text]) -> Set<Text> {
+  shared = Set.of(sides.shared.map(entry => copy entry.file))
+  registered = shared.union(Set.of(sides.branch.map(entry => copy entry.file)))
+  known = Set.of(folder + sides.shared.flat_map(entry => copy entry.former_files()))
+
+  // A run may have renamed the file, and then been cut short.
+  titles = Set.of(folder.filter(file => not registered.has(file)).map(names.without_number))
+  Set.of(sides.branch.filter_map(entry => {
+    is_crowded_out = not shared.has(entry.file)
+      and entry.action is :created
+      and shared.has(try register.records.get(entry.number)?.file)
+      and (known.has(entry.file) or titles.has(names.without_number(entry.file)))
+    if is_crowded_out { some(copy entry.file) } else { none }
+  }))
 }
 
 // The file or the digest that a step gives later ones to name.
@@ -76,7 +104,7 @@ pub fn Branch.agrees(
   numbers: Map<Number, Number>,
 ) -> Bool {
   if not step.counted { return false }
-  if not @unseen.is_empty() { return true }
+  if not @is_exact { return true }
   match corrected.action {
     :proposed(now) => step.entry.action is :proposed(was)
       and effect(was, @register, numbers) == effect(now, merged, Map())

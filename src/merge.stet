@@ -13,14 +13,14 @@ pub data Merge { lines: List<u8>, journal: Journal, refiling: Refiling }
 
 pub fn plan(sides: Sides, folder: Folder) -> Merge {
   shared = journal.replay(sides.shared_lines)
-  incoming = branch.replay(sides)
+  incoming = branch.replay(sides, folder.files.keys())
   var merger = Merger {
     register: shared.register,
     corrections: Corrections(
       moves.plan(sides, shared.register, incoming, folder.files.keys()),
       sides.shared,
     ),
-    rewrites_all: not incoming.unseen.is_empty()
+    rewrites_all: not incoming.is_exact
       or shared.register.records.any(
         (number, record) => incoming.register.records.get(number)?.file != record.file
       ),
@@ -45,9 +45,10 @@ type Merger {
   // their numbers. If no line is, it stops at a conflict that has the whole of their branch.
   rewrites_all: Bool,
 
-  // The shared side's steps that `check` reports, and those that the branch has yet to match.
+  // The shared side's steps that `check` reports, and how often each side has taken each step.
   reported: Set<Text>,
   shared_steps: Map<Text, Int> = Map(),
+  met: Map<(Text, Int), Int> = Map(),
 
   // The files of the records that a new step has counted for, and of those that have lost one.
   changed: Set<Text> = Set(),
@@ -70,7 +71,7 @@ fn Merger.bring_in(edit self, step: Step, incoming: Branch) {
   // A step that both sides have is only taken again if a new one has undone it, as when the branch
   // went back to an earlier proposal.
   is_undone = may_count and entry.action is not :dismissed and @changed.has(entry.file)
-  if not @corrections.moves.brought_in.has(step.entry.file) and @meet(step.id) and not is_undone {
+  if not @corrections.moves.brought_in.has(step.entry.file) and @meet(step) and not is_undone {
     if is_lost and @reported.has(step.id) { @lost.add(entry.file) }
     return
   }
@@ -95,10 +96,10 @@ fn origin_of(corrected: Entry, step: Step) -> Origin {
   Origin { ..origin, merges: origin.merges + 1, is_void: false }
 }
 
-// Whether the shared side has this step. One can be taken twice in a day, so they're paired off.
-fn Merger.meet(edit self, step: Str) -> Bool {
-  edit left = @shared_steps.get(step) else return false
-  if left == 0 { return false }
-  left -= 1
-  true
+// Whether the shared side has this step. One can be taken twice in a day, so they're counted. But a
+// line and its rewritten form are one step.
+fn Merger.meet(edit self, step: Step) -> Bool {
+  edit times = @met.get_or_insert((step.id, step.entry.origin?.merges else 0), 0)
+  times += 1
+  times <= (@shared_steps.get(step.id) else 0)
 }

@@ -604,3 +604,50 @@ test "later steps follow their record even if git leaves the earlier ones out of
     expect output("accept 5").ends_with("0005 replaces 0003.cache\n")
   })
 }
+
+test "a record moves even if git leaves the line that took its number outside the conflict"
+    with scenarios {
+  with_tool(() => {
+    // The first branch was merged by hand, so git finds its line unchanged.
+    base = mysql()
+    first = base.after(["new Logs"])
+    trunk = by_hand(base, base.after(["new Logs", "new 'Use Postgres'"]), first)
+    shared = trunk.after(["reject 2"])
+    branch =
+      first.after(decide(3, "Redis --clause a=A", "2025-02-01") + ["new Valkey --replaces 3"])
+    conflict(first, shared, branch)
+    write_file(
+      "decisions/register.jsonl",
+      "{trunk.register()}<<<<<<<\n{shared.register().trim_prefix(trunk.register())}=======\n{branch.register().trim_prefix(first.register())}>>>>>>>\n",
+    )
+
+    // An earlier run may have got this far.
+    if each(true, false) {
+      write_file("decisions/0005-redis.md", branch.files["0003-redis.md"])
+      remove_file("decisions/0003-redis.md")
+    }
+
+    expect output("merge --shared ours")
+      == "Moved 0003-redis.md to 0005-redis.md\nCorrected 0004-valkey.md\nMerged.\n"
+    expect history(5) == decided
+  })
+}
+
+test "a step isn't taken twice if git leaves both of its forms on the branch's side"
+    with scenarios {
+  with_tool(() => {
+    base = mysql()
+    first = base.after(["new Redis --clause a=A", "propose 2"])
+    second = first.after(["accept 2 --on 2025-02-01", "new Valkey --replaces 2"])
+    shared = merged(base, postgres(base), first)
+    conflict(first, shared, second)
+    write_file(
+      "decisions/register.jsonl",
+      "{shared.register()}<<<<<<<\n=======\n{second.register().trim_prefix(base.register())}>>>>>>>\n",
+    )
+    expect output("merge --shared ours")
+      == "Moved 0003-valkey.md to 0004-valkey.md\nCorrected 0004-valkey.md\nMerged.\n"
+    expect history(3) == decided
+    expect commit().files["0004-valkey.md"].contains("Replaces: 0003\n")
+  })
+}

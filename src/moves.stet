@@ -34,9 +34,10 @@ pub fn plan(sides: Sides, shared: Register, incoming: Branch, folder: [Text]) ->
 
   // An earlier merge may have moved a record on either side, so it's known by its first name.
   homes = by_first_name(sides.shared, shared)
-  var moves = Moves {}, matched = Set<Text>(), unmatched = List<Place>()
+  var moves = Moves {}, matched = Map<Text, Text>(), unmatched = List<Place>()
   for entry in created {
-    if homes.get(entry.first_file()) is some(home) and matched.add(home.file) {
+    first = entry.first_file()
+    if homes.get(first) is some(home) and matched.get_or_insert(home.file, first) == first {
       moves.add(place_of(entry), home)
     } else {
       unmatched.push(place_of(entry))
@@ -72,7 +73,7 @@ fn by_first_name(steps: [Entry], register: Register) -> Map<Text, Place> {
   var homes = Map<Text, Place>(), duplicates = Map<Text, Text>()
   for entry in steps {
     if entry.action is not :created { continue }
-    title = names.renumbered(entry.file, 1)
+    title = names.without_number(entry.file)
     if register.records.get(entry.number)?.file != entry.file {
       duplicates[title] = entry.first_file()
       continue

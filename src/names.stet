@@ -119,3 +119,6 @@ fn file_with_slug(number: Number, slug: Str) -> Text {
 pub fn renumbered(file: Str, number: Number) -> Text {
   file_with_slug(number, file.trim_suffix(".md").cut('-').1 else "decision")
 }
+
+// What a file's name keeps, whichever number it's given.
+pub fn without_number(file: Str) -> Text { renumbered(file, 1) }

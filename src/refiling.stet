@@ -31,7 +31,7 @@ pub fn plan(
   merge_id: Str,
 ) -> Refiling {
   moves = corrections.moves
-  var refiling = Refiling {}, corrected = ""
+  var refiling = Refiling {}, corrected = Set<Text>()
   for was in records.sorted_by(record => moves.place(record.number, record.file).number) {
     now = moves.place(was.number, was.file)
     is_new = moves.brought_in.has(was.file)
@@ -68,10 +68,10 @@ pub fn plan(
     }
 
     refiling.receipts.push(receipt(merge_id, now.file, wanted))
-    corrected.add("Corrected {now.file}\n")
+    corrected.add(now.file)
   }
 
-  refiling.report.add(corrected)
+  for file in corrected { refiling.report.add("Corrected {file}\n") }
   refiling
 }
 
