@@ -1,0 +1,153 @@
+#!/usr/bin/env python3
+"""Merges, rebases and squashes random branches with real git, and checks what must hold.
+
+Every record has its own title and its own rule, so it can be recognized under any number.
+"""
+import os
+import pathlib
+import random
+import re
+import shutil
+import subprocess
+import sys
+
+SEEDS = range(*map(int, sys.argv[1:])) if sys.argv[1:] else range(24)
+os.environ.update(GIT_CONFIG_GLOBAL="/dev/null", GIT_CONFIG_NOSYSTEM="1", GIT_EDITOR="true")
+
+if not shutil.which("git"):
+    pathlib.Path(os.environ["SKIP_FILE"]).write_text("git isn't installed")
+    sys.exit()
+
+
+def run(*command, must=True):
+    done = subprocess.run(command, capture_output=True, text=True)
+    assert done.returncode == 0 or not must, (command, done.stdout, done.stderr)
+    return done
+
+
+def git(*arguments, must=True):
+    return run("git", *arguments, must=must)
+
+
+def decisions(*arguments, must=True):
+    return run(os.environ["PROGRAM"], *map(str, arguments), must=must)
+
+
+def listing():
+    return re.findall(r"^(\d+)  (\w+(?: \w+)?) +(\w+)$", decisions("list").stdout, re.M)
+
+
+def records():
+    """By title: the number, the titles that it replaces, and the steps that counted."""
+    titles = {number: title for number, _, title in listing()}
+    assert len(set(titles.values())) == len(titles), "a record was brought in twice"
+    found = {}
+    for number, title in titles.items():
+        shown = decisions("show", number).stdout
+        targets = sorted(titles[n] for n in re.findall(r"replaces? (\d+)\.a", shown))
+        found[title] = (number, targets, re.findall(r"^  \d{4}-\S+  (.*)", shown, re.M))
+    return found
+
+
+def work(rng, name, commits):
+    """Takes random steps, in a few commits."""
+    for commit in range(commits):
+        for step in range(rng.randint(1, 3)):
+            rows = listing()
+            live = [number for number, status, _ in rows if status == "accepted"]
+            undecided = [row[0] for row in rows if row[1] in ("draft", "proposed")]
+            if undecided and rng.random() < 0.4:
+                number = rng.choice(undecided)
+            else:
+                title = f"{name}{commit}{step}"
+                targets = ["--replaces", rng.choice(live)] if live and rng.random() < 0.7 else []
+                # The rule is long, so that git doesn't take one record for another's rename.
+                rule = "a=" + f"{title} " * 60
+                number = decisions("new", title, "--clause", rule, *targets).stdout[8:12]
+            for command in rng.choice([[], ["propose"], ["reject"]] + [["propose", "accept"]] * 4):
+                on = ["--on", f"2020-01-0{rng.randint(1, 2)}"] if command == "accept" else []
+                decisions(command, number, *on, must=False)
+        git("add", "-A")
+        git("commit", "-qm", f"{name} {commit}", "--allow-empty")
+
+
+def resolve(shared):
+    conflicted = re.findall(r"^(AA|DD|U.|.U) (.*)", git("status", "--porcelain").stdout, re.M)
+    assert conflicted
+    for state, path in conflicted:
+        if path == "decisions/register.jsonl":
+            assert decisions("merge", "--shared", shared).stdout.endswith("Merged.\n")
+        else:
+            # Both sides added a file that's been corrected since. README.md says which to keep.
+            assert state == "AA", (state, path)
+            git("checkout", f"--{shared}", path)
+    git("add", "-A")
+
+
+def integrate(way, branch):
+    """Leaves main with the branch's work, and checks it against what each side had.
+
+    Returns False if git left a duplicate number, which `check` then reports.
+    """
+    git("checkout", "-q", "main")
+    shared = records()
+    git("checkout", "-q", branch)
+    theirs = records()
+    git("checkout", "-qB", "work", "main" if way in ("merge", "squash") else branch)
+    if way == "rebase":
+        stopped = git("rebase", "main", must=False).returncode
+        while stopped:
+            resolve("ours")
+            stopped = git("rebase", "--continue", must=False).returncode
+    else:
+        arguments = {"merge": [branch], "squash": ["--squash", branch], "update": ["main"]}[way]
+        if git("merge", *arguments, must=False).returncode:
+            resolve("theirs" if way == "update" else "ours")
+        git("commit", "-qm", "Merge", "--allow-empty")
+    git("checkout", "-qB", "main")
+
+    merged, report = records(), decisions("check", must=False).stdout
+    lines = pathlib.Path("decisions/register.jsonl").read_text().splitlines()
+    for duplicate in re.findall(r"problem: (\S+) has the number of", report):
+        # Git joined it without a conflict, so it was never given to `merge`.
+        assert any(duplicate in line and '"created"' in line and '"origin"' not in line for line in lines)
+        return False
+    assert all("doesn't count" in line for line in report.splitlines() if "problem:" in line), report
+    for title, (number, targets, steps) in shared.items():
+        assert merged[title][0] == number and merged[title][2][: len(steps)] == steps, title
+        if steps[-1].startswith(("accepted", "rejected")):
+            assert merged[title] == shared[title], title
+    for title, (_, targets, steps) in theirs.items():
+        number, merged_targets, merged_steps = merged[title]
+        assert len(merged_steps) <= len(steps) or title in shared, title
+        if steps[-1].startswith("accepted"):
+            is_same = (merged_targets, merged_steps[-1]) == (targets, steps[-1])
+            is_reported = f"{number}-{title}.md was {steps[-1]}" in report
+            is_settled = title in shared and merged_steps[-1] in shared[title][2][-1:]
+            assert is_same != is_reported or (is_settled and not is_same), (title, report)
+            # It's lost only to a rival for its own decision, or for what it builds on.
+            assert is_same or targets or title in shared, title
+    return True
+
+
+for seed in SEEDS:
+    print("seed", seed, flush=True)
+    rng = random.Random(seed)
+    git("init", "-qb", "main", f"project{seed}")
+    os.chdir(f"project{seed}")
+    git("config", "user.name", "Tester")
+    git("config", "user.email", "tester@example.com")
+    git("config", "merge.conflictStyle", ["merge", "diff3", "zdiff3"][seed % 3])
+    os.mkdir("decisions")
+    work(rng, "base", 1)
+
+    # The second branch is cut from the first, which is merged before it.
+    for branch in ("first", "second"):
+        git("checkout", "-qb", branch)
+        work(rng, branch, rng.randint(1, 3))
+    for branch in ("first", "second"):
+        git("checkout", "-q", "main")
+        work(rng, f"main{branch}", 1)
+        if not integrate(rng.choice(["merge", "update", "rebase", "squash"]), branch):
+            break
+    os.chdir("..")
