@@ -121,7 +121,12 @@ fn refile(folder: Path, refiling: Refiling) {
 
   for name in refiling.removed { io.remove("{folder}/{name}") }
   for name, contents in refiling.corrected { io.save("{folder}/{name}", contents) }
-  for from, to in refiling.renamed { io.rename_new("{folder}/{from}", "{folder}/{to}") }
+  for from, to in refiling.renamed {
+    io.rename_new("{folder}/{from}", "{folder}/{to}", durable: false)
+  }
+
+  // That includes whatever an earlier run renamed.
+  io.sync_parent("{folder}/{register_file}")
 }
 
 fn load(folder: Path, take saved: Journal) -> Workspace {

@@ -19,28 +19,28 @@ def digest(text):
     return hashlib.sha256(text.encode()).hexdigest()
 
 
-def line(number, action):
-    entry = json.dumps(
-        {"date": "2020-01-01", "number": number, "file": f"{number}.md", "action": action}
-    )
+def line(number, file, action):
+    entry = json.dumps({"date": "2020-01-01", "number": number, "file": file, "action": action})
     return f'{{"entry":{entry},"checksum":"{digest(entry)[:16]}"}}\n'
 
 
-def write_record(number, register):
+def write_record(number, register, ending=""):
+    file = f"{number}{ending}.md"
     text = f"# Record {number}\nTopic: topic {number % 50}\n"
     text += "".join(f"## Clause: {label}\n{RULE}\n" for label in "abcde")
     replaces = {}
     if number > 1:
         text += f"Replaces: {number - 1}.e\n"
-        replaces[f"{number - 1}.e"] = {"file": f"{number - 1}.md", "by": "e"}
-    (folder / f"{number}.md").write_text(text)
+        replaces[f"{number - 1}.e"] = {"file": f"{number - 1}{ending}.md", "by": "e"}
+    (folder / file).write_text(text)
     clauses = {label: {"topic": f"topic {number % 50}", "text": RULE} for label in "abcde"}
     proposal = {"title": f"Record {number}", "text": text, "digest": digest(text)}
-    register.write(line(number, {"type": "created"}))
-    register.write(
-        line(number, {"type": "proposed", **proposal, "clauses": clauses, "replaces": replaces})
-    )
-    register.write(line(number, {"type": "accepted", "digest": digest(text), "from": "2020-01-01"}))
+    for action in [
+        {"type": "created"},
+        {"type": "proposed", **proposal, "clauses": clauses, "replaces": replaces},
+        {"type": "accepted", "digest": digest(text), "from": "2020-01-01"},
+    ]:
+        register.write(line(number, file, action))
 
 
 def run(*arguments, exit_code=0):
@@ -87,3 +87,19 @@ prose = "".join(f"Supersedes {piece * 250_000}servers\n" for piece in pieces)
 (folder / f"{middle}.md").write_text(f"# Long\n{prose}## Clause: a\nA\n")
 assert run("add").count("Added") == COUNT + 1
 assert run("propose", str(middle)) == f"Proposed {middle}: Long\n"
+
+# Two branches take the same 5,000 numbers, and each of the branch's records replaces the last.
+folder = pathlib.Path("merging")
+folder.mkdir()
+half = COUNT // 2
+with open(folder / "register.jsonl", "w") as register:
+    for marker, ending in [("<<<<<<< HEAD", ""), ("=======", "-b")]:
+        register.write(f"{marker}\n")
+        for number in range(1, half + 1):
+            write_record(number, register, ending)
+    register.write(">>>>>>> feature\n")
+assert run("list", "--dir", "merging", exit_code=2) == ""
+merged = run("merge", "--shared", "ours", "--dir", "merging")
+assert (merged.count("Moved"), merged.count("Corrected")) == (half, half - 1)
+assert run("check", "--dir", "merging") == "The folder matches the register.\n"
+assert run("trace", f"{half + 1}.e", "--dir", "merging").count(RULE) == half
