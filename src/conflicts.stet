@@ -1,5 +1,6 @@
 // Reads the two sides of a register that has git's conflicts in it.
 import ./journal { Damage, Entry }
+import ./meaning { sealed }
 import ./names
 
 // Ours is the upper side of a conflict.
@@ -55,6 +56,8 @@ table part_after(part: Part, sign: Char, has_label: Bool) -> Part? {
 
 // Returns none if there's no conflict.
 pub fn split(saved: [u8], shared: Side) -> Sides? {
+  claim if succeeds and result is some(sides) { sealed(sides.shared_lines) == sides.shared_lines }
+
   lines = (saved.strip_suffix("\n") else saved).split('\n').list()
   if not lines.any(is_marker) { return none }
 

@@ -18,17 +18,10 @@ import ./storage
 import ./views
 import ./workspace { Workspace }
 
-// The saved register is only ever added to, or else the shared side of its conflict is.
-claim before file_changes.Snapshot.replace_if_unchanged(seen, _, contents) {
-  if seen.bytes is some(saved) {
-    contents.starts_with(saved) or any conflicts.split(lines, _) returned some(sides) {
-      lines == saved and contents.starts_with(sides.shared_lines)
-    }
-  }
-}
-
 // What's saved carries on from the register that this run read, so a later run finds its records.
 claim before storage.save(_, seen, changed) { changed.found == (seen.bytes else []) }
+
+// Only these write the register. One adds to it, and the other to the shared side of its conflict.
 claim never uses file_changes.Snapshot.replace_if_unchanged except [storage.save, storage.resolve]
 
 // No other file is overwritten or removed, except by a merge.
@@ -198,6 +191,7 @@ fn run(folder: Path, command: Command) -> u8 {
   }
 
   // Without --allow-gap, no command registers a number more than 100 above the highest before it.
+  // A merge adds no entry this way, and moves.stet has the claim for the numbers that it gives.
   claim before Journal.add(so_far, entry) {
     if entry.action is :created and command is not :add(Add { allow_gap: true }) {
       entry.number <= 100

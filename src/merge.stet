@@ -3,15 +3,28 @@ import ./branch { Branch, Step }
 import ./conflicts { Sides }
 import ./corrections { Corrections }
 import ./journal { Entry, Journal, Origin }
+import ./meaning { sealed }
 import ./moves
 import ./proposals
 import ./refiling { Folder, Refiling }
-import ./register { Refusal, Register }
+import ./register { Refusal, Register, keeps_records }
 
 // `lines` is the whole of the new register, and `journal` is what they replay to.
 pub data Merge { lines: List<u8>, journal: Journal, refiling: Refiling }
 
 pub fn plan(sides: Sides, folder: Folder) -> Merge {
+  claim if succeeds { sides.shared_lines.is_prefix_of(result.lines) }
+
+  // It never changes a number, a decision or a successor that the shared side had.
+  claim if succeeds
+      and sealed(sides.shared_lines) == sides.shared_lines
+      and journal.replay(sides.shared_lines) returns had {
+    keeps_records(had.register.records, result.journal.register.records)
+      and every id, successor in had.register.successors {
+        result.journal.register.successors.get(id) == successor
+      }
+  }
+
   shared = journal.replay(sides.shared_lines)
   incoming = branch.replay(sides, folder.files.keys())
   var merger = Merger {
@@ -32,6 +45,10 @@ pub fn plan(sides: Sides, folder: Folder) -> Merge {
 
   lines = concat([sides.shared_lines, merger.lines])
   merged = journal.replay(lines)
+  proof if sealed(sides.shared_lines) == sides.shared_lines {
+    journal.later_runs_keep_decisions(sides.shared_lines, lines)
+  }
+
   records = incoming.created().map(moves.place_of)
   files = refiling.plan(folder, records, merger.corrections, merged, proposals.digest(lines))
   Merge { lines, journal: merged, refiling: files }

@@ -92,6 +92,13 @@ fn by_first_name(steps: [Entry], register: Register) -> Map<Text, Place> {
 
 // `registered` is the highest number on either side.
 fn new_numbers(registered: Int, displaced: [Place], folder: [Text]) -> List<Number> {
+  // They're new, they rise one at a time, and they don't jump.
+  claim if succeeds {
+    result.size == displaced.size and every at, number in result {
+      number == result[0] + at and registered < result[0] <= registered + 100
+    }
+  }
+
   if displaced.is_empty() { return [] }
   highest = highest_in_use(registered, displaced, folder)
   if highest - registered >= max_jump {
@@ -107,10 +114,14 @@ fn new_numbers(registered: Int, displaced: [Place], folder: [Text]) -> List<Numb
 
 // It leaves out the files that a run renamed before it was cut short, so they keep those numbers.
 fn highest_in_use(registered: Int, displaced: [Place], folder: [Text]) -> Int {
+  claim result >= registered
+
   present = Set.of(folder)
   ahead = folder.filter(file => number_in(file) > registered).sorted_by(number_in)
   var highest = registered
   for at, next in ahead {
+    invariant highest >= registered
+
     are_renamed = ahead[at..].all(file => {
       displaced.get(number_in(file) - highest - 1) is some(place)
         and names.renumbered(place.file, number_in(file)) == file

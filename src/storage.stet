@@ -56,6 +56,11 @@ pub fn change<E>(folder: Path, action: fn(edit Workspace) fails E) -> Workspace 
 
 // main.stet claims that the journal always is the one that was read from `seen`.
 fn save(folder: Path, seen: Snapshot, changed: Journal) {
+  // The saved register is only ever added to.
+  claim before Snapshot.replace_if_unchanged(snapshot, _, contents) {
+    if snapshot.bytes is some(saved) { contents.starts_with(saved) }
+  }
+
   claim before Snapshot.replace_if_unchanged(_, _, contents) {
     if changed.found == (seen.bytes else []) {
       agree(changed.register.records, records_in(contents))
@@ -81,6 +86,17 @@ fn extended(saved: Snapshot, lines: Str) -> List<u8> {
 // Resolves the register's conflict while other runs wait. Returns what's then in the folder, and
 // what to print.
 pub fn resolve(folder: Path, shared: Side) -> (Workspace, Text) {
+  // What's saved begins with the whole lines of the side that was named, as the file had them. By
+  // `later_runs_keep_decisions`, no run then finds another number, decision or successor for them.
+  claim before Snapshot.replace_if_unchanged(seen, _, contents) {
+    conflicts.split(seen.bytes else [], shared) returns some(sides)
+      and sealed(sides.shared_lines).is_prefix_of(contents)
+  }
+
+  // A merge that's refused, or whose conflict can't be read, changes no file.
+  claim before refile(_, _) { merge.plan returned _ }
+  claim before Snapshot.replace_if_unchanged(_, _, _) { refile returned _ }
+
   _lock = io.lock("{folder}/")
   saved = file_changes.snapshot("{folder}/{register_file}")
   sides = conflicts.split(saved.bytes else [], shared) else {
