@@ -42,11 +42,12 @@ Records are Markdown files in ./decisions, or in the folder that `--dir` names. 
 | `add [--allow-gap]` | Registers files that were written by hand, as drafts |
 | `renumber FILE` | Gives the next number to a file that has a duplicate one |
 | `restore N` | Writes the registered text back, and keeps the edit as FILE.edited |
+| `merge --shared ours\|theirs` | Resolves git's conflict in the register, and keeps the branch's decisions |
 | `dismiss N` | Stops reporting a step that didn't count after a merge |
 
 Every command compares the folder with the register, and warns on standard error. A warning alone fails no command but `check`, so run that in CI. The exit code is 1 for a refusal or a failed check, and 2 for a wrong command line, a damaged register or a file that can't be read or written. It's 101 if the output can't be written, though the change has then been saved.
 
-Numbers are never given back, so `new`, `renumber` and `add` refuse to register one that's more than 100 above the highest registered. They name the file that causes the jump, such as a stray 2026-roadmap.md. Move it away or, if it really is a record, run `add --allow-gap`. `add` goes in rising order and counts the files that it has just taken, and if one is too far ahead it adds none. Gaps that are in the register already, or that a merge brings, are fine.
+Numbers are never given back, so `new`, `renumber`, `merge` and `add` refuse to register one that's more than 100 above the highest registered. They name the file that causes the jump, such as a stray 2026-roadmap.md. Move it away or, if it really is a record, run `add --allow-gap`. `add` goes in rising order and counts the files that it has just taken, and if one is too far ahead it adds none. Gaps that are in the register already, or that a merge brings, are fine.
 
 ## A record
 This could be 0003-move-backups.md:
@@ -76,10 +77,31 @@ That's the only way to name a target. Outside the title, code and comments, `pro
 **Other wordings go unnoticed.** "This supersedes 1" and "Replaces 1 and 2" are prose, just as "Replaces 3 servers with one." is, so read the targets that `propose` lists before you accept. Proposals and acceptances that are saved already stand.
 
 ## Merging branches
-If two branches both added to register.jsonl, git reports a conflict. Keep the lines of both, **with the shared branch's first**, and run `decisions check`. Earlier lines win:
-- A record whose number was taken needs `renumber`, and is then a draft.
+If two branches both added to register.jsonl, git reports a conflict. Leave it there, and run `merge`, naming the side that's the shared branch. Ours is the upper side of the conflict. If main is the shared branch:
+
+| You're on | And ran | So run |
+|-|-|-|
+| main | `git merge feature` | `decisions merge --shared ours` |
+| feature | `git merge main` | `decisions merge --shared theirs` |
+| feature | `git rebase main` | `decisions merge --shared ours`, at each stop |
+
+Other commands refuse the conflict, and give git's label for each side. `merge` never runs git, so then run `decisions check` and `git add -A decisions`, and commit or continue the rebase. If `merge` is cut short, run it again, and leave its file merge.pending alone until then.
+
+The shared side's lines stay as they are, and the branch's steps follow with their own dates. Say that main accepted 0002, Postgres, and the branch accepted its own 0002, Redis, and then 0003, Valkey, with `Replaces: 0002`:
+
+    Moved 0002-use-redis.md to 0004-use-redis.md
+    Corrected 0003-use-valkey.md
+    Merged.
+
+A record whose number was taken gets the next one above all those in use, and keeps its history. `show` gives its former number. The branch's `Replaces:` lines follow it, even in drafts and accepted texts, and `check` doesn't call that an edit. **Prose and links aren't corrected,** so "see 0002" now points to another record.
+
+Later steps follow a moved record too, at a rebase's next stop or from a branch that was cut from the merged one, and no step is taken twice. If git joins such steps without a conflict, `check` reports those that don't count. Conflicts in the records' own files are yours to resolve. Where the two sides differ only by a number that an earlier `merge` corrected, keep the shared side's.
+
+Otherwise the shared side wins, and `check` reports the steps that didn't count:
 - A record whose target clause was taken is sent back for review.
 - A proposal doesn't count if its target was accepted with another text, and an acceptance doesn't if the record is now proposed with another text or other targets.
+
+To merge by hand, keep the lines of both sides, **with the shared branch's first**, and run `decisions check`. Earlier lines win, as above, but nothing moves. A record whose number was taken needs `renumber`, and is then a draft, and you have to correct the `Replaces:` lines that name it.
 
 **The same number and title on two branches make one record,** since they make one file name. Git reports a conflict in that file if the texts differ, but `check` sees no duplicate, and the later branch's proposal takes the place of an open one. If two decisions were meant:
 1. Merge the register as above, and run `show N` to see which text it holds. Keep that one in the file, or either if it's still a draft.
@@ -90,7 +112,7 @@ If two branches both added to register.jsonl, git reports a conflict. Keep the l
 ### Proved
 **The register's rules** (src/register.stet, src/workspace.stet, src/changes.stet, src/main.stet)
 - A registered number stays with its file, and the next number is above every number in the register and the folder.
-- Without `--allow-gap`, no command registers a number more than 100 above the highest before it. That nearer numbers are allowed, and which file a refusal or `check` names, is only tested.
+- Without `--allow-gap`, no command but `merge`, which is covered below, registers a number more than 100 above the highest before it. That nearer numbers are allowed, and which file a refusal or `check` names, is only tested.
 - `renumber` registers nothing unless another record or file has the old number, and the new number is higher.
 - Creating, proposing, accepting or rejecting a record leaves every other record alone.
 - An accepted or rejected record never changes, and nothing but an acceptance changes what's in force.
@@ -105,20 +127,26 @@ If two branches both added to register.jsonl, git reports a conflict. Keep the l
 
 **From one run to the next** (src/journal.stet, src/storage.stet)
 - Replaying gives just the records that the lines mean, by a separate statement of the rules in src/meaning.stet, and passes over no unreadable line. Reading one line's JSON is only tested.
-- What a command writes to the register replays to the records that it ended with, and a change that succeeds has been written. This rests on the read-back check below.
+- What a command other than `merge` writes to the register replays to the records that it ended with, and a change that succeeds has been written. This rests on the read-back check below.
 - No lines added at the end, by a command or a merge, can give a number to another file, change a decision, or give a clause another successor.
-- The branch whose lines come later gets what it reviewed, or nothing. Its acceptance only counts for the same text and the same targets, and its proposal only if each target has the accepted text that it saw. Texts are compared by digest, and lines that early builds saved aren't covered.
-- The program only creates files, renames them to free names, syncs them, and adds to the end of the register. The commands that only read never write.
+- In a merge by hand, the branch whose lines come later gets what it reviewed, or nothing. Its acceptance only counts for the same text and the same targets, and its proposal only if each target has the accepted text that it saw. Texts are compared by digest, and lines that early builds saved aren't covered.
+- Apart from `merge`, the program only creates files, renames them to free names, syncs them, and adds to the end of the register. The commands that only read never write.
+
+**The `merge` command** (src/merge.stet, src/moves.stet, src/storage.stet)
+- The register that it saves begins with the shared side's lines, and keeps every number, decision and successor that they gave. Finding each side's lines in a conflict is only tested.
+- It changes no record's file until the whole merge has been worked out without a refusal, and it saves the register after the files.
+- The numbers that it picks for moved records rise one at a time, and the first is 1 to 100 above the highest on either side. Finding that highest number, and which records move, is only tested.
 
 **The comparison with the folder** (src/findings.stet)
 - It finds every accepted record whose file is missing or has another text, and every record file that doesn't own its number. Normalizing a text leaves out only carriage returns and leading byte-order marks. Loading the files to compare is only tested.
 - What it reports as edited, missing or a duplicate really is, and `check` passes just when nothing but notes was found.
 
 ### Checked at run time
-- Each new line of the register is read back before it takes effect. If it differed, the command would stop with nothing saved.
+- Each new line of the register is read back before it takes effect. If it differed, the command would stop with nothing saved. `merge` instead replays the whole new register before it writes anything.
+- `merge` compares each acceptance's clauses, date and targets with those that it had on its branch, and lets it count only if they match. Where git has settled part of the register by itself, the branch can't be replayed, and the acceptance is matched by the digests and targets in its own line.
 - Each line has a checksum, which catches a stray edit but not a forgery. A saved proposal isn't checked against its text again. Whole lines that were deleted may go unnoticed, so leave that to version control.
 
 ### Only tested
-Reading the command line, Markdown, the folder and the local date, and passing those to the commands; noticing a line that seems to name a target; naming files; `new`, `add`, `renumber`, `restore` and `dismiss`, beyond the rules above; noticing the steps that a merge cost; the notes on proposals; crashes and locking; and all that's printed.
+Reading the command line, Markdown, the folder and the local date, and passing those to the commands; noticing a line that seems to name a target; naming files; `new`, `add`, `renumber`, `restore` and `dismiss`, beyond the rules above; that `merge` keeps the branch's steps, takes none twice, corrects just the moved targets and finishes a run that was cut short; noticing the steps that a merge cost; the notes on proposals; crashes and locking; and all that's printed.
 
-The tests compare the commands with two separate models. One walks at random through topics, targets inside clauses, edits, deleted, hand-written and stray files, renumbering and merges. The Markdown reader is tried on generated markup, code and comments. Other tests cut the power during `new`, `add`, `accept`, `renumber` and `restore`, run commands at the same time, and merge with real git. On 10,000 records, a command takes about half a second.
+The tests compare the commands with two separate models. One walks at random through topics, targets inside clauses, edits, deleted, hand-written and stray files, renumbering and merges. The Markdown reader is tried on generated markup, code and comments. Other tests cut the power during `new`, `add`, `accept`, `renumber`, `restore` and `merge`, run commands at the same time, and merge, rebase and squash random branches with real git. On 10,000 records, a command takes about half a second.
