@@ -28,6 +28,10 @@ fn Moves.add(edit self, from: Place, to: Place) {
 
 pub fn place_of(entry: Entry) -> Place { Place { number: entry.number, file: entry.file } }
 
+fn place_named(file: Str) -> Place {
+  Place { number: names.leading_number(file) else panic("a record's file has a number"), file }
+}
+
 // `folder` has the names of the records' files.
 pub fn plan(sides: Sides, shared: Register, incoming: Branch, folder: [Text]) -> Moves {
   created = incoming.created()
@@ -46,9 +50,7 @@ pub fn plan(sides: Sides, shared: Register, incoming: Branch, folder: [Text]) ->
 
   for entry in sides.shared {
     for file in entry.former_files() {
-      if incoming.unseen.has(file) {
-        moves.add(Place { number: number_in(file), file }, place_of(entry))
-      }
+      if incoming.unseen.has(file) { moves.add(place_named(file), place_of(entry)) }
     }
   }
 
@@ -61,7 +63,7 @@ pub fn plan(sides: Sides, shared: Register, incoming: Branch, folder: [Text]) ->
   }
 
   registered = max(shared.highest_number(), created.map(entry => entry.number).max() else 0)
-  for at, number in new_numbers(registered, displaced, folder) {
+  for at, number in new_numbers(registered, displaced, folder.map(place_named)) {
     moves.add(displaced[at], Place { number, file: names.renumbered(displaced[at].file, number) })
   }
 
@@ -91,7 +93,7 @@ fn by_first_name(steps: [Entry], register: Register) -> Map<Text, Place> {
 }
 
 // `registered` is the highest number on either side.
-fn new_numbers(registered: Int, displaced: [Place], folder: [Text]) -> List<Number> {
+fn new_numbers(registered: Int, displaced: [Place], folder: [Place]) -> List<Number> {
   // They're new, they rise one at a time, and they don't jump.
   claim if succeeds {
     result.size == displaced.size and every at, number in result {
@@ -102,7 +104,8 @@ fn new_numbers(registered: Int, displaced: [Place], folder: [Text]) -> List<Numb
   if displaced.is_empty() { return [] }
   highest = highest_in_use(registered, displaced, folder)
   if highest - registered >= max_jump {
-    fail changes.jump_refusal(folder.filter(file => number_in(file) == highest))
+    causes = folder.filter(found => found.number == highest)
+    fail changes.jump_refusal(causes.map(found => copy found.file))
   }
 
   if highest > Int.max_value() - displaced.size {
@@ -113,28 +116,24 @@ fn new_numbers(registered: Int, displaced: [Place], folder: [Text]) -> List<Numb
 }
 
 // It leaves out the files that a run renamed before it was cut short, so they keep those numbers.
-fn highest_in_use(registered: Int, displaced: [Place], folder: [Text]) -> Int {
+fn highest_in_use(registered: Int, displaced: [Place], folder: [Place]) -> Int {
   claim result >= registered
 
-  present = Set.of(folder)
-  ahead = folder.filter(file => number_in(file) > registered).sorted_by(number_in)
+  present = Set.of(folder.map(found => copy found.file))
+  ahead = folder.filter(found => found.number > registered).sorted_by(found => found.number)
   var highest = registered
   for at, next in ahead {
     invariant highest >= registered
 
-    are_renamed = ahead[at..].all(file => {
-      displaced.get(number_in(file) - highest - 1) is some(place)
-        and names.renumbered(place.file, number_in(file)) == file
+    are_renamed = ahead[at..].all(found => {
+      displaced.get(found.number - highest - 1) is some(place)
+        and names.renumbered(place.file, found.number) == found.file
         and not present.has(place.file)
     })
 
     if are_renamed { break }
-    highest = number_in(next)
+    highest = next.number
   }
 
   highest
-}
-
-fn number_in(file: Str) -> Number {
-  names.leading_number(file) else panic("a record's file has a number")
 }
