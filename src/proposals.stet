@@ -165,4 +165,12 @@ pub proof fn merging_keeps_targets(
         and found.digest == seen.digest
     }
   }
+
+  if prepare(register, contents) returns proposal {
+    // The proposal has the digest of each target, as its author saw it.
+    prove every id, replacement in proposal.replaces {
+      register.records.get(id.number)?.stage is some(:accepted(seen, _))
+        and replacement.digest == seen.digest
+    }
+  }
 }
