@@ -38,6 +38,7 @@ claim never uses files except [
 ]
 
 claim never uses storage.refile except [storage.resolve]
+claim never uses storage.remove_receipts except [storage.resolve]
 
 // These are the only ways to write, and `run` claims that no reading command takes any.
 claim never uses files except [
@@ -185,10 +186,10 @@ fn check(folder: Path) -> u8 {
 
 fn run(folder: Path, command: Command) -> u8 {
   claim if command is :in_force(_) | :list | :show(_) | :trace(_) | :check {
-    storage.change never called
-      and storage.create_folder never called
-      and storage.resolve never called
+    storage.change never called and storage.create_folder never called
   }
+
+  claim if command is not :merge(_) { storage.resolve never called }
 
   // Without --allow-gap, no command registers a number more than 100 above the highest before it.
   // A merge adds no entry this way, and moves.stet has the claim for the numbers that it gives.
