@@ -93,7 +93,7 @@ The shared side's lines stay as they are, and the branch's steps follow with the
     Corrected 0003-use-valkey.md
     Merged.
 
-A record whose number was taken gets the next one above all those in use, and keeps its history. `show` gives its former number. The branch's `Replaces:` lines follow it, even in drafts and accepted texts, and `check` doesn't call that an edit. **Prose and links aren't corrected,** so "see 0002" now points to another record.
+A record whose number was taken gets the next one above all those in use, and keeps its history. `show` gives its former number. The branch's `Replaces:` lines follow it, even in drafts and accepted texts, and `check` doesn't call that an edit. **Prose and links aren't corrected,** so "see 0002" now points to another record. Nor is a draft that both sides have, unless the branch proposed that text, so read the targets that `propose` lists.
 
 Later steps follow a moved record too, at a rebase's next stop or from a branch that was cut from the merged one, and no step is taken twice. If git joins such steps without a conflict, `check` reports those that don't count. Conflicts in the records' own files are yours to resolve. Where the two sides differ only by a number that an earlier `merge` corrected, keep the shared side's.
 
