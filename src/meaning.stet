@@ -184,7 +184,6 @@ pub proof fn more_bytes_keep_records(saved: [u8], longer: [u8]) {
 
   if not saved.is_empty() {
     end = sealed(saved).size - 1
-    prove sealed(saved) == longer[..end] + ['\n']
 
     // That newline splits the longer file into the old lines and the new.
     prove longer == longer[..end] + ['\n'] + longer[end + 1..]

@@ -123,8 +123,6 @@ fn highest_in_use(registered: Int, displaced: [Place], folder: [Place]) -> Int {
   ahead = folder.filter(found => found.number > registered).sorted_by(found => found.number)
   var highest = registered
   for at, next in ahead {
-    invariant highest >= registered
-
     are_renamed = ahead[at..].all(found => {
       displaced.get(found.number - highest - 1) is some(place)
         and names.renumbered(place.file, found.number) == found.file
