@@ -3,12 +3,12 @@
 ## Open questions about the spec
 These were decided without the owner.
 
-- **Does `merge` revive a step that didn't count on the branch itself,** after an earlier merge? No, even if what it lost to is gone. It's still reported. But a duplicate of a shared number whose file is still there does move, and the branch's new steps are then all tried. That looks just like a conflict that git has partly settled.
-- **If a branch has a record under the name that the shared side moved it from, is that the same record?** Yes, even if it was made apart, as with any same number and title. So is one that the shared side merged by hand and renumbered.
-- **What if git leaves a moved record's file under both names,** as after a squash? `merge` removes one only if the other file or the register has its text. Otherwise the old one stays, and is reported as a duplicate.
+- **Is a discarded draft's number free again,** "as if that draft had never been started"? No, since SPEC.md says that a number is never reused. `new` goes on above it, and any file that has it is reported, and can be renumbered.
+- **What if the shared side discarded a draft that the branch proposed or decided?** The shared side wins, so the record stays discarded. `check` reports the branch's steps until `dismiss N`, which is the one command that still takes that number.
+- **Does `merge` delete a discarded draft's file that git leaves behind?** No, since the other side may have written in it. `check` reports it.
 
 ## Rules that must always hold
-1. A number that was given to one record is never given to another. If two branches gave out one number, the shared branch's record keeps it.
+1. A number that was given to one record is never given to another, even if the first was discarded. If two branches gave out one number, the shared branch's record keeps it.
 2. A proposal changes nothing that's in force until it's accepted.
 3. A proposal can't be accepted if a clause that it replaces was replaced meanwhile. It goes back for review.
 4. Every replaced clause leads to exactly one immediate successor.
@@ -22,6 +22,8 @@ These were decided without the owner.
 12. `merge` never changes a number, a decision or a successor that the shared side had.
 13. A merged acceptance puts in force the same clauses, from the same date, and replaces the same clauses as on its branch. Otherwise it doesn't count, and `check` says so.
 14. `merge` takes no step twice, and running it again finishes a run that was cut short, with the same result.
+15. `discard` deletes no file but that draft's own.
+16. A record that has been proposed, accepted or rejected is never discarded, and discarding changes nothing that's in force.
 
 ## Other rules that a user would notice
 - A record's file is NUMBER.md or NUMBER-anything.md, directly in the folder. Other files are ignored, as are number 0 and unregistered names that begin like a date, such as 2026-03-01-notes.md or 2026-3-1_notes.md.
@@ -37,23 +39,29 @@ These were decided without the owner.
 - Replaces, Supersedes or Supercedes is refused with no number after it outside a heading too, as in a line of just `**Supersedes**` or `| Replaces | - |`, since the targets may be on the next line. But a plain "replaces." stays prose, as the end of a wrapped sentence.
 - An acceptance may be backdated, which changes what's shown for the days since. It can't be dated in the future, or before a record that it replaces.
 - A rejection is final. To try again, make a new record.
+- `discard` deletes the file before it saves the register. If it's cut short in between, the draft is reported as missing until it's run again.
+- A discarded draft's number still counts as registered, for the next number and for the limit of 100.
+- A record whose proposal didn't count after a merge is a draft, and can be discarded.
 - Replacing a whole record takes those of its clauses that are still in force when it's proposed.
 - Naming one clause twice as a target is refused, even through its whole record.
 - Case doesn't matter in labels and topics. The default topic is "general".
 - The whole of an accepted file is protected, and not just its clauses. Line endings and a byte-order mark don't count as edits.
 - What's printed as in force is the accepted text, even if the file has been edited or deleted.
 - A proposal that's sent back or edited is only noted, and doesn't fail `check`. A rejected record's file may be edited or deleted.
-- While two files have one number, that record can't be proposed, accepted, rejected or replaced.
+- While two files have one number, that record can't be proposed, accepted, rejected, discarded or replaced.
 - A clause is in force on the day of its acceptance, and not on the day of its successor's. It doesn't come back when its successor is replaced. Today is the local date.
 - Earlier lines win a merge, and `merge` puts the shared side's first. If two branches took one clause, or one number in a merge by hand, the later one is reported, and has to be proposed and accepted again.
-- `merge` moves a record of the branch only if the shared side has its number for another file. In rising order, each gets the next number above all those on either side and in the folder, and keeps its steps.
+- `merge` moves a record of the branch only if the shared side has its number for another file. In rising order, each gets the next number above all those on either side and in the folder, and keeps its steps. A discarded draft moves too, and uses up a number, but `merge` only says so if it has a file.
+- `merge` doesn't revive a step that didn't count on the branch itself, even if what it lost to is gone, and that step is still reported. But a duplicate of a shared number whose file is still there does move, and the branch's new steps are then all tried.
+- A branch's record under the name that the shared side moved it from is that same record, even if it was made apart. So is one that the shared side merged by hand and renumbered.
+- If git leaves a moved record's file under both names, as after a squash, `merge` removes one only if the other file or the register has its text. Otherwise the old one stays, and is reported as a duplicate.
 - `merge` corrects a moved target's number in each text that the branch proposed, and in a file that has such a text or whose record it brings in. It changes no other byte, and no text that the shared side accepted.
 - If a moving record's file is missing, and an unregistered file has just the name that it would get, `merge` takes that as its file, since a run could have been cut short.
 - `merge` ignores the base's lines in a diff3 conflict, even damaged ones.
 - A step that git joins under a moved record's old name doesn't count, and is reported under the new one.
 - A branch's `dismiss` doesn't count if the merge cost that record another step.
 - Deleted lines of the register are left to version control. They can reopen a decision or free a number unnoticed.
-- A step that didn't count after a merge fails `check` until a later step on that record does count, or its file is renumbered.
+- A step that didn't count after a merge fails `check` until a later step on that record does count, or its file is renumbered. For a discarded draft, only `dismiss` ends that. If both sides discarded it, on different days, the later line is such a step.
 - If the file that `renumber` names isn't in the folder, it refuses, unless a run could have been cut short: another record or file has the old number, and an unregistered file has the same name with a higher one. It then registers that file.
 - `restore` won't overwrite an earlier FILE.edited.
 - Commands that only read never write, and no command runs on a damaged register.
