@@ -62,7 +62,7 @@ fn introduced(entry: Entry) -> Text? {
   match entry.action {
     :created => entry.file
     :proposed(proposal) => proposal.digest
-    :accepted(_) | :rejected(_) | :dismissed => none
+    :accepted(_) | :rejected(_) | :dismissed | :discarded => none
   }
 }
 
@@ -113,7 +113,7 @@ pub fn Branch.agrees(
       and merged.records.get(corrected.number)?.stage is some(:proposed(now))
       and acceptance.from == from
       and effect(was, @register, numbers) == effect(now, merged, Map())
-    :created | :rejected(_) | :dismissed => true
+    :created | :rejected(_) | :dismissed | :discarded => true
   }
 }
 

@@ -38,7 +38,7 @@ pub fn Corrections.step(edit self, entry: Entry) -> Entry {
       from,
       replaces: replaces.map(targets => @targets(targets)),
     })
-    :created | :rejected(_) | :dismissed => entry.action
+    :created | :rejected(_) | :dismissed | :discarded => entry.action
   }
 
   Entry { ..entry, number, file, action }

@@ -33,7 +33,7 @@ spec fn is_true(workspace: Workspace, finding: Finding) -> Bool {
         file.name == record.file and file.contents != proposal.text.bytes
       }
     :missing(number) => records.get(number) is some(record)
-      and record.stage is not :rejected
+      and record.stage is not :rejected | :discarded
       and every file in workspace.files_of(number) { file.name != record.file }
     :duplicate(number, name) => (any file in workspace.files_of(number) { file.name == name })
       and if records.get(number) is some(record) {
@@ -119,7 +119,7 @@ fn compare_record(workspace: Workspace, number: Number, record: Record) -> List<
     every finding in result { is_true(workspace, finding) }
   }
 
-  if record.stage is :rejected { return [] }
+  if record.stage is :rejected | :discarded { return [] }
   file = workspace.file(number, record.file) else return [:missing(number)]
   match record.stage {
     :accepted(proposal, _) if file.contents != proposal.text.bytes => [:edited(number)]
@@ -130,7 +130,7 @@ fn compare_record(workspace: Workspace, number: Number, record: Record) -> List<
     } else {
       []
     }
-    :draft | :accepted(_, _) | :rejected => []
+    :draft | :accepted(_, _) | :rejected | :discarded => []
   }
 }
 

@@ -21,6 +21,7 @@ pub type Action =
   | accepted(Acceptance)
   | rejected(Rejection)
   | dismissed
+  | discarded
 
 pub Action is Json { tag = :member("type") }
 
@@ -149,6 +150,9 @@ pub fn apply(edit register: Register, entry: Entry) {
   }
 
   if entry.is_void() { fail Refusal.void }
+  if register.is_discarded(number) and entry.action is not :dismissed {
+    fail Refusal.discarded(number)
+  }
 
   match entry.action {
     :created => register.create(number, entry.file)
@@ -156,7 +160,8 @@ pub fn apply(edit register: Register, entry: Entry) {
     :accepted(acceptance) =>
       register.accept(number, acceptance.digest, acceptance.from, acceptance.replaces)
     :rejected(_) => register.reject(number)
-    :dismissed => _ = register.record(number)
+    :dismissed => if not register.records.has(number) { fail Refusal.unknown_record(number) }
+    :discarded => register.discard(number)
   }
 }
 
@@ -176,6 +181,7 @@ pub fn would_count(register: Register, entry: Entry) -> Bool {
     }
     :rejected(_) => return record.stage.is_open()
     :dismissed => {}
+    :discarded => return record.stage is :draft
   }
 
   true

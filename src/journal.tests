@@ -61,6 +61,18 @@ test "a branch that loses a number doesn't replace the winner's clauses by mista
   expect replay(merged).register.record(2).stage is :draft
 }
 
+test "of a discard and a proposal on two branches, the first stands" {
+  var discarding = replay("")
+  discarding.act("1-a.md", :created)
+  discarding.act("1-a.md", :discarded)
+  (discarded, accepted) = (discarding.unsaved, accepting("", "1-a.md"))
+  expect in_force(accepted + discarded) == ["0001.a"]
+  expect replay(accepted + discarded).clashes.map(clash => clash.refusal) == [:already_decided(1)]
+  expect replay(discarded + accepted).register.is_discarded(1)
+  expect replay(discarded + accepted).clashes.map(clash => clash.refusal)
+    == [:discarded(1), :discarded(1)]
+}
+
 test "a damaged register is refused, with the line" {
   saved = accepting("", "1-a.md")
   expect replay(saved.replace("Clause", "Cause")) fails Damage {

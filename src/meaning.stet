@@ -28,6 +28,7 @@ pub spec fn counts(records: SpecMap<Number, Record>, entry: Entry) -> Bool {
       }
     :rejected(_) => record.stage is :draft | :proposed(_)
     :dismissed => true
+    :discarded => record.stage is :draft
   }
 }
 
@@ -61,6 +62,7 @@ pub spec fn with_entry(records: SpecMap<Number, Record>, entry: Entry) -> SpecMa
       was
     }
     :rejected(_) => :rejected
+    :discarded => :discarded
   }
 
   records.with_entry(entry.number, Record { file: entry.file, stage })

@@ -19,7 +19,8 @@ pub data Proposal {
   replaces: Map<ClauseId, Replacement> = Map(),
 }
 
-pub type Stage = draft | proposed(Proposal) | accepted(Proposal, Date) | rejected
+// A discarded draft is only kept so that its number is never used again.
+pub type Stage = draft | proposed(Proposal) | accepted(Proposal, Date) | rejected | discarded
 
 pub data Record { file: Text, stage: Stage }
 
@@ -34,6 +35,8 @@ pub type Refusal =
   | number_taken(Number)
   | unknown_record(Number)
   | already_decided(Number)
+  | already_proposed(Number)
+  | discarded(Number)
   | not_proposed(Number)
   | text_changed(Number)
   | targets_changed(Number)
@@ -51,6 +54,8 @@ pub Refusal is Shown {
       :number_taken(number) => "the number {padded(number)} is taken"
       :unknown_record(number) => "there's no record {padded(number)} in the register"
       :already_decided(number) => "{padded(number)} has been decided, and that's final"
+      :already_proposed(number) => "{padded(number)} has been proposed"
+      :discarded(number) => "{padded(number)} has been discarded"
       :not_proposed(number) => "{padded(number)} hasn't been proposed"
       :text_changed(number) => "{padded(number)} isn't the text that was proposed"
       :targets_changed(number) => "{padded(number)} is now proposed with other targets"
@@ -298,7 +303,17 @@ pub fn Register.reject(edit self, number: Number) {
   @records[number] = Record { file, stage: :rejected }
 }
 
-// Returns 0 if there are no records.
+pub fn Register.discard(edit self, number: Number) {
+  claim succeeds == ((old @records).get(number)?.stage is some(:draft))
+  claim if succeeds { @records[number].stage is :discarded }
+  claim leaves_others_alone(old @records, @records, number)
+  claim if fails { identical(self, old self) }
+
+  file = @draft(number).file
+  @records[number] = Record { file, stage: :discarded }
+}
+
+// It counts discarded drafts too, and returns 0 if no number has been given out.
 pub fn Register.highest_number(self) -> Int {
   claim every number, _ in @records { number <= result }
   claim result == 0 or any number, _ in @records { number == result }
@@ -308,13 +323,26 @@ pub fn Register.highest_number(self) -> Int {
   highest
 }
 
+pub fn Register.is_discarded(self, number: Number) -> Bool {
+  @records.get(number)?.stage is some(:discarded)
+}
+
+// A discarded draft is refused as though it had never been started.
 pub fn Register.record(self, number: Number) -> read Record {
-  @records.get(number) else fail Refusal.unknown_record(number)
+  record = @records.get(number) else fail Refusal.unknown_record(number)
+  if record.stage is :discarded { fail Refusal.unknown_record(number) }
+  record
 }
 
 pub fn Register.open_record(self, number: Number) -> read Record {
   record = @record(number)
   if not record.stage.is_open() { fail Refusal.already_decided(number) }
+  record
+}
+
+pub fn Register.draft(self, number: Number) -> read Record {
+  record = @open_record(number)
+  if record.stage is :proposed(_) { fail Refusal.already_proposed(number) }
   record
 }
 

@@ -40,6 +40,28 @@ test "a decision is final" {
   expect register.reject(2) fails :unknown_record(2)
 }
 
+test "a discarded draft is no record, but its number isn't given out again" {
+  var register = with_drafts(2)
+  register.discard(2)
+  expect register.record(2) fails :unknown_record(2)
+  expect register.propose(2, proposal_with(["a"])) fails :unknown_record(2)
+  expect register.reject(2) fails :unknown_record(2)
+  expect register.discard(2) fails :unknown_record(2)
+  expect register.create(2, each("2.md", "other.md")) fails :number_taken(2)
+  expect register.highest_number() == 2 and register.record(1).stage is :draft
+}
+
+test "only a draft can be discarded" {
+  var register = with_drafts(2)
+  register.propose(1, proposal_with(["a"]))
+  expect register.discard(1) fails :already_proposed(1)
+  register.accept(1, "digest", january(1))
+  register.reject(2)
+  expect register.discard(1) fails :already_decided(1)
+  expect register.discard(2) fails :already_decided(2)
+  expect register.discard(3) fails :unknown_record(3)
+}
+
 fn id(number: Number, label: Label) -> ClauseId { ClauseId { number, label } }
 
 // A proposal whose one clause, "new", replaces these.

@@ -9,7 +9,8 @@ import ./workspace { Workspace }
 
 pub fn list(workspace: Workspace) -> Text {
   register = workspace.journal.register
-  rows: List<List<Text>> = register.records.keys().sorted().map(number => {
+  numbers = register.records.keys().filter(number => not register.is_discarded(number))
+  rows: List<List<Text>> = numbers.sorted().map(number => {
     [padded(number), status(register, number), title(workspace, number)]
   })
 
@@ -25,6 +26,7 @@ fn status(register: Register, number: Number) -> Text {
       "sent back"
     }
     :rejected => "rejected"
+    :discarded => panic("a discarded draft is never shown")
     :accepted(proposal, _) => {
       replaced = proposal.clause_ids(number).count(id => register.successors.has(id))
       if replaced == 0 {
@@ -117,6 +119,7 @@ pub fn describe(action: Action) -> Text {
   match action {
     :created => "created"
     :dismissed => "dismissed what didn't count after a merge"
+    :discarded => "discarded"
     :proposed(_) => "proposed"
     :accepted(acceptance) => "accepted from {acceptance.from}"
     :rejected(rejection) => if rejection.reason is some(reason) {
