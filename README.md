@@ -35,6 +35,7 @@ Records are Markdown files in ./decisions, or in the folder that `--dir` names. 
 | `propose N` | Puts the file's text up for review. Run it again after an edit |
 | `accept N [--on DATE]` | Puts a proposal in force, from today or an earlier day |
 | `reject N [--reason TEXT]` | Closes a draft or a proposal for good |
+| `discard N` | Deletes a draft that was made by mistake, and its file. The number isn't used again |
 | `in-force [--on DATE] [--topic TOPIC]` | Prints the clauses in force, by topic. With no command, it does this for today |
 | `list`, `show N` | Print every record's status, or one record's clauses and history |
 | `trace N.LABEL` | Follows a clause through its successors |

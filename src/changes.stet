@@ -272,6 +272,19 @@ pub fn reject(edit workspace: Workspace, number: Number, reason: Text?, today: D
   "Rejected {padded(number)}\n"
 }
 
+// Deletes a draft that was made by mistake. Its number stays taken.
+pub fn discard(edit workspace: Workspace, number: Number, today: Date) -> Text {
+  file = (copy workspace.journal.register.draft(number).file) catch e {
+    if e is not :already_proposed(_) { fail e }
+    fail Refused { message: "{e}, so it can't be discarded. Use `decisions reject {number}`" }
+  }
+
+  refuse_duplicates(workspace, number)
+  add_entry(edit workspace, number, :discarded, today)
+  workspace.remove_file(number, file)
+  "Discarded {file}\n"
+}
+
 // Records that someone has seen what a merge cost this record, so that it's no longer reported.
 pub fn dismiss(edit workspace: Workspace, number: Number, today: Date) -> Text {
   file = workspace.journal.register.record(number).file

@@ -24,7 +24,7 @@ claim before storage.save(_, seen, changed) { changed.found == (seen.bytes else 
 // Only these write the register. One adds to it, and the other to the shared side of its conflict.
 claim never uses file_changes.Snapshot.replace_if_unchanged except [storage.save, storage.resolve]
 
-// No other file is overwritten or removed, except by a merge.
+// No other file is overwritten or removed, except by a merge or a discard.
 claim never uses files except [
   files.read,
   io.lock,
@@ -34,10 +34,12 @@ claim never uses files except [
   io.sync_parent,
   file_changes.Snapshot.replace_if_unchanged,
   storage.refile,
+  storage.remove_draft,
   storage.remove_receipts,
 ]
 
 claim never uses storage.refile except [storage.resolve]
+claim never uses storage.remove_draft except [storage.change]
 claim never uses storage.remove_receipts except [storage.resolve]
 
 // These are the only ways to write, and `run` claims that no reading command takes any.
@@ -63,6 +65,7 @@ type Command =
   | propose(number: Number)  // put a record up for review, as its file now reads
   | accept(number: Number, Accept)  // put a proposal in force
   | reject(number: Number, Reject)  // close a draft or a proposal for good
+  | discard(number: Number)  // delete a draft that was made by mistake
   | in_force(InForce)  // print the clauses in force, by topic
   | list  // list the records
   | show(number: Number)  // print a record's clauses and history
@@ -215,6 +218,8 @@ fn run(folder: Path, command: Command) -> u8 {
     )
     :reject(number, Reject { reason }) =>
       change(folder, (edit workspace, date) => changes.reject(edit workspace, number, reason, date))
+    :discard(number) =>
+      change(folder, (edit workspace, date) => changes.discard(edit workspace, number, date))
     :in_force(InForce { on, topic }) => {
       day = on else today()
       view(folder, workspace => views.in_force(workspace.journal.register, day, topic))

@@ -33,7 +33,7 @@ pub fn change<E>(folder: Path, action: fn(edit Workspace) fails E) -> Workspace 
   action(edit workspace)
 
   // The file goes first. A crash in between then leaves a file that has yet to be registered, and
-  // not a record that has no file.
+  // not a record that has no file. After a removal, it leaves a draft that can be discarded again.
   match workspace.file_change {
     some(:create(name, text)) => io.save_new("{folder}/{name}", text)
     some(:rename(from, to)) => io.rename_new("{folder}/{from}", "{folder}/{to}")
@@ -41,6 +41,7 @@ pub fn change<E>(folder: Path, action: fn(edit Workspace) fails E) -> Workspace 
       io.rename_new("{folder}/{name}", "{folder}/{backup}")
       io.save_new("{folder}/{name}", text)
     }
+    some(:remove(name)) => remove_draft(folder, name)
     none => {}
   }
 
@@ -53,6 +54,8 @@ pub fn change<E>(folder: Path, action: fn(edit Workspace) fails E) -> Workspace 
 
   workspace
 }
+
+fn remove_draft(folder: Path, name: Str) { io.remove("{folder}/{name}") }
 
 // main.stet claims that the journal always is the one that was read from `seen`.
 fn save(folder: Path, seen: Snapshot, changed: Journal) {

@@ -14,6 +14,7 @@ pub type FileChange =
   | create(name: Text, text: Text)
   | rename(from: Text, to: Text)
   | rewrite(name: Text, text: Text, backup: Text)
+  | remove(name: Text)
 
 pub type Workspace {
   pub journal: Journal,
@@ -56,6 +57,13 @@ pub fn Workspace.rewrite_file(edit self, number: Number, name: Str, text: Str, b
   @files[number].retain(file => file.name != name)
   @add_file(number, name, text)
   @file_change = :rewrite(name, text, backup)
+}
+
+// It may be gone already.
+pub fn Workspace.remove_file(edit self, number: Number, name: Str) {
+  if edit @files.get(number) is some(files) { files.retain(file => file.name != name) }
+  if @files_of(number).is_empty() { _ = @files.swap_remove(number) }
+  @file_change = :remove(name)
 }
 
 pub fn Workspace.files_of(self, number: Number) -> [File] { @files.get(number) else [] }
