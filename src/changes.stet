@@ -77,9 +77,11 @@ pub fn add(edit workspace: Workspace, allow_gap: Bool, today: Date) -> Text {
   if text.is_empty() { "There's nothing to add.\n" } else { text }
 }
 
-// Whether a record or a file besides this one has the number. Of two files, one has to be another.
+// Whether a record or a file besides this one has the number, or a discarded draft had it. Of two
+// files, one has to be another.
 spec fn another_has(workspace: Workspace, number: Number, name: Str) -> Bool {
-  (workspace.journal.register.records.get(number) is some(record) and record.file != name)
+  (workspace.journal.register.records.get(number) is some(record)
+      and (record.file != name or record.stage is :discarded))
     or workspace.files_of(number).size > 1
     or any file in workspace.files_of(number) { file.name != name }
 }
@@ -97,7 +99,7 @@ pub fn renumber(edit workspace: Workspace, path: Str, today: Date) -> Text {
   name = path.cut_last('/').1 else path
   taken = workspace.number_of(name)
     else fail Refused { message: "{name} isn't the name of a record" }
-  if workspace.journal.register.records.get(taken)?.file == name {
+  if workspace.journal.register.records.get(taken) is some(record) and record.owns(name) {
     fail Refused { message: "{padded(taken)} belongs to {name}, and stays with it" }
   }
 

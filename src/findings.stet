@@ -37,7 +37,7 @@ spec fn is_true(workspace: Workspace, finding: Finding) -> Bool {
       and every file in workspace.files_of(number) { file.name != record.file }
     :duplicate(number, name) => (any file in workspace.files_of(number) { file.name == name })
       and if records.get(number) is some(record) {
-        record.file != name
+        record.file != name or record.stage is :discarded
       } else {
         workspace.files_of(number).size > 1
       }
@@ -57,13 +57,15 @@ pub fn compare(workspace: Workspace) -> List<Finding> {
     }
   }
 
-  // A file is reported unless the register gives its number to that file.
+  // A file is reported unless the register gives its number to that file, and hasn't discarded it.
   claim every number, files in workspace.files {
     every file in files {
       result.has(:duplicate(number, file.name))
         or result.has(:unregistered(file.name))
         or result.has(:too_far_ahead(file.name))
-        or workspace.journal.register.records.get(number)?.file == file.name
+        or (workspace.journal.register.records.get(number) is some(record)
+          and record.file == file.name
+          and record.stage is not :discarded)
     }
   }
 
@@ -84,7 +86,7 @@ pub fn compare(workspace: Workspace) -> List<Finding> {
 
   first_jump = workspace.first_jump()
   for number, files in workspace.files {
-    owner = workspace.journal.register.records.get(number)?.file
+    owner = workspace.journal.register.records.get(number)
     findings.append(compare_files(number, files, owner, first_jump))
   }
 
@@ -134,13 +136,18 @@ fn compare_record(workspace: Workspace, number: Number, record: Record) -> List<
   }
 }
 
-// `owner` is the file that the register gives this number to.
-fn compare_files(number: Number, files: [File], owner: Str?, first_jump: Number?) -> List<Finding> {
+// `owner` is the record that the register gives this number to.
+fn compare_files(
+  number: Number,
+  files: [File],
+  owner: read Record?,
+  first_jump: Number?,
+) -> List<Finding> {
   claim every file in files {
     result.has(:duplicate(number, file.name))
       or result.has(:unregistered(file.name))
       or result.has(:too_far_ahead(file.name))
-      or owner == file.name
+      or (owner is some(record) and record.owns(file.name))
   }
 
   claim every finding in result {
@@ -148,7 +155,7 @@ fn compare_files(number: Number, files: [File], owner: Str?, first_jump: Number?
       or (finding is :duplicate(its_number, name)
         and its_number == number
         and (any file in files { file.name == name })
-        and if owner is none { files.size > 1 } else { owner != name })
+        and if owner is some(record) { not record.owns(name) } else { files.size > 1 })
   }
 
   if owner is none and files.size == 1 {
@@ -156,7 +163,9 @@ fn compare_files(number: Number, files: [File], owner: Str?, first_jump: Number?
     return [:unregistered(files[0].name)]
   }
 
-  files.filter(file => owner != file.name).map(file => Finding.duplicate(number, file.name))
+  files
+    .filter(file => not (owner is some(record) and record.owns(file.name)))
+    .map(file => Finding.duplicate(number, file.name))
 }
 
 pub fn jump_advice(file: Str) -> Text {
@@ -172,7 +181,9 @@ pub fn describe(workspace: Workspace, finding: Finding) -> Text {
       remedy = if record.stage is :draft { "reject" } else { "restore" }
       "{record.file} is missing. Put it back, or run `decisions {remedy} {number}`"
     }
-    :duplicate(number, file) => if register.records.get(number) is some(record) {
+    :duplicate(number, file) => if register.is_discarded(number) {
+      "{file} has the number of a discarded draft. Delete it, or run `decisions renumber {file}`"
+    } else if register.records.get(number) is some(record) {
       "{file} has the number of {record.file}. Run `decisions renumber {file}`"
     } else {
       "{file} shares its number with another new file. Run `decisions renumber` on one"

@@ -770,6 +770,24 @@ test "a discarded draft's number isn't used again, even if it was the highest" w
   })
 }
 
+test "a file with a discarded draft's number is reported, and can be renumbered" with scenarios {
+  with_tool(() => {
+    given(["new A", "discard 1"])
+    slug = each("a", "other")
+    name = "0001-{slug}.md"
+    write_file("decisions/{name}", "# Back")
+    expect run_command("check") == CommandResult {
+      exit_code: 1,
+      stdout: "problem: {name} has the number of a discarded draft. Delete it, or run `decisions renumber {name}`\nFound 1 problem.\n",
+    }
+
+    expect run_command("add").stdout == "There's nothing to add.\n"
+    expect refused_discard(1) == "there's no record 0001 in the register"
+    expect output("renumber {name}").starts_with("{name} is now the draft 0002-{slug}.md\n")
+    expect output("list") == "0002  draft  Back\n"
+  })
+}
+
 // The same as `refusal`, but no file may change either.
 fn refused_discard(number: Int) -> Text {
   before = commit()

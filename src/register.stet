@@ -24,6 +24,9 @@ pub type Stage = draft | proposed(Proposal) | accepted(Proposal, Date) | rejecte
 
 pub data Record { file: Text, stage: Stage }
 
+// A discarded draft has no file, even if one comes back under its name.
+pub fn Record.owns(self, file: Str) -> Bool { @file == file and @stage is not :discarded }
+
 // What took a clause's place, and from which day: a record, or its clause with this label.
 pub data Successor { number: Number, label: Label?, date: Date }
 
