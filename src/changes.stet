@@ -288,13 +288,16 @@ pub fn discard(edit workspace: Workspace, number: Number, today: Date) -> Text {
 }
 
 // Records that someone has seen what a merge cost this record, so that it's no longer reported.
+// That goes for a discarded draft too, since nothing else can end its report.
 pub fn dismiss(edit workspace: Workspace, number: Number, today: Date) -> Text {
-  file = workspace.journal.register.record(number).file
+  file = copy workspace.journal.register.records.get(number)?.file
+    else fail Refusal.unknown_record(number)
   if not workspace.journal.clashes.any(clash => clash.entry.file == file) {
+    if workspace.journal.register.is_discarded(number) { fail Refusal.unknown_record(number) }
     fail Refused { message: "there's nothing to dismiss for {padded(number)}" }
   }
 
-  add_entry(edit workspace, number, :dismissed, today)
+  workspace.journal.add(Entry { date: today, number, file, action: :dismissed })
   "Dismissed what didn't count for {padded(number)}\n"
 }
 

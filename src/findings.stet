@@ -191,10 +191,12 @@ pub fn describe(workspace: Workspace, finding: Finding) -> Text {
     :unregistered(file) => "{file} isn't in the register. Run `decisions add`"
     :too_far_ahead(file) => jump_advice(file)
     :clash(Clash { entry, refusal }) => {
-      remedy = if is_registered(workspace, entry) {
-        ". Redo it, or run `decisions dismiss {entry.number}`"
-      } else {
+      remedy = if not is_registered(workspace, entry) {
         ""
+      } else if register.is_discarded(entry.number) {
+        ". Start a new record if it's needed, and run `decisions dismiss {entry.number}`"
+      } else {
+        ". Redo it, or run `decisions dismiss {entry.number}`"
       }
 
       "{entry.file} was {views.describe(entry.action)} in parallel work, which doesn't count: {refusal}{remedy}"

@@ -38,12 +38,15 @@ pub fn plan(
     var name = copy now.file
     if now != was {
       // An earlier merge may have given its old name to another record of the same title.
-      is_there =
-        folder.files.has(was.file) and merged.register.records.get(was.number)?.file != was.file
+      is_there = folder.files.has(was.file)
+        and not (merged.register.records.get(was.number) is some(other) and other.owns(was.file))
       spare = if is_there { spare_copy(folder, was, moves, merged) } else { none }
       if spare is some(file) { refiling.removed.push(file) }
       if is_there and (spare == now.file or not folder.files.has(now.file)) { name = was.file }
-      if is_new or spare is not none or name == was.file {
+
+      // A discarded draft takes a number too, but there's nothing of it to look for there.
+      is_gone = merged.register.is_discarded(now.number) and not folder.files.has(name)
+      if (is_new and not is_gone) or spare is not none or name == was.file {
         refiling.report.add("Moved {was.file} to {now.file}\n")
       }
     }
