@@ -45,9 +45,12 @@ pub data Record {
   takeovers: List<Takeover> = [],
   accepted_on: Int? = none,
   is_rejected: Bool = false,
+  is_discarded: Bool = false,
 }
 
-pub fn Record.is_open(self) -> Bool { @accepted_on is none and not @is_rejected }
+pub fn Record.is_open(self) -> Bool {
+  @accepted_on is none and not @is_rejected and not @is_discarded
+}
 
 type Deed =
   | created
@@ -55,6 +58,7 @@ type Deed =
   | accepted(Page, List<Takeover>, Int)
   | rejected
   | dismissed
+  | discarded
 
 data Event { file: Text, deed: Deed }
 
@@ -81,13 +85,20 @@ fn Model.files_with(self, number: Int) -> List<Text> {
 
 pub fn Model.is_registered(self, file: Str) -> Bool { @records.get(number_in(file))?.file == file }
 
+pub fn Model.is_discarded(self, number: Int) -> Bool { @records.get(number)?.is_discarded == true }
+
+// Whether it's the file of a record that still exists.
+fn Model.belongs(self, file: Str) -> Bool {
+  @is_registered(file) and not @is_discarded(number_in(file))
+}
+
 fn Model.is_ambiguous(self, number: Int) -> Bool {
   @files_with(number).any(file => not @is_registered(file))
 }
 
 pub fn Model.is_duplicate(self, file: Str) -> Bool {
   number = number_in(file)
-  not @is_registered(file) and (@records.has(number) or @files_with(number).size > 1)
+  not @belongs(file) and (@records.has(number) or @files_with(number).size > 1)
 }
 
 // The name of what replaced a clause, and the day.
@@ -132,6 +143,7 @@ fn Model.allows(self, file: Str, deed: Deed) -> Bool {
       and record.takeovers.all(takeover => @can_replace(takeover, day))
     :rejected => record.is_open()
     :dismissed => true
+    :discarded => record.is_open() and record.page is none
   }
 }
 
@@ -142,6 +154,7 @@ fn Model.attempt(edit self, file: Str, deed: Deed) -> Bool {
     :proposed(page, takeovers) => record = Record { file, page, takeovers }
     :accepted(_, _, day) => record.accepted_on = day
     :rejected => record.is_rejected = true
+    :discarded => record.is_discarded = true
     :created | :dismissed => {}
   }
 
@@ -200,6 +213,13 @@ pub fn Model.accept(edit self, number: Int, day: Int) -> Bool {
 pub fn Model.reject(edit self, number: Int) -> Bool {
   file = copy @records.get(number)?.file else return false
   not @is_ambiguous(number) and @attempt(file, :rejected)
+}
+
+pub fn Model.discard(edit self, number: Int) -> Bool {
+  file = copy @records.get(number)?.file else return false
+  if @is_ambiguous(number) or not @attempt(file, :discarded) { return false }
+  _ = @files.swap_remove(file)
+  true
 }
 
 pub fn Model.has_lost_a_step(self, number: Int) -> Bool {
@@ -308,7 +328,8 @@ pub fn Model.merge_by_command(edit self, base: Model, theirs: Model) -> Text {
   for number in theirs.records.keys().sorted() {
     was = theirs.records[number].file
     file = moved(was, moves)
-    if file != was { printed.add("Moved {was} to {file}\n") }
+    is_seen = not @is_discarded(number_in(file)) or @files.has(was) or @files.has(file)
+    if file != was and is_seen { printed.add("Moved {was} to {file}\n") }
     page = @files.swap_remove(was) else copy @files.get(file) else continue
     is_proposed = theirs.counted.any(
       event => event.file == was and event.deed is :proposed(text, _) and text == page
@@ -360,6 +381,7 @@ pub fn Model.restore(edit self, number: Int) -> Bool {
 
 pub fn Model.status(self, number: Int) -> Text {
   record = @records[number]
+  if record.is_discarded { return "discarded" }
   if record.is_rejected { return "rejected" }
   if record.page is none { return "draft" }
   if record.is_open() {
@@ -397,7 +419,7 @@ pub fn Model.in_force(self, day: Int) -> Map<Text, Text> {
 pub fn Model.findings(self) -> List<Text> {
   var lines = List<Text>()
   for number, record in @records {
-    if record.is_rejected { continue }
+    if record.is_rejected or record.is_discarded { continue }
     is_edited = record.page is not none and @files.get(record.file) != record.page
     if not @files.has(record.file) {
       lines.push("problem: {record.file} is missing.")
@@ -411,7 +433,7 @@ pub fn Model.findings(self) -> List<Text> {
   }
 
   for file, _ in @files {
-    if @is_registered(file) { continue }
+    if @belongs(file) { continue }
     if @records.has(number_in(file)) {
       lines.push("problem: {file} has the")
     } else if @is_duplicate(file) {
@@ -429,6 +451,7 @@ pub fn Model.findings(self) -> List<Text> {
       :accepted(_, _, _) => lines.push("problem: {file} was accepted")
       :rejected => lines.push("problem: {file} was rejected")
       :dismissed => lines.push("problem: {file} was dismissed")
+      :discarded => lines.push("problem: {file} was discarded")
     }
   }
 

@@ -1,6 +1,7 @@
 // Takes random steps in both the real program and the model, and compares what they then say.
 import sim
 import server/scenarios { read_file, remove_file, run_command, write_file }
+import ./branches { commit }
 import ./model { Model, Page, Target, labels, last_day, padded }
 
 pub type Step =
@@ -11,7 +12,9 @@ pub type Step =
   | propose
   | accept
   | reject
-  | tamper  // edit any file
+  | discard
+  | start_again  // create and discard
+  | tamper       // edit any file
   | delete
   | restore
   | hand_write
@@ -98,6 +101,10 @@ fn accept(edit model: Model, number: Int) {
   expect_allowed("accept {number} --on 2020-01-0{day}", model.accept(number, day))
 }
 
+fn discard(edit model: Model, number: Int) {
+  expect_allowed("discard {number}", model.discard(number))
+}
+
 fn rewrite(edit model: Model, number: Int) {
   file = copy model.records.get(number)?.file else return
   write_page(edit model, file, any_page(model))
@@ -155,6 +162,8 @@ fn take_step(edit model: Model, step: Step) {
       number = open_record(model)
       expect_allowed("reject {number}", model.reject(number))
     }
+    :discard => discard(edit model, open_record(model))
+    :start_again => if create(edit model) is some(number) { discard(edit model, number) }
     :tamper => if any_file(model) is some(file) { write_page(edit model, file, any_page(model)) }
     :delete => if any_file(model) is some(file) {
       _ = model.files.swap_remove(file)
@@ -215,7 +224,7 @@ fn work_in_parallel(edit ours: Model) {
 
 // Half of the steps are of the kinds that can clash.
 fn work_on_a_branch(edit model: Model) {
-  clashing: List<Step> = [:decide, :decide, :propose, :accept, :accept, :reject]
+  clashing: List<Step> = [:decide, :decide, :propose, :accept, :accept, :reject, :discard]
   for _ in 0..=Sim.below(3) {
     take_step(edit model, if Sim.below(2) == 0 { one_of(clashing) } else { one_of(Step.all) })
   }
@@ -229,6 +238,7 @@ fn compare_findings(model: Model) {
   expect findings.sorted() == model.findings()
   expect checked.exit_code == if findings.any(line => line.starts_with("problem")) { 1 } else { 0 }
   for file, page in model.files { expect read_file("decisions/{file}") == page.text() }
+  expect commit().files.count((name, _) => name.ends_with(".md")) == model.files.size
 }
 
 fn compare_in_force(model: Model, day: Int) {
@@ -247,6 +257,7 @@ fn compare_in_force(model: Model, day: Int) {
 
 fn compare_record(model: Model, number: Int) {
   record = model.records[number]
+  if record.is_discarded { return expect_allowed("show {number}", false) }
   shown = run_command("show {number}").stdout
   expect shown.contains("\nStatus: {model.status(number)}\nFile: {record.file}\n")
   since = record.accepted_on else return
@@ -276,4 +287,6 @@ pub fn walk(steps: [Step]) {
 
   for day in 1..=last_day { compare_in_force(model, day) }
   for number, _ in model.records { compare_record(model, number) }
+  expect run_command("list").stdout.lines().filter_map(line => line[..4].to_int())
+    == model.records.keys().filter(number => not model.is_discarded(number)).sorted()
 }
