@@ -181,9 +181,13 @@ pub fn describe(workspace: Workspace, finding: Finding) -> Text {
       remedy = if record.stage is :draft { "reject" } else { "restore" }
       "{record.file} is missing. Put it back, or run `decisions {remedy} {number}`"
     }
-    :duplicate(number, file) => if register.is_discarded(number) {
-      "{file} has the number of a discarded draft. Delete it, or run `decisions renumber {file}`"
-    } else if register.records.get(number) is some(record) {
+    :duplicate(number, file) if register.is_discarded(number) => if register.records[number].file
+        == file {
+      "{file} has been discarded. Delete it, or run `decisions renumber {file}`"
+    } else {
+      "{file} has the number of a discarded draft. Run `decisions renumber {file}`"
+    }
+    :duplicate(number, file) => if register.records.get(number) is some(record) {
       "{file} has the number of {record.file}. Run `decisions renumber {file}`"
     } else {
       "{file} shares its number with another new file. Run `decisions renumber` on one"

@@ -773,12 +773,15 @@ test "a discarded draft's number isn't used again, even if it was the highest" w
 test "a file with a discarded draft's number is reported, and can be renumbered" with scenarios {
   with_tool(() => {
     given(["new A", "discard 1"])
-    slug = each("a", "other")
+    (slug, advice) = each(
+      ("a", "has been discarded. Delete it, or run"),
+      ("other", "has the number of a discarded draft. Run"),
+    )
     name = "0001-{slug}.md"
     write_file("decisions/{name}", "# Back")
     expect run_command("check") == CommandResult {
       exit_code: 1,
-      stdout: "problem: {name} has the number of a discarded draft. Delete it, or run `decisions renumber {name}`\nFound 1 problem.\n",
+      stdout: "problem: {name} {advice} `decisions renumber {name}`\nFound 1 problem.\n",
     }
 
     expect run_command("add").stdout == "There's nothing to add.\n"

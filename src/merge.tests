@@ -763,8 +763,7 @@ test "a discard follows a draft that has moved, and the file that git leaves is 
     shared = merged(base, base.after(["new Logs"]), first)
     expect merged(first, shared, first.after(["discard 2"])).files["0003-typo.md"]
       == shared.files["0003-typo.md"]
-    expect run_command("check").stdout
-      .starts_with("problem: 0003-typo.md has the number of a discarded draft.")
+    expect run_command("check").stdout.starts_with("problem: 0003-typo.md has been discarded.")
     remove_file("decisions/0003-typo.md")
     expect output("list") == "0001  accepted  Use MySQL\n0002  draft     Logs\n"
   })

@@ -434,7 +434,9 @@ pub fn Model.findings(self) -> List<Text> {
 
   for file, _ in @files {
     if @belongs(file) { continue }
-    if @records.has(number_in(file)) {
+    if @is_registered(file) {
+      lines.push("problem: {file} has been")
+    } else if @records.has(number_in(file)) {
       lines.push("problem: {file} has the")
     } else if @is_duplicate(file) {
       lines.push("problem: {file} shares its")
