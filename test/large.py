@@ -71,6 +71,7 @@ assert "10002-other.md" in run("renumber", "1-other.md")
 assert run("reject", "10002") == "Rejected 10002\n"
 (folder / "10003.md").write_text("# By hand")
 assert run("add") == "Added 10003.md as a draft\n"
+assert run("discard", "10003") == "Discarded 10003.md\n"
 
 # As many files again, each as far ahead as it may be, but with one missing in the middle.
 ahead = [10003 + 100 * step for step in range(1, COUNT + 2)]

@@ -34,7 +34,9 @@ def decisions(*arguments, must=True):
 
 
 def listing():
-    return re.findall(r"^(\d+)  (\w+(?: \w+)?) +(\w+)$", decisions("list").stdout, re.M)
+    # A rejected draft whose file is gone is listed by that file's name.
+    row = r"^(\d+)  (\w+(?: \w+)?) +(?:\d+-)?(\w+)(?:\.md)?$"
+    return re.findall(row, decisions("list").stdout, re.M)
 
 
 def records():
@@ -47,6 +49,16 @@ def records():
         targets = sorted(titles[n] for n in re.findall(r"replaces? (\d+)\.a", shown))
         found[title] = (number, targets, re.findall(r"^  \d{4}-\S+  (.*)", shown, re.M))
     return found
+
+
+def saved_steps():
+    """The title and the action of each line in the register, whether or not it counted."""
+    register = pathlib.Path("decisions/register.jsonl").read_text()
+    return set(re.findall(r'(\w+)\.md","action":\{"type":"(\w+)"', register))
+
+
+def discards():
+    return {title for title, action in saved_steps() if action == "discarded"}
 
 
 def work(rng, name, commits):
@@ -64,7 +76,7 @@ def work(rng, name, commits):
                 # The rule is long, so that git doesn't take one record for another's rename.
                 rule = "a=" + f"{title} " * 60
                 number = decisions("new", title, "--clause", rule, *targets).stdout[8:12]
-            for command in rng.choice([[], ["propose"], ["reject"]] + [["propose", "accept"]] * 4):
+            for command in rng.choice([[], ["propose"], ["reject"], ["discard"]] + [["propose", "accept"]] * 4):
                 on = ["--on", f"2020-01-0{rng.randint(1, 2)}"] if command == "accept" else []
                 decisions(command, number, *on, must=False)
         git("add", "-A")
@@ -77,9 +89,11 @@ def resolve(shared):
     for state, path in conflicted:
         if path == "decisions/register.jsonl":
             assert decisions("merge", "--shared", shared).stdout.endswith("Merged.\n")
+        elif state != "AA":
+            # One side discarded a draft that the other moved or corrected. Its file is kept for now.
+            assert re.search(r"(\w+)\.md", path)[1] in discards(), (state, path)
         else:
             # Both sides added a file that's been corrected since. README.md says which to keep.
-            assert state == "AA", (state, path)
             git("checkout", f"--{shared}", path)
     git("add", "-A")
 
@@ -90,9 +104,9 @@ def integrate(way, branch):
     Returns False if git left a duplicate number, which `check` then reports.
     """
     git("checkout", "-q", "main")
-    shared = records()
+    shared, shared_steps, shared_discards = records(), saved_steps(), discards()
     git("checkout", "-q", branch)
-    theirs = records()
+    theirs, their_discards = records(), discards()
     git("checkout", "-qB", "work", "main" if way in ("merge", "squash") else branch)
     if way == "rebase":
         stopped = git("rebase", "main", must=False).returncode
@@ -106,6 +120,17 @@ def integrate(way, branch):
         git("commit", "-qm", "Merge", "--allow-empty")
     git("checkout", "-qB", "main")
 
+    # Do as `check` says about the files that git left, or deleted for a discard that didn't count.
+    report = decisions("check", must=False).stdout
+    for file, title in re.findall(r"problem: (\d+-(\w+)\.md) has been discarded", report):
+        assert title in shared_discards | their_discards, report
+        os.remove(f"decisions/{file}")
+    for title, number in re.findall(r"(\w+)\.md is missing.*restore (\d+)", report):
+        assert title in shared_discards | their_discards, report
+        decisions("restore", number)
+    git("add", "-A")
+    git("commit", "-qm", "Tidy up", "--allow-empty")
+
     merged, report = records(), decisions("check", must=False).stdout
     lines = pathlib.Path("decisions/register.jsonl").read_text().splitlines()
     for duplicate in re.findall(r"problem: (\S+) has the number of", report):
@@ -113,11 +138,24 @@ def integrate(way, branch):
         assert any(duplicate in line and '"created"' in line and '"origin"' not in line for line in lines)
         return False
     assert all("doesn't count" in line for line in report.splitlines() if "problem:" in line), report
+    for title in shared_discards - set(shared):
+        assert title not in merged, title
+    for title in their_discards - set(theirs):
+        assert title not in merged or f"{title}.md was discarded" in report, (title, report)
     for title, (number, targets, steps) in shared.items():
+        if title not in merged:
+            assert steps == ["created"] and title in their_discards, title
+            continue
         assert merged[title][0] == number and merged[title][2][: len(steps)] == steps, title
         if steps[-1].startswith(("accepted", "rejected")):
             assert merged[title] == shared[title], title
     for title, (_, targets, steps) in theirs.items():
+        if title not in merged:
+            assert title in shared_discards, title
+            # If an earlier merge cost it that step, and left it a draft, the discard settled that.
+            is_settled = (title, steps[-1].split()[0]) in shared_steps
+            assert is_settled or f"{title}.md was {steps[-1]}" in report, (title, report)
+            continue
         number, merged_targets, merged_steps = merged[title]
         assert len(merged_steps) <= len(steps) or title in shared, title
         if steps[-1].startswith("accepted"):
