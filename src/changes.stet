@@ -8,7 +8,7 @@ import ./names { Label, Number, Reference, padded }
 import ./proposals
 import ./register { Proposal, Refusal, Register, Stage, is_accepted_by, is_replaced }
 import ./views { replacements }
-import ./workspace { File, Workspace, max_jump }
+import ./workspace { File, FileChange, Workspace, max_jump }
 
 pub data Refused { message: Text }
 
@@ -38,7 +38,11 @@ fn Draft.text(self) -> Text {
   text
 }
 
+spec fn removes_a_file(workspace: Workspace) -> Bool { workspace.file_change is some(:remove(_)) }
+
 pub fn create(edit workspace: Workspace, draft: Draft, today: Date) -> Text {
+  claim if removes_a_file(workspace) { removes_a_file(old workspace) }
+
   text = draft.text()
 
   // A run that was cut short may have written the file already.
@@ -96,6 +100,8 @@ pub fn renumber(edit workspace: Workspace, path: Str, today: Date) -> Text {
       and another_has(old workspace, was, named)
   }
 
+  claim if removes_a_file(workspace) { removes_a_file(old workspace) }
+
   name = path.cut_last('/').1 else path
   taken = workspace.number_of(name)
     else fail Refused { message: "{name} isn't the name of a record" }
@@ -133,6 +139,8 @@ fn moved_to(workspace: Workspace, taken: Number, name: Str) -> Number? {
 
 // Writes the text that was proposed or accepted back to the record's file.
 pub fn restore(edit workspace: Workspace, number: Number) -> Text {
+  claim if removes_a_file(workspace) { removes_a_file(old workspace) }
+
   record = copy workspace.journal.register.record(number)
   name = record.file
   :proposed(proposal) | :accepted(proposal, _) = record.stage
@@ -171,9 +179,10 @@ pub fn jump_refusal(causes: [Text]) -> Refused {
   Refused { message }
 }
 
-// It's registered, and no other file has its number.
+// It's registered and not discarded, and no other file has its number.
 spec fn is_unambiguous(workspace: Workspace, number: Number) -> Bool {
   workspace.journal.register.records.get(number) is some(record)
+    and record.stage is not :discarded
     and every file in workspace.files_of(number) { file.name == record.file }
 }
 
@@ -276,6 +285,15 @@ pub fn reject(edit workspace: Workspace, number: Number, reason: Text?, today: D
 
 // Deletes a draft that was made by mistake. Its number stays taken.
 pub fn discard(edit workspace: Workspace, number: Number, today: Date) -> Text {
+  claim succeeds
+    == (is_unambiguous(old workspace, number)
+      and (old workspace).journal.register.records[number].stage is :draft)
+  claim if succeeds {
+    workspace.journal.register.records.get(number)?.stage is some(:discarded)
+      and workspace.file_change
+        == FileChange.remove((old workspace).journal.register.records[number].file)
+  }
+
   file = (copy workspace.journal.register.draft(number).file) catch e {
     if e is not :already_proposed(_) { fail e }
     fail Refused { message: "{e}, so it can't be discarded. Use `decisions reject {number}`" }

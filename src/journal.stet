@@ -253,7 +253,8 @@ fn decode(text: [u8]) -> Entry {
 }
 
 // Whatever lines are added, by a command, a merge or a forger, no later run gives a number to
-// another file, changes a decision, or gives a replaced clause another successor.
+// another file, changes a decision, discards a proposal, or gives a replaced clause another
+// successor.
 pub proof fn later_runs_keep_decisions(saved: [u8], longer: [u8]) {
   require sealed(saved).is_prefix_of(longer)
 

@@ -203,6 +203,15 @@ fn run(folder: Path, command: Command) -> u8 {
     }
   }
 
+  // Only `discard N` deletes this way, and only the file that the saved register has as draft N.
+  claim before storage.remove_draft(_, name) {
+    command is :discard(number)
+      and last journal.replay returned saved
+      and saved.register.records.get(number) is some(record)
+      and record.stage is :draft
+      and record.file == name
+  }
+
   match command {
     :new(title, New { topic, replaces, clauses }) => {
       storage.create_folder(folder)

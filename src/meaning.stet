@@ -166,6 +166,7 @@ pub spec fn keeps(was: SpecMap<Number, Record>, now: SpecMap<Number, Record>) ->
       now.get(number) is some(kept)
         and kept.file == record.file
         and (record.stage is :draft | :proposed(_) or identical(kept, record))
+        and (record.stage is not :proposed(_) or kept.stage is not :draft | :discarded)
     }
   }
 }

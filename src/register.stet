@@ -90,7 +90,7 @@ pub type Register {
     replaces_on(@records, successor.number, target, successor.date)
       and is_accepted_by(@records, target, successor.date)
   }
-  // A number stays with its file, and a decision stays as it was made.
+  // A number stays with its file, a decision stays as it was made, and no proposal is discarded.
   claim every method { keeps_records(old @records, @records) }
   // Nothing but an acceptance changes what's in force, on any day.
   claim every method except [accept] {
@@ -134,6 +134,7 @@ pub spec fn keeps_records(was: Map<Number, Record>, now: Map<Number, Record>) ->
     now.get(number) is some(kept)
       and kept.file == record.file
       and (record.stage is :draft | :proposed(_) or identical(kept, record))
+      and (record.stage is not :proposed(_) or kept.stage is not :draft | :discarded)
   }
 }
 
