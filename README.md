@@ -48,6 +48,8 @@ Records are Markdown files in ./decisions, or in the folder that `--dir` names. 
 
 Every command compares the folder with the register, and warns on standard error. A warning alone fails no command but `check`, so run that in CI. The exit code is 1 for a refusal or a failed check, and 2 for a wrong command line, a damaged register or a file that can't be read or written. It's 101 if the output can't be written, though the change has then been saved.
 
+Only a draft can be discarded, and not while another file has its number. To close a proposal, use `reject`. Afterwards `list` leaves the draft out, and its number is refused as one that has no record. If a file turns up with that number, even the draft's own, `check` reports it, and `renumber` makes a new draft of it.
+
 Numbers are never given back, so `new`, `renumber`, `merge` and `add` refuse to register one that's more than 100 above the highest registered. They name the file that causes the jump, such as a stray 2026-roadmap.md. Move it away or, if it really is a record, run `add --allow-gap`. `add` goes in rising order and counts the files that it has just taken, and if one is too far ahead it adds none. Gaps that are in the register already, or that a merge brings, are fine.
 
 ## A record
@@ -101,6 +103,10 @@ Later steps follow a moved record too, at a rebase's next stop or from a branch 
 Otherwise the shared side wins, and `check` reports the steps that didn't count:
 - A record whose target clause was taken is sent back for review.
 - A proposal doesn't count if its target was accepted with another text, and an acceptance doesn't if the record is now proposed with another text or other targets.
+- A discard doesn't count if the shared side proposed or decided that record. If git deleted the file of a proposed or accepted one, run `restore N`.
+- Nothing counts for a draft that the shared side discarded. Start a new record if it's needed, and run `dismiss N`.
+
+`merge` doesn't delete a discarded draft's file that git has left. `check` reports it, for you to delete or renumber.
 
 To merge by hand, keep the lines of both sides, **with the shared branch's first**, and run `decisions check`. Earlier lines win, as above, but nothing moves. A record whose number was taken needs `renumber`, and is then a draft, and you have to correct the `Replaces:` lines that name it.
 
@@ -114,9 +120,9 @@ To merge by hand, keep the lines of both sides, **with the shared branch's first
 **The register's rules** (src/register.stet, src/workspace.stet, src/changes.stet, src/main.stet)
 - A registered number stays with its file, and the next number is above every number in the register and the folder.
 - Without `--allow-gap`, no command but `merge`, which is covered below, registers a number more than 100 above the highest before it. That nearer numbers are allowed, and which file a refusal or `check` names, is only tested.
-- `renumber` registers nothing unless another record or file has the old number, and the new number is higher.
-- Creating, proposing, accepting or rejecting a record leaves every other record alone.
-- An accepted or rejected record never changes, and nothing but an acceptance changes what's in force.
+- `renumber` registers nothing unless another record or file has the old number, or a discarded draft had it, and the new number is higher.
+- Creating, proposing, accepting, rejecting or discarding a record leaves every other record alone.
+- An accepted, rejected or discarded record never changes, and nothing but an acceptance changes what's in force.
 - The register accepts a proposal just when the acceptance has that text's digest and names no other targets, and each target was accepted by that date and hasn't been replaced.
 - Every replaced clause has exactly one immediate successor, in an accepted record, and it hands over on the day of that acceptance.
 - The clauses found for a date are just those accepted by then and not replaced by then. Grouping and printing them is only tested.
@@ -125,13 +131,14 @@ To merge by hand, keep the lines of both sides, **with the shared branch's first
 - `propose` registers the text of the record's own file, with the SHA-256 digest of that text.
 - The proposal replaces just the clauses that its `Replaces:` lines stand for. Each one's successor is the whole record or a clause that it has, as the parser found. Finding those lines, and the clause that each is in, is only tested.
 - `accept` is allowed just when the register's rule above holds for the file as it now reads, the date isn't after today, and no other file has its number or a target's. `propose` and `reject` refuse a duplicate number too.
+- `discard` is allowed just when the record is a draft and no other file has its number. The only file that it deletes is the one that the saved register names for that draft. Joining that name to the folder's path is only tested.
 
 **From one run to the next** (src/journal.stet, src/storage.stet)
 - Replaying gives just the records that the lines mean, by a separate statement of the rules in src/meaning.stet, and passes over no unreadable line. Reading one line's JSON is only tested.
 - What a command other than `merge` writes to the register replays to the records that it ended with, and a change that succeeds has been written. This rests on the read-back check below.
-- No lines added at the end, by a command or a merge, can give a number to another file, change a decision, or give a clause another successor.
+- No lines added at the end, by a command or a merge, can give a number to another file, change a decision, discard a record whose proposal has counted, or give a clause another successor.
 - In a merge by hand, the branch whose lines come later gets what it reviewed, or nothing. Its acceptance only counts for the same text and the same targets, and its proposal only if each target has the accepted text that it saw. Texts are compared by digest, and lines that early builds saved aren't covered.
-- Apart from `merge`, the program only creates files, renames them to free names, syncs them, and adds to the end of the register. The commands that only read never write.
+- Apart from `merge` and that one deletion by `discard`, the program only creates files, renames them to free names, syncs them, and adds to the end of the register. The commands that only read never write.
 
 **The `merge` command** (src/merge.stet, src/moves.stet, src/storage.stet)
 - The register that it saves begins with the shared side's lines, and keeps every number, decision and successor that they gave. Finding each side's lines in a conflict is only tested.
@@ -148,6 +155,6 @@ To merge by hand, keep the lines of both sides, **with the shared branch's first
 - Each line has a checksum, which catches a stray edit but not a forgery. A saved proposal isn't checked against its text again. Whole lines that were deleted may go unnoticed, so leave that to version control.
 
 ### Only tested
-Reading the command line, Markdown, the folder and the local date, and passing those to the commands; noticing a line that seems to name a target; naming files; `new`, `add`, `renumber`, `restore` and `dismiss`, beyond the rules above; that `merge` keeps the branch's steps, takes none twice, corrects just the moved targets and finishes a run that was cut short; noticing the steps that a merge cost; the notes on proposals; crashes and locking; and all that's printed.
+Reading the command line, Markdown, the folder and the local date, and passing those to the commands; noticing a line that seems to name a target; naming files; `new`, `add`, `renumber`, `restore` and `dismiss`, beyond the rules above; that `list`, `show` and `restore` treat a discarded draft as no record; that `merge` keeps the branch's steps, takes none twice, corrects just the moved targets and finishes a run that was cut short; noticing the steps that a merge cost; the notes on proposals; crashes and locking; and all that's printed.
 
-The tests compare the commands with two separate models. One walks at random through topics, targets inside clauses, edits, deleted, hand-written and stray files, renumbering and merges. The Markdown reader is tried on generated markup, code and comments. Other tests cut the power during `new`, `add`, `accept`, `renumber`, `restore` and `merge`, run commands at the same time, and merge, rebase and squash random branches with real git. On 10,000 records, a command takes about half a second.
+The tests compare the commands with two separate models. One walks at random through topics, targets inside clauses, edits, deleted, hand-written and stray files, discards, renumbering and merges. The Markdown reader is tried on generated markup, code and comments. Other tests cut the power during `new`, `add`, `accept`, `discard`, `renumber`, `restore` and `merge`, run commands at the same time, and merge, rebase and squash random branches with real git. On 10,000 records, a command takes about half a second.
