@@ -117,8 +117,10 @@ To merge by hand, keep the lines of both sides, **with the shared branch's first
 
 ## How far it's checked
 ### Proved
+These rules follow one register as it grows. In a merge, that's the shared side's. The branch's records can get new numbers or lose steps, so one that was accepted there can end up as a proposal, as a draft or discarded. What the branch keeps is only tested, except where a rule below speaks of it.
+
 **The register's rules** (src/register.stet, src/workspace.stet, src/changes.stet, src/main.stet)
-- A registered number stays with its file, and the next number is above every number in the register and the folder.
+- A registered number stays with its file, and the next number is above every number in the register and the folder. That `new` and `renumber` use that number is only tested.
 - Without `--allow-gap`, no command but `merge`, which is covered below, registers a number more than 100 above the highest before it. That nearer numbers are allowed, and which file a refusal or `check` names, is only tested.
 - `renumber` registers nothing unless another record or file has the old number, or a discarded draft had it, and the new number is higher.
 - Creating, proposing, accepting, rejecting or discarding a record leaves every other record alone.
@@ -128,21 +130,21 @@ To merge by hand, keep the lines of both sides, **with the shared branch's first
 - The clauses found for a date are just those accepted by then and not replaced by then. Grouping and printing them is only tested.
 
 **Proposing and deciding** (src/proposals.stet, src/changes.stet)
-- `propose` registers the text of the record's own file, with the SHA-256 digest of that text.
-- The proposal replaces just the clauses that its `Replaces:` lines stand for. Each one's successor is the whole record or a clause that it has, as the parser found. Finding those lines, and the clause that each is in, is only tested.
+- `propose` registers the text of the record's own file, with the SHA-256 digest of that text. Finding each clause's words and topic in it is only tested, so read `show N` before you accept.
+- The proposal replaces just the clauses that its `Replaces:` lines stand for. Each one's successor is the new record or one of its clauses. Finding those lines, and the clause that each is in, is only tested.
 - `accept` is allowed just when the register's rule above holds for the file as it now reads, the date isn't after today, and no other file has its number or a target's. `propose` and `reject` refuse a duplicate number too.
 - `discard` is allowed just when the record is a draft and no other file has its number. The only file that it deletes is the one that the saved register names for that draft. Joining that name to the folder's path is only tested.
 
 **From one run to the next** (src/journal.stet, src/storage.stet)
-- Replaying gives just the records that the lines mean, by a separate statement of the rules in src/meaning.stet, and passes over no unreadable line. Reading one line's JSON is only tested.
+- Each run replays the register's lines. That gives just the records that the lines mean, by a separate statement of the rules in src/meaning.stet, and an unreadable line stops the run. Reading one line's JSON is only tested.
 - What a command other than `merge` writes to the register replays to the records that it ended with, and a change that succeeds has been written. This rests on the read-back check below.
-- No lines added at the end, by a command or a merge, can give a number to another file, change a decision, discard a record whose proposal has counted, or give a clause another successor.
-- In a merge by hand, the branch whose lines come later gets what it reviewed, or nothing. Its acceptance only counts for the same text and the same targets, and its proposal only if each target has the accepted text that it saw. Texts are compared by digest, and lines that early builds saved aren't covered.
+- Once a step has counted, no line added after it, by a command or a merge, can give its number to another file, change its decision, discard a record that it proposed, or give a clause another successor.
+- In a merge by hand, the later branch's acceptance only counts for the text and the targets that it reviewed, and its proposal only if each target has the accepted text that it saw. Texts are compared by digest, and lines that early builds saved aren't covered. A rejection has no such rule: it closes the record even if the other side has since proposed a new text.
 - Apart from `merge` and that one deletion by `discard`, the program only creates files, renames them to free names, syncs them, and adds to the end of the register. The commands that only read never write.
 
 **The `merge` command** (src/merge.stet, src/moves.stet, src/storage.stet)
-- The register that it saves begins with the shared side's lines, and keeps every number, decision and successor that they gave. Finding each side's lines in a conflict is only tested.
-- It changes no record's file until the whole merge has been worked out without a refusal, and it saves the register after the files.
+- The register that it saves begins with the shared side's lines, and keeps every number, decision and successor that they gave. That doesn't cover their drafts and open proposals, which the branch's steps can change or close. Finding each side's lines in a conflict is only tested.
+- It changes no record's file until the whole merge has been worked out without a refusal, and it saves the register after the files. Which files it renames, rewrites or deletes is only tested.
 - The numbers that it picks for moved records rise one at a time, and the first is 1 to 100 above the highest on either side. Finding that highest number, and which records move, is only tested.
 
 **The comparison with the folder** (src/findings.stet)
