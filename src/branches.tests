@@ -54,4 +54,18 @@ pub fn conflict(base: Commit, ours: Commit, theirs: Commit) {
   check_out(merged)
 }
 
+// The same, if git finds this step's line on both sides. It then settles all that's above by
+// itself, and keeps our lines there, since their commit only added to the end.
+pub fn conflict_below(base: Commit, ours: Commit, theirs: Commit, slug: Str, action: Str) {
+  conflict(base, ours, theirs)
+  (upper, lower) = (ours.register().lines(), theirs.register().lines())
+  step = "-{slug}.md\",\"action\":\{\"type\":\"{action}\""
+  settled = 1 + (upper.find_where(line => line.contains(step)) else panic("we lack that step"))
+  skipped = 1 + (lower.find_where(line => line.contains(step)) else panic("they lack that step"))
+  write_file(
+    "decisions/{register_file}",
+    "{joined(upper[..settled])}<<<<<<< HEAD\n{joined(upper[settled..])}=======\n{joined(lower[skipped..])}>>>>>>> feature\n",
+  )
+}
+
 pub fn joined(lines: [Str]) -> Text { lines.map(line => "{line}\n").join("") }

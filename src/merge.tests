@@ -4,7 +4,7 @@ import server/scenarios {
   CommandResult, check_all_or_nothing, check_concurrent, read_file, remove_file, run_command,
   write_file,
 }
-import ./branches { Commit, check_out, commit, conflict, joined }
+import ./branches { Commit, check_out, commit, conflict, conflict_below, joined }
 import ./journal { Acceptance, Entry }
 import ./main
 
@@ -649,6 +649,73 @@ test "a step isn't taken twice if git leaves both of its forms on the branch's s
       == "Moved 0003-valkey.md to 0004-valkey.md\nCorrected 0004-valkey.md\nMerged.\n"
     expect history(3) == decided
     expect commit().files["0004-valkey.md"].contains("Replaces: 0003\n")
+  })
+}
+
+// The branch took the `first` steps, merged main, which moved its Redis to 3, and took the
+// `second`. Main then took 3 too. Leaves the rebase's second stop, where Redis is 4.
+fn given_rebase_after_merging_main(first: [Text], second: [Text]) {
+  base = Commit {}.after(["new One --clause a=A"])
+  branch =
+    base.after(["propose 1", "new 'Use Redis' --clause cache=Redis.", "propose 2"]).after(first)
+  trunk = base.after(decide(2, "'Use Postgres' --clause db=Postgres.", "2025-01-01"))
+  updated = merged(base, trunk, branch)
+  shared = trunk.after(decide(3, "'Use Kafka' --clause queue=Kafka.", "2025-03-01"))
+  conflict_below(updated, merged(base, shared, branch), updated.after(second), "one", "proposed")
+}
+
+test "a rebase keeps an acceptance that the branch made after it merged main" with scenarios {
+  with_tool(() => {
+    given_rebase_after_merging_main([], ["accept 3 --on 2025-02-01"])
+    expect output("merge --shared ours") == "Merged.\n"
+    expect history(4) == decided
+  })
+}
+
+test "a rebase corrects a draft that the branch made after it merged main" with scenarios {
+  with_tool(() => {
+    given_rebase_after_merging_main(
+      ["accept 2 --on 2025-02-01"],
+      ["new 'Use Valkey' --clause cache=Valkey. --replaces 3"],
+    )
+    expect output("merge --shared ours")
+      == "Moved 0004-use-valkey.md to 0005-use-valkey.md\nCorrected 0005-use-valkey.md\nMerged.\n"
+    expect output("propose 5") == "Proposed 0005: Use Valkey\n  0005 would replace 0004.cache\n"
+  })
+}
+
+test "a rebase keeps an acceptance though both sides proposed another record that day"
+    with scenarios {
+  with_tool(() => {
+    base = mysql().after(["new Two --clause a=B.", "propose 2", "new Three --clause x=X."])
+    first = base.after([
+      "accept 2 --on 2025-01-01",
+      "propose 3",
+      "new Four --replaces 2.a --clause a=C.",
+      "propose 4",
+    ])
+    shared = merged(base, base.after(["propose 3", "new Other"]), first)
+    conflict_below(first, shared, first.after(["accept 4 --on 2025-02-01"]), "three", "proposed")
+    expect output("merge --shared ours") == "Merged.\n"
+    expect history(5) == decided
+  })
+}
+
+test "a step that git joins under a name from a merge that a rebase dropped is reported"
+    with scenarios {
+  with_tool(() => {
+    base = mysql()
+    (first, trunk) = (base.after(["new 'Use Redis' --clause a=A", "propose 2"]), postgres(base))
+    updated = merged(base, trunk, first)
+    later = updated.after(["accept 3 --on 2025-02-01"]).register().trim_prefix(updated.register())
+    shared = merged(base, trunk.after(["new Logs"]), first)
+    write_file("decisions/register.jsonl", shared.register() + later)
+    expect run_command("check") == CommandResult {
+      exit_code: 1,
+      stdout: "problem: 0004-use-redis.md was accepted from 2025-02-01 in parallel work, which doesn't count: the number 0003 doesn't belong to 0003-use-redis.md. Redo it, or run `decisions dismiss 4`\nFound 1 problem.\n",
+    }
+
+    _ = output(each("accept 4", "dismiss 4"))
   })
 }
 
