@@ -1,54 +1,14 @@
 #!/usr/bin/env python3
-"""Merges, rebases and squashes random branches with real git, and checks what must hold.
-
-Every record has its own title and its own rule, so it can be recognized under any number.
-"""
+"""Merges, rebases and squashes random branches with real git, and checks what must hold."""
 import os
 import pathlib
 import random
 import re
-import shutil
-import subprocess
 import sys
 
+from project import conflicts, decisions, git, listing, new, records, start
+
 SEEDS = range(*map(int, sys.argv[1:])) if sys.argv[1:] else range(24)
-os.environ.update(GIT_CONFIG_GLOBAL="/dev/null", GIT_CONFIG_NOSYSTEM="1", GIT_EDITOR="true")
-
-if not shutil.which("git"):
-    pathlib.Path(os.environ["SKIP_FILE"]).write_text("git isn't installed")
-    sys.exit()
-
-
-def run(*command, must=True):
-    done = subprocess.run(command, capture_output=True, text=True)
-    assert done.returncode == 0 or not must, (command, done.stdout, done.stderr)
-    return done
-
-
-def git(*arguments, must=True):
-    return run("git", *arguments, must=must)
-
-
-def decisions(*arguments, must=True):
-    return run(os.environ["PROGRAM"], *map(str, arguments), must=must)
-
-
-def listing():
-    # A rejected draft whose file is gone is listed by that file's name.
-    row = r"^(\d+)  (\w+(?: \w+)?) +(?:\d+-)?(\w+)(?:\.md)?$"
-    return re.findall(row, decisions("list").stdout, re.M)
-
-
-def records():
-    """By title: the number, the titles that it replaces, and the steps that counted."""
-    titles = {number: title for number, _, title in listing()}
-    assert len(set(titles.values())) == len(titles), "a record was brought in twice"
-    found = {}
-    for number, title in titles.items():
-        shown = decisions("show", number).stdout
-        targets = sorted(titles[n] for n in re.findall(r"replaces? (\d+)\.a", shown))
-        found[title] = (number, targets, re.findall(r"^  \d{4}-\S+  (.*)", shown, re.M))
-    return found
 
 
 def saved_steps():
@@ -71,11 +31,8 @@ def work(rng, name, commits):
             if undecided and rng.random() < 0.4:
                 number = rng.choice(undecided)
             else:
-                title = f"{name}{commit}{step}"
                 targets = ["--replaces", rng.choice(live)] if live and rng.random() < 0.7 else []
-                # The rule is long, so that git doesn't take one record for another's rename.
-                rule = "a=" + f"{title} " * 60
-                number = decisions("new", title, "--clause", rule, *targets).stdout[8:12]
+                number = new(f"{name}{commit}{step}", *targets)
             for command in rng.choice([[], ["propose"], ["reject"], ["discard"]] + [["propose", "accept"]] * 4):
                 on = ["--on", f"2020-01-0{rng.randint(1, 2)}"] if command == "accept" else []
                 decisions(command, number, *on, must=False)
@@ -84,7 +41,7 @@ def work(rng, name, commits):
 
 
 def resolve(shared):
-    conflicted = re.findall(r"^(AA|DD|U.|.U) (.*)", git("status", "--porcelain").stdout, re.M)
+    conflicted = conflicts()
     assert conflicted
     for state, path in conflicted:
         if path == "decisions/register.jsonl":
@@ -169,14 +126,8 @@ def integrate(way, branch):
 
 
 for seed in SEEDS:
-    print("seed", seed, flush=True)
+    start(seed)
     rng = random.Random(seed)
-    git("init", "-qb", "main", f"project{seed}")
-    os.chdir(f"project{seed}")
-    git("config", "user.name", "Tester")
-    git("config", "user.email", "tester@example.com")
-    git("config", "merge.conflictStyle", ["merge", "diff3", "zdiff3"][seed % 3])
-    os.mkdir("decisions")
     work(rng, "base", 1)
 
     # The second branch is cut from the first, which is merged before it.
