@@ -60,8 +60,9 @@ pub fn conflict_below(base: Commit, ours: Commit, theirs: Commit, slug: Str, act
   conflict(base, ours, theirs)
   (upper, lower) = (ours.register().lines(), theirs.register().lines())
   step = "-{slug}.md\",\"action\":\{\"type\":\"{action}\""
-  settled = 1 + (upper.find_where(line => line.contains(step)) else panic("we lack that step"))
-  skipped = 1 + (lower.find_where(line => line.contains(step)) else panic("they lack that step"))
+  settled = 1 + (upper.find_last_where(line => line.contains(step)) else panic("we lack that step"))
+  skipped =
+    1 + (lower.find_last_where(line => line.contains(step)) else panic("they lack that step"))
   write_file(
     "decisions/{register_file}",
     "{joined(upper[..settled])}<<<<<<< HEAD\n{joined(upper[settled..])}=======\n{joined(lower[skipped..])}>>>>>>> feature\n",

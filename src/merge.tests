@@ -701,6 +701,55 @@ test "a rebase keeps an acceptance though both sides proposed another record tha
   })
 }
 
+test "whichever lines git settles by itself, the branch's next acceptances count" with scenarios {
+  set_time_limit(120s)
+  with_tool(() => {
+    base =
+      mysql().after(["new Logs --clause a=A --clause b=B", "new All --replaces 2 --clause a=A"])
+    first = base.after(
+      ["propose 2", "accept 2 --on 2025-01-01", "propose 3"]
+        + decide(4, "Part --replaces 2.a --clause a=A", "2025-01-01")
+        + ["propose 3", "new Redis --clause a=A", "propose 5"]
+    )
+    trunk = base.after(["new X", "new Y"])
+    (cut_from, part, redis_number) = if each(false, true) {
+      (merged(base, trunk, first), 6, 7)
+    } else {
+      (first, 4, 5)
+    }
+
+    second = cut_from.after(
+      ["accept 3 --on 2025-02-01", "accept {redis_number} --on 2025-02-01"]
+        + decide(redis_number + 1, "Next --replaces {part} --clause a=A", "2025-02-01")
+    )
+    shared = merged(base, trunk.after(["new Z"]), first)
+    (slug, action) = each(
+      ("logs", "proposed"),
+      ("logs", "accepted"),
+      ("part", "created"),
+      ("part", "proposed"),
+      ("part", "accepted"),
+      ("all", "proposed"),
+      ("redis", "created"),
+      ("redis", "proposed"),
+    )
+    conflict_below(cut_from, shared, second, slug, action)
+    _ = output("merge --shared ours")
+    expect output("list") == """
+      0001  accepted  Use MySQL
+      0002  replaced  Logs
+      0003  accepted  All
+      0004  draft     X
+      0005  draft     Y
+      0006  draft     Z
+      0007  replaced  Part
+      0008  accepted  Redis
+      0009  accepted  Next
+
+      """
+  })
+}
+
 test "a step that git joins under a name from a merge that a rebase dropped is reported"
     with scenarios {
   with_tool(() => {
