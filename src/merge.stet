@@ -26,7 +26,7 @@ pub fn plan(sides: Sides, folder: Folder) -> Merge {
   }
 
   shared = journal.replay(sides.shared_lines)
-  incoming = branch.replay(sides, folder.files.keys())
+  incoming = branch.replay(sides, shared, folder.files.keys())
   var merger = Merger {
     register: shared.register,
     corrections: Corrections(

@@ -54,6 +54,16 @@ pub fn plan(sides: Sides, shared: Register, incoming: Branch, folder: [Text]) ->
     }
   }
 
+  // A rebase drops the branch's own merges, and the names that they gave. Only the title is left.
+  moved = homes
+    .filter_map((first, home) => if home.file == first { none } else { some(copy home) })
+    .group_by(home => names.without_number(home.file))
+  for file in incoming.unseen {
+    was = place_named(file)
+    if moves.places.has(file) or shared.records.get(was.number)?.file == file { continue }
+    if moved.get(names.without_number(file)) is some([home]) { moves.add(was, home) }
+  }
+
   var displaced = List<Place>()
   for place in unmatched.sorted_by(place => place.number) {
     owner = shared.records.get(place.number)?.file
