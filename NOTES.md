@@ -58,7 +58,7 @@ These were decided without the owner.
 - `merge` corrects a moved target's number in each text that the branch proposed, and in a file that has such a text or whose record it brings in. It changes no other byte, and no text that the shared side accepted.
 - If a moving record's file is missing, and an unregistered file has just the name that it would get, `merge` takes that as its file, since a run could have been cut short.
 - `merge` ignores the base's lines in a diff3 conflict, even damaged ones.
-- A step that git joins under a moved record's old name doesn't count, and is reported under the new one.
+- A step that git joins under a moved record's old name doesn't count, and is reported under the new one. If that name came from a merge that a rebase has dropped, the record is found by its title.
 - A branch's `dismiss` doesn't count if the merge cost that record another step.
 - Deleted lines of the register are left to version control. They can reopen a decision or free a number unnoticed.
 - A step that didn't count after a merge fails `check` until a later step on that record does count, or its file is renumbered. For a discarded draft, only `dismiss` ends that. If both sides discarded it, on different days, the later line is such a step.

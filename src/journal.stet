@@ -101,7 +101,10 @@ pub fn replay(saved: [u8]) -> Journal {
     }
 
     apply(edit register, entry) catch refusal {
-      if not has_counted(history, entry) { clashes.push(clash_of(history, entry, refusal)) }
+      if not has_counted(history, entry) {
+        clashes.push(clash_of(history, clashes, entry, refusal))
+      }
+
       continue
     }
 
@@ -200,14 +203,31 @@ fn has_counted(history: [Entry], entry: Entry) -> Bool {
 }
 
 // A step that names a record as it was before a merge moved it is reported where that record is.
-fn clash_of(history: [Entry], entry: Entry, refusal: Refusal) -> Clash {
+fn clash_of(history: [Entry], clashes: [Clash], entry: Entry, refusal: Refusal) -> Clash {
   if refusal is :other_record(number, _) | :unknown_record(number)
       and number == entry.number
-      and history.last_where(earlier => earlier.former_files().has(entry.file)) is some(moved) {
+      and find_moved(history, clashes, entry) is some(moved) {
     return Clash { entry: Entry { ..entry, number: moved.number, file: moved.file }, refusal }
   }
 
   Clash { entry, refusal }
+}
+
+// Returns a step of the record that this one means, if that has another name now.
+fn find_moved(history: [Entry], clashes: [Clash], entry: Entry) -> read Entry? {
+  if history.last_where(earlier => earlier.former_files().has(entry.file)) is some(moved) {
+    return moved
+  }
+
+  // A duplicate has a line that creates it. A name that has none came from a merge that a rebase
+  // has dropped, and only its title is left.
+  is_duplicate = entry.action is :created
+    or clashes.any(clash => clash.entry.action is :created and clash.entry.file == entry.file)
+  if is_duplicate { return none }
+  title = names.without_number(entry.file)
+  history.last_where(
+    earlier => earlier.action is :created and names.without_number(earlier.file) == title
+  )
 }
 
 // An entry that counts settles the clashes of its own file, and no others.

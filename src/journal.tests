@@ -61,6 +61,13 @@ test "a branch that loses a number doesn't replace the winner's clauses by mista
   expect replay(merged).register.record(2).stage is :draft
 }
 
+test "a duplicate's steps aren't reported for another record that has its title" {
+  first = accepting("", "1-a.md")
+  merged = first + accepting(first, "2-b.md") + accepting(first, "2-a.md")
+  expect replay(merged).clashes.map(clash => copy clash.entry.file)
+    == ["2-a.md", "2-a.md", "2-a.md"]
+}
+
 test "of a discard and a proposal on two branches, the first stands" {
   var discarding = replay("")
   discarding.act("1-a.md", :created)
