@@ -159,4 +159,4 @@ These rules follow one register as it grows. In a merge, that's the shared side'
 ### Only tested
 Reading the command line, Markdown, the folder and the local date, and passing those to the commands; noticing a line that seems to name a target; naming files; `new`, `add`, `renumber`, `restore` and `dismiss`, beyond the rules above; that `list`, `show` and `restore` treat a discarded draft as no record; that `merge` keeps the branch's steps, takes none twice, corrects just the moved targets and finishes a run that was cut short; noticing the steps that a merge cost; the notes on proposals; crashes and locking; and all that's printed.
 
-The tests compare the commands with two separate models. One walks at random through topics, targets inside clauses, edits, deleted, hand-written and stray files, discards, renumbering and merges. The Markdown reader is tried on generated markup, code and comments. Other tests cut the power during `new`, `add`, `accept`, `discard`, `renumber`, `restore` and `merge`, run commands at the same time, and merge, rebase and squash random branches with real git. On 10,000 records, a command takes about half a second.
+The tests compare the commands with two separate models. One walks at random through topics, targets inside clauses, edits, deleted, hand-written and stray files, discards, renumbering and merges. The Markdown reader is tried on generated markup, code and comments. Other tests cut the power during `new`, `add`, `accept`, `discard`, `renumber`, `restore` and `merge`, run commands at the same time, and merge, rebase and squash random branches with real git. Where nothing opposes a rebased branch, they check that it keeps all its decisions and targets. On 10,000 records, a command takes about half a second.

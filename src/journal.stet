@@ -30,7 +30,8 @@ pub data Origin {
   step: Text,
   files: List<Text> = [],    // the names that its record had, the earliest first
   digests: List<Text> = [],  // those that a proposal's text had
-  merges: Int = 1,           // how many have rewritten it, so that each leaves a different line
+  merges: Int = 1,           // how many have rewritten it
+  merge_id: Text = "",       // the last of them, so that no other leaves the same line
   is_void: Bool = false,     // it mustn't count, since it wouldn't do what it did on its branch
 }
 
@@ -239,7 +240,9 @@ fn remember(edit history: List<Entry>, edit clashes: List<Clash>, take entry: En
   history.push(entry)
 }
 
-fn checksum(entry: RawJson) -> Text { proposals.digest(entry.text()).first_bytes(16) }
+pub fn short_digest(text: [u8]) -> Text { proposals.digest(text).first_bytes(16) }
+
+fn checksum(entry: RawJson) -> Text { short_digest(entry.text()) }
 
 pub fn encode(entry: Entry) -> Text {
   raw = json.encode_raw(entry)

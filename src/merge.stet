@@ -27,7 +27,9 @@ pub fn plan(sides: Sides, folder: Folder) -> Merge {
 
   shared = journal.replay(sides.shared_lines)
   incoming = branch.replay(sides, shared, folder.files.keys())
+  step_ids = incoming.steps.map(step => copy step.id).join(" ")
   var merger = Merger {
+    id: journal.short_digest(concat([sides.shared_lines, step_ids])),
     register: shared.register,
     corrections: Corrections(
       moves.plan(sides, shared.register, incoming, folder.files.keys()),
@@ -55,6 +57,9 @@ pub fn plan(sides: Sides, folder: Folder) -> Merge {
 }
 
 type Merger {
+  // It's made from both sides, since a rebase takes again the steps that the branch's own merge
+  // did.
+  id: Text,
   register: Register,
   corrections: Corrections,
 
@@ -65,7 +70,7 @@ type Merger {
   // The shared side's steps that `check` reports, and how often each side has taken each step.
   reported: Set<Text>,
   shared_steps: Map<Text, Int> = Map(),
-  met: Map<(Text, Int), Int> = Map(),
+  met: Map<(Text, Origin?), Int> = Map(),
 
   // The files of the records that a new step has counted for, and of those that have lost one.
   changed: Set<Text> = Set(),
@@ -75,7 +80,7 @@ type Merger {
 
 fn Merger.bring_in(edit self, step: Step, incoming: Branch) {
   var entry = @corrections.step(step.entry)
-  origin = origin_of(entry, step)
+  origin = origin_of(entry, step, @id)
   if @rewrites_all or entry != step.entry { entry.origin = origin }
 
   // The branch can't have dismissed what a merge has since cost it.
@@ -101,7 +106,7 @@ fn Merger.bring_in(edit self, step: Step, incoming: Branch) {
   _ = @lost.swap_remove(entry.file)
 }
 
-fn origin_of(corrected: Entry, step: Step) -> Origin {
+fn origin_of(corrected: Entry, step: Step, merge_id: Str) -> Origin {
   var origin = copy step.entry.origin else Origin { step: step.id, merges: 0 }
   if corrected.file != step.entry.file { origin.files.push(step.entry.file) }
   if step.entry.action is :proposed(was)
@@ -110,13 +115,13 @@ fn origin_of(corrected: Entry, step: Step) -> Origin {
     origin.digests.push(was.digest)
   }
 
-  Origin { ..origin, merges: origin.merges + 1, is_void: false }
+  Origin { ..origin, merges: origin.merges + 1, merge_id, is_void: false }
 }
 
 // Whether the shared side has this step. One can be taken twice in a day, so they're counted. But a
 // line and its rewritten form are one step.
 fn Merger.meet(edit self, step: Step) -> Bool {
-  edit times = @met.get_or_insert((step.id, step.entry.origin?.merges else 0), 0)
+  edit times = @met.get_or_insert((step.id, step.entry.origin), 0)
   times += 1
   times <= (@shared_steps.get(step.id) else 0)
 }

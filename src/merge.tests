@@ -750,6 +750,17 @@ test "whichever lines git settles by itself, the branch's next acceptances count
   })
 }
 
+test "two merges of one step leave different lines, so git can't join what follows them"
+    with scenarios {
+  with_tool(() => {
+    base = rivals()
+    (first, trunk) = (base.after(["new Redis", "propose 4"]), base.after(["new Kafka"]))
+    line = copy merged(base, trunk, first).register().lines().last() else panic("it has lines")
+    (shared, branch) = each((trunk.after(["new Next"]), first), (trunk, first.after(["new Next"])))
+    expect not merged(base, shared, branch).register().contains(line)
+  })
+}
+
 test "a step that git joins under a name from a merge that a rebase dropped is reported"
     with scenarios {
   with_tool(() => {
