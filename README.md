@@ -32,7 +32,7 @@ Records are Markdown files in ./decisions, or in the folder that `--dir` names. 
 | Command | What it does |
 |-|-|
 | `new TITLE` | Writes a draft with the next number, for you to edit |
-| `propose N` | Puts the file's text up for review. Run it again after an edit |
+| `propose N` | Puts the file's text up for review, and lists each target with its record's title. Run it again after an edit |
 | `accept N [--on DATE]` | Puts a proposal in force, from today or an earlier day |
 | `reject N [--reason TEXT]` | Closes a draft or a proposal for good |
 | `discard N` | Deletes a draft that was made by mistake, and its file. The number isn't used again |
@@ -96,7 +96,12 @@ The shared side's lines stay as they are, and the branch's steps follow with the
     Corrected 0003-use-valkey.md
     Merged.
 
-A record whose number was taken gets the next one above all those in use, and keeps its history. `show` gives its former number. The branch's `Replaces:` lines follow it, even in drafts and accepted texts, and `check` doesn't call that an edit. **Prose and links aren't corrected,** so "see 0002" now points to another record. Nor is a draft that both sides have, unless the branch proposed that text, so read the targets that `propose` lists.
+A record whose number was taken gets the next one above all those in use, and keeps its history. `show` gives its former number. The branch's `Replaces:` lines follow it, even in drafts and accepted texts, and `check` doesn't call that an edit. **Prose and links aren't corrected,** so "see 0002" now points to another record.
+
+**Sometimes nothing can tell which record a draft meant,** and its target keeps the old number. That's so if both sides have the draft and the branch hasn't proposed that text, as in a rebase when a later commit wrote the target. It can also happen when git doesn't stop at the commit that wrote the target, or when both sides took the same step on one day. So before you accept, read the title at the end of each target that `propose` lists:
+
+    Proposed 0005: Use Valkey
+      0005 would replace 0004.cache (Use Redis)
 
 Later steps follow a moved record too, at a rebase's next stop or from a branch that was cut from the merged one, and no step is taken twice. If git joins such steps without a conflict, `check` reports those that don't count. Conflicts in the records' own files are yours to resolve. Where the two sides differ only by a number that an earlier `merge` corrected, keep the shared side's.
 

@@ -7,7 +7,7 @@ import ./meaning { counts }
 import ./names { Label, Number, Reference, padded }
 import ./proposals
 import ./register { Proposal, Refusal, Register, Stage, is_accepted_by, is_replaced }
-import ./views { replacements }
+import ./views { replacements, titled_replacements }
 import ./workspace { File, FileChange, Workspace, max_jump }
 
 pub data Refused { message: Text }
@@ -208,7 +208,8 @@ pub fn propose(edit workspace: Workspace, number: Number, today: Date) -> Text {
 
   for target, _ in proposal.replaces { refuse_duplicates(workspace, target.number) }
   add_entry(edit workspace, number, :proposed(proposal), today)
-  "Proposed {padded(number)}: {proposal.title}\n{replacements(number, proposal, "would replace")}"
+  targets = titled_replacements(workspace.journal.register, number, proposal)
+  "Proposed {padded(number)}: {proposal.title}\n{targets}"
 }
 
 spec fn can_accept(workspace: Workspace, number: Number, from: Date, today: Date) -> Bool {

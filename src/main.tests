@@ -216,10 +216,19 @@ test "a proposal whose target was replaced meanwhile is sent back, and can be pr
 
     edit_file("0003-sqlite.md", "Use SQLite.", "Replaces: 2.engine\nUse SQLite.")
     expect output("propose 3")
-      == "Proposed 0003: SQLite\n  0003 would replace 0001.backups\n  0003.engine would replace 0002.engine\n"
+      == "Proposed 0003: SQLite\n  0003 would replace 0001.backups (MySQL)\n  0003.engine would replace 0002.engine (Postgres)\n"
     given(["accept 3"])
     expect output("list")
       == "0001  replaced  MySQL\n0002  replaced  Postgres\n0003  accepted  SQLite\n"
+  })
+}
+
+test "a target is listed with the title that it was accepted with" with scenarios {
+  with_tool(() => {
+    given_rivals()
+    edit_file("0001-mysql.md", "# MySQL", "# Edited")
+    expect run_command("propose 3").stdout
+      == "Proposed 0003: SQLite\n  0003 would replace 0001.engine (MySQL)\n  0003 would replace 0001.backups (MySQL)\n"
   })
 }
 

@@ -680,7 +680,8 @@ test "a rebase corrects a draft that the branch made after it merged main" with 
     )
     expect output("merge --shared ours")
       == "Moved 0004-use-valkey.md to 0005-use-valkey.md\nCorrected 0005-use-valkey.md\nMerged.\n"
-    expect output("propose 5") == "Proposed 0005: Use Valkey\n  0005 would replace 0004.cache\n"
+    expect output("propose 5")
+      == "Proposed 0005: Use Valkey\n  0005 would replace 0004.cache (Use Redis)\n"
   })
 }
 

@@ -108,11 +108,23 @@ pub fn show(workspace: Workspace, number: Number) -> Text {
 
 pub fn replacements(number: Number, proposal: Proposal, verb: Str) -> Text {
   var text = ""
-  for target, replacement in proposal.replaces {
-    text.add("  {Reference { number, label: replacement.by }} {verb} {target}\n")
+  for target, _ in proposal.replaces { text.add("{replacement(number, proposal, verb, target)}\n") }
+  text
+}
+
+// A number can come to mean another record in a merge, so a new proposal's targets have titles.
+pub fn titled_replacements(register: Register, number: Number, proposal: Proposal) -> Text {
+  var text = ""
+  for target, _ in proposal.replaces {
+    earlier = register.accepted_proposal(target.number) catch _ { panic("a target is accepted") }
+    text.add("{replacement(number, proposal, "would replace", target)} ({earlier.title})\n")
   }
 
   text
+}
+
+fn replacement(number: Number, proposal: Proposal, verb: Str, target: ClauseId) -> Text {
+  "  {Reference { number, label: proposal.replaces[target].by }} {verb} {target}"
 }
 
 pub fn describe(action: Action) -> Text {
