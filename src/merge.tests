@@ -780,6 +780,16 @@ test "a step that git joins under a name from a merge that a rebase dropped is r
   })
 }
 
+test "a cherry-pick says that it brings in the acceptance from the commit before" with scenarios {
+  with_tool(() => {
+    base = mysql().after(["new 'Use Postgres' --replaces 1 --clause engine=Postgres.", "propose 2"])
+    left_out = base.after(["accept 2 --on 2025-01-01"])
+    conflict(left_out, base.after(["new Other"]), left_out.after(["new Logging"]))
+    expect output("merge --shared ours")
+      == "Moved 0003-logging.md to 0004-logging.md\nAccepted 0002 from 2025-01-01: Use Postgres\nMerged.\n"
+  })
+}
+
 test "a discard on either side is kept, and taken once if both have it" with scenarios {
   with_tool(() => {
     base = rivals()
