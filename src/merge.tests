@@ -320,6 +320,16 @@ test "whatever fails, running it again finishes a merge" with scenarios {
   })
 }
 
+test "whatever fails, a merge that has accepted a record has said so" with scenarios {
+  set_time_limit(120s)
+  with_tool(() => {
+    given_valkey_conflict()
+    var printed = ""
+    simulate(() => { printed = run_command("merge --shared theirs").stdout })
+    expect printed.contains("Accepted 0004") or run_command("list").exit_code == 2
+  })
+}
+
 test "records move in rising order, and keep their numbers if some files were renamed already"
     with scenarios {
   with_tool(() => {

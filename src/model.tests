@@ -344,7 +344,22 @@ pub fn Model.merge_by_command(edit self, base: Model, theirs: Model) -> Text {
     if @files[file] != page { corrected.push("Corrected {file}\n") }
   }
 
-  "{printed}{corrected.sorted().join("")}Merged.\n"
+  "{printed}{corrected.sorted().join("")}{@decided_since(shared)}Merged.\n"
+}
+
+// A line for each record that's accepted or rejected, and wasn't so on the shared side.
+fn Model.decided_since(self, shared: Model) -> Text {
+  var printed = ""
+  for number in @records.keys().sorted() {
+    (now, was) = (@records[number], shared.records.get(number))
+    if (now.accepted_on, now.page) is (some(day), some(page)) and was?.accepted_on is none {
+      printed.add("Accepted {padded(number)} from 2020-01-0{day}: T{page.wording}\n")
+    }
+
+    if now.is_rejected and was?.is_rejected != true { printed.add("Rejected {padded(number)}\n") }
+  }
+
+  printed
 }
 
 fn Model.new_files(self) -> List<Text> {
