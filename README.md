@@ -94,7 +94,11 @@ The shared side's lines stay as they are, and the branch's steps follow with the
 
     Moved 0002-use-redis.md to 0004-use-redis.md
     Corrected 0003-use-valkey.md
+    Accepted 0003 from 2025-04-01: Use Valkey
+    Accepted 0004 from 2025-02-01: Use Redis
     Merged.
+
+Just before "Merged.", it lists each record that it makes accepted or rejected, and that wasn't so on the shared side.
 
 A record whose number was taken gets the next one above all those in use, and keeps its history. `show` gives its former number. The branch's `Replaces:` lines follow it, even in drafts and accepted texts, and `check` doesn't call that an edit. **Prose and links aren't corrected,** so "see 0002" now points to another record.
 
@@ -149,6 +153,7 @@ These rules follow one register as it grows. In a merge, that's the shared side'
 
 **The `merge` command** (src/merge.stet, src/moves.stet, src/storage.stet)
 - The register that it saves begins with the shared side's lines, and keeps every number, decision and successor that they gave. That doesn't cover their drafts and open proposals, which the branch's steps can change or close. Finding each side's lines in a conflict is only tested.
+- The records that it lists as accepted or rejected are just those that end up so, and weren't on the shared side. Their order, and printing the list, are only tested.
 - It changes no record's file until the whole merge has been worked out without a refusal, and it saves the register after the files. Which files it renames, rewrites or deletes is only tested.
 - The numbers that it picks for moved records rise one at a time, and the first is 1 to 100 above the highest on either side. Finding that highest number, and which records move, is only tested.
 

@@ -7,7 +7,7 @@ import ./meaning { counts }
 import ./names { Label, Number, Reference, padded }
 import ./proposals
 import ./register { Proposal, Refusal, Register, Stage, is_accepted_by, is_replaced }
-import ./views { replacements, titled_replacements }
+import ./views { decision, replacements, titled_replacements }
 import ./workspace { File, FileChange, Workspace, max_jump }
 
 pub data Refused { message: Text }
@@ -267,7 +267,7 @@ pub fn accept(edit workspace: Workspace, number: Number, from: Date, today: Date
     }
   }
 
-  "Accepted {padded(number)} from {from}: {proposal.title}\n{replacements(number, proposal, "replaces")}"
+  decision(workspace.journal.register, number) + replacements(number, proposal, "replaces")
 }
 
 // This needs no file, so it's also how to close a draft that was deleted.
@@ -281,7 +281,7 @@ pub fn reject(edit workspace: Workspace, number: Number, reason: Text?, today: D
 
   refuse_duplicates(workspace, number)
   add_entry(edit workspace, number, :rejected(Rejection { reason }), today)
-  "Rejected {padded(number)}\n"
+  decision(workspace.journal.register, number)
 }
 
 // Deletes a draft that was made by mistake. Its number stays taken.

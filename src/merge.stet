@@ -5,12 +5,23 @@ import ./corrections { Corrections }
 import ./journal { Entry, Journal, Origin }
 import ./meaning { sealed }
 import ./moves
+import ./names { Number }
 import ./proposals
 import ./refiling { Folder, Refiling }
 import ./register { Refusal, Register, keeps_records }
+import ./views
 
-// `lines` is the whole of the new register, and `journal` is what they replay to.
-pub data Merge { lines: List<u8>, journal: Journal, refiling: Refiling }
+pub data Merge {
+  lines: List<u8>,   // the whole of the new register
+  journal: Journal,  // what they replay to
+  refiling: Refiling,
+  decided: List<Number>,  // the records that it accepts or rejects, in rising order
+}
+
+// What it prints.
+pub fn Merge.report(self) -> Text {
+  @refiling.report + @decided.map(number => views.decision(@journal.register, number)).join("")
+}
 
 pub fn plan(sides: Sides, folder: Folder) -> Merge {
   claim if succeeds { sides.shared_lines.is_prefix_of(result.lines) }
@@ -23,6 +34,15 @@ pub fn plan(sides: Sides, folder: Folder) -> Merge {
       and every id, successor in had.register.successors {
         result.journal.register.successors.get(id) == successor
       }
+  }
+
+  // It lists just the records that end up accepted or rejected, and weren't on the shared side.
+  claim if succeeds and journal.replay(sides.shared_lines) returns had {
+    every number: Number {
+      result.decided.has(number)
+        == (result.journal.register.records.get(number)?.stage is some(:accepted(_, _) | :rejected)
+          and had.register.records.get(number)?.stage is not some(:accepted(_, _) | :rejected))
+    }
   }
 
   shared = journal.replay(sides.shared_lines)
@@ -53,7 +73,10 @@ pub fn plan(sides: Sides, folder: Folder) -> Merge {
 
   records = incoming.created().map(moves.place_of)
   files = refiling.plan(folder, records, merger.corrections, merged, proposals.digest(lines))
-  Merge { lines, journal: merged, refiling: files }
+  decided = merged.register.records.keys()
+    .filter(number => merged.register.is_decided(number) and not shared.register.is_decided(number))
+    .sorted()
+  Merge { lines, journal: merged, refiling: files, decided }
 }
 
 type Merger {

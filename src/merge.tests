@@ -56,7 +56,7 @@ test "the shared side wins a clause, whichever side it's on and whatever the dat
     side = each("ours", "theirs")
     if side == "ours" { conflict(base, shared, branch) } else { conflict(base, branch, shared) }
     expect run_command("merge --shared {side}") == CommandResult {
-      stdout: "Merged.\n",
+      stdout: "Rejected 0004\nMerged.\n",
       stderr: """
         note: 0003 is sent back for review, since 0001.engine was replaced by 0002 on 2025-06-01
         problem: 0003-sqlite.md was accepted from 2025-01-01 in parallel work, which doesn't count: 0001.engine was replaced by 0002 on 2025-06-01. Redo it, or run `decisions dismiss 3`
@@ -85,7 +85,8 @@ test "it takes several conflicts, in any style and with any line endings" with s
     ending = each("\n", "\r\n")
     conflicts = joined([start, a, middle, x, end, both, start, b, middle, y, end])
     write_file("decisions/register.jsonl", (base.register() + conflicts).replace("\n", ending))
-    expect run_command("merge --shared ours").stdout == "Merged.\n"
+    expect run_command("merge --shared ours").stdout
+      == "Accepted 0004 from 2025-01-01: Logs\nMerged.\n"
     expect commit().register() == shared.replace("\n", ending) + joined([x, y])
   })
 }
@@ -100,7 +101,7 @@ test "a step that both sides have is taken once, unless the branch went back to 
     detour.files["0001-a.md"] = base.files["0001-a.md"]
     (branch, proposals) = each((base, 1), (first, 2), (detour, 3))
     conflict(base, first, branch.after(["propose 1", "accept 1 --on 2020-01-01"]))
-    expect output("merge --shared ours") == "Merged.\n"
+    expect output("merge --shared ours") == "Accepted 0001 from 2020-01-01: A\nMerged.\n"
     expect output("").contains("One")
     expect history(1).count(step => step == "proposed") == proposals
   })
@@ -203,7 +204,7 @@ test "a record whose number was taken moves, and its successor follows it" with 
     date = time.date(Clock.now())
     scenarios.move_clock(72h)
     expect output("merge --shared theirs")
-      == "Moved 0002-use-redis.md to 0004-use-redis.md\nCorrected 0003-use-valkey.md\nMerged.\n"
+      == "Moved 0002-use-redis.md to 0004-use-redis.md\nCorrected 0003-use-valkey.md\nAccepted 0003 from 2025-04-01: Use Valkey\nAccepted 0004 from 2025-02-01: Use Redis\nMerged.\n"
     expect output("in-force --on 2025-03-01")
       == "In force on 2025-03-01\n\ncache\n  0004.cache (since 2025-02-01)\n    Redis.\n\nstorage\n  0001.backups (since 2024-03-01)\n    Nightly.\n  0002.engine (since 2025-01-01)\n    Postgres.\n"
     expect output("trace 4.cache")
@@ -282,7 +283,7 @@ test "an edit is kept and reported, and a missing file stays missing" with scena
     edit_file("0003-use-valkey.md", "Valkey.", "Valkey, unlike 0002.")
     edited = commit().files["0003-use-valkey.md"]
     expect run_command("merge --shared theirs") == CommandResult {
-      stdout: "Moved 0002-use-redis.md to 0004-use-redis.md\nCorrected 0003-use-valkey.md\nMerged.\n",
+      stdout: "Moved 0002-use-redis.md to 0004-use-redis.md\nCorrected 0003-use-valkey.md\nAccepted 0003 from 2025-04-01: Use Valkey\nAccepted 0004 from 2025-02-01: Use Redis\nMerged.\n",
       stderr: """
         problem: 0004-use-redis.md is missing. Put it back, or run `decisions restore 4`
         problem: 0003-use-valkey.md was edited after it was accepted. Run `decisions restore 3`
@@ -396,7 +397,7 @@ test "at a rebase's next stop, no step is taken twice, and later ones follow the
     third = second.after(["new Next --replaces 3.cache --clause a=A", "propose 4"])
     conflict(first, merged(base, postgres(base), first), second)
     expect output("merge --shared ours")
-      == "Moved 0003-use-valkey.md to 0004-use-valkey.md\nCorrected 0004-use-valkey.md\nMerged.\n"
+      == "Moved 0003-use-valkey.md to 0004-use-valkey.md\nCorrected 0004-use-valkey.md\nAccepted 0003 from 2025-02-01: Use Redis\nAccepted 0004 from 2025-04-01: Use Valkey\nMerged.\n"
     conflict(second, commit(), third)
     expect output("merge --shared ours")
       == "Moved 0004-next.md to 0005-next.md\nCorrected 0005-next.md\nMerged.\n"
@@ -608,7 +609,7 @@ test "later steps follow their record even if git leaves the earlier ones out of
       "{common}<<<<<<<\n{shared.register().trim_prefix(common)}=======\n{second_lines}>>>>>>>\n",
     )
     expect output("merge --shared ours")
-      == "Moved 0004-a.md to 0006-a.md\nCorrected 0006-a.md\nMerged.\n"
+      == "Moved 0004-a.md to 0006-a.md\nCorrected 0006-a.md\nAccepted 0003 from 2025-04-01: Use Valkey\nMerged.\n"
     expect commit().files["0006-a.md"].contains("Replaces: 0004\n")
     expect output("trace 4.cache").starts_with("0004.cache (replaced by 0003 on 2025-04-01)")
     expect output("accept 5").ends_with("0005 replaces 0003.cache\n")
@@ -638,7 +639,7 @@ test "a record moves even if git leaves the line that took its number outside th
     }
 
     expect output("merge --shared ours")
-      == "Moved 0003-redis.md to 0005-redis.md\nCorrected 0004-valkey.md\nMerged.\n"
+      == "Moved 0003-redis.md to 0005-redis.md\nCorrected 0004-valkey.md\nAccepted 0005 from 2025-02-01: Redis\nMerged.\n"
     expect history(5) == decided
   })
 }
@@ -656,7 +657,7 @@ test "a step isn't taken twice if git leaves both of its forms on the branch's s
       "{shared.register()}<<<<<<<\n=======\n{second.register().trim_prefix(base.register())}>>>>>>>\n",
     )
     expect output("merge --shared ours")
-      == "Moved 0003-valkey.md to 0004-valkey.md\nCorrected 0004-valkey.md\nMerged.\n"
+      == "Moved 0003-valkey.md to 0004-valkey.md\nCorrected 0004-valkey.md\nAccepted 0003 from 2025-02-01: Redis\nMerged.\n"
     expect history(3) == decided
     expect commit().files["0004-valkey.md"].contains("Replaces: 0003\n")
   })
@@ -677,7 +678,7 @@ fn given_rebase_after_merging_main(first: [Text], second: [Text]) {
 test "a rebase keeps an acceptance that the branch made after it merged main" with scenarios {
   with_tool(() => {
     given_rebase_after_merging_main([], ["accept 3 --on 2025-02-01"])
-    expect output("merge --shared ours") == "Merged.\n"
+    expect output("merge --shared ours") == "Accepted 0004 from 2025-02-01: Use Redis\nMerged.\n"
     expect history(4) == decided
   })
 }
@@ -707,7 +708,7 @@ test "a rebase keeps an acceptance though both sides proposed another record tha
     ])
     shared = merged(base, base.after(["propose 3", "new Other"]), first)
     conflict_below(first, shared, first.after(["accept 4 --on 2025-02-01"]), "three", "proposed")
-    expect output("merge --shared ours") == "Merged.\n"
+    expect output("merge --shared ours") == "Accepted 0005 from 2025-02-01: Four\nMerged.\n"
     expect history(5) == decided
   })
 }
@@ -871,7 +872,7 @@ test "a number that the shared side discarded isn't given to the branch's record
     base = mysql()
     conflict(base, base.after(["new Typo", "discard 2"]), redis(base))
     expect output("merge --shared ours")
-      == "Moved 0002-use-redis.md to 0003-use-redis.md\nMerged.\n"
+      == "Moved 0002-use-redis.md to 0003-use-redis.md\nAccepted 0003 from 2025-02-01: Use Redis\nMerged.\n"
     expect history(3) == decided
   })
 }

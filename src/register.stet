@@ -331,6 +331,10 @@ pub fn Register.is_discarded(self, number: Number) -> Bool {
   @records.get(number)?.stage is some(:discarded)
 }
 
+pub fn Register.is_decided(self, number: Number) -> Bool {
+  @records.get(number)?.stage is some(:accepted(_, _) | :rejected)
+}
+
 // A discarded draft is refused as though it had never been started.
 pub fn Register.record(self, number: Number) -> read Record {
   record = @records.get(number) else fail Refusal.unknown_record(number)

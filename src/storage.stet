@@ -115,7 +115,7 @@ pub fn resolve(folder: Path, shared: Side) -> (Workspace, Text) {
   refile(folder, merged.refiling)
   saved.replace_if_unchanged("{folder}/{register_file}", merged.lines)
   remove_receipts(folder)
-  (load(folder, merged.journal), "{merged.refiling.report}Merged.\n")
+  (load(folder, merged.journal), "{merged.report()}Merged.\n")
 }
 
 fn read_for_merge(folder: Path, sides: Sides) -> Folder {

@@ -106,6 +106,15 @@ pub fn show(workspace: Workspace, number: Number) -> Text {
   text
 }
 
+// Says that a record has just been accepted or rejected.
+pub fn decision(register: Register, number: Number) -> Text {
+  match register.records[number].stage {
+    :accepted(proposal, from) => "Accepted {padded(number)} from {from}: {proposal.title}\n"
+    :rejected => "Rejected {padded(number)}\n"
+    :draft | :proposed(_) | :discarded => panic("it has been decided")
+  }
+}
+
 pub fn replacements(number: Number, proposal: Proposal, verb: Str) -> Text {
   var text = ""
   for target, _ in proposal.replaces { text.add("{replacement(number, proposal, verb, target)}\n") }

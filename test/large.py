@@ -102,5 +102,6 @@ with open(folder / "register.jsonl", "w") as register:
 assert run("list", "--dir", "merging", exit_code=2) == ""
 merged = run("merge", "--shared", "ours", "--dir", "merging")
 assert (merged.count("Moved"), merged.count("Corrected")) == (half, half - 1)
+assert merged.count("Accepted") == half
 assert run("check", "--dir", "merging") == "The folder matches the register.\n"
 assert run("trace", f"{half + 1}.e", "--dir", "merging").count(RULE) == half
