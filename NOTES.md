@@ -20,10 +20,11 @@ These were decided without the owner.
 10. A line that seems to name a target, in one of the ways that README.md lists, never gets into a new proposal as mere prose.
 11. Without `--allow-gap`, no command registers a number more than 100 above the highest before it. For `merge`, that's the highest on either side.
 12. `merge` never changes a number, a decision or a successor that the shared side had.
-13. A merged acceptance puts in force the same clauses, from the same date, and replaces the same clauses as on its branch. Otherwise it doesn't count, and `check` says so.
+13. An acceptance that counted on the branch still counts after `merge`, and puts in force the same clauses, from the same date, and replaces the same clauses as it did there. Otherwise it doesn't count, and `check` says so.
 14. `merge` takes no step twice, and running it again finishes a run that was cut short, with the same result.
 15. `discard` deletes no file but that draft's own.
 16. A record that has been proposed, accepted or rejected is never discarded, and discarding changes nothing that's in force.
+17. `merge` never accepts or rejects a record without saying so, even in a run that's cut short.
 
 ## Other rules that a user would notice
 - A record's file is NUMBER.md or NUMBER-anything.md, directly in the folder. Other files are ignored, as are number 0 and unregistered names that begin like a date, such as 2026-03-01-notes.md or 2026-3-1_notes.md.

@@ -46,7 +46,7 @@ Records are Markdown files in ./decisions, or in the folder that `--dir` names. 
 | `merge --shared ours\|theirs` | Resolves git's conflict in the register, and keeps the branch's decisions |
 | `dismiss N` | Stops reporting a step that didn't count after a merge |
 
-Every command compares the folder with the register, and warns on standard error. A warning alone fails no command but `check`, so run that in CI. The exit code is 1 for a refusal or a failed check, and 2 for a wrong command line, a damaged register or a file that can't be read or written. It's 101 if the output can't be written, though the change has then been saved.
+Every command compares the folder with the register, and warns on standard error. A warning alone fails no command but `check`, so run that in CI. The exit code is 1 for a refusal or a failed check, and 2 for a wrong command line, a damaged register or a file that can't be read or written. It's 101 if the output can't be written, though the change has then been saved. But if `merge` can't write what it's doing, it exits with 2 and leaves the conflict.
 
 Only a draft can be discarded, and not while another file has its number. To close a proposal, use `reject`. Afterwards `list` leaves the draft out, and its number is refused as one that has no record. If a file turns up with that number, even the draft's own, `check` reports it, and `renumber` makes a new draft of it.
 
@@ -98,7 +98,7 @@ The shared side's lines stay as they are, and the branch's steps follow with the
     Accepted 0004 from 2025-02-01: Use Redis
     Merged.
 
-Just before "Merged.", it lists each record that it makes accepted or rejected, and that wasn't so on the shared side.
+Just before "Merged.", it lists each record that it makes accepted or rejected, and that wasn't so on the shared side. They take effect with "Merged.".
 
 A record whose number was taken gets the next one above all those in use, and keeps its history. `show` gives its former number. The branch's `Replaces:` lines follow it, even in drafts and accepted texts, and `check` doesn't call that an edit. **Prose and links aren't corrected,** so "see 0002" now points to another record.
 
@@ -116,6 +116,10 @@ Otherwise the shared side wins, and `check` reports the steps that didn't count:
 - Nothing counts for a draft that the shared side discarded. Start a new record if it's needed, and run `dismiss N`.
 
 `merge` doesn't delete a discarded draft's file that git has left. `check` reports it, for you to delete or renumber.
+
+**Leaving out a commit may not leave out its steps.** If you cherry-pick a later commit, or skip or revert one, git can still put that commit's lines in the conflict, and `merge` keeps them. So read the "Accepted" and "Rejected" lines before you commit. After a `git revert`, run `list` too, since a step that stays on the shared side isn't listed. To back out:
+1. Run `git add -A decisions`, so that git knows of the moved files, and then `git cherry-pick --abort`, or the same for `rebase`, `merge` or `revert`.
+2. Start again, and delete the unwanted lines from the conflict in register.jsonl before you run `merge`.
 
 To merge by hand, keep the lines of both sides, **with the shared branch's first**, and run `decisions check`. Earlier lines win, as above, but nothing moves. A record whose number was taken needs `renumber`, and is then a draft, and you have to correct the `Replaces:` lines that name it.
 
@@ -153,7 +157,7 @@ These rules follow one register as it grows. In a merge, that's the shared side'
 
 **The `merge` command** (src/merge.stet, src/moves.stet, src/storage.stet)
 - The register that it saves begins with the shared side's lines, and keeps every number, decision and successor that they gave. That doesn't cover their drafts and open proposals, which the branch's steps can change or close. Finding each side's lines in a conflict is only tested.
-- The records that it lists as accepted or rejected are just those that end up so, and weren't on the shared side. Their order, and printing the list, are only tested.
+- The records that it lists as accepted or rejected are just those that end up so, and weren't on the shared side. It saves the register only once it has printed its report. The list's order, and its wording in that report, are only tested.
 - It changes no record's file until the whole merge has been worked out without a refusal, and it saves the register after the files. Which files it renames, rewrites or deletes is only tested.
 - The numbers that it picks for moved records rise one at a time, and the first is 1 to 100 above the highest on either side. Finding that highest number, and which records move, is only tested.
 

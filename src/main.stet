@@ -12,6 +12,7 @@ import ./conflicts { Side }
 import ./document
 import ./findings
 import ./journal { Damage, Journal }
+import ./merge
 import ./names { ClauseId, Label, Number, Reference }
 import ./register { Refusal }
 import ./storage
@@ -135,10 +136,15 @@ Merge is cli.Cli { shared as "--shared" }
 fn today() -> Date { zone.local(system.time_zone()).to_local(Clock.now()).date }
 
 // Records are other people's text, so nothing in them may act on the terminal.
+fn printable(line: Str) -> Text { printf.replace_control_chars(line.replace("\t", "    ")) }
+
 fn print(text: Str) {
-  for line in text.lines() {
-    Console.print(printf.replace_control_chars(line.replace("\t", "    ")))
-  }
+  for line in text.lines() { Console.print(printable(line)) }
+}
+
+// Fails unless it has all been written.
+fn print_now(text: Str) {
+  io.write_stdout(text.lines().map(line => "{printable(line)}\n").join(""))
 }
 
 fn warnings(workspace: Workspace) -> List<Text> {
@@ -212,6 +218,14 @@ fn run(folder: Path, command: Command) -> u8 {
       and record.file == name
   }
 
+  // A merge says what it decides before that takes effect, since a later run would find nothing to
+  // tell if this one were cut short.
+  claim before file_changes.Snapshot.replace_if_unchanged(_, _, _) {
+    if command is :merge(_) {
+      last merge.plan returned merged and print_now(text: merged.report()) returned _
+    }
+  }
+
   match command {
     :new(title, New { topic, replaces, clauses }) => {
       storage.create_folder(folder)
@@ -246,9 +260,12 @@ fn run(folder: Path, command: Command) -> u8 {
     :renumber(file) =>
       change(folder, (edit workspace, date) => changes.renumber(edit workspace, file, date))
     :merge(Merge { shared }) => {
-      (merged, message) = storage.resolve(folder, shared)
-      warn(warnings(merged))
-      print(message)
+      has_merged = storage.resolve(folder, shared, (merged, message) => {
+        warn(warnings(merged))
+        print_now(message)
+      })
+
+      print(if has_merged { "Merged." } else { "There's nothing to merge." })
     }
   }
 

@@ -86,9 +86,9 @@ fn extended(saved: Snapshot, lines: Str) -> List<u8> {
   contents
 }
 
-// Resolves the register's conflict while other runs wait. Returns what's then in the folder, and
-// what to print.
-pub fn resolve(folder: Path, shared: Side) -> (Workspace, Text) {
+// Resolves the register's conflict while other runs wait, and returns whether there was one.
+// `announce` gets what will then be in the folder, and what to print.
+pub fn resolve<E>(folder: Path, shared: Side, announce: fn(Workspace, Str) fails E) -> Bool {
   // What's saved begins with the whole lines of the side that was named, as the file had them. By
   // `later_runs_keep_decisions`, no run then finds another number, decision or successor for them.
   claim before Snapshot.replace_if_unchanged(seen, _, contents) {
@@ -103,19 +103,20 @@ pub fn resolve(folder: Path, shared: Side) -> (Workspace, Text) {
   _lock = io.lock("{folder}/")
   saved = file_changes.snapshot("{folder}/{register_file}")
   sides = conflicts.split(saved.bytes else [], shared) else {
-    workspace = load(folder, journal.replay(saved.bytes else []))
+    announce(load(folder, journal.replay(saved.bytes else [])), "")
 
     // An earlier run may have done the work, and then failed to finish it or to make it last.
     remove_receipts(folder)
-    return (workspace, "There's nothing to merge.\n")
+    return false
   }
 
   // The register goes last, so that no other command runs until the files are done.
   merged = merge.plan(sides, read_for_merge(folder, sides))
   refile(folder, merged.refiling)
+  announce(load(folder, merged.journal), merged.report())
   saved.replace_if_unchanged("{folder}/{register_file}", merged.lines)
   remove_receipts(folder)
-  (load(folder, merged.journal), "{merged.report()}Merged.\n")
+  true
 }
 
 fn read_for_merge(folder: Path, sides: Sides) -> Folder {
