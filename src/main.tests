@@ -268,6 +268,24 @@ test "a target that markup would hide is refused, and not proposed as prose" wit
   })
 }
 
+test "a wrapped line or a list's detail isn't taken for a field" with scenarios {
+  with_tool(() => {
+    given(["new 'Use MySQL' --clause engine=MySQL.", "propose 1", "accept 1", "new 'Send orders'"])
+    (text, message) = each(
+      (
+        "Every order goes to a single Kafka\ntopic: orders, kept for a week.",
+        "write \"Topic:\" directly below its heading, or rewrap this line if it's part of a sentence",
+      ),
+      (
+        "- Use Mongo\n  Replaces: 1",
+        "a field can't be indented under a list item. Move it out of the list, or reword it",
+      ),
+    )
+    write_file("decisions/0002-send-orders.md", "# Send orders\n\n## Clause: events\n{text}\n")
+    expect refusal("propose 2") == "0002-send-orders.md: line 5: {message}"
+  })
+}
+
 test "a record that says Supersedes is refused, and not proposed as prose" with scenarios {
   with_tool(() => {
     for (name, title, line) in [
