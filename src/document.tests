@@ -405,6 +405,66 @@ test "code is kept and a comment is left out, and neither changes what's around 
   expect parse(text) == expected
 }
 
+// What can come between a heading and a field.
+table Filler   | text: Str                            | is_text: Bool {
+  blank        | ""                                   | false
+  comment      | "<!-- Why? -->"                      | false
+  long_comment | "<!--\n## Hint\nWhy?\n-->"           | false
+  target       | "Replaces: 1"                        | false
+  prose        | "Every order goes to a single Kafka" | true
+  item         | "- Orders"                           | true
+  quote        | "> Orders"                           | true
+  rule         | "***"                                | true
+  fenced       | "~~~\n# Orders\n~~~"                 | true
+  indented     | "\n    # Orders"                     | true
+  html         | "<pre>\n# Orders\n</pre>"            | true
+}
+
+// The headings that a line can be under, each at the end of a record's first lines.
+table Above   | text: Str                                | is_title: Bool {
+  title       | "## Clause: a\nA\n# T"                   | true
+  clause      | "# T\nText\n## Clause: a"                | false
+  next_clause | "# T\n## Clause: b\nB\n### Clause: a"    | false
+  section     | "# T\nText\n## Clause: a\nA\n## Context" | false
+  top_section | "# T\n## Clause: a\nA\n# Context"        | false
+  underlined  | "# T\n## Clause: a\nA\n## Notes\nText\n\nContext\n---" | false
+}
+
+type Fillers = List<Filler> where it.size <= 4
+
+test "a topic is taken only where it can't be part of the text" (above: Above, fillers: Fillers) {
+  before = "{above.text}\n{fillers.map(filler => "{filler.text}\n").join("")}"
+  text = "{before}{each("Topic", "topic")}: orders\nThe end."
+  if above.is_title or not fillers.any(filler => filler.is_text) {
+    expect parse(text).clauses["a"].topic == "orders"
+  } else {
+    expect mistake_in(text).starts_with("line {before.count("\n") + 1}: write \"Topic:\"")
+  }
+}
+
+test "a heading inside a clause is part of its text, so no topic can follow it" {
+  expect mistake_in(with_line("### Kafka\ntopic: orders")).starts_with("line 5: write \"Topic:\"")
+}
+
+test "a field that's indented under a list item is refused, and counts once it's out of the list" {
+  item = each("- Use Mongo", "10. Use Mongo", "  * Use Mongo", "- Use\n  - Mongo")
+  more = each("", "\n", "wrapped\n", "\n More\n", "<!-- Why? -->\n", "Replaces: 2\n")
+  indent = " ".repeat(each(1..=3))
+  for line in ["Replaces: 1", "Topic: orders"] {
+    (before, after) = ("# T\n{item}\n{more}", "{line}\n## Clause: a\nA")
+    expect mistake_in(before + indent + after)
+      .starts_with("line {before.count("\n") + 1}: a field can't be indented")
+
+    outside = parse(before + after)
+    expect outside != parse("{before}## Clause: a\nA")
+    for end in ["\nText\n", "## More\n"] { expect parse(before + end + indent + after) == outside }
+  }
+}
+
+test "a clause can't begin inside a list item" {
+  expect mistake_in(with_line("- Use Mongo\n  ## Clause: b")).starts_with("line 5: a field can't")
+}
+
 const swapped = Map<Number, Number>.of_pairs([(2, 3), (3, 12345)])
 
 test "a moved target gets its new number, padded, and no other byte changes" {
@@ -412,6 +472,7 @@ test "a moved target gets its new number, padded, and no other byte changes" {
     ("Replaces: 2", "Replaces: 0003"),
     ("\u{feff}Replaces: 2\r\r\nReplaces: 1\r\n", "\u{feff}Replaces: 0003\r\r\nReplaces: 1\r\n"),
     ("  REPLACES :\u{a0}00002.A2 ,\t3,1.2, 20 \n", "  REPLACES :\u{a0}0003.A2 ,\t12345,1.2, 20 \n"),
+    ("- Saved by an earlier build\n  Replaces: 2", "- Saved by an earlier build\n  Replaces: 0003"),
     ("## Clause: no good\nReplaces: TBD, 2,\n", "## Clause: no good\nReplaces: TBD, 0003,\n"),
   )
   expect retarget(before, swapped) == after.bytes
