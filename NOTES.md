@@ -34,6 +34,8 @@ These were decided without the owner.
 - When several files are too far ahead, `add` names the lowest, `new` and `renumber` name the highest, and `check` lists them all. Files that share a number are reported as duplicates, and even `add --allow-gap` passes over them.
 - A proposal needs a title and at least one clause, each with some text and its own label. Labels are ASCII letters, digits, - and _.
 - A clause ends at the next clause, or the next heading of its own level or above. An underlined heading in a clause is refused.
+- A heading inside a clause is part of its text, so no `Topic:` line can follow it there. Code counts as text too. Outside a clause, an underlined heading begins a section as any other does.
+- A `Clause:` heading inside a list item is refused, like the other fields.
 - Code blocks and `<pre>` are only text, but an indented field is refused in a list or directly below text. Fenced code in a list has to be indented with its item, and code in a block quote is read as ordinary lines.
 - An HTML comment that begins a line is left out, and nothing may follow it on that line. One that begins in mid-line is kept as text, and has to end on that line.
 - A `Replaces:`, `Topic:` or `Clause:` line in a list, bold type or other markup is refused, whatever follows the colon. So is any other heading that begins with the word Clause, apart from the title.

@@ -72,6 +72,8 @@ This could be 0003-move-backups.md:
 
 `Replaces:` lists whole records and single clauses, with commas between them. Inside a clause, that clause is the successor. Anywhere else, the record as a whole is. A clause has the record's topic unless it gives its own.
 
+Under any heading but the title, `Topic:` has to come before the text, though comments and `Replaces:` lines may be above it. `propose` refuses a later one, which could be a sentence that wrapped. It also refuses a field that's indented under a list item, however little.
+
 That's the only way to name a target. Outside the title, code and comments, `propose` refuses any other line whose first word, markup aside, is Replaces, Supersedes or Supercedes, in any case, if that word stands alone, as in a heading, or is followed by:
 - a colon;
 - a link whose text begins with a digit, as in `Supersedes [1. Use MySQL](0001-use-mysql.md)`;

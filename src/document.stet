@@ -220,6 +220,9 @@ type Block = code(fence: Text) | html_code | comment
 
 type Section { line: Int, level: Int, label: Label, topic: Text? = none, text: Text = "" }
 
+// What's above a line in its section. Below text, "topic:" may only be where a sentence wrapped.
+type Position = under_title | under_heading | below_text
+
 type Parser {
   line: Int = 0,
   title: Text? = none,
@@ -229,7 +232,9 @@ type Parser {
   sections: List<Section> = [],
   is_in_clause: Bool = false,
   is_in_paragraph: Bool = false,
-  margins: List<Int> = [],  // where the text of each open list item begins, the innermost last
+  margins: List<Int> = [],      // where the text of each open list item begins, the innermost last
+  is_under_item: Bool = false,  // a list is open, or all that follows it is indented
+  position: Position = :under_title,
   block: Block? = none,
 }
   claim every target in @targets {
@@ -286,12 +291,8 @@ fn Parser.add_line_outside_block(edit self, line: Str) {
   trimmed = line.trim()
   if trimmed.is_empty() { return @add_text(line) }
 
-  if @is_in_clause
-      and is_below_text
-      and @margins.is_empty()
-      and is_rule(trimmed)
-      and indent_of(line) < code_indent {
-    fail @mistake("begin a heading with #, or put a blank line above this one")
+  if is_below_text and @margins.is_empty() and is_rule(trimmed) and indent_of(line) < code_indent {
+    return @underline()
   }
 
   if not is_below_text or begins_block(trimmed) {
@@ -311,6 +312,10 @@ fn Parser.add_line_outside_block(edit self, line: Str) {
     return @add_line_of_block(line)
   }
 
+  if @margins.is_empty() and (indent_of(line) == 0 or heading_of(trimmed) is not none) {
+    @is_under_item = false
+  }
+
   if not is_deep and fence_of(@enter_list_items(line)) is some(fence) {
     @block = :code(fence)
     return @add_text(line)
@@ -320,6 +325,15 @@ fn Parser.add_line_outside_block(edit self, line: Str) {
   @add_plain_line(line)
 }
 
+// The text above has turned out to be a heading.
+fn Parser.underline(edit self) {
+  if @is_in_clause {
+    fail @mistake("begin a heading with #, or put a blank line above this one")
+  }
+
+  @position = :under_heading
+}
+
 // Returns what follows the line's list markers.
 fn Parser.enter_list_items(edit self, line: Str) -> Text {
   var column = indent_of(line), rest = line.trim()
@@ -327,6 +341,7 @@ fn Parser.enter_list_items(edit self, line: Str) -> Text {
     after = rest[marker.size..].trim_start()
     column += rest.size - after.size
     @margins.push(column)
+    @is_under_item = true
     rest = after
   }
 
@@ -339,25 +354,53 @@ fn Parser.add_plain_line(edit self, line: Str) {
   }
 
   unindented = line[min(line.skip(0, " "), code_indent - 1)..]
-  var is_title = false
-  if heading_of(unindented) is some(heading) {
-    is_title = heading.level == 1 and @title is none
-    if is_title {
-      @title = heading.text
-    } else if is_about_a_clause(heading) {
-      return @start_clause(heading)
-    }
+  if heading_of(unindented) is some(heading) { return @add_heading(line, heading) }
 
-    if @sections.last() is some(section) and heading.level <= section.level {
-      @is_in_clause = false
-    }
+  if field(unindented, "topic") is some(topic) {
+    @refuse_under_item(line)
+    return @set_topic(topic)
   }
 
-  if field(unindented, "topic") is some(topic) { return @set_topic(topic) }
-  if field(unindented, "replaces") is some(list) { return @add_targets(list) }
-  @refuse_hidden_field(line, is_title)
-  if not is_title { @refuse_other_wording(line) }
+  if field(unindented, "replaces") is some(list) {
+    @target_lines.push(@line)  // An earlier build may have saved it, even if it's refused now.
+    @refuse_under_item(line)
+    return @add_targets(list)
+  }
+
+  @add_prose(line)
+}
+
+fn Parser.add_heading(edit self, line: Str, heading: Heading) {
+  if heading.level == 1 and @title is none {
+    @title = heading.text
+    @is_in_clause = false
+    @position = :under_title
+    return @refuse_hidden_field(line, is_title: true)
+  }
+
+  if is_about_a_clause(heading) {
+    @refuse_under_item(line)
+    return @start_clause(heading)
+  }
+
+  if @sections.last() is some(section) and heading.level <= section.level { @is_in_clause = false }
+  @add_prose(line)
+  if not @is_in_clause { @position = :under_heading }
+}
+
+fn Parser.add_prose(edit self, line: Str) {
+  @refuse_hidden_field(line, is_title: false)
+  @refuse_other_wording(line)
   @add_text(line)
+}
+
+// Such a line says something about its item, and not about the record.
+fn Parser.refuse_under_item(self, line: Str) {
+  if @is_under_item and indent_of(line) > 0 {
+    fail @mistake(
+      "a field can't be indented under a list item. Move it out of the list, or reword it"
+    )
+  }
 }
 
 // A field in markup would otherwise pass as prose, and the record be accepted without it.
@@ -383,15 +426,23 @@ fn Parser.start_clause(edit self, heading: Heading) {
   label = names.parse_label(field(heading.text, "clause") else "") else fail @mistake(clause_advice)
   @sections.push(Section { line: @line, level: heading.level, label })
   @is_in_clause = true
+  @position = :under_heading
 }
 
 fn Parser.add_text(edit self, line: Str) {
+  if @position is :under_heading and not line.is_blank() { @position = :below_text }
   if @is_in_clause {
     @sections[@sections.size - 1].text.add("{line.trim_end()}\n")
   }
 }
 
 fn Parser.set_topic(edit self, topic: Str) {
+  if @position is :below_text {
+    fail @mistake(
+      "write \"Topic:\" directly below its heading, or rewrap this line if it's part of a sentence"
+    )
+  }
+
   if topic.is_empty() { fail @mistake("the topic is empty") }
   second = @mistake("this is a second topic")
   edit slot = if @is_in_clause { @sections[@sections.size - 1].topic } else { @topic }
@@ -400,7 +451,6 @@ fn Parser.set_topic(edit self, topic: Str) {
 }
 
 fn Parser.add_targets(edit self, list: Str) {
-  @target_lines.push(@line)
   by: Label? = if @is_in_clause { @sections[@sections.size - 1].label } else { none }
   for item in list.split(',') {
     reference = names.parse_reference(item.trim())

@@ -189,9 +189,10 @@ test "in any markup, a field means what it does without, or is refused" (layers:
   colon = each(":", "")  // It's inside the markup, or else after it.
   marked = marked_up("{name}{colon}", layers)
 
-  plain = parse(with_line("{prefix}{name}: {value}"))
+  text = with_line("LINE").replace("A\n", if name == "Topic" { "\n" } else { "A\n" })
+  plain = parse(text.replace("LINE", "{prefix}{name}: {value}"))
   line = "{marked}{if colon.is_empty() { ":" } else { "" }} {value}"
-  expect (parse(with_line(line)) == plain) catch Mistake(mistake) { mistake.line == 4 }
+  expect (parse(text.replace("LINE", line)) == plain) catch Mistake(mistake) { mistake.line == 4 }
 }
 
 fn marked_up(text: Str, layers: Layers) -> Text {
