@@ -286,6 +286,26 @@ test "a wrapped line or a list's detail isn't taken for a field" with scenarios 
   })
 }
 
+test "neither a comment in front matter nor a clause's heading is the title" with scenarios {
+  with_tool(() => {
+    given(["new 'Use MySQL' --clause engine=MySQL.", "propose 1", "accept 1", "new A", "new B"])
+    write_file(
+      "decisions/0002-a.md",
+      "---\n# These are optional metadata elements.\nstatus: proposed\n---\n\n# Use Postgres\n\n## Clause: engine\nReplaces: 1.engine\nOrders are kept in Postgres.\n",
+    )
+    write_file(
+      "decisions/0003-b.md",
+      "Use SQLite\n==========\n\n# Clause: engine\nReplaces: 1.engine\nOrders are kept in SQLite.\n\n# Clause: snapshots\nTake one every hour.\n",
+    )
+    expect output("list")
+      == "0001  accepted  Use MySQL\n0002  draft     Use Postgres\n0003  draft     0003-b.md\n"
+    expect output("propose 2")
+      == "Proposed 0002: Use Postgres\n  0002.engine would replace 0001.engine (Use MySQL)\n"
+    expect refusal("propose 3")
+      == "0003-b.md: line 4: it needs a title, as in \"# Use Postgres\", and a \"Clause:\" heading isn't one"
+  })
+}
+
 test "a record that says Supersedes is refused, and not proposed as prose" with scenarios {
   with_tool(() => {
     for (name, title, line) in [
