@@ -466,6 +466,60 @@ test "a clause can't begin inside a list item" {
   expect mistake_in(with_line("- Use Mongo\n  ## Clause: b")).starts_with("line 5: a field can't")
 }
 
+// The lines of front matter that mean nothing to the record.
+table Metadata     | text: Str {
+  blank            | ""
+  key              | "status: proposed"
+  list             | "deciders:\n  - Ann"
+  comment          | "# These are optional metadata elements."
+  indented_comment | "  # Or these"
+  loud_comment     | "## Clause numbers are optional"
+  underlined       | "Notes\n====="
+}
+
+test "front matter changes nothing but what its fields say" (metadata: List<Metadata>) {
+  lines = metadata.map(line => "{line.text}\n").join("")
+  (inside, below) = each(("Topic: cats\n", ""), ("", "Text\nTopic: cats\n"))
+  text = "---\n{lines}Replaces: 2\n{inside}---\n{below}# T\n## Clause: a\nA"
+  expect parse(text) == parse("# T\nReplaces: 2\nTopic: cats\n## Clause: a\nA")
+  expect title_of(text) == "T"
+  expect parse(retarget(text, swapped).utf8_lossy()).targets[0].reference.number == 3
+}
+
+test "it's only front matter if it begins the file, and ends" {
+  before = each("---\n# T\n", "Text\n\n---\n# T\n---\n")
+  expect parse("{before}## Clause: a\nA").title == "T"
+  expect mistake_in("---\n## Clause: b\nB\n---\n# T\n## Clause: a\nA").starts_with("line 2: ")
+}
+
+table Opening  | text: Str       | title: Str? {
+  plain        | "# T"           | "T"
+  nothing      | ""              | none
+  underlined   | "T\n==="        | none
+  smaller      | "## T"          | none
+  front_matter | "---\n# T\n---" | none
+}
+
+test "a record has its own title and all of its clauses, or is refused for having no title" {
+  opening = each(Opening.all)
+  (first, second) = (each("#", "##"), each("#", "##"))
+  text = "{opening.text}\n\n{first} {each("Clause:", "clause :")} a\nA\n{second} Clause: b\nB"
+  expect title_of(text) == opening.title.map(title => copy title)
+  if opening.title is none {
+    expect mistake_in(text).contains("it needs a title")
+  } else {
+    expect parse(text).clauses.keys() == ["a", "b"]
+  }
+}
+
+test "a clause's heading isn't the title, and nor is a section below an underlined one" {
+  for start in ["# Clause: what it is", "# **Clause: b**", "T\n===\n# Clause: b\nB\n# Notes"] {
+    expect mistake_in("{start}\n## Clause: a\nA").contains("it needs a title")
+  }
+
+  expect parse("# Clause: a\nA\n# T") == parse("# T\n# Clause: a\nA")
+}
+
 const swapped = Map<Number, Number>.of_pairs([(2, 3), (3, 12345)])
 
 test "a moved target gets its new number, padded, and no other byte changes" {
