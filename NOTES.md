@@ -33,6 +33,8 @@ These were decided without the owner.
 - A hand-written file isn't a record until `add` registers it, but `new` skips its number. So a file that's exactly 100 ahead can be added, and stops `new` and `renumber` until it is.
 - When several files are too far ahead, `add` names the lowest, `new` and `renumber` name the highest, and `check` lists them all. Files that share a number are reported as duplicates, and even `add --allow-gap` passes over them.
 - A proposal needs a title and at least one clause, each with some text and its own label. Labels are ASCII letters, digits, - and _.
+- Front matter begins on the file's first line, and has to be closed. A comment in it that looks like a field, such as `# Clause: x`, is refused as markup.
+- An underlined heading is never the title. If a `# Clause:` heading follows one before any title does, the record has none, whatever headings come later.
 - A clause ends at the next clause, or the next heading of its own level or above. An underlined heading in a clause is refused.
 - A heading inside a clause is part of its text, so no `Topic:` line can follow it there. Code counts as text too. Outside a clause, an underlined heading begins a section as any other does.
 - A `Clause:` heading inside a list item is refused, like the other fields.

@@ -70,6 +70,8 @@ This could be 0003-move-backups.md:
     Replaces: 1.backups
     Take a snapshot every hour.
 
+The title is the first heading with a single `#`, apart from a `Clause:` heading. No line of front matter, between two `---` lines at the top, is a heading, though its `Topic:` and `Replaces:` lines count.
+
 `Replaces:` lists whole records and single clauses, with commas between them. Inside a clause, that clause is the successor. Anywhere else, the record as a whole is. A clause has the record's topic unless it gives its own.
 
 Under any heading but the title, `Topic:` has to come before the text, though comments and `Replaces:` lines may be above it. `propose` refuses a later one, which could be a sentence that wrapped. It also refuses a field that's indented under a list item, however little.

@@ -11,6 +11,8 @@ const digits = ascii_set("0123456789")
 const roman_digits = ascii_set("ivx")
 const non_letters = ascii_set_where(byte => not byte.is_letter())
 
+const title_advice = "it needs a title, as in \"# Use Postgres\""
+
 const clause_advice = "write \"## Clause: LABEL\", with a label of letters, digits, - and _"
 
 const target_advice =
@@ -71,8 +73,9 @@ spec fn unmarked(text: [u8]) -> [u8] {
 
 // The title of a text that may be unfinished.
 pub fn title_of(text: Str) -> Text? {
-  var parser = Parser {}
-  for line in text.lines() {
+  lines = text.lines()
+  var parser = Parser { front_matter: front_matter_size(lines) }
+  for line in lines {
     parser.add_line(line) catch Mistake(_) {}
     if parser.title is not none { break }
   }
@@ -83,16 +86,18 @@ pub fn title_of(text: Str) -> Text? {
 pub fn parse(text: Str) -> Document {
   claim if succeeds { is_complete(result) }
 
-  var parser = Parser {}
-  for line in text.lines() { parser.add_line(line) }
+  lines = text.lines()
+  var parser = Parser { front_matter: front_matter_size(lines) }
+  for line in lines { parser.add_line(line) }
   parser.finish()
 }
 
 // Gives targets their new numbers, on the lines that `parse` takes them from, and changes no other
 // byte. The text may be unfinished.
 pub fn retarget(contents: [u8], numbers: Map<Number, Number>) -> List<u8> {
-  var parser = Parser {}
-  for line in normalize(contents).utf8_lossy().lines() {
+  text = normalize(contents).utf8_lossy()
+  var parser = Parser { front_matter: front_matter_size(text.lines()) }
+  for line in text.lines() {
     parser.add_line(line) catch Mistake(_) {}
   }
 
@@ -111,6 +116,12 @@ fn retarget_item(item: [u8], numbers: Map<Number, Number>) -> List<u8> {
   number = numbers.get(reference.number) else return item
   start = item.find_in(digits) else panic("a reference has a number")
   concat([item[..start], padded(number), item[item.skip(start, digits)..]])
+}
+
+// How many lines at the top are front matter, with the "---" at each end.
+fn front_matter_size(lines: [Str]) -> Int {
+  if lines.first()?.trim_end() != "---" { return 0 }
+  lines[1..].find_where(line => line.trim_end() == "---").map(inside => inside + 2) else 0
 }
 
 type Heading { level: Int, text: Text }
@@ -152,6 +163,8 @@ fn name_under_markup(line: Str) -> Text? {
 
   none
 }
+
+fn label_of(heading: Heading) -> Label? { names.parse_label(try field(heading.text, "clause")) }
 
 fn is_about_a_clause(heading: Heading) -> Bool {
   words = heading.text.split_in(non_letters)
@@ -224,8 +237,10 @@ type Section { line: Int, level: Int, label: Label, topic: Text? = none, text: T
 type Position = under_title | under_heading | below_text
 
 type Parser {
+  front_matter: Int,  // the last line of it, if there's any
   line: Int = 0,
   title: Text? = none,
+  has_underlined_heading: Bool = false,
   topic: Text? = none,
   targets: List<Target> = [],
   target_lines: List<Int> = [],
@@ -252,6 +267,8 @@ fn Parser.add_line(edit self, line: Str) {
   if @block is none { return @add_line_outside_block(line) }
   @add_line_of_block(line)
 }
+
+fn Parser.is_in_front_matter(self) -> Bool { @line <= @front_matter }
 
 // How far a line is indented inside its list item, if it's in one.
 fn Parser.depth_of(self, line: Str) -> Int { indent_of(line) - (@margins.last() else 0) }
@@ -327,10 +344,12 @@ fn Parser.add_line_outside_block(edit self, line: Str) {
 
 // The text above has turned out to be a heading.
 fn Parser.underline(edit self) {
+  if @is_in_front_matter() { return }
   if @is_in_clause {
     fail @mistake("begin a heading with #, or put a blank line above this one")
   }
 
+  @has_underlined_heading = true
   @position = :under_heading
 }
 
@@ -354,7 +373,9 @@ fn Parser.add_plain_line(edit self, line: Str) {
   }
 
   unindented = line[min(line.skip(0, " "), code_indent - 1)..]
-  if heading_of(unindented) is some(heading) { return @add_heading(line, heading) }
+  if not @is_in_front_matter() and heading_of(unindented) is some(heading) {
+    return @add_heading(line, heading)
+  }
 
   if field(unindented, "topic") is some(topic) {
     @refuse_under_item(line)
@@ -372,10 +393,12 @@ fn Parser.add_plain_line(edit self, line: Str) {
 
 fn Parser.add_heading(edit self, line: Str, heading: Heading) {
   if heading.level == 1 and @title is none {
-    @title = heading.text
-    @is_in_clause = false
-    @position = :under_title
-    return @refuse_hidden_field(line, is_title: true)
+    if name_under_markup(heading.text) != "clause" { return @set_title(line, heading) }
+
+    // This heading, or the underlined one, was meant as the title. So a later one isn't.
+    if label_of(heading) is none or @has_underlined_heading {
+      fail @mistake("{title_advice}, and a \"Clause:\" heading isn't one")
+    }
   }
 
   if is_about_a_clause(heading) {
@@ -386,6 +409,13 @@ fn Parser.add_heading(edit self, line: Str, heading: Heading) {
   if @sections.last() is some(section) and heading.level <= section.level { @is_in_clause = false }
   @add_prose(line)
   if not @is_in_clause { @position = :under_heading }
+}
+
+fn Parser.set_title(edit self, line: Str, heading: Heading) {
+  @title = heading.text
+  @is_in_clause = false
+  @position = :under_title
+  @refuse_hidden_field(line, is_title: true)
 }
 
 fn Parser.add_prose(edit self, line: Str) {
@@ -423,7 +453,7 @@ fn Parser.refuse_other_wording(self, line: Str) {
 }
 
 fn Parser.start_clause(edit self, heading: Heading) {
-  label = names.parse_label(field(heading.text, "clause") else "") else fail @mistake(clause_advice)
+  label = label_of(heading) else fail @mistake(clause_advice)
   @sections.push(Section { line: @line, level: heading.level, label })
   @is_in_clause = true
   @position = :under_heading
@@ -467,9 +497,7 @@ fn Parser.finish(self) -> Document {
   }
 
   title = @title else ""
-  if title.is_empty() {
-    fail Mistake { message: "it needs a title, as in \"# Use Postgres\"" }
-  }
+  if title.is_empty() { fail Mistake { message: title_advice } }
 
   if @sections.is_empty() {
     fail Mistake { message: "it needs a \"## Clause: LABEL\" section" }

@@ -322,7 +322,7 @@ test "such a word is only text in a title, in code, in a comment or at the end o
 test "prose and titles may use the words clause and topic" {
   line = each("Clause 4: the vendor pays", "- Topic 1: cats", "This clause: no", "### Clauses: all")
   expect parse("# T\n## Clause: a\n{line}").clauses["a"].text == line
-  title = each("Topic: how to name one", "Clause: what it is")
+  title = each("Topic: how to name one", "Clause 4: the vendor pays")
   expect parse("# {title}\n## Clause: a\nA").title == title
 }
 
