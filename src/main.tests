@@ -83,6 +83,22 @@ test "a dated note doesn't use up the numbers as far as its year" with scenarios
   })
 }
 
+test "a folder with a record's name is ignored, and left alone" with scenarios {
+  with_tool(() => {
+    notes = "decisions/{each("0005-assets.md", "0001-assets.md", "2026.md")}/notes.txt"
+    write_file(notes, "Notes.")
+    given(["new A --clause a=A", "propose 1", "accept 1", "", "list", "show 1", "add", "check"])
+    expect output("new B") == "Created 0002-b.md\n"
+
+    // It's not the draft's file, even if it has that name.
+    remove_file("decisions/0002-b.md")
+    write_file("decisions/0002-b.md/notes.txt", "Notes.")
+    expect run_command("check").stdout.starts_with("problem: 0002-b.md is missing.")
+    given(["discard 2", "check"])
+    for path in [notes, "decisions/0002-b.md/notes.txt"] { expect read_file(path) == "Notes." }
+  })
+}
+
 test "a registered file is a record, even if its name looks like a date" with scenarios {
   with_tool(() => {
     write_file(
@@ -544,6 +560,16 @@ test "check finds missing files, duplicate numbers and unregistered files" with 
 
         """,
     }
+  })
+}
+
+test "the advice for a missing draft is to discard it" with scenarios {
+  with_tool(() => {
+    given(["new A"])
+    remove_file("decisions/0001-a.md")
+    expect run_command("check").stdout
+      == "problem: 0001-a.md is missing. Put it back, or run `decisions discard 1`\nFound 1 problem.\n"
+    given(["discard 1", "check"])
   })
 }
 

@@ -275,6 +275,14 @@ test "a stray file doesn't use up the numbers, but a gap on either side is fine"
   })
 }
 
+test "a folder with a record's name doesn't stop a merge, or use up a number" with scenarios {
+  with_tool(() => {
+    given_valkey_conflict()
+    write_file("decisions/0005-assets.md/notes.txt", "Notes.")
+    expect output("merge --shared theirs").starts_with("Moved 0002-use-redis.md to 0004-")
+  })
+}
+
 test "an edit is kept and reported, and a missing file stays missing" with scenarios {
   with_tool(() => {
     given_valkey_conflict()
