@@ -27,7 +27,8 @@ These were decided without the owner.
 17. `merge` never accepts or rejects a record without saying so, even in a run that's cut short.
 
 ## Other rules that a user would notice
-- A record's file is NUMBER.md or NUMBER-anything.md, directly in the folder. Other files are ignored, as are number 0 and unregistered names that begin like a date, such as 2026-03-01-notes.md or 2026-3-1_notes.md.
+- A record's file is NUMBER.md or NUMBER-anything.md, directly in the folder. Other files are ignored, as are folders, number 0 and unregistered names that begin like a date, such as 2026-03-01-notes.md or 2026-3-1_notes.md.
+- If a folder has just the name that a command would give a file, the command stops with exit code 2 until the folder is moved.
 - A record is known by its file's name. Renaming it by hand is reported as a missing file and a duplicate number. The same number and title on two branches make one name, and so one record.
 - `new` names the file for its title, in ASCII. If that loses more than case, accents and punctuation, the name ends with a digest of the title, as in 0007-use-c-529aeaee.md for "Use C++".
 - A hand-written file isn't a record until `add` registers it, but `new` skips its number. So a file that's exactly 100 ahead can be added, and stops `new` and `renumber` until it is.

@@ -55,7 +55,9 @@ pub fn change<E>(folder: Path, action: fn(edit Workspace) fails E) -> Workspace 
   workspace
 }
 
-fn remove_draft(folder: Path, name: Str) { io.remove("{folder}/{name}") }
+fn remove_draft(folder: Path, name: Str) {
+  if not is_folder(folder, name) { io.remove("{folder}/{name}") }
+}
 
 // main.stet claims that the journal always is the one that was read from `seen`.
 fn save(folder: Path, seen: Snapshot, changed: Journal) {
@@ -122,7 +124,10 @@ pub fn resolve<E>(folder: Path, shared: Side, announce: fn(Workspace, Str) fails
 fn read_for_merge(folder: Path, sides: Sides) -> Folder {
   var found = Folder {}
   for name in io.list_names(folder) {
-    if sides.is_record(name) { found.files[name] = io.read("{folder}/{name}") }
+    if sides.is_record(name) and read_record(folder, name) is some(contents) {
+      found.files[name] = contents
+    }
+
     if name == receipts_file {
       for line in io.read_text("{folder}/{name}").lines() { found.receipts.add(line) }
     }
@@ -153,8 +158,19 @@ fn load(folder: Path, take saved: Journal) -> Workspace {
   var workspace = Workspace(saved)
   for name in io.list_names(folder) {
     number = workspace.number_of(name) else continue
-    workspace.add_file(number, name, io.read("{folder}/{name}"))
+    contents = read_record(folder, name) else continue
+    workspace.add_file(number, name, contents)
   }
 
   workspace
 }
+
+// Returns none for a folder, which is never a record.
+fn read_record(folder: Path, name: Str) -> List<u8>? {
+  io.read("{folder}/{name}") catch e {
+    if is_folder(folder, name) { return none }
+    fail e
+  }
+}
+
+fn is_folder(folder: Path, name: Str) -> Bool { io.stat("{folder}/{name}")?.kind is some(:folder) }
