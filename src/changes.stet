@@ -270,7 +270,7 @@ pub fn accept(edit workspace: Workspace, number: Number, from: Date, today: Date
   decision(workspace.journal.register, number) + replacements(number, proposal, "replaces")
 }
 
-// This needs no file, so it's also how to close a draft that was deleted.
+// This needs no file, so it also closes a proposal whose file was deleted.
 pub fn reject(edit workspace: Workspace, number: Number, reason: Text?, today: Date) -> Text {
   claim succeeds
     == (is_unambiguous(old workspace, number)

@@ -178,7 +178,7 @@ pub fn describe(workspace: Workspace, finding: Finding) -> Text {
     :edited(number) => "{register.records[number].file} was edited after it was accepted. Run `decisions restore {number}`"
     :missing(number) => {
       record = register.records[number]
-      remedy = if record.stage is :draft { "reject" } else { "restore" }
+      remedy = if record.stage is :draft { "discard" } else { "restore" }
       "{record.file} is missing. Put it back, or run `decisions {remedy} {number}`"
     }
     :duplicate(number, file) if register.is_discarded(number) => if register.records[number].file
