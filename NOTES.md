@@ -1,11 +1,7 @@
 # Notes
 
 ## Open questions about the spec
-These were decided without the owner.
-
-- **Is a discarded draft's number free again,** "as if that draft had never been started"? No, since SPEC.md says that a number is never reused. `new` goes on above it, and any file that has it is reported, and can be renumbered.
-- **What if the shared side discarded a draft that the branch proposed or decided?** The shared side wins, so the record stays discarded. `check` reports the branch's steps until `dismiss N`, which is the one command that still takes that number.
-- **Does `merge` delete a discarded draft's file that git leaves behind?** No, since the other side may have written in it. `check` reports it.
+None.
 
 ## Rules that must always hold
 1. A number that was given to one record is never given to another, even if the first was discarded. If two branches gave out one number, the shared branch's record keeps it.
@@ -46,7 +42,9 @@ These were decided without the owner.
 - An acceptance may be backdated, which changes what's shown for the days since. It can't be dated in the future, or before a record that it replaces.
 - A rejection is final. To try again, make a new record.
 - `discard` deletes the file before it saves the register. If it's cut short in between, the draft is reported as missing until it's run again.
-- A discarded draft's number still counts as registered, for the next number and for the limit of 100.
+- A discarded draft's number is never free again. It still counts as registered, for the next number and for the limit of 100, and any file that has it is reported, and can be renumbered.
+- If the shared side discarded a draft that the branch proposed or decided, it stays discarded. `check` reports the branch's steps until `dismiss N`, which is the one command that still takes that number.
+- `merge` doesn't delete a discarded draft's file that git leaves behind, since the other side may have written in it. `check` reports it.
 - A record whose proposal didn't count after a merge is a draft, and can be discarded.
 - Replacing a whole record takes those of its clauses that are still in force when it's proposed.
 - Naming one clause twice as a target is refused, even through its whole record.
@@ -58,8 +56,9 @@ These were decided without the owner.
 - A clause is in force on the day of its acceptance, and not on the day of its successor's. It doesn't come back when its successor is replaced. Today is the local date.
 - Earlier lines win a merge, and `merge` puts the shared side's first. If two branches took one clause, or one number in a merge by hand, the later one is reported, and has to be proposed and accepted again.
 - `merge` moves a record of the branch only if the shared side has its number for another file. In rising order, each gets the next number above all those on either side and in the folder, and keeps its steps. A discarded draft moves too, and uses up a number, but `merge` only says so if it has a file.
-- `merge` doesn't revive a step that didn't count on the branch itself, even if what it lost to is gone, and that step is still reported. But a duplicate of a shared number whose file is still there does move, and the branch's new steps are then all tried.
+- `merge` doesn't revive a step that didn't count on the branch itself, even if what it lost to is gone, and that step is still reported. But a duplicate of a shared number whose file is still there does move, and the branch's new steps are then all tried. So are they where git has settled some of the branch's lines by itself.
 - A branch's record under the name that the shared side moved it from is that same record, even if it was made apart. So is one that the shared side merged by hand and renumbered.
+- A name that came from the branch's own merge, which a rebase drops, means the moved record with that title, if there's just one.
 - If git leaves a moved record's file under both names, as after a squash, `merge` removes one only if the other file or the register has its text. Otherwise the old one stays, and is reported as a duplicate.
 - `merge` corrects a moved target's number in each text that the branch proposed, and in a file that has such a text or whose record it brings in. It changes no other byte, and no text that the shared side accepted.
 - If a moving record's file is missing, and an unregistered file has just the name that it would get, `merge` takes that as its file, since a run could have been cut short.
