@@ -91,6 +91,10 @@ If two branches both added to register.jsonl, git reports a conflict. Leave it t
 | main | `git merge feature` | `decisions merge --shared ours` |
 | feature | `git merge main` | `decisions merge --shared theirs` |
 | feature | `git rebase main` | `decisions merge --shared ours`, at each stop |
+| any branch | `git pull` | `decisions merge --shared theirs` |
+| any branch | `git pull --rebase` | `decisions merge --shared ours`, at each stop |
+
+After a pull, the shared side is what you fetched, and not your unpushed work, even on main.
 
 Other commands refuse the conflict, and give git's label for each side. `merge` never runs git, so then run `decisions check` and `git add -A decisions`, and commit or continue the rebase. If `merge` is cut short, run it again, and leave its file merge.pending alone until then.
 
@@ -132,6 +136,29 @@ To merge by hand, keep the lines of both sides, **with the shared branch's first
 2. Give the other text a record of its own with `new`, and propose it there.
 3. If `check` reports steps that didn't count for N, run `dismiss N`.
 
+## Known limits
+`check` passes after most of these. REVIEWS.md has examples.
+
+**In a record.** Read the targets that `propose` lists, and `show N`, before you accept.
+- `<pre>` is only code in lower case, at the start of a line. Otherwise a `#` line inside it ends the clause, and a `Replaces:` line counts.
+- A comment that begins in mid-line, just after a wrapped span of code, can go unnoticed. A `Replaces:` line inside it then counts.
+- A target passes as prose after some icons, such as ℹ️, `:warning:` or `[!NOTE]`. So do `Supersedes ADR-0001`, and a list of targets that goes on in the next line.
+- Text under a heading that follows a nested clause is in no clause.
+- An underlined heading isn't a title, so a `# Context` below it becomes one.
+- A topic keeps its quotes, markup and comment, so `--topic storage` leaves out `"storage"`.
+- `in-force` prints a direction mark as �.
+
+**In a merge.** Read `git diff` before you commit.
+- If both sides took the same step on one day, git may join a rebase's next commit with no conflict, and then nothing moves. It may also hide a text that the branch's own merge of main corrected. Either can cost an acceptance, which `check` reports.
+- Two branches' records with one number and title are one record, and git may show no conflict. One's text can then take the other's place, or its discard remove the other's draft.
+- A branch's rejection closes a record even if the shared side has proposed a new text since. A text that the branch proposed and accepted also wins over the shared side's newer proposal.
+- Drafts are much alike, so git may take a discard and a new draft for a rename. It can then put one draft's words into the other, and `merge` can change a right target to a wrong one.
+- A `Replaces:` line that can't be read, such as `Replaces: 2 (Redis)`, isn't corrected.
+- Git's rerere resolves the register, but moves and corrects no file, so turn it off.
+- Rebasing a commit that was merged already can leave a record's file under both names. Delete the old one, though `check` advises `renumber`.
+
+**In the register.** If its last line is lost, that step is undone unnoticed, even an acceptance.
+
 ## How far it's checked
 ### Proved
 These rules follow one register as it grows. In a merge, that's the shared side's. The branch's records can get new numbers or lose steps, so one that was accepted there can end up as a proposal, as a draft or discarded. What the branch keeps is only tested, except where a rule below speaks of it.
@@ -150,7 +177,7 @@ These rules follow one register as it grows. In a merge, that's the shared side'
 - `propose` registers the text of the record's own file, with the SHA-256 digest of that text. Finding each clause's words and topic in it is only tested, so read `show N` before you accept.
 - The proposal replaces just the clauses that its `Replaces:` lines stand for. Each one's successor is the new record or one of its clauses. Finding those lines, and the clause that each is in, is only tested.
 - `accept` is allowed just when the register's rule above holds for the file as it now reads, the date isn't after today, and no other file has its number or a target's. `propose` and `reject` refuse a duplicate number too.
-- `discard` is allowed just when the record is a draft and no other file has its number. The only file that it deletes is the one that the saved register names for that draft. Joining that name to the folder's path is only tested.
+- `discard` is allowed just when the record is a draft and no other file has its number. The only file that it deletes is the one that the saved register names for that draft. Joining that name to the folder's path, and sparing a folder that has it, is only tested.
 
 **From one run to the next** (src/journal.stet, src/storage.stet)
 - Each run replays the register's lines. That gives just the records that the lines mean, by a separate statement of the rules in src/meaning.stet, and an unreadable line stops the run. Reading one line's JSON is only tested.
@@ -175,6 +202,6 @@ These rules follow one register as it grows. In a merge, that's the shared side'
 - Each line has a checksum, which catches a stray edit but not a forgery. A saved proposal isn't checked against its text again. Whole lines that were deleted may go unnoticed, so leave that to version control.
 
 ### Only tested
-Reading the command line, Markdown, the folder and the local date, and passing those to the commands; noticing a line that seems to name a target; naming files; `new`, `add`, `renumber`, `restore` and `dismiss`, beyond the rules above; that `list`, `show` and `restore` treat a discarded draft as no record; that `merge` keeps the branch's steps, takes none twice, corrects just the moved targets and finishes a run that was cut short; noticing the steps that a merge cost; the notes on proposals; crashes and locking; and all that's printed.
+Reading the command line, Markdown, the folder and the local date, and passing those to the commands; noticing a line that seems to name a target; naming files; `new`, `add`, `renumber`, `restore` and `dismiss`, beyond the rules above; that `list`, `show` and `restore` treat a discarded draft as no record; that `merge` keeps the branch's steps, takes none twice, corrects just the moved targets and finishes a run that was cut short; noticing the steps that a merge cost, and so that an acceptance either still counts or is reported; the notes on proposals; crashes and locking; and all that's printed.
 
 The tests compare the commands with two separate models. One walks at random through topics, targets inside clauses, edits, deleted, hand-written and stray files, discards, renumbering and merges. The Markdown reader is tried on generated markup, code and comments. Other tests cut the power during `new`, `add`, `accept`, `discard`, `renumber`, `restore` and `merge`, run commands at the same time, and merge, rebase and squash random branches with real git. Where nothing opposes a rebased branch, they check that it keeps all its decisions and targets. On 10,000 records, a command takes about half a second.

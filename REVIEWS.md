@@ -1,4 +1,5 @@
 # Reviews
+Bugs 3, 5, 7, 8 and 10 and questions 8, 10 and 12 have since been dealt with. README.md gives the others that could mislead as known limits.
 
 ## 2027-01-07, after `discard` was added
 I read the code, and ran the built program with git 2.39 on:
