@@ -222,13 +222,13 @@ fn find_moved(history: [Entry], clashes: [Clash], entry: Entry) -> read Entry? {
 
   // A duplicate has a line that creates it. A name that has none came from a merge that a rebase
   // has dropped, and only its title is left.
-  is_duplicate = entry.action is :created
-    or clashes.any(clash => clash.entry.action is :created and clash.entry.file == entry.file)
-  if is_duplicate { return none }
-  title = names.without_number(entry.file)
-  history.last_where(
-    earlier => earlier.action is :created and names.without_number(earlier.file) == title
+  if entry.action is :created { return none }
+  created = clashes.find_last_where(
+    clash => clash.entry.action is :created and clash.entry.file == entry.file
   )
+  if created is not none { return none }
+  title = entry.file.cut('-').1
+  history.last_where(earlier => earlier.action is :created and earlier.file.cut('-').1 == title)
 }
 
 // An entry that counts settles the clashes of its own file, and no others.
