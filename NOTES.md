@@ -23,50 +23,40 @@ None.
 17. `merge` never accepts or rejects a record without saying so, even in a run that's cut short.
 
 ## Other rules that a user would notice
-- A record's file is NUMBER.md or NUMBER-anything.md, directly in the folder. Other files are ignored, as are folders, number 0 and unregistered names that begin like a date, such as 2026-03-01-notes.md or 2026-3-1_notes.md.
-- If a folder has just the name that a command would give a file, the command stops with exit code 2 until the folder is moved.
-- A record is known by its file's name. Renaming it by hand is reported as a missing file and a duplicate number. The same number and title on two branches make one name, and so one record.
+### Files and numbers
+- A record's file is NUMBER.md or NUMBER-anything.md, directly in the folder. Other files are ignored, as are number 0 and unregistered names that begin like a date, such as 2026-03-01-notes.md or 2026-3-1_notes.md. A folder is ignored too, but a command that needs its name for a file stops with exit code 2.
+- A record is known by its file's name, so renaming it by hand is reported as a missing file and a duplicate number.
 - `new` names the file for its title, in ASCII. If that loses more than case, accents and punctuation, the name ends with a digest of the title, as in 0007-use-c-529aeaee.md for "Use C++".
-- A hand-written file isn't a record until `add` registers it, but `new` skips its number. So a file that's exactly 100 ahead can be added, and stops `new` and `renumber` until it is.
+- `new` skips the number of a file that isn't registered. So a file that's exactly 100 ahead can be added, and stops `new` and `renumber` until it is. A discarded draft's number counts as registered.
 - When several files are too far ahead, `add` names the lowest, `new` and `renumber` name the highest, and `check` lists them all. Files that share a number are reported as duplicates, and even `add --allow-gap` passes over them.
-- A proposal needs a title and at least one clause, each with some text and its own label. Labels are ASCII letters, digits, - and _.
+
+### A record's text
+- A proposal needs a title and at least one clause, each with some text and its own label. Labels are ASCII letters, digits, - and _. Case doesn't matter in labels and topics, and the default topic is "general".
 - Front matter begins on the file's first line, and has to be closed. A comment in it that looks like a field, such as `# Clause: x`, is refused as markup.
-- An underlined heading is never the title. If a `# Clause:` heading follows one before any title does, the record has none, whatever headings come later.
-- A clause ends at the next clause, or the next heading of its own level or above. An underlined heading in a clause is refused.
-- A heading inside a clause is part of its text, so no `Topic:` line can follow it there. Code counts as text too. Outside a clause, an underlined heading begins a section as any other does.
-- A `Clause:` heading inside a list item is refused, like the other fields.
+- A clause ends at the next clause, or the next heading of its own level or above. A deeper heading is part of its text, as code is, so no `Topic:` line can follow either.
+- An underlined heading is refused in a clause, and begins a section elsewhere. If a `# Clause:` heading follows one before any title does, the record has no title, whatever headings come later.
 - Code blocks and `<pre>` are only text, but an indented field is refused in a list or directly below text. Fenced code in a list has to be indented with its item, and code in a block quote is read as ordinary lines.
 - An HTML comment that begins a line is left out, and nothing may follow it on that line. One that begins in mid-line is kept as text, and has to end on that line.
 - A `Replaces:`, `Topic:` or `Clause:` line in a list, bold type or other markup is refused, whatever follows the colon. So is any other heading that begins with the word Clause, apart from the title.
-- Replaces, Supersedes or Supercedes is refused with no number after it outside a heading too, as in a line of just `**Supersedes**` or `| Replaces | - |`, since the targets may be on the next line. But a plain "replaces." stays prose, as the end of a wrapped sentence.
-- An acceptance may be backdated, which changes what's shown for the days since. It can't be dated in the future, or before a record that it replaces.
-- A rejection is final. To try again, make a new record.
-- `discard` deletes the file before it saves the register. If it's cut short in between, the draft is reported as missing until it's run again.
-- A discarded draft's number is never free again. It still counts as registered, for the next number and for the limit of 100, and any file that has it is reported, and can be renumbered.
-- If the shared side discarded a draft that the branch proposed or decided, it stays discarded. `check` reports the branch's steps until `dismiss N`, which is the one command that still takes that number.
-- `merge` doesn't delete a discarded draft's file that git leaves behind, since the other side may have written in it. `check` reports it.
-- A record whose proposal didn't count after a merge is a draft, and can be discarded.
-- Replacing a whole record takes those of its clauses that are still in force when it's proposed.
-- Naming one clause twice as a target is refused, even through its whole record.
-- Case doesn't matter in labels and topics. The default topic is "general".
-- The whole of an accepted file is protected, and not just its clauses. Line endings and a byte-order mark don't count as edits.
-- What's printed as in force is the accepted text, even if the file has been edited or deleted.
+- A line of just `**Supersedes**` or `| Replaces | - |` is refused, since the targets may be on the next line. But a plain "replaces." is prose, as the end of a wrapped sentence.
+
+### Deciding and checking
+- Replacing a whole record takes those of its clauses that are still in force when it's proposed. Naming one clause twice is refused, even through its whole record.
+- A clause is in force on the day of its acceptance, and not on the day of its successor's. It doesn't come back when its successor is replaced. Backdating an acceptance changes what's shown for the days since, and today is the local date.
+- The whole of an accepted file is protected, and not just its clauses. What's printed as in force is the accepted text, even if the file has been edited or deleted. `restore` won't overwrite an earlier FILE.edited.
 - A proposal that's sent back or edited is only noted, and doesn't fail `check`. A rejected record's file may be edited or deleted.
-- While two files have one number, that record can't be proposed, accepted, rejected, discarded or replaced.
-- A clause is in force on the day of its acceptance, and not on the day of its successor's. It doesn't come back when its successor is replaced. Today is the local date.
-- Earlier lines win a merge, and `merge` puts the shared side's first. If two branches took one clause, or one number in a merge by hand, the later one is reported, and has to be proposed and accepted again.
-- `merge` moves a record of the branch only if the shared side has its number for another file. In rising order, each gets the next number above all those on either side and in the folder, and keeps its steps. A discarded draft moves too, and uses up a number, but `merge` only says so if it has a file.
-- `merge` doesn't revive a step that didn't count on the branch itself, even if what it lost to is gone, and that step is still reported. But a duplicate of a shared number whose file is still there does move, and the branch's new steps are then all tried. So are they where git has settled some of the branch's lines by itself.
+
+### Merging
+- A branch's record moves only if the shared side has its number for another file, and records move in rising order. A discarded draft moves too, and uses up a number, but `merge` only says so if it has a file.
 - A branch's record under the name that the shared side moved it from is that same record, even if it was made apart. So is one that the shared side merged by hand and renumbered.
-- A name that came from the branch's own merge, which a rebase drops, means the moved record with that title, if there's just one.
-- If git leaves a moved record's file under both names, as after a squash, `merge` removes one only if the other file or the register has its text. Otherwise the old one stays, and is reported as a duplicate.
+- If a name came from the branch's own merge, which a rebase drops, its record is found by what follows the number. `merge` needs just one moved record to match, while `check` takes the newest record that does.
 - `merge` corrects a moved target's number in each text that the branch proposed, and in a file that has such a text or whose record it brings in. It changes no other byte, and no text that the shared side accepted.
-- If a moving record's file is missing, and an unregistered file has just the name that it would get, `merge` takes that as its file, since a run could have been cut short.
+- If git leaves a moved record's file under both names, as after a squash, `merge` removes one only if the other file or the register has its text. Otherwise the old one is reported as a duplicate.
 - `merge` ignores the base's lines in a diff3 conflict, even damaged ones.
-- A step that git joins under a moved record's old name doesn't count, and is reported under the new one. If that name came from a merge that a rebase has dropped, the record is found by its title.
-- A branch's `dismiss` doesn't count if the merge cost that record another step.
-- Deleted lines of the register are left to version control. They can reopen a decision or free a number unnoticed.
-- A step that didn't count after a merge fails `check` until a later step on that record does count, or its file is renumbered. For a discarded draft, only `dismiss` ends that. If both sides discarded it, on different days, the later line is such a step.
-- If the file that `renumber` names isn't in the folder, it refuses, unless a run could have been cut short: another record or file has the old number, and an unregistered file has the same name with a higher one. It then registers that file.
-- `restore` won't overwrite an earlier FILE.edited.
-- Commands that only read never write, and no command runs on a damaged register.
+- `merge` doesn't revive a step that didn't count on the branch itself, even if what it lost to is gone. But a duplicate of a shared number whose file is still there does move, and the branch's new steps are then all tried. So are they where git has settled some of the branch's lines by itself.
+- A step that didn't count fails `check`, under its record's present name, until a later step on that record does count or its file is renumbered. A branch's `dismiss` doesn't count if the merge cost that record another step. A record whose only proposal didn't count is a draft, and can be discarded.
+- For a discarded draft, only `dismiss` ends such a report, so it's the one command that still takes that number. If both sides discarded the draft, on different days, the later line is reported.
+
+### After a run that was cut short
+- `discard` deletes the file before it saves the register, so the draft may be reported as missing until it's run again.
+- If the file that `renumber` names is gone, another record or file has its number, and an unregistered file has the same name with a higher one, `renumber` registers that file. Likewise, if a moving record's file is gone, `merge` takes an unregistered file that has just the name that it would get.
