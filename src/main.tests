@@ -5,24 +5,8 @@ import server/scenarios {
   write_file,
 }
 import ./branches { commit }
+import ./commands { edit_file, expect_allowed, failure, given, output, refusal, with_tool }
 import ./walk
-
-fn with_tool(scene: fn()) { scenarios.run(main, autostart: false, scene) }
-
-// Runs a command that has to succeed with no warning, and returns what it printed.
-fn output(arguments: Str) -> Text {
-  result = run_command(arguments)
-  expect (result.exit_code, result.stderr) == (0, "")
-  result.stdout
-}
-
-fn given(commands: [Str]) {
-  for command in commands { _ = output(command) }
-}
-
-fn failure(exit_code: Int, message: Str) -> CommandResult {
-  CommandResult { exit_code, stderr: "decisions: {message}\n" }
-}
 
 test "new writes a numbered draft" with scenarios {
   with_tool(() => {
@@ -191,12 +175,6 @@ test "two new records at once get different numbers" with scenarios {
   with_tool(() => check_concurrent("new A", "new B", reads: ["list"]))
 }
 
-fn edit_file(name: Str, from: Str, to: Str) {
-  text = read_file("decisions/{name}") else panic("no such file")
-  expect text.contains(from)
-  write_file("decisions/{name}", text.replace(from, to))
-}
-
 // Record 1 is accepted, and 2 and 3 are rival proposals for its clause "engine".
 fn given_rivals() {
   given([
@@ -208,15 +186,6 @@ fn given_rivals() {
     "propose 2",
     "propose 3",
   ])
-}
-
-// The last line of what a refused command printed, which follows any warnings.
-fn refusal(arguments: Str) -> Text {
-  saved = read_file("decisions/register.jsonl")
-  result = run_command(arguments)
-  expect (result.exit_code, result.stdout) == (1, "")
-  expect read_file("decisions/register.jsonl") == saved
-  (result.stderr.lines().last() else "").trim_prefix("decisions: ")
 }
 
 test "a proposal whose target was replaced meanwhile is sent back, and can be proposed again"
@@ -1162,10 +1131,6 @@ fn Model.in_force(self, day: Int) -> List<Text> {
   }
 
   lines
-}
-
-fn expect_allowed(command: Str, is_allowed: Bool) {
-  expect run_command(command).exit_code == if is_allowed { 0 } else { 1 }
 }
 
 // A refused text is taken back, so that the earlier proposal can still be accepted.

@@ -5,17 +5,8 @@ import server/scenarios {
   write_file,
 }
 import ./branches { Commit, check_out, commit, conflict, conflict_below, joined }
+import ./commands { edit_file, output, with_tool }
 import ./journal { Acceptance, Entry }
-import ./main
-
-fn with_tool(scene: fn()) { scenarios.run(main.main, autostart: false, scene) }
-
-// Runs a command that has to succeed with no warning, and returns what it printed.
-fn output(arguments: Str) -> Text {
-  result = run_command(arguments)
-  expect (result.exit_code, result.stderr) == (0, "")
-  result.stdout
-}
 
 fn decide(number: Int, arguments: Str, on: Str) -> List<Text> {
   ["new {arguments}", "propose {number}", "accept {number} --on {on}"]
@@ -188,12 +179,6 @@ fn valkey(base: Commit) -> Commit {
 fn given_valkey_conflict() {
   base = mysql()
   conflict(base, valkey(redis(base)), postgres(base))
-}
-
-fn edit_file(name: Str, from: Str, to: Str) {
-  text = read_file("decisions/{name}") else panic("no such file")
-  expect text.contains(from)
-  write_file("decisions/{name}", text.replace(from, to))
 }
 
 test "a record whose number was taken moves, and its successor follows it" with scenarios {

@@ -2,6 +2,7 @@
 import sim
 import server/scenarios { read_file, remove_file, run_command, write_file }
 import ./branches { commit }
+import ./commands { expect_allowed, saved_register }
 import ./model { Model, Page, Target, labels, last_day, padded }
 
 pub type Step =
@@ -64,14 +65,6 @@ fn any_page(model: Model) -> Page {
   // They're kept in the order of the text, so that two pages are equal just when their texts are.
   targets.sort_by(target => target.by else "")
   Page { wording: Sim.below(100), topic: any_topic(), topic_of_b: any_topic(), targets }
-}
-
-fn saved_register() -> Text { read_file("decisions/register.jsonl") else "" }
-
-fn expect_allowed(command: Str, is_allowed: Bool) {
-  before = saved_register()
-  expect run_command(command).exit_code == if is_allowed { 0 } else { 1 }
-  expect if is_allowed { saved_register().starts_with(before) } else { saved_register() == before }
 }
 
 fn write_page(edit model: Model, file: Str, page: Page) {
