@@ -33,40 +33,73 @@ pub fn Commit.after(self, commands: [Text]) -> Commit {
   commit()
 }
 
-// Leaves the folder as git would, with one conflict from the first line that differs. It doesn't
-// follow renames, and a file that both sides changed is ours, if that has it.
-pub fn conflict(base: Commit, ours: Commit, theirs: Commit) {
-  var merged = copy ours
+// The folder as git merges it, with this register. It doesn't follow renames, and a file that both
+// sides changed is ours, if that has it.
+fn check_out_merge(base: Commit, ours: Commit, theirs: Commit, register: Str) {
+  var folder = copy ours
   for name in base.files.keys() + theirs.files.keys() {
     if theirs.files.get(name) == base.files.get(name) { continue }
     if ours.files.has(name) and ours.files.get(name) != base.files.get(name) { continue }
     if theirs.files.get(name) is some(text) {
-      merged.files[name] = text
+      folder.files[name] = text
     } else {
-      _ = merged.files.swap_remove(name)
+      _ = folder.files.swap_remove(name)
     }
   }
 
+  folder.files[register_file] = register
+  check_out(folder)
+}
+
+// A register that ends in a conflict.
+pub fn with_conflict(settled: Str, upper: Str, lower: Str) -> Text {
+  "{settled}<<<<<<< HEAD\n{upper}=======\n{lower}>>>>>>> feature\n"
+}
+
+// Leaves the folder as git would, with one conflict from the first line that differs.
+pub fn conflict(base: Commit, ours: Commit, theirs: Commit) {
   (upper, lower) = (ours.register().lines(), theirs.register().lines())
   var same = 0
   while same < upper.size and upper.get(same) == lower.get(same) { same += 1 }
-  merged.files[register_file] = "{joined(upper[..same])}<<<<<<< HEAD\n{joined(upper[same..])}=======\n{joined(lower[same..])}>>>>>>> feature\n"
-  check_out(merged)
+  common = joined(upper[..same])
+  partial_conflict(base, ours, theirs, settled: common, skipped: common)
 }
 
-// The same, if git finds this step's line on both sides. It then settles all that's above by
-// itself, and keeps our lines there, since their commit only added to the end.
+// The same, if git settles the top of the register by itself. Our first lines, `settled`, stand
+// above the conflict, and their first lines, `skipped`, are left out of it.
+pub fn partial_conflict(base: Commit, ours: Commit, theirs: Commit, settled: Str, skipped: Str) {
+  register = with_conflict(settled, ours.lines_after(settled), theirs.lines_after(skipped))
+  check_out_merge(base, ours, theirs, register)
+}
+
+// Git does that if it finds this step's line on both sides. It keeps our lines down to there, since
+// their commit only added to the end.
 pub fn conflict_below(base: Commit, ours: Commit, theirs: Commit, slug: Str, action: Str) {
-  conflict(base, ours, theirs)
-  (upper, lower) = (ours.register().lines(), theirs.register().lines())
   step = "-{slug}.md\",\"action\":\{\"type\":\"{action}\""
-  settled = 1 + (upper.find_last_where(line => line.contains(step)) else panic("we lack that step"))
-  skipped =
-    1 + (lower.find_last_where(line => line.contains(step)) else panic("they lack that step"))
-  write_file(
-    "decisions/{register_file}",
-    "{joined(upper[..settled])}<<<<<<< HEAD\n{joined(upper[settled..])}=======\n{joined(lower[skipped..])}>>>>>>> feature\n",
-  )
+  partial_conflict(base, ours, theirs, ours.lines_through(step), theirs.lines_through(step))
+}
+
+fn Commit.lines_through(self, step: Str) -> Text {
+  lines = @register().lines().map(line => "{line}\n")
+  last = lines.find_last_where(line => line.contains(step)) else panic("both sides have the step")
+  lines[..last + 1].join("")
+}
+
+pub fn Commit.lines_after(self, first: Str) -> Text {
+  copy @register().strip_prefix(first) else panic("its register begins with those lines")
+}
+
+// Merges a branch into the shared one, and returns the commit.
+pub fn merged(base: Commit, shared: Commit, branch: Commit) -> Commit {
+  conflict(base, shared, branch)
+  expect run_command("merge --shared ours").exit_code == 0
+  commit()
+}
+
+// The same, by keeping the lines of both sides.
+pub fn by_hand(base: Commit, shared: Commit, branch: Commit) -> Commit {
+  check_out_merge(base, shared, branch, shared.register() + branch.lines_after(base.register()))
+  commit()
 }
 
 pub fn joined(lines: [Str]) -> Text { lines.map(line => "{line}\n").join("") }

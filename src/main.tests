@@ -4,7 +4,7 @@ import server/scenarios {
   CommandResult, check_all_or_nothing, check_concurrent, read_file, remove_file, run_command,
   write_file,
 }
-import ./branches { commit }
+import ./branches { by_hand, commit }
 import ./commands { edit_file, expect_allowed, failure, given, output, refusal, with_tool }
 import ./walk
 
@@ -905,20 +905,10 @@ test "a discard and another command at once act as if one came after the other" 
   })
 }
 
-// Runs two lists of commands from the same register, and then keeps the lines of both, as a merge
-// does. The files in `our_files` are hidden from the second list.
-fn in_parallel(ours: [Str], theirs: [Str], our_files: [Str] = []) {
-  base = read_file("decisions/register.jsonl") else ""
-  for command in ours { expect run_command(command).exit_code == 0 }
-  our_lines = read_file("decisions/register.jsonl") else ""
-  hidden = our_files.map(name => read_file("decisions/{name}") else panic("no such file"))
-  for name in our_files { remove_file("decisions/{name}") }
-
-  write_file("decisions/register.jsonl", base)
-  for command in theirs { expect run_command(command).exit_code == 0 }
-  their_lines = (read_file("decisions/register.jsonl") else "").trim_prefix(base)
-  write_file("decisions/register.jsonl", our_lines + their_lines)
-  for index, name in our_files { write_file("decisions/{name}", hidden[index]) }
+// Runs two lists of commands on branches of the folder as it is, and merges them by hand.
+fn in_parallel(ours: [Text], theirs: [Text]) {
+  base = commit()
+  _ = by_hand(base, base.after(ours), base.after(theirs))
 }
 
 test "when two branches replace one clause, the second is reported until it's redone"
@@ -960,7 +950,6 @@ test "when two branches take one number, the second is renumbered and accepted a
     in_parallel(
       ["new Ours --clause a=Ours", "propose 1", "accept 1"],
       ["new Theirs --clause a=Theirs", "propose 1", "accept 1 --on 2020-01-01"],
-      our_files: ["0001-ours.md"],
     )
     expect run_command("check").stdout == """
       problem: 0001-theirs.md has the number of 0001-ours.md. Run `decisions renumber 0001-theirs.md`
@@ -992,7 +981,6 @@ test "an acceptance doesn't count for the same text with another branch's target
         "propose 2",
         "accept 2",
       ],
-      our_files: ["0001-ours.md", "0002-x.md"],
     )
     expect run_command("list").stdout == "0001  accepted  Ours\n0002  proposed  X\n"
     expect run_command("check").stdout.contains("problem: 0002-x.md was accepted")
@@ -1031,7 +1019,6 @@ test "a proposal doesn't count if its target was accepted with another text on i
         "propose 2",
         "accept 2",
       ],
-      our_files: ["0001-logs.md"],
     )
     expect run_command("list").stdout == "0001  accepted  Logs\n0002  draft     Journal\n"
     expect run_command("check").stdout.contains(
@@ -1047,7 +1034,6 @@ test "two branches' records don't become one because their titles aren't in ASCI
     in_parallel(
       ["new '{ours}' --clause a=Ours", "propose 1"],
       ["new '{theirs}' --clause a=Theirs", "propose 1"],
-      our_files: [our_file],
     )
     expect run_command("list").stdout == "0001  proposed  {ours}\n"
     expect run_command("check").stdout.contains("has the number of {our_file}")

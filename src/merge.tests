@@ -4,7 +4,9 @@ import server/scenarios {
   CommandResult, check_all_or_nothing, check_concurrent, read_file, remove_file, run_command,
   write_file,
 }
-import ./branches { Commit, check_out, commit, conflict, conflict_below, joined }
+import ./branches {
+  Commit, by_hand, check_out, commit, conflict, conflict_below, joined, merged, partial_conflict,
+}
 import ./commands { edit_file, output, with_tool }
 import ./journal { Acceptance, Entry }
 
@@ -362,23 +364,6 @@ test "a merge and another command at once act as if one came after the other" wi
   })
 }
 
-// Merges a branch into the shared one, and returns the commit.
-fn merged(base: Commit, shared: Commit, branch: Commit) -> Commit {
-  conflict(base, shared, branch)
-  expect run_command("merge --shared ours").exit_code == 0
-  commit()
-}
-
-// The same, by keeping the lines of both sides.
-fn by_hand(base: Commit, shared: Commit, branch: Commit) -> Commit {
-  conflict(base, shared, branch)
-  write_file(
-    "decisions/register.jsonl",
-    joined(commit().register().lines().filter(line => line.starts_with("\{"))),
-  )
-  commit()
-}
-
 const decided: List<Text> = ["created", "proposed", "accepted from 2025-02-01"]
 
 test "at a rebase's next stop, no step is taken twice, and later ones follow their record"
@@ -592,15 +577,9 @@ test "later steps follow their record even if git leaves the earlier ones out of
       "new B --replaces 3 --clause b=B",
       "propose 5",
     ])
-    is_seen = each(true, false)
-    second_lines = second.register().trim_prefix(first.register())
     shared = merged(base, postgres(base), first)
-    conflict(first, shared, second)
-    common = if is_seen { shared.register() } else { base.register() }
-    write_file(
-      "decisions/register.jsonl",
-      "{common}<<<<<<<\n{shared.register().trim_prefix(common)}=======\n{second_lines}>>>>>>>\n",
-    )
+    settled = each(shared, base).register()
+    partial_conflict(first, shared, second, settled, skipped: first.register())
     expect output("merge --shared ours")
       == "Moved 0004-a.md to 0006-a.md\nCorrected 0006-a.md\nAccepted 0003 from 2025-04-01: Use Valkey\nMerged.\n"
     expect commit().files["0006-a.md"].contains("Replaces: 0004\n")
@@ -612,18 +591,13 @@ test "later steps follow their record even if git leaves the earlier ones out of
 test "a record moves even if git leaves the line that took its number outside the conflict"
     with scenarios {
   with_tool(() => {
-    // The first branch was merged by hand, so git finds its line unchanged.
-    base = mysql()
-    first = base.after(["new Logs"])
-    trunk = by_hand(base, base.after(["new Logs", "new 'Use Postgres'"]), first)
+    // The trunk has the first branch's line unchanged, as it would after a merge by hand.
+    first = mysql().after(["new Logs"])
+    trunk = first.after(["new 'Use Postgres'"])
     shared = trunk.after(["reject 2"])
     branch =
       first.after(decide(3, "Redis --clause a=A", "2025-02-01") + ["new Valkey --replaces 3"])
-    conflict(first, shared, branch)
-    write_file(
-      "decisions/register.jsonl",
-      "{trunk.register()}<<<<<<<\n{shared.register().trim_prefix(trunk.register())}=======\n{branch.register().trim_prefix(first.register())}>>>>>>>\n",
-    )
+    partial_conflict(first, shared, branch, settled: trunk.register(), skipped: first.register())
 
     // An earlier run may have got this far.
     if each(true, false) {
@@ -644,11 +618,7 @@ test "a step isn't taken twice if git leaves both of its forms on the branch's s
     first = base.after(["new Redis --clause a=A", "propose 2"])
     second = first.after(["accept 2 --on 2025-02-01", "new Valkey --replaces 2"])
     shared = merged(base, postgres(base), first)
-    conflict(first, shared, second)
-    write_file(
-      "decisions/register.jsonl",
-      "{shared.register()}<<<<<<<\n=======\n{second.register().trim_prefix(base.register())}>>>>>>>\n",
-    )
+    partial_conflict(first, shared, second, settled: shared.register(), skipped: base.register())
     expect output("merge --shared ours")
       == "Moved 0003-valkey.md to 0004-valkey.md\nCorrected 0004-valkey.md\nAccepted 0003 from 2025-02-01: Redis\nMerged.\n"
     expect history(3) == decided

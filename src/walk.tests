@@ -1,7 +1,7 @@
 // Takes random steps in both the real program and the model, and compares what they then say.
 import sim
 import server/scenarios { read_file, remove_file, run_command, write_file }
-import ./branches { commit }
+import ./branches { Commit, by_hand, check_out, commit, with_conflict }
 import ./commands { expect_allowed, saved_register }
 import ./model { Model, Page, Target, labels, last_day, padded }
 
@@ -177,50 +177,54 @@ fn take_step(edit model: Model, step: Step) {
   }
 }
 
-// Makes the folder hold another model's files, as a checkout does.
-fn check_out(from: Model, to: Model, register: Str) {
-  for file, _ in from.files { remove_file("decisions/{file}") }
-  for file, page in to.files { write_file("decisions/{file}", page.text()) }
-  write_file("decisions/register.jsonl", register)
+// The folder that a model has, with this register.
+fn commit_of(model: Model, register: Str) -> Commit {
+  var files = Map<Text, Text>.of_pairs(model.files.map((file, page) => (copy file, page.text())))
+  files["register.jsonl"] = register
+  Commit { files }
 }
 
 // Two branches each take a few steps, and are merged by hand or by the command.
 fn work_in_parallel(edit ours: Model) {
   base = copy ours
-  base_lines = saved_register()
-  work_on_a_branch(edit ours)
-  our_lines = saved_register()
+  start = commit()
+  shared = work_on_a_branch(edit ours)
 
-  check_out(ours, base, base_lines)
+  check_out(start)
   var theirs = copy base
-  work_on_a_branch(edit theirs)
-  their_lines = saved_register()
+  branch = work_on_a_branch(edit theirs)
 
   if Sim.below(3) == 0 {
     ours.merge(base, theirs)
-    return check_out(theirs, ours, our_lines + their_lines[base_lines.size..])
+    _ = by_hand(start, shared, branch)
+    return
   }
 
   ours.merge_files(base, theirs)
-  (shared, branch) = (our_lines[base_lines.size..], their_lines[base_lines.size..])
   (side, upper, lower) = if Sim.below(2) == 0 {
     ("ours", shared, branch)
   } else {
     ("theirs", branch, shared)
   }
 
-  check_out(theirs, ours, "{base_lines}<<<<<<< a\n{upper}=======\n{lower}>>>>>>> b\n")
+  settled = start.register()
+  register = with_conflict(settled, upper.lines_after(settled), lower.lines_after(settled))
+  check_out(commit_of(ours, register))
   merged = run_command("merge --shared {side}")
   expect (merged.exit_code, merged.stdout) == (0, ours.merge_by_command(base, theirs))
-  expect saved_register().starts_with(our_lines)
+  expect saved_register().starts_with(shared.register())
 }
 
 // Half of the steps are of the kinds that can clash.
-fn work_on_a_branch(edit model: Model) {
+fn work_on_a_branch(edit model: Model) -> Commit {
   clashing: List<Step> = [:decide, :decide, :propose, :accept, :accept, :reject, :discard]
   for _ in 0..=Sim.below(3) {
     take_step(edit model, if Sim.below(2) == 0 { one_of(clashing) } else { one_of(Step.all) })
   }
+
+  done = commit()
+  expect done == commit_of(model, done.register())
+  done
 }
 
 fn compare_findings(model: Model) {
