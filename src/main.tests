@@ -4,9 +4,9 @@ import server/scenarios {
   CommandResult, check_all_or_nothing, check_concurrent, read_file, remove_file, run_command,
   write_file,
 }
-import ./branches { by_hand, commit }
-import ./commands { edit_file, expect_allowed, failure, given, output, refusal, with_tool }
-import ./walk
+import ./branches { commit }
+import ./commands { edit_file, failure, given, output, refusal, with_tool }
+import ./samples { given_rivals }
 
 test "new writes a numbered draft" with scenarios {
   with_tool(() => {
@@ -173,19 +173,6 @@ test "a new that was cut short is finished by the next, whatever its line ending
 
 test "two new records at once get different numbers" with scenarios {
   with_tool(() => check_concurrent("new A", "new B", reads: ["list"]))
-}
-
-// Record 1 is accepted, and 2 and 3 are rival proposals for its clause "engine".
-fn given_rivals() {
-  given([
-    "new MySQL --topic storage --clause 'engine=Use MySQL.' --clause 'backups=Dump it nightly.'",
-    "propose 1",
-    "accept 1 --on 2020-01-10",
-    "new Postgres --topic storage --replaces 1.engine --clause 'engine=Use Postgres.'",
-    "new SQLite --topic storage --replaces 1 --clause 'engine=Use SQLite.'",
-    "propose 2",
-    "propose 3",
-  ])
 }
 
 test "a proposal whose target was replaced meanwhile is sent back, and can be proposed again"
@@ -641,16 +628,6 @@ test "if two stray files share a number, which add passes over, both are named" 
   })
 }
 
-test "a gap that a merge brings is fine" with scenarios {
-  with_tool(() => {
-    given(["new A"])
-    write_file("decisions/2026-roadmap.md", "# Roadmap")
-    in_parallel(["reject 1"], ["add --allow-gap"])
-    given(["check"])
-    expect output("new B") == "Created 2027-b.md\n"
-  })
-}
-
 test "whatever fails, add registers all of the files or none" with scenarios {
   with_tool(() => {
     given(["new A"])
@@ -903,277 +880,4 @@ test "a discard and another command at once act as if one came after the other" 
       "list", "check",
     ])
   })
-}
-
-// Runs two lists of commands on branches of the folder as it is, and merges them by hand.
-fn in_parallel(ours: [Text], theirs: [Text]) {
-  base = commit()
-  _ = by_hand(base, base.after(ours), base.after(theirs))
-}
-
-test "when two branches replace one clause, the second is reported until it's redone"
-    with scenarios {
-  with_tool(() => {
-    given_rivals()
-    in_parallel(["accept 2 --on 2020-03-01"], ["accept 3 --on 2020-02-01"])
-    expect run_command("check") == CommandResult {
-      exit_code: 1,
-      stdout: """
-        note: 0003 is sent back for review, since 0001.engine was replaced by 0002 on 2020-03-01
-        problem: 0003-sqlite.md was accepted from 2020-02-01 in parallel work, which doesn't count: 0001.engine was replaced by 0002 on 2020-03-01. Redo it, or run `decisions dismiss 3`
-        Found 1 problem.
-
-        """,
-    }
-
-    expect not run_command("").stdout.contains("SQLite")
-    given(["propose 3", "check"])
-  })
-}
-
-test "when two branches decide one record, the first stands" with scenarios {
-  with_tool(() => {
-    given_rivals()
-    given(["reject 3"])
-    in_parallel(["accept 2"], ["reject 2"])
-    expect run_command("check").stdout
-      .starts_with("problem: 0002-postgres.md was rejected in parallel work")
-    expect refusal("dismiss 1") == "there's nothing to dismiss for 0001"
-    given(["dismiss 2", "check"])
-    expect output("").contains("Use Postgres.")
-  })
-}
-
-test "when two branches take one number, the second is renumbered and accepted again"
-    with scenarios {
-  with_tool(() => {
-    in_parallel(
-      ["new Ours --clause a=Ours", "propose 1", "accept 1"],
-      ["new Theirs --clause a=Theirs", "propose 1", "accept 1 --on 2020-01-01"],
-    )
-    expect run_command("check").stdout == """
-      problem: 0001-theirs.md has the number of 0001-ours.md. Run `decisions renumber 0001-theirs.md`
-      problem: 0001-theirs.md was proposed in parallel work, which doesn't count: the number 0001 doesn't belong to 0001-theirs.md
-      problem: 0001-theirs.md was accepted from 2020-01-01 in parallel work, which doesn't count: the number 0001 doesn't belong to 0001-theirs.md
-      Found 3 problems.
-
-      """
-    given(["renumber 0001-theirs.md", "propose 2", "accept 2 --on 2020-01-01", "check"])
-    expect output("list") == "0001  accepted  Ours\n0002  accepted  Theirs\n"
-  })
-}
-
-test "an acceptance doesn't count for the same text with another branch's target" with scenarios {
-  with_tool(() => {
-    in_parallel(
-      [
-        "new Ours --clause a=Ours",
-        "propose 1",
-        "accept 1",
-        "new X --replaces 1 --clause a=X",
-        "propose 2",
-      ],
-      [
-        "new Theirs --clause a=Theirs",
-        "propose 1",
-        "accept 1",
-        "new X --replaces 1 --clause a=X",
-        "propose 2",
-        "accept 2",
-      ],
-    )
-    expect run_command("list").stdout == "0001  accepted  Ours\n0002  proposed  X\n"
-    expect run_command("check").stdout.contains("problem: 0002-x.md was accepted")
-  })
-}
-
-test "an acceptance doesn't count once a whole record has come to stand for fewer clauses"
-    with scenarios {
-  with_tool(() => {
-    given_rivals()
-    in_parallel(["accept 2 --on 2020-03-01", "propose 3"], ["accept 3 --on 2020-02-01"])
-    expect run_command("check") == CommandResult {
-      exit_code: 1,
-      stdout: """
-        problem: 0003-sqlite.md was accepted from 2020-02-01 in parallel work, which doesn't count: 0003 is now proposed with other targets. Redo it, or run `decisions dismiss 3`
-        Found 1 problem.
-
-        """,
-    }
-
-    expect not run_command("").stdout.contains("SQLite")
-    given(["accept 3", "check"])
-  })
-}
-
-test "a proposal doesn't count if its target was accepted with another text on its branch"
-    with scenarios {
-  with_tool(() => {
-    in_parallel(
-      ["new Logs --clause 'a=Keep them.'", "propose 1", "accept 1"],
-      [
-        "new Logs --clause 'a=Use syslog.'",
-        "propose 1",
-        "accept 1",
-        "new Journal --replaces 1 --clause 'a=Use journald.'",
-        "propose 2",
-        "accept 2",
-      ],
-    )
-    expect run_command("list").stdout == "0001  accepted  Logs\n0002  draft     Journal\n"
-    expect run_command("check").stdout.contains(
-      "problem: 0002-journal.md was proposed in parallel work, which doesn't count: 0001 was accepted with another text."
-    )
-  })
-}
-
-test "two branches' records don't become one because their titles aren't in ASCII" with scenarios {
-  with_tool(() => {
-    (ours, theirs) = each(("Хранить заказы", "Писать логи"), ("Use C++", "Use C#"))
-    our_file = names.file_for(1, ours)
-    in_parallel(
-      ["new '{ours}' --clause a=Ours", "propose 1"],
-      ["new '{theirs}' --clause a=Theirs", "propose 1"],
-    )
-    expect run_command("list").stdout == "0001  proposed  {ours}\n"
-    expect run_command("check").stdout.contains("has the number of {our_file}")
-  })
-}
-
-// A slow model of SPEC.md, which shares no code with the program. There are four records, and each
-// has the clauses a and b.
-type RecordNumber = Int where 1 <= it <= 4
-type Day = Int where 1 <= it <= 3
-type Part = a | b | whole
-
-type Step =
-  | propose(RecordNumber, target: (RecordNumber, Part)?)
-  | accept(RecordNumber, Day)
-  | propose_and_accept(RecordNumber, target: (RecordNumber, Part), Day)
-  | reject(RecordNumber)
-
-type Steps = List<Step> where it.size <= 12
-
-type ModelRecord {
-  targets: List<Text>? = none,  // none until it's proposed
-  accepted_on: Int? = none,
-  is_rejected: Bool = false,
-}
-
-type Model { records: List<ModelRecord> }
-
-fn Model.accepted_on(self, clause: Str) -> Int? { @records[Int(clause[3] - '1')].accepted_on }
-
-fn Model.is_replaced(self, clause: Str, day: Int) -> Bool {
-  @records.any(record => {
-    record.accepted_on is some(since) and since <= day and (record.targets else []).has(clause)
-  })
-}
-
-fn Model.is_open(self, number: Int) -> Bool {
-  @records[number - 1].accepted_on is none and not @records[number - 1].is_rejected
-}
-
-fn Model.propose(edit self, number: Int, target: (RecordNumber, Part)?) -> Bool {
-  if not @is_open(number) { return false }
-  var targets = List<Text>()
-  if target is some((other, part)) {
-    for label in [Part.a, Part.b] {
-      clause = "000{other}.{label.name}"
-      is_named = part == label or part is :whole
-      if is_named and @accepted_on(clause) is not none and not @is_replaced(clause, 31) {
-        targets.push(clause)
-      }
-    }
-
-    if targets.is_empty() { return false }
-  }
-
-  @records[number - 1].targets = targets
-  true
-}
-
-fn Model.accept(edit self, number: Int, day: Int) -> Bool {
-  targets = copy @records[number - 1].targets else return false
-  is_allowed = @is_open(number)
-    and targets.all(
-      clause => @accepted_on(clause) is some(since)
-        and since <= day
-        and not @is_replaced(clause, 31)
-    )
-  if is_allowed { @records[number - 1].accepted_on = day }
-  is_allowed
-}
-
-fn Model.in_force(self, day: Int) -> List<Text> {
-  var lines = List<Text>()
-  for number in 1..=4 {
-    for label in ["a", "b"] {
-      clause = "000{number}.{label}"
-      if @accepted_on(clause) is some(since) and since <= day and not @is_replaced(clause, day) {
-        lines.push("  {clause} (since 2020-01-0{since})\n    Rule {number}{label}\n")
-      }
-    }
-  }
-
-  lines
-}
-
-// A refused text is taken back, so that the earlier proposal can still be accepted.
-fn propose_in_both(edit model: Model, number: Int, target: (RecordNumber, Part)?) {
-  path = "decisions/{number}.md"
-  before = read_file(path) else panic("every record has a file")
-  replaces = match target {
-    some((other, :whole)) => "Replaces: {other}"
-    some((other, part)) => "Replaces: {other}.{part.name}"
-    none => ""
-  }
-
-  write_file(path, "# T\n{replaces}\n## Clause: a\nRule {number}a\n## Clause: b\nRule {number}b\n")
-  is_allowed = model.propose(number, target)
-  expect_allowed("propose {number}", is_allowed)
-  if not is_allowed { write_file(path, before) }
-}
-
-fn accept_in_both(edit model: Model, number: Int, day: Int) {
-  expect_allowed("accept {number} --on 2020-01-0{day}", model.accept(number, day))
-}
-
-test "the commands agree with a model of the spec" (steps: Steps) with scenarios {
-  set_time_limit(120s)
-  with_tool(() => {
-    var model = Model { records: List.filled(4, ModelRecord {}) }
-    for number in 1..=4 { write_file("decisions/{number}.md", "") }
-    given(["add"])
-    propose_in_both(edit model, 2, none)
-    accept_in_both(edit model, 2, 1)
-
-    for step in steps {
-      match step {
-        :propose(number, target) => propose_in_both(edit model, number, target)
-        :accept(number, day) => accept_in_both(edit model, number, day)
-        :propose_and_accept(number, target, day) => {
-          propose_in_both(edit model, number, target)
-          accept_in_both(edit model, number, day)
-        }
-        :reject(number) => {
-          expect_allowed("reject {number}", model.is_open(number))
-          if model.is_open(number) { model.records[number - 1].is_rejected = true }
-        }
-      }
-    }
-
-    for day in 1..=3 {
-      expect run_command("in-force --on 2020-01-0{day}").stdout
-        == "In force on 2020-01-0{day}\n\ngeneral\n{model.in_force(day).join("")}"
-    }
-
-    expect_allowed("check", true)
-  })
-}
-
-// The test above is dense in rival proposals. This one has a model of all that a team does.
-test "a random walk agrees with the full model" (steps: [walk.Step; 24]) with scenarios {
-  set_time_limit(120s)
-  with_tool(() => walk.walk(steps))
 }

@@ -2,10 +2,10 @@
 import sim
 import server/scenarios { read_file, remove_file, run_command, write_file }
 import ./branches { Commit, by_hand, check_out, commit, with_conflict }
-import ./commands { expect_allowed, saved_register }
+import ./commands { expect_allowed, saved_register, with_tool }
 import ./model { Model, Page, Target, labels, last_day, padded }
 
-pub type Step =
+type Step =
   | decide  // create, propose and accept
   | submit  // create and propose
   | create
@@ -270,7 +270,7 @@ fn compare_record(model: Model, number: Int) {
   }
 }
 
-pub fn walk(steps: [Step]) {
+fn walk(steps: [Step]) {
   var model = Model {}
   take_step(edit model, :decide)
   for step in steps {
@@ -286,4 +286,9 @@ pub fn walk(steps: [Step]) {
   for number, _ in model.records { compare_record(model, number) }
   expect run_command("list").stdout.lines().filter_map(line => line[..4].to_int())
     == model.records.keys().filter(number => not model.is_discarded(number)).sorted()
+}
+
+test "a random walk agrees with the full model" (steps: [Step; 24]) with scenarios {
+  set_time_limit(120s)
+  with_tool(() => walk(steps))
 }
