@@ -42,3 +42,9 @@ pub fn edit_file(name: Str, from: Str, to: Str) {
   expect text.contains(from)
   write_file("decisions/{name}", text.replace(from, to))
 }
+
+// What `show` lists, without the dates.
+pub fn history(number: Int) -> List<Text> {
+  lines = run_command("show {number}").stdout.cut_text("History\n").1 else panic("no history")
+  lines.lines().map(line => copy line.cut_text("  ").1?.cut_text("  ").1 else panic("no date"))
+}

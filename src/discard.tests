@@ -1,10 +1,10 @@
-// Discarding a draft.
+// Discarding a draft, and what becomes of that in a merge.
 import server/scenarios {
   CommandResult, check_all_or_nothing, check_concurrent, remove_file, run_command, write_file,
 }
-import ./branches { commit }
-import ./commands { edit_file, failure, given, output, refusal, with_tool }
-import ./samples { given_rivals }
+import ./branches { by_hand, commit, conflict, merged }
+import ./commands { edit_file, failure, given, history, output, refusal, with_tool }
+import ./samples { given_rivals, mysql, postgres, redis, redis_history, rivals }
 
 // Record 1 is accepted, 2 is a draft with a typo, and 3 is the proposal that was meant.
 fn given_typo() {
@@ -158,5 +158,146 @@ test "a discard and another command at once act as if one came after the other" 
     check_concurrent("discard 1", each("propose 1", "discard 1", "new A", "check"), reads: [
       "list", "check",
     ])
+  })
+}
+
+test "a discard on either side is kept, and taken once if both have it" with scenarios {
+  with_tool(() => {
+    base = rivals()
+    (ours, theirs): (List<Text>, List<Text>) =
+      each((["discard 4"], []), ([], ["discard 4"]), (["discard 4"], ["discard 4"]))
+    _ = merged(base, base.after(["reject 2"] + ours), base.after(["reject 3"] + theirs))
+    expect output("list").lines().size == 3 and commit().register().count("discarded") == 1
+    expect output("new A") == "Created 0005-a.md\n"
+  })
+}
+
+test "the branch can't discard what the shared side proposed or decided" with scenarios {
+  with_tool(() => {
+    base = rivals()
+    (steps, reason): (List<Text>, Str) = each(
+      (["propose 4"], "has been proposed"),
+      (["propose 4", "accept 4"], "has been decided, and that's final"),
+      (["reject 4"], "has been decided, and that's final"),
+    )
+    shared = base.after(steps)
+    (listed, in_force) = (output("list"), output(""))
+    branch = base.after(["discard 4"])
+    _ = if each(true, false) { merged(base, shared, branch) } else { by_hand(base, shared, branch) }
+    checked = run_command("check")
+    expect checked.exit_code == 1
+      and checked.stdout.contains(
+        "problem: 0004-logs.md was discarded in parallel work, which doesn't count: 0004 {reason}. "
+      )
+
+    // Git has deleted the file.
+    if steps[0] == "propose 4" {
+      expect run_command("restore 4").stdout == "Restored 0004-logs.md\n"
+    }
+
+    _ = output("dismiss 4")
+    expect output("") == in_force
+
+    // A rejected draft that has no file is listed by its file's name.
+    expect output("list").replace("0004-logs.md", "Logs") == listed
+  })
+}
+
+test "what the branch did with a draft that the shared side discarded is reported until dismissed"
+    with scenarios {
+  with_tool(() => {
+    base = rivals()
+    shared = base.after(["discard 4"])
+    (listed, in_force) = (output("list"), output("in-force --on 2025-06-01"))
+    scenarios.move_clock(24h)
+    (steps, done): (List<Text>, Str) = each(
+      (["propose 4", "accept 4 --on 2025-01-01"], "accepted from 2025-01-01"),
+      (["reject 4"], "rejected"),
+      (["discard 4"], "discarded"),
+    )
+    branch = base.after(steps)
+    _ = if each(true, false) { merged(base, shared, branch) } else { by_hand(base, shared, branch) }
+    checked = run_command("check")
+    expect checked.exit_code == 1
+      and checked.stdout.contains(
+        "problem: 0004-logs.md was {done} in parallel work, which doesn't count: 0004 has been discarded. Start a new record if it's needed, and run `decisions dismiss 4`\n"
+      )
+    expect output("dismiss 4") == "Dismissed what didn't count for 0004\n"
+    expect output("list") == listed and output("in-force --on 2025-06-01") == in_force
+  })
+}
+
+test "a number that the shared side discarded isn't given to the branch's record" with scenarios {
+  with_tool(() => {
+    base = mysql()
+    conflict(base, base.after(["new Typo", "discard 2"]), redis(base))
+    expect output("merge --shared ours")
+      == "Moved 0002-use-redis.md to 0003-use-redis.md\nAccepted 0003 from 2025-02-01: Use Redis\nMerged.\n"
+    expect history(3) == redis_history
+  })
+}
+
+test "a discard doesn't touch the shared side's record with the same number" with scenarios {
+  with_tool(() => {
+    base = mysql()
+    shared = base.after(["new Logs"])
+    branch = base.after(["new Typo", "discard 2", "new Fixed"])
+    if each(true, false) {
+      _ = merged(base, shared, branch)
+    } else {
+      _ = by_hand(base, shared, branch)
+    }
+
+    expect output("list")
+      == "0001  accepted  Use MySQL\n0002  draft     Logs\n0003  draft     Fixed\n"
+  })
+}
+
+test "a discarded draft moves unannounced, and what named it names no other record" with scenarios {
+  with_tool(() => {
+    base = mysql()
+    branch = base.after(["new Typo", "new Next --replaces 2 --clause a=A", "discard 2"])
+    conflict(base, postgres(base), branch)
+    expect output("merge --shared ours") == "Corrected 0003-next.md\nMerged.\n"
+    expect run_command("propose 3").stderr == "decisions: there's no record 0004 in the register\n"
+    expect output("new A") == "Created 0005-a.md\n"
+  })
+}
+
+test "a discard follows a draft that has moved, and the file that git leaves is reported"
+    with scenarios {
+  with_tool(() => {
+    base = mysql()
+    first = base.after(["new Typo"])
+    shared = merged(base, base.after(["new Logs"]), first)
+    expect merged(first, shared, first.after(["discard 2"])).files["0003-typo.md"]
+      == shared.files["0003-typo.md"]
+    expect run_command("check").stdout.starts_with("problem: 0003-typo.md has been discarded.")
+    remove_file("decisions/0003-typo.md")
+    expect output("list") == "0001  accepted  Use MySQL\n0002  draft     Logs\n"
+  })
+}
+
+test "a draft that was started again keeps its file, though the discarded one moved to its name"
+    with scenarios {
+  with_tool(() => {
+    base = mysql()
+    first = base.after(["new X --clause a=One", "discard 2"])
+    second = first.after(["new X --clause a=Two"])
+    conflict(first, merged(base, postgres(base), first), second)
+    expect output("merge --shared ours") == "Moved 0003-x.md to 0004-x.md\nMerged.\n"
+    expect commit().files["0004-x.md"].contains("Two")
+  })
+}
+
+test "a discard that didn't count on its branch isn't revived when the proposal loses"
+    with scenarios {
+  with_tool(() => {
+    base = mysql()
+    draft = base.after(["new Logs --clause a=One", "new Next --replaces 2 --clause a=A"])
+    shared = draft.after(["reject 2"])
+    proposed = draft.after(["propose 2", "accept 2", "propose 3"])
+    _ = merged(draft, shared, by_hand(draft, proposed, draft.after(["discard 3"])))
+    expect run_command("show 3").stdout.contains("Status: draft")
   })
 }
