@@ -2,8 +2,9 @@
 import server/scenarios {
   CommandResult, check_all_or_nothing, read_file, remove_file, run_command, write_file,
 }
+import ./branches { merged }
 import ./commands { edit_file, given, output, refusal, with_tool }
-import ./samples { given_rivals }
+import ./samples { given_rivals, mysql }
 
 test "an edit to accepted text is caught by every command, and changes nothing in force"
     with scenarios {
@@ -134,5 +135,33 @@ test "whatever fails, restore keeps the edit and can be run again" with scenario
     given(["new A --clause a=A", "propose 1", "accept 1"])
     write_file("decisions/0001-a.md", "edit")
     check_all_or_nothing("restore 1", reads: ["show 1"])
+  })
+}
+
+test "a lost step is listed after the files' problems, and doesn't stop a restore" with scenarios {
+  with_tool(() => {
+    base = mysql()
+    first = base.after(["new 'Use Redis' --clause cache=Redis.", "propose 2"])
+    trunk = base.after(["new 'Use Postgres' --clause db=Postgres."])
+    updated = merged(base, trunk, first)
+    later = updated.after(["accept 3 --on 2025-02-01"]).lines_after(updated.register())
+    shared = merged(base, trunk.after(["new 'Keep logs'"]), first)
+    write_file("decisions/register.jsonl", shared.register() + later)
+    edit_file("0001-use-mysql.md", "Nightly.", "Weekly.")
+    remove_file("decisions/0003-keep-logs.md")
+    expect run_command("check") == CommandResult {
+      exit_code: 1,
+      stdout: [
+        "problem: 0001-use-mysql.md was edited after it was accepted. Run `decisions restore 1`\n",
+        "  @@ -14,2 +14,2 @@\n   \n  -Nightly.\n  +Weekly.\n",
+        "problem: 0003-keep-logs.md is missing. Put it back, or run `decisions discard 3`\n",
+        "problem: 0004-use-redis.md was accepted from 2025-02-01 in parallel work, which doesn't count: the number 0003 doesn't belong to 0003-use-redis.md. Redo it, or run `decisions dismiss 4`\n",
+        "Found 3 problems.\n",
+      ].join(""),
+    }
+
+    restored = run_command("restore 1")
+    expect (restored.exit_code, restored.stdout)
+      == (0, "Restored 0001-use-mysql.md, and kept the edit as 0001-use-mysql.md.edited\n")
   })
 }

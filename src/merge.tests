@@ -322,3 +322,34 @@ test "a cherry-pick says that it brings in the acceptance from the commit before
       == "Moved 0003-logging.md to 0004-logging.md\nAccepted 0002 from 2025-01-01: Use Postgres\nMerged.\n"
   })
 }
+
+test "one merge can move a rejected record, and cost another its acceptance" with scenarios {
+  with_tool(() => {
+    base = mysql().after([
+      "new 'Use Postgres' --topic storage --replaces 1.engine --clause engine=Postgres.",
+      "new 'Use SQLite' --topic storage --replaces 1.engine --clause engine=SQLite.",
+      "propose 2",
+      "propose 3",
+    ])
+    shared = base.after(["accept 2 --on 2025-06-01", "new 'Keep logs' --clause logs=Keep."])
+    branch = base.after([
+      "accept 3 --on 2025-01-01",
+      "new 'Use Redis' --clause cache=Redis.",
+      "propose 4",
+      "reject 4 --reason 'Too costly'",
+    ])
+    conflict(base, shared, branch)
+    result = run_command("merge --shared ours")
+    expect (result.exit_code, result.stdout)
+      == (0, "Moved 0004-use-redis.md to 0005-use-redis.md\nRejected 0005\nMerged.\n")
+    expect result.stderr.contains("dismiss 3")
+
+    date = time.date(Clock.now())
+    expect run_command("show 5").stdout
+      == "0005: Use Redis\nStatus: rejected\nFile: 0005-use-redis.md\nFormerly: 0004\n\nHistory\n  {date}  created\n  {date}  proposed\n  {date}  rejected: Too costly\n"
+    expect run_command("dismiss 3") == CommandResult {
+      stdout: "Dismissed what didn't count for 0003\n",
+      stderr: "note: 0003 is sent back for review, since 0001.engine was replaced by 0002 on 2025-06-01\n",
+    }
+  })
+}

@@ -3,7 +3,7 @@ import server/scenarios {
   check_all_or_nothing, check_concurrent, remove_file, run_command, write_file,
 }
 import ./commands { edit_file, given, output, refusal, with_tool }
-import ./samples { given_rivals }
+import ./samples { given_rivals, mysql }
 
 test "a proposal whose target was replaced meanwhile is sent back, and can be proposed again"
     with scenarios {
@@ -170,5 +170,49 @@ test "rival decisions at once act as if one came after the other" with scenarios
   with_tool(() => {
     given_rivals()
     check_concurrent("accept 2", each("accept 3", "reject 2", "propose 3", "list"), reads: ["list"])
+  })
+}
+
+test "a target counts only as a plain field, and not in a list, markup, a comment or code"
+    with scenarios {
+  with_tool(() => {
+    _ = mysql().after(["new 'Use Postgres'", "new 'Use SQLite'", "new 'Take snapshots'"])
+    write_file(
+      "decisions/0002-use-postgres.md",
+      "# Use Postgres\n\n## Turned down\n- Use Mongo\n  Replaces: 1\n\n## Clause: engine\nPostgres.\n",
+    )
+    write_file(
+      "decisions/0003-use-sqlite.md",
+      "# Use SQLite\n\niv. <b>Replaces</b>: ADR-0001\n\n## Clause: engine\nSQLite.\n",
+    )
+    write_file(
+      "decisions/0004-take-snapshots.md",
+      """
+        # Take snapshots
+
+        - Topic 1: cost
+        - Replaces the cron job
+
+        <!-- Replaces: 1 -->
+
+        ## Clause: snapshots
+        Replaces: 1.BACKUPS
+        Topic: operations
+        Take one every hour.
+
+        1. Write this:
+
+           ```
+           Replaces: 1.engine
+           ```
+
+        """,
+    )
+    expect refusal("propose 2")
+      == "0002-use-postgres.md: line 5: a field can't be indented under a list item. Move it out of the list, or reword it"
+    expect refusal("propose 3")
+      == "0003-use-sqlite.md: line 3: write \"Replaces:\" at the start of its line, with no markup"
+    expect output("propose 4")
+      == "Proposed 0004: Take snapshots\n  0004.snapshots would replace 0001.backups (Use MySQL)\n"
   })
 }
