@@ -56,14 +56,15 @@ fn find_crowded_out(
   known = Set.of(folder + sides.shared.flat_map(entry => copy entry.former_files()))
 
   // A run may have renamed the file, and then been cut short.
-  titles = Set.of(folder.filter(file => not registered.has(file)).map(names.without_number))
+  unregistered = folder.filter(file => not registered.has(file))
+  slugs = Set.of(unregistered.map(file => copy names.moved_slug(file)))
   Set.of(sides.branch.filter_map(entry => {
     is_crowded_out = not shared.has(entry.file)
       and entry.action is :created
       and shared.has(try register.records.get(entry.number)?.file)
       and (known.has(entry.file)
         or standing.has(entry.step())
-        or titles.has(names.without_number(entry.file)))
+        or slugs.has(names.moved_slug(entry.file)))
     if is_crowded_out { some(copy entry.file) } else { none }
   }))
 }

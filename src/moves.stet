@@ -35,49 +35,80 @@ fn place_named(file: Str) -> Place {
 // `folder` has the names of the records' files.
 pub fn plan(sides: Sides, shared: Register, incoming: Branch, folder: [Text]) -> Moves {
   created = incoming.created()
-
-  // An earlier merge may have moved a record on either side, so it's known by its first name.
   homes = by_first_name(sides.shared, shared)
-  var moves = Moves {}, matched = Map<Text, Text>(), unmatched = List<Place>()
+
+  var moves = Moves {}
+  newcomers = moves.match_first_names(created, homes, shared)
+  moves.follow_former_names(incoming.unseen, sides.shared)
+  moves.guess_by_slug(incoming.unseen, homes, shared)
+
+  registered = max(shared.highest_number(), created.map(entry => entry.number).max() else 0)
+  moves.number_newcomers(newcomers, shared, registered, folder)
+  moves
+}
+
+// An earlier merge may have moved a record on either side, so it's known by its first name. Returns
+// the records that the shared side doesn't have.
+fn Moves.match_first_names(
+  edit self,
+  created: [Entry],
+  homes: Map<Text, Place>,
+  shared: Register,
+) -> List<Place> {
+  var matched = Map<Text, Text>(), unmatched = List<Place>()
   for entry in created {
     first = entry.first_file()
     if homes.get(first) is some(home) and matched.get_or_insert(home.file, first) == first {
-      moves.add(place_of(entry), home)
+      @add(place_of(entry), home)
     } else {
       unmatched.push(place_of(entry))
     }
   }
 
-  for entry in sides.shared {
+  // One name on both sides is one record too, unless another has turned out to be that one.
+  unmatched.filter(place => not is_registered(shared, place) or matched.has(place.file))
+}
+
+// No line of the branch creates the `unseen` files, so they have no first names to match.
+fn Moves.follow_former_names(edit self, unseen: Set<Text>, shared: [Entry]) {
+  for entry in shared {
     for file in entry.former_files() {
-      if incoming.unseen.has(file) { moves.add(place_named(file), place_of(entry)) }
+      if unseen.has(file) { @add(place_named(file), place_of(entry)) }
     }
   }
+}
 
-  // A rebase drops the branch's own merges, and the names that they gave. Only the title is left.
+// A rebase drops the branch's own merges, and the names that they gave. Only the slug is left.
+fn Moves.guess_by_slug(edit self, unseen: Set<Text>, homes: Map<Text, Place>, shared: Register) {
   moved = homes
     .filter_map((first, home) => if home.file == first { none } else { some(copy home) })
-    .group_by(home => names.without_number(home.file))
-  for file in incoming.unseen {
+    .group_by(home => copy names.moved_slug(home.file))
+  for file in unseen {
     was = place_named(file)
-    if moves.places.has(file) or shared.records.get(was.number)?.file == file { continue }
-    if moved.get(names.without_number(file)) is some([home]) { moves.add(was, home) }
+    if @places.has(file) or is_registered(shared, was) { continue }
+    if moved.get(names.moved_slug(file)) is some([home]) { @add(was, home) }
   }
+}
 
-  var displaced = List<Place>()
-  for place in unmatched.sorted_by(place => place.number) {
-    owner = shared.records.get(place.number)?.file
-    if owner == place.file and not matched.has(place.file) { continue }
-    moves.brought_in.add(place.file)
-    if owner is not none { displaced.push(place) }
-  }
-
-  registered = max(shared.highest_number(), created.map(entry => entry.number).max() else 0)
+// Those whose numbers the shared side has taken get new ones, in rising order. `registered` is the
+// highest number on either side.
+fn Moves.number_newcomers(
+  edit self,
+  newcomers: [Place],
+  shared: Register,
+  registered: Int,
+  folder: [Text],
+) {
+  for place in newcomers { @brought_in.add(place.file) }
+  displaced =
+    newcomers.filter(place => shared.records.has(place.number)).sorted_by(place => place.number)
   for at, number in new_numbers(registered, displaced, folder.map(place_named)) {
-    moves.add(displaced[at], Place { number, file: names.renumbered(displaced[at].file, number) })
+    @add(displaced[at], Place { number, file: names.renumbered(displaced[at].file, number) })
   }
+}
 
-  moves
+fn is_registered(register: Register, place: Place) -> Bool {
+  register.records.get(place.number)?.file == place.file
 }
 
 // Where a side has each record, by the name that the record was created with.
@@ -85,16 +116,16 @@ fn by_first_name(steps: [Entry], register: Register) -> Map<Text, Place> {
   var homes = Map<Text, Place>(), duplicates = Map<Text, Text>()
   for entry in steps {
     if entry.action is not :created { continue }
-    title = names.without_number(entry.file)
+    slug = names.moved_slug(entry.file)
     if register.records.get(entry.number)?.file != entry.file {
-      duplicates[title] = entry.first_file()
+      duplicates[slug] = entry.first_file()
       continue
     }
 
     _ = homes.get_or_insert(entry.first_file(), place_of(entry))
 
     // It lost its number in a merge by hand, and `renumber` then made this of it.
-    if duplicates.swap_remove(title) is some(first) {
+    if duplicates.swap_remove(slug) is some(first) {
       _ = homes.get_or_insert(first, place_of(entry))
     }
   }
@@ -102,7 +133,6 @@ fn by_first_name(steps: [Entry], register: Register) -> Map<Text, Place> {
   homes
 }
 
-// `registered` is the highest number on either side.
 fn new_numbers(registered: Int, displaced: [Place], folder: [Place]) -> List<Number> {
   // They're new, they rise one at a time, and they don't jump.
   claim if succeeds {

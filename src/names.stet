@@ -116,9 +116,11 @@ fn file_with_slug(number: Number, slug: Str) -> Text {
 }
 
 // The name of a record's file once it has another number.
-pub fn renumbered(file: Str, number: Number) -> Text {
-  file_with_slug(number, file.trim_suffix(".md").cut('-').1 else "decision")
-}
+pub fn renumbered(file: Str, number: Number) -> Text { file_with_slug(number, moved_slug(file)) }
 
-// What a file's name keeps, whichever number it's given.
-pub fn without_number(file: Str) -> Text { renumbered(file, 1) }
+// What follows the number in a file's name, as "use-redis" does in 0002-use-redis.md. `new` makes
+// it from the title, but it stays when the title is edited. A bare number, such as 7.md, has none.
+pub fn slug_of(file: Str) -> Str? { file.cut('-').1?.trim_suffix(".md") }
+
+// The slug that a file takes with it to another number.
+pub fn moved_slug(file: Str) -> Str { slug_of(file) else "decision" }

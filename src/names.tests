@@ -78,3 +78,9 @@ test "titles that differ in a word get different files" (before: List<Word>, aft
   files = Word.all.map(word => file_for_words(before + [word] + after))
   expect Set.of(files + [file_for_words(before + after)]).size == files.size + 1
 }
+
+test "a slug is what follows the number, and a bare number gains one when it moves" {
+  expect slug_of("0002-use-redis.md") == "use-redis" and slug_of("7.md") is none
+  file = each("0002-use-redis.md", "7-.md", "7.md")
+  expect slug_of(renumbered(file, 12)) == moved_slug(file)
+}

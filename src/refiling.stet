@@ -37,7 +37,7 @@ pub fn plan(
     is_new = moves.brought_in.has(was.file)
     var name = copy now.file
     if now != was {
-      // An earlier merge may have given its old name to another record of the same title.
+      // An earlier merge may have given its old name to another record with the same slug.
       is_there = folder.files.has(was.file)
         and not (merged.register.records.get(was.number) is some(other) and other.owns(was.file))
       spare = if is_there { spare_copy(folder, was, moves, merged) } else { none }
