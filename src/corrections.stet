@@ -1,8 +1,9 @@
 // Rewrites the branch's steps and files, so that they mean what they did once records have moved.
 import ./document
 import ./journal { Acceptance, Action, Entry }
-import ./moves { Moves, Place }
+import ./moves { Moves }
 import ./names { ClauseId, Number }
+import ./old_names { Place }
 import ./proposals
 import ./register { Proposal, Replacement }
 

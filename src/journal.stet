@@ -6,6 +6,7 @@ import time { Date }
 import ./conflicts
 import ./meaning { agree, counts, records_after, records_in, sealed, with_entry }
 import ./names { ClauseId, Number }
+import ./old_names
 import ./proposals
 import ./register { Proposal, Refusal, Register, Replacement, keeps_records }
 
@@ -207,28 +208,11 @@ fn has_counted(history: [Entry], entry: Entry) -> Bool {
 fn clash_of(history: [Entry], clashes: [Clash], entry: Entry, refusal: Refusal) -> Clash {
   if refusal is :other_record(number, _) | :unknown_record(number)
       and number == entry.number
-      and find_moved(history, clashes, entry) is some(moved) {
+      and old_names.find_for_report(entry, history, clashes) is some(moved) {
     return Clash { entry: Entry { ..entry, number: moved.number, file: moved.file }, refusal }
   }
 
   Clash { entry, refusal }
-}
-
-// Returns a step of the record that this one means, if that has another name now.
-fn find_moved(history: [Entry], clashes: [Clash], entry: Entry) -> read Entry? {
-  if history.last_where(earlier => earlier.former_files().has(entry.file)) is some(moved) {
-    return moved
-  }
-
-  // A duplicate has a line that creates it. A name that has none came from a merge that a rebase
-  // has dropped, and only its title is left.
-  if entry.action is :created { return none }
-  created = clashes.find_last_where(
-    clash => clash.entry.action is :created and clash.entry.file == entry.file
-  )
-  if created is not none { return none }
-  title = entry.file.cut('-').1
-  history.last_where(earlier => earlier.action is :created and earlier.file.cut('-').1 == title)
 }
 
 // An entry that counts settles the clashes of its own file, and no others.

@@ -6,6 +6,7 @@ import ./journal { Entry, Journal, Origin }
 import ./meaning { sealed }
 import ./moves
 import ./names { Number }
+import ./old_names
 import ./proposals
 import ./refiling { Folder, Refiling }
 import ./register { Refusal, Register, keeps_records }
@@ -71,7 +72,7 @@ pub fn plan(sides: Sides, folder: Folder) -> Merge {
     journal.later_runs_keep_decisions(sides.shared_lines, lines)
   }
 
-  records = incoming.created().map(moves.place_of)
+  records = incoming.created().map(old_names.place_of)
   files = refiling.plan(folder, records, merger.corrections, merged, proposals.digest(lines))
   decided = merged.register.records.keys()
     .filter(number => merged.register.is_decided(number) and not shared.register.is_decided(number))

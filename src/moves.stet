@@ -4,10 +4,9 @@ import ./changes { Refused }
 import ./conflicts { Sides }
 import ./journal { Entry }
 import ./names { Number }
+import ./old_names { Place, place_named, place_of }
 import ./register { Register }
 import ./workspace { max_jump }
-
-pub data Place { number: Number, file: Text }
 
 // A record goes by the name that its file has on the branch.
 pub data Moves {
@@ -26,21 +25,15 @@ fn Moves.add(edit self, from: Place, to: Place) {
   @numbers[from.number] = to.number
 }
 
-pub fn place_of(entry: Entry) -> Place { Place { number: entry.number, file: entry.file } }
-
-fn place_named(file: Str) -> Place {
-  Place { number: names.leading_number(file) else panic("a record's file has a number"), file }
-}
-
 // `folder` has the names of the records' files.
 pub fn plan(sides: Sides, shared: Register, incoming: Branch, folder: [Text]) -> Moves {
   created = incoming.created()
-  homes = by_first_name(sides.shared, shared)
+  homes = old_names.by_first_name(sides.shared, shared)
 
   var moves = Moves {}
   newcomers = moves.match_first_names(created, homes, shared)
   moves.follow_former_names(incoming.unseen, sides.shared)
-  moves.guess_by_slug(incoming.unseen, homes, shared)
+  moves.guess_the_rest(incoming.unseen, homes, shared)
 
   registered = max(shared.highest_number(), created.map(entry => entry.number).max() else 0)
   moves.number_newcomers(newcomers, shared, registered, folder)
@@ -78,16 +71,11 @@ fn Moves.follow_former_names(edit self, unseen: Set<Text>, shared: [Entry]) {
   }
 }
 
-// A rebase drops the branch's own merges, and the names that they gave. Only the slug is left.
-fn Moves.guess_by_slug(edit self, unseen: Set<Text>, homes: Map<Text, Place>, shared: Register) {
-  moved = homes
-    .filter_map((first, home) => if home.file == first { none } else { some(copy home) })
-    .group_by(home => copy names.moved_slug(home.file))
-  for file in unseen {
-    was = place_named(file)
-    if @places.has(file) or is_registered(shared, was) { continue }
-    if moved.get(names.moved_slug(file)) is some([home]) { @add(was, home) }
-  }
+// What's still unknown by now got its name from a merge that a rebase has dropped.
+fn Moves.guess_the_rest(edit self, unseen: Set<Text>, homes: Map<Text, Place>, shared: Register) {
+  unknown =
+    unseen.filter(file => not @places.has(file) and not is_registered(shared, place_named(file)))
+  for file, home in old_names.guess_for_merge(unknown, homes) { @add(place_named(file), home) }
 }
 
 // Those whose numbers the shared side has taken get new ones, in rising order. `registered` is the
@@ -109,28 +97,6 @@ fn Moves.number_newcomers(
 
 fn is_registered(register: Register, place: Place) -> Bool {
   register.records.get(place.number)?.file == place.file
-}
-
-// Where a side has each record, by the name that the record was created with.
-fn by_first_name(steps: [Entry], register: Register) -> Map<Text, Place> {
-  var homes = Map<Text, Place>(), duplicates = Map<Text, Text>()
-  for entry in steps {
-    if entry.action is not :created { continue }
-    slug = names.moved_slug(entry.file)
-    if register.records.get(entry.number)?.file != entry.file {
-      duplicates[slug] = entry.first_file()
-      continue
-    }
-
-    _ = homes.get_or_insert(entry.first_file(), place_of(entry))
-
-    // It lost its number in a merge by hand, and `renumber` then made this of it.
-    if duplicates.swap_remove(slug) is some(first) {
-      _ = homes.get_or_insert(first, place_of(entry))
-    }
-  }
-
-  homes
 }
 
 fn new_numbers(registered: Int, displaced: [Place], folder: [Place]) -> List<Number> {

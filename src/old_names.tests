@@ -2,8 +2,7 @@ import time
 import server/scenarios { run_command }
 import ./branches { merged, partial_conflict }
 import ./commands { with_tool }
-import ./journal { Action, Entry, Rejection }
-import ./names
+import ./journal { Action, Rejection }
 import ./samples { mysql }
 
 fn line(file: Str, action: Action) -> Text {
@@ -25,6 +24,12 @@ test "a report goes to the newest record with that slug, even one that never mov
 test "a report doesn't take a bare number for the slug that a move would give it" {
   expect reported_under("9-decision.md", ["1.md"]) == "9-decision.md"
   expect reported_under("9.md", ["1-decision.md"]) == "9.md"
+}
+
+test "merge takes a bare number for the slug that a move gives it" {
+  home = place_named("0012-decision.md")
+  expect guess_for_merge(Set.of(["9.md"]), Map.of_pairs([("7.md", home)]))
+    == Map.of_pairs([("9.md", home)])
 }
 
 test "merge gives a step to a record by its slug only if just one moved record has that"

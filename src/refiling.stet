@@ -2,7 +2,8 @@
 import ./corrections { Corrections }
 import ./document
 import ./journal { Journal }
-import ./moves { Moves, Place }
+import ./moves { Moves }
+import ./old_names { Place }
 import ./proposals
 import ./register { Register }
 
