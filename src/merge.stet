@@ -98,37 +98,80 @@ type Merger {
 
   // The files of the records that a new step has counted for, and of those that have lost one.
   changed: Set<Text> = Set(),
-  lost: Set<Text> = Set(),
+  with_losses: Set<Text> = Set(),
   lines: Text = "",
 }
+
+// What becomes of one of the branch's steps.
+type Outcome =
+  | skipped  // the shared side has it already, so it gets no line
+  | taken    // it counts
+  | voided   // the register's rules would let it count, so its line has to say that it doesn't
+  | lost     // the rules refuse it, and its line is kept for `check` to report
 
 fn Merger.bring_in(edit self, step: Step, incoming: Branch) {
   var entry = @corrections.step(step.entry)
   origin = origin_of(entry, step, @id)
   if @rewrites_all or entry != step.entry { entry.origin = origin }
 
-  // The branch can't have dismissed what a merge has since cost it.
-  would_count = journal.would_count(@register, entry)
-  may_count = would_count
-    and incoming.agrees(step, entry, @register, @corrections.moves.numbers)
-    and not (entry.action is :dismissed and @lost.has(entry.file))
-  is_lost = step.counted and not may_count and entry.action is not :created
+  is_shared = @meet(step)
+  if_new = @outcome_if_new(step, entry, incoming)
+  is_skipped = is_shared and not (if_new is :taken and @is_undone(entry))
+  outcome: Outcome = if is_skipped { :skipped } else { if_new }
+  match outcome {
+    // An earlier merge may have cost the branch this step already.
+    :skipped => if if_new is not :taken and @reported.has(step.id) { @note_loss(step, entry) }
+    :taken => {
+      @write(entry)
+      journal.apply(edit @register, entry) catch Refusal(_) {
+        panic("a step that would count does")
+      }
 
-  // A step that both sides have is only taken again if a new one has undone it, as when the branch
-  // went back to an earlier proposal.
-  is_undone = may_count and entry.action is not :dismissed and @changed.has(entry.file)
-  if not @corrections.moves.brought_in.has(step.entry.file) and @meet(step) and not is_undone {
-    if is_lost and @reported.has(step.id) { @lost.add(entry.file) }
-    return
+      @changed.add(entry.file)
+      _ = @with_losses.swap_remove(entry.file)
+    }
+    :voided => {
+      @write(Entry { ..entry, origin: Origin { ..origin, is_void: true } })
+      @note_loss(step, entry)
+    }
+    :lost => {
+      @write(entry)
+      @note_loss(step, entry)
+    }
   }
-
-  if would_count and not may_count { entry.origin = Origin { ..origin, is_void: true } }
-  @lines.add("{journal.encode(entry)}\n")
-  if is_lost { @lost.add(entry.file) }
-  journal.apply(edit @register, entry) catch Refusal(_) { return }
-  @changed.add(entry.file)
-  _ = @lost.swap_remove(entry.file)
 }
+
+// The outcome of a step that the shared side doesn't have. `entry` is its corrected form.
+fn Merger.outcome_if_new(self, step: Step, entry: Entry, incoming: Branch) -> Outcome {
+  if not journal.would_count(@register, entry) { return :lost }
+  if not incoming.agrees(step, entry, @register, @corrections.moves.numbers) { return :voided }
+
+  // The branch can't have dismissed what a merge has since cost it.
+  if entry.action is :dismissed and @with_losses.has(entry.file) { :voided } else { :taken }
+}
+
+// Counts this step, and returns whether the shared side has taken it as often, since one can be
+// taken twice in a day. A line and its rewritten form are counted apart, so that both match the
+// same one.
+fn Merger.meet(edit self, step: Step) -> Bool {
+  if @corrections.moves.brought_in.has(step.entry.file) { return false }
+  edit times = @met.get_or_insert((step.id, step.entry.origin), 0)
+  times += 1
+  times <= (@shared_steps.get(step.id) else 0)
+}
+
+// A step that both sides have is taken again if a new one has undone it, as when the branch went
+// back to an earlier proposal.
+fn Merger.is_undone(self, entry: Entry) -> Bool {
+  entry.action is not :dismissed and @changed.has(entry.file)
+}
+
+// It's no loss if the step never counted, or only creates a record that's there already.
+fn Merger.note_loss(edit self, step: Step, entry: Entry) {
+  if step.counted and entry.action is not :created { @with_losses.add(entry.file) }
+}
+
+fn Merger.write(edit self, entry: Entry) { @lines.add("{journal.encode(entry)}\n") }
 
 fn origin_of(corrected: Entry, step: Step, merge_id: Str) -> Origin {
   var origin = copy step.entry.origin else Origin { step: step.id, merges: 0 }
@@ -140,12 +183,4 @@ fn origin_of(corrected: Entry, step: Step, merge_id: Str) -> Origin {
   }
 
   Origin { ..origin, merges: origin.merges + 1, merge_id, is_void: false }
-}
-
-// Whether the shared side has this step. One can be taken twice in a day, so they're counted. But a
-// line and its rewritten form are one step.
-fn Merger.meet(edit self, step: Step) -> Bool {
-  edit times = @met.get_or_insert((step.id, step.entry.origin), 0)
-  times += 1
-  times <= (@shared_steps.get(step.id) else 0)
 }
