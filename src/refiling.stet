@@ -22,61 +22,104 @@ pub data Refiling {
   report: Text = "",
 }
 
+// One of the branch's records, and the file that holds it.
+data Located {
+  was: Place,
+  now: Place,
+  is_new: Bool,  // the shared side doesn't have it
+  name: Text,    // its old name if the file has yet to be renamed, or else its new one
+  spare: Text?,  // a second copy, to be removed
+}
+
 // `records` has the branch's records as it named them, and `merged` has them as they now are.
-// `merge_id` keeps one merge from using another's receipts.
+// `register_digest` is that of the merged register, and keeps one merge from using another's
+// receipts.
 pub fn plan(
   folder: Folder,
   records: [Place],
   corrections: Corrections,
   merged: Journal,
-  merge_id: Str,
+  register_digest: Str,
 ) -> Refiling {
-  moves = corrections.moves
-  var refiling = Refiling {}, corrected = Set<Text>()
-  for was in records.sorted_by(record => moves.place(record.number, record.file).number) {
-    now = moves.place(was.number, was.file)
-    is_new = moves.brought_in.has(was.file)
-    var name = copy now.file
-    if now != was {
-      // An earlier merge may have given its old name to another record with the same slug.
-      is_there = folder.files.has(was.file)
-        and not (merged.register.records.get(was.number) is some(other) and other.owns(was.file))
-      spare = if is_there { spare_copy(folder, was, moves, merged) } else { none }
-      if spare is some(file) { refiling.removed.push(file) }
-      if is_there and (spare == now.file or not folder.files.has(now.file)) { name = was.file }
+  located = records
+    .sorted_by(was => corrections.moves.place(was.number, was.file).number)
+    .map(was => locate(folder, was, corrections.moves, merged))
+  var refiling = Refiling { removed: located.filter_map(record => copy record.spare) }
+  var corrected = Set<Text>()
+  for record in located {
+    file = record.now.file
+    contents = folder.files.get(record.name) else continue
+    if record.name != file { refiling.renamed[record.name] = file }
 
-      // A discarded draft takes a number too, but there's nothing of it to look for there.
-      is_gone = merged.register.is_discarded(now.number) and not folder.files.has(name)
-      if (is_new and not is_gone) or spare is not none or name == was.file {
-        refiling.report.add("Moved {was.file} to {now.file}\n")
-      }
+    found = receipt(register_digest, file, contents)
+    if folder.receipts.has(found) {
+      // An earlier run corrected it, and this one may be cut short too.
+      refiling.receipts.push(found)
+    } else {
+      wanted = corrected_text(record, contents, corrections, merged.register) else continue
+      refiling.receipts.push(receipt(register_digest, file, wanted))
+      refiling.corrected[record.name] = wanted
     }
 
-    contents = folder.files.get(name) else continue
-    if name != now.file { refiling.renamed[name] = now.file }
-
-    var wanted = copy contents
-    if not folder.receipts.has(receipt(merge_id, now.file, contents)) {
-      if is_registered_text(merged.register, now, contents) and not (is_new and name == was.file) {
-        continue
-      }
-
-      wanted = if is_new {
-        document.retarget(contents, moves.numbers)
-      } else {
-        corrections.proposed_text(now.file, contents) else continue
-      }
-
-      if wanted == contents { continue }
-      refiling.corrected[name] = wanted
-    }
-
-    refiling.receipts.push(receipt(merge_id, now.file, wanted))
-    corrected.add(now.file)
+    corrected.add(file)
   }
 
-  for file in corrected { refiling.report.add("Corrected {file}\n") }
+  moved = located.filter(record => is_announced(record, folder, merged.register))
+  refiling.report = report(moved, corrected)
   refiling
+}
+
+fn locate(folder: Folder, was: Place, moves: Moves, merged: Journal) -> Located {
+  now = moves.place(was.number, was.file)
+  is_new = moves.brought_in.has(was.file)
+
+  // An earlier merge may have given its old name to another record with the same slug.
+  is_left_behind = now != was
+    and folder.files.has(was.file)
+    and not (merged.register.records.get(was.number) is some(other) and other.owns(was.file))
+  if not is_left_behind {
+    return Located { was, now, is_new, name: now.file, spare: none }
+  }
+
+  spare = spare_copy(folder, was, moves, merged)
+  is_free = spare == now.file or not folder.files.has(now.file)
+  Located { was, now, is_new, name: if is_free { was.file } else { now.file }, spare }
+}
+
+// Returns none if the file is to stay as it is.
+fn corrected_text(
+  record: Located,
+  contents: [u8],
+  corrections: Corrections,
+  merged: Register,
+) -> List<u8>? {
+  // A new record's file that still has its old name can't be the shared side's.
+  is_from_branch = record.is_new and record.name == record.was.file
+  if is_registered_text(merged, record.now, contents) and not is_from_branch { return none }
+
+  wanted = if record.is_new {
+    document.retarget(contents, corrections.moves.numbers)
+  } else {
+    try corrections.proposed_text(record.now.file, contents)
+  }
+
+  if wanted == contents { none } else { wanted }
+}
+
+// A record that an earlier merge moved is only mentioned if this one renames or removes a file.
+fn is_announced(record: Located, folder: Folder, merged: Register) -> Bool {
+  if record.now == record.was { return false }
+  if record.spare is not none or record.name == record.was.file { return true }
+
+  // A discarded draft takes a number too, but there may be nothing of it to look for there.
+  record.is_new and (folder.files.has(record.name) or not merged.is_discarded(record.now.number))
+}
+
+fn report(moved: [Located], corrected: Set<Text>) -> Text {
+  var text = ""
+  for record in moved { text.add("Moved {record.was.file} to {record.now.file}\n") }
+  for file in corrected { text.add("Corrected {file}\n") }
+  text
 }
 
 // Git can leave a file under both names, as when it replays a commit that was merged already.
@@ -101,8 +144,8 @@ fn spare_copy(folder: Folder, was: Place, moves: Moves, merged: Journal) -> Text
   if is_saved { name } else { none }
 }
 
-fn receipt(merge_id: Str, file: Str, contents: [u8]) -> Text {
-  proposals.digest(concat(["{merge_id}/{file}/", contents]))
+fn receipt(register_digest: Str, file: Str, contents: [u8]) -> Text {
+  proposals.digest(concat(["{register_digest}/{file}/", contents]))
 }
 
 // Such a text is corrected already, or else it's the shared side's, even if the branch proposed it.
