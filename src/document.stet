@@ -1,14 +1,13 @@
 // Reads a record's Markdown. Only the title, the clause headings, and the lines that begin with
 // "Topic:" or "Replaces:" mean anything. The rest is for people.
 import unicode
-import ./names { Label, Number, Reference, padded }
+import ./markup
+import ./names { Label, Number, Reference, digits, padded }
 import ./register { Clause }
 import ./wording
 
 pub const default_topic = "general"
 
-const digits = ascii_set("0123456789")
-const roman_digits = ascii_set("ivx")
 const non_letters = ascii_set_where(byte => not byte.is_letter())
 
 const title_advice = "it needs a title, as in \"# Use Postgres\""
@@ -136,32 +135,6 @@ fn heading_of(line: Str) -> Heading? {
 fn field(line: Str, name: Str) -> Str? {
   (before, after) = line.cut(':')
   if before.trim_end().equals_no_case_ascii(name) { unicode.trim(try after) } else { none }
-}
-
-// What comes before a line's colon, without its markup and in lower case. That's "replaces" for
-// "1. **Replaces:** ADR-3", and "topic1" for "- Topic 1: cats". Markup is all but letters and the
-// digits after them, as well as HTML tags, a link's address, and the letters of "a.", "iv." or
-// "[x]".
-fn name_under_markup(line: Str) -> Text? {
-  var name = "", previous = Char(' '), skip_until: Char? = none
-  spaced = line.replace("&nbsp;", " ").lower_ascii()
-  for character in spaced.chars {
-    match character {
-      _ if skip_until is not none => if skip_until == character { skip_until = none }
-      ':' => return name
-      '<' => skip_until = '>'
-      '(' if previous == ']' => skip_until = ')'
-      '.' | ')' | ']' => if name.size == 1 or name.trim_chars(roman_digits).is_empty() {
-        name.clear()
-      }
-      '0'..='9' => if not name.is_empty() { name.push_char(character) }
-      else => if unicode.is_letter(character) { name.push_char(character) }
-    }
-
-    previous = character
-  }
-
-  none
 }
 
 fn label_of(heading: Heading) -> Label? { names.parse_label(try field(heading.text, "clause")) }
@@ -393,7 +366,7 @@ fn Parser.add_plain_line(edit self, line: Str) {
 
 fn Parser.add_heading(edit self, line: Str, heading: Heading) {
   if heading.level == 1 and @title is none {
-    if name_under_markup(heading.text) != "clause" { return @set_title(line, heading) }
+    if markup.field_name(heading.text) != "clause" { return @set_title(line, heading) }
 
     // This heading, or the underlined one, was meant as the title. So a later one isn't.
     if label_of(heading) is none or @has_underlined_heading {
@@ -435,7 +408,7 @@ fn Parser.refuse_under_item(self, line: Str) {
 
 // A field in markup would otherwise pass as prose, and the record be accepted without it.
 fn Parser.refuse_hidden_field(self, line: Str, is_title: Bool) {
-  name = name_under_markup(line) else return
+  name = markup.field_name(line) else return
   if name.trim_chars(digits) == "replaces" {
     fail @mistake("write \"Replaces:\" at the start of its line, with no markup")
   }

@@ -3,6 +3,8 @@ import codec
 import sha256
 import unicode
 
+pub const digits = ascii_set("0123456789")
+
 pub type Number = Int where it >= 1
 
 // Labels are kept in lower case, so that two can't differ by case alone.
@@ -41,13 +43,13 @@ pub Reference is FromText {
 
 pub fn padded(number: Number) -> Text { number.zero_pad(4) }
 
-fn parse_number(digits: Str) -> Number? { Number.of(try digits.parse_digits(10)) }
+fn parse_number(text: Str) -> Number? { Number.of(try text.parse_digits(10)) }
 
 pub fn parse_label(text: Str) -> Label? { Label.of(text.lower_ascii()) }
 
 pub fn parse_reference(text: Str) -> Reference? {
-  (digits, rest) = text.cut('.')
-  number = try parse_number(digits)
+  (first, rest) = text.cut('.')
+  number = try parse_number(first)
   label = rest else return Reference { number }
   Reference { number, label: try parse_label(label) }
 }
@@ -64,8 +66,6 @@ pub fn leading_number(file: Str) -> Number? {
   parse_number(stem.cut('-').0)
 }
 
-const decimal_digits = ascii_set("0123456789")
-
 fn starts_with_date(name: Str) -> Bool {
   [year, month, day, ..] = name.split('-').list() else return false
   year.size == 4
@@ -76,7 +76,7 @@ fn starts_with_date(name: Str) -> Bool {
     and 1 <= leading_digits(day) <= 2
 }
 
-fn leading_digits(text: Str) -> Int { text.skip(0, decimal_digits) }
+fn leading_digits(text: Str) -> Int { text.skip(0, digits) }
 
 // Well below the 255 bytes that file systems allow in a name.
 const max_slug_bytes = 60
