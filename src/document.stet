@@ -72,34 +72,19 @@ spec fn unmarked(text: [u8]) -> [u8] {
 
 // The title of a text that may be unfinished.
 pub fn title_of(text: Str) -> Text? {
-  lines = text.lines()
-  var parser = Parser { front_matter: front_matter_size(lines) }
-  for line in lines {
-    parser.add_line(line) catch Mistake(_) {}
-    if parser.title is not none { break }
-  }
-
-  parser.title
+  read_lines(text, until: parser => parser.title is not none).title
 }
 
 pub fn parse(text: Str) -> Document {
   claim if succeeds { is_complete(result) }
 
-  lines = text.lines()
-  var parser = Parser { front_matter: front_matter_size(lines) }
-  for line in lines { parser.add_line(line) }
-  parser.finish()
+  read_lines(text, until: parser => parser.first_mistake is not none).finish()
 }
 
 // Gives targets their new numbers, on the lines that `parse` takes them from, and changes no other
 // byte. The text may be unfinished.
 pub fn retarget(contents: [u8], numbers: Map<Number, Number>) -> List<u8> {
-  text = normalize(contents).utf8_lossy()
-  var parser = Parser { front_matter: front_matter_size(text.lines()) }
-  for line in text.lines() {
-    parser.add_line(line) catch Mistake(_) {}
-  }
-
+  parser = read_lines(normalize(contents).utf8_lossy(), until: _ => false)
   var lines: List<List<u8>> = contents.split('\n').map(line => copy line)
   for line in parser.target_lines {
     (name, some(list)) = copy lines[line - 1].cut(':') else panic("a field has a colon")
@@ -115,6 +100,21 @@ fn retarget_item(item: [u8], numbers: Map<Number, Number>) -> List<u8> {
   number = numbers.get(reference.number) else return item
   start = item.find_in(digits) else panic("a reference has a number")
   concat([item[..start], padded(number), item[item.skip(start, digits)..]])
+}
+
+// It goes on past a mistake, unless `until` stops it there.
+fn read_lines(text: Str, until: fn(Parser) -> Bool) -> Parser {
+  lines = text.lines()
+  var parser = Parser { front_matter: front_matter_size(lines) }
+  for line in lines {
+    parser.add_line(line) catch mistake {
+      if parser.first_mistake is none { parser.first_mistake = mistake }
+    }
+
+    if until(parser) { break }
+  }
+
+  parser
 }
 
 // How many lines at the top are front matter, with the "---" at each end.
@@ -212,6 +212,7 @@ type Position = under_title | under_heading | below_text
 type Parser {
   front_matter: Int,  // the last line of it, if there's any
   line: Int = 0,
+  first_mistake: Mistake? = none,
   title: Text? = none,
   has_underlined_heading: Bool = false,
   topic: Text? = none,
@@ -465,6 +466,7 @@ fn Parser.add_targets(edit self, list: Str) {
 fn Parser.finish(self) -> Document {
   claim if succeeds { is_complete(result) }
 
+  if @first_mistake is some(mistake) { fail mistake }
   if @block is not none {
     fail Mistake { message: "a block of code or a comment is never closed" }
   }
