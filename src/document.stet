@@ -1,6 +1,7 @@
 // Reads a record's Markdown. Only the title, the clause headings, and the lines that begin with
 // "Topic:" or "Replaces:" mean anything. The rest is for people.
 import unicode
+import ./lists { Lists, code_indent, indent_of, list_marker }
 import ./markup
 import ./names { Label, Number, Reference, digits, padded }
 import ./register { Clause }
@@ -145,30 +146,6 @@ fn is_about_a_clause(heading: Heading) -> Bool {
     and word.equals_no_case_ascii("clause")
 }
 
-// Returns the "-" or "1." that begins an item of a list.
-fn list_marker(line: Str) -> Str? {
-  marker = try line.words().first()
-  size = marker.skip(0, digits)
-  is_marker = if size == 0 { marker is "-" | "+" | "*" } else { marker[size..] is "." | ")" }
-  if is_marker { marker } else { none }
-}
-
-// Markdown's tab stops are this far apart, and a line that's indented this far is code.
-const code_indent = 4
-
-fn indent_of(line: Str) -> Int {
-  var columns = 0
-  for byte in line.bytes {
-    match byte {
-      ' ' => columns += 1
-      '\t' => columns += code_indent - columns % code_indent
-      else => break
-    }
-  }
-
-  columns
-}
-
 // Whether this ends a paragraph, and so can't be a wrapped line of one.
 fn begins_block(text: Str) -> Bool {
   heading_of(text) is not none
@@ -213,18 +190,23 @@ type Parser {
   front_matter: Int,  // the last line of it, if there's any
   line: Int = 0,
   first_mistake: Mistake? = none,
-  title: Text? = none,
+
+  // What's open in the Markdown, which decides whether a line is code or text.
+  block: Block? = none,
+  lists: Lists = Lists.new(),
+  is_in_paragraph: Bool = false,
+
+  // Where the line is in the record, which decides what a heading or a field means.
   has_underlined_heading: Bool = false,
+  is_in_clause: Bool = false,
+  position: Position = :under_title,
+
+  // What has been found.
+  title: Text? = none,
   topic: Text? = none,
   targets: List<Target> = [],
   target_lines: List<Int> = [],
   sections: List<Section> = [],
-  is_in_clause: Bool = false,
-  is_in_paragraph: Bool = false,
-  margins: List<Int> = [],      // where the text of each open list item begins, the innermost last
-  is_under_item: Bool = false,  // a list is open, or all that follows it is indented
-  position: Position = :under_title,
-  block: Block? = none,
 }
   claim every target in @targets {
     if target.by is some(label) {
@@ -244,9 +226,6 @@ fn Parser.add_line(edit self, line: Str) {
 
 fn Parser.is_in_front_matter(self) -> Bool { @line <= @front_matter }
 
-// How far a line is indented inside its list item, if it's in one.
-fn Parser.depth_of(self, line: Str) -> Int { indent_of(line) - (@margins.last() else 0) }
-
 fn Parser.add_line_of_block(edit self, line: Str) {
   trimmed = line.trim()
   match copy @block else panic("a block is open") {
@@ -255,7 +234,7 @@ fn Parser.add_line_of_block(edit self, line: Str) {
       if not after.is_empty() { fail @mistake("put the text after --> on its own line") }
     }
     :code(fence) => {
-      depth = @depth_of(line)
+      depth = @lists.depth_of(line)
       if depth < 0 and not trimmed.is_empty() {
         fail @mistake("indent the code as far as the text of its list item")
       }
@@ -278,23 +257,23 @@ fn Parser.add_line_of_block(edit self, line: Str) {
 }
 
 fn Parser.add_line_outside_block(edit self, line: Str) {
-  is_below_text = replace(edit @is_in_paragraph, false)
+  follows_paragraph = replace(edit @is_in_paragraph, false)
   trimmed = line.trim()
   if trimmed.is_empty() { return @add_text(line) }
 
-  if is_below_text and @margins.is_empty() and is_rule(trimmed) and indent_of(line) < code_indent {
+  if follows_paragraph
+      and not @lists.is_in_item()
+      and is_rule(trimmed)
+      and indent_of(line) < code_indent {
     return @underline()
   }
 
-  if not is_below_text or begins_block(trimmed) {
-    indent = indent_of(line)
-    @margins.retain(margin => margin <= indent)
-  }
+  if not follows_paragraph or begins_block(trimmed) { @lists.close_items(line) }
 
-  is_deep = @depth_of(line) >= code_indent
-  if is_deep and not is_below_text {
+  is_deep = @lists.depth_of(line) >= code_indent
+  if is_deep and not follows_paragraph {
     // In a list it's too easy to indent by too much, so a field is refused even there.
-    if not @margins.is_empty() { @refuse_hidden_field(line, is_title: false) }
+    if @lists.is_in_item() { @refuse_hidden_field(line, is_title: false) }
     return @add_text(line)
   }
 
@@ -303,16 +282,14 @@ fn Parser.add_line_outside_block(edit self, line: Str) {
     return @add_line_of_block(line)
   }
 
-  if @margins.is_empty() and (indent_of(line) == 0 or heading_of(trimmed) is not none) {
-    @is_under_item = false
-  }
-
-  if not is_deep and fence_of(@enter_list_items(line)) is some(fence) {
+  is_heading = heading_of(trimmed) is not none
+  @lists.end_for_reader(line, is_heading)
+  if not is_deep and fence_of(@lists.open_items(line)) is some(fence) {
     @block = :code(fence)
     return @add_text(line)
   }
 
-  @is_in_paragraph = heading_of(trimmed) is none and not is_rule(trimmed)
+  @is_in_paragraph = not is_heading and not is_rule(trimmed)
   @add_plain_line(line)
 }
 
@@ -325,20 +302,6 @@ fn Parser.underline(edit self) {
 
   @has_underlined_heading = true
   @position = :under_heading
-}
-
-// Returns what follows the line's list markers.
-fn Parser.enter_list_items(edit self, line: Str) -> Text {
-  var column = indent_of(line), rest = line.trim()
-  while list_marker(rest) is some(marker) {
-    after = rest[marker.size..].trim_start()
-    column += rest.size - after.size
-    @margins.push(column)
-    @is_under_item = true
-    rest = after
-  }
-
-  rest
 }
 
 fn Parser.add_plain_line(edit self, line: Str) {
@@ -400,7 +363,7 @@ fn Parser.add_prose(edit self, line: Str) {
 
 // Such a line says something about its item, and not about the record.
 fn Parser.refuse_under_item(self, line: Str) {
-  if @is_under_item and indent_of(line) > 0 {
+  if @lists.looks_nested(line) {
     fail @mistake(
       "a field can't be indented under a list item. Move it out of the list, or reword it"
     )
