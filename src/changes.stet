@@ -1,18 +1,16 @@
 // The commands that change something. Each edits the workspace, and returns what to print.
 import time { Date }
 import ./document { Mistake }
-import ./findings { jump_advice }
 import ./journal { Acceptance, Action, Entry, Journal, Rejection }
 import ./meaning { counts }
 import ./names { Label, Number, Reference, padded }
+import ./numbering { NoNumber }
 import ./proposals
 import ./register { Proposal, Refusal, Register, Stage, is_accepted_by, is_replaced }
 import ./views { decision, replacements, titled_replacements }
-import ./workspace { File, FileChange, Workspace, max_jump }
+import ./workspace { File, FileChange, Workspace }
 
 pub data Refused { message: Text }
-
-pub const no_numbers_left = "there are no higher numbers left"
 
 pub data Draft {
   title: Text,
@@ -51,9 +49,9 @@ pub fn create(edit workspace: Workspace, draft: Draft, today: Date) -> Text {
     workspace.file(number, names.file_for(number, draft.title))?.contents == contents
   })
 
-  number = leftover else next_number(workspace)
+  number = leftover else workspace.next_number() else fail NoNumber.none_left
   file = names.file_for(number, draft.title)
-  refuse_jump(workspace, number)
+  numbering.refuse_jump(workspace, number)
   if leftover is none { workspace.create_file(number, file, text) }
   workspace.journal.add(Entry { date: today, number, file, action: :created })
   "Created {file}\n"
@@ -61,8 +59,8 @@ pub fn create(edit workspace: Workspace, draft: Draft, today: Date) -> Text {
 
 // Registers the files that were written by hand, or that came without their lines of the register.
 pub fn add(edit workspace: Workspace, allow_gap: Bool, today: Date) -> Text {
-  if not allow_gap and workspace.first_jump() is some(number) {
-    fail Refused { message: jump_advice(workspace.files[number][0].name) }
+  if not allow_gap and numbering.first_jump(workspace) is some(number) {
+    fail NoNumber.too_far([workspace.files[number][0].name])
   }
 
   var text = ""
@@ -115,11 +113,11 @@ pub fn renumber(edit workspace: Workspace, path: Str, today: Date) -> Text {
   } else if workspace.unregistered().has(taken) {
     fail Refused { message: "{name} has a number of its own. Run `decisions add`" }
   } else {
-    next_number(workspace)
+    workspace.next_number() else fail NoNumber.none_left
   }
 
   file = names.renumbered(name, number)
-  refuse_jump(workspace, number)
+  numbering.refuse_jump(workspace, number)
   if not is_gone { workspace.move_file(taken, name, number, file) }
   workspace.journal.add(Entry { date: today, number, file, action: :created })
   "{name} is now the draft {file}\nWhere another record means this one by {padded(taken)}, write {padded(number)}.\n"
@@ -156,27 +154,6 @@ pub fn restore(edit workspace: Workspace, number: Number) -> Text {
       "Restored {name}\n"
     }
   }
-}
-
-fn next_number(workspace: Workspace) -> Number {
-  workspace.next_number() else fail Refused { message: no_numbers_left }
-}
-
-// `number` is that of a file that an earlier run left, or else it follows the highest in use.
-fn refuse_jump(workspace: Workspace, number: Number) {
-  if number - workspace.journal.register.highest_number() <= max_jump { return }
-  causes = workspace.files.get(number) else workspace.files[number - 1]
-  fail jump_refusal(causes.map(file => copy file.name))
-}
-
-// `causes` has the files with the number that's too far ahead.
-pub fn jump_refusal(causes: [Text]) -> Refused {
-  var message = jump_advice(causes[0])
-  if causes.get(1) is some(other) {
-    message.add(". Either way, first move {other} away, since it has the same number")
-  }
-
-  Refused { message }
 }
 
 // It's registered and not discarded, and no other file has its number.

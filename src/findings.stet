@@ -2,9 +2,10 @@
 import diff
 import ./journal { Clash, Entry }
 import ./names { ClauseId, Number, padded }
+import ./numbering
 import ./register { Record, Stage }
 import ./views
-import ./workspace { File, Workspace, max_jump }
+import ./workspace { File, Workspace }
 
 pub type Finding =
   | edited(Number)  // an accepted record's file no longer has the accepted text
@@ -84,7 +85,7 @@ pub fn compare(workspace: Workspace) -> List<Finding> {
     findings.append(compare_record(workspace, number, record))
   }
 
-  first_jump = workspace.first_jump()
+  first_jump = numbering.first_jump(workspace)
   for number, files in workspace.files {
     owner = workspace.journal.register.records.get(number)
     findings.append(compare_files(number, files, owner, first_jump))
@@ -168,10 +169,6 @@ fn compare_files(
     .map(file => Finding.duplicate(number, file.name))
 }
 
-pub fn jump_advice(file: Str) -> Text {
-  "{file} would make the numbers jump by more than {max_jump}. Move it away or, if it really is a record, run `decisions add --allow-gap`"
-}
-
 pub fn describe(workspace: Workspace, finding: Finding) -> Text {
   register = workspace.journal.register
   message = match finding {
@@ -193,7 +190,7 @@ pub fn describe(workspace: Workspace, finding: Finding) -> Text {
       "{file} shares its number with another new file. Run `decisions renumber` on one"
     }
     :unregistered(file) => "{file} isn't in the register. Run `decisions add`"
-    :too_far_ahead(file) => jump_advice(file)
+    :too_far_ahead(file) => numbering.advice(file)
     :clash(Clash { entry, refusal }) => {
       remedy = if not is_registered(workspace, entry) {
         ""

@@ -14,6 +14,7 @@ import ./findings
 import ./journal { Damage, Journal }
 import ./merge
 import ./names { ClauseId, Label, Number, Reference }
+import ./numbering { NoNumber }
 import ./register { Refusal }
 import ./storage
 import ./views
@@ -283,6 +284,7 @@ pub fn main() -> u8 {
     match e {
       Refusal(refusal) => report(1, "{refusal}")
       Refused(refused) => report(1, refused.message)
+      NoNumber(reason) => report(1, "{reason}")
       Damage(damage) => report(2, "{storage.register_file}, line {damage.line}: {damage.message}")
       io.Error(error) => report(2, error.unquoted())
       zone.UnknownZone(error) => report(2, "{error}")

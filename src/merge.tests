@@ -4,7 +4,7 @@ import server/scenarios {
   CommandResult, check_all_or_nothing, check_concurrent, remove_file, run_command, write_file,
 }
 import ./branches { Commit, by_hand, check_out, commit, conflict, merged }
-import ./commands { edit_file, history, output, with_tool }
+import ./commands { edit_file, history, output, refusal, with_tool }
 import ./samples { decide, mysql, postgres, redis, rivals, valkey }
 
 test "the shared side wins a clause, whichever side it's on and whatever the dates" with scenarios {
@@ -351,5 +351,27 @@ test "one merge can move a rejected record, and cost another its acceptance" wit
       stdout: "Dismissed what didn't count for 0003\n",
       stderr: "note: 0003 is sent back for review, since 0001.engine was replaced by 0002 on 2025-06-01\n",
     }
+  })
+}
+
+test "a merge that needs a number after the largest is refused" with scenarios {
+  with_tool(() => {
+    largest = "{Int.max_value()}.md"
+    base = mysql()
+    var shared = postgres(base)
+    shared.files[largest] = "# Last"
+    is_registered = each(true, false)
+    conflict(
+      base,
+      if is_registered { shared.after(["add --allow-gap"]) } else { shared },
+      redis(base),
+    )
+    expect refusal("merge --shared ours").starts_with(
+      if is_registered {
+        "there are no higher numbers left"
+      } else {
+        "{largest} would make the numbers jump"
+      }
+    )
   })
 }

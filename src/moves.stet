@@ -1,12 +1,11 @@
 // Works out which number and file each of the branch's records has after a merge.
 import ./branch { Branch }
-import ./changes { Refused }
 import ./conflicts { Sides }
 import ./journal { Entry }
 import ./names { Number }
+import ./numbering { NoNumber }
 import ./old_names { Place, place_named, place_of }
 import ./register { Register }
-import ./workspace { max_jump }
 
 // A record goes by the name that its file has on the branch.
 pub data Moves {
@@ -109,14 +108,12 @@ fn new_numbers(registered: Int, displaced: [Place], folder: [Place]) -> List<Num
 
   if displaced.is_empty() { return [] }
   highest = highest_in_use(registered, displaced, folder)
-  if highest - registered >= max_jump {
+  if numbering.is_too_far(highest + 1, registered) {
     causes = folder.filter(found => found.number == highest)
-    fail changes.jump_refusal(causes.map(found => copy found.file))
+    fail NoNumber.too_far(causes.map(found => copy found.file))
   }
 
-  if highest > Int.max_value() - displaced.size {
-    fail Refused { message: changes.no_numbers_left }
-  }
+  if highest > Int.max_value() - displaced.size { fail NoNumber.none_left }
 
   List.filled_by(displaced.size, at => Number(highest + at + 1))
 }

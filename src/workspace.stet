@@ -3,10 +3,6 @@ import ./document
 import ./journal { Journal }
 import ./names { Number }
 
-// How far a new number may be above the highest registered one. Numbers are never given back, so
-// without a limit a stray file such as 2026-roadmap.md would use them up.
-pub const max_jump = 100
-
 // `contents` has been normalized.
 pub data File { name: Text, contents: List<u8> }
 
@@ -89,29 +85,4 @@ pub fn Workspace.unregistered(self) -> List<Number> {
   @files.keys()
     .filter(number => @files[number].size == 1 and not @journal.register.records.has(number))
     .sorted()
-}
-
-// The first unregistered number that would jump too far, if they were registered in order.
-pub fn Workspace.first_jump(self) -> Number? {
-  claim (result is none) == has_no_jump(@journal.register.highest_number(), @unregistered())
-
-  numbers = @unregistered()
-  var highest = @journal.register.highest_number()
-  spec registered = highest
-  for at, number in numbers {
-    invariant highest == registered or numbers[..at].has(highest)
-    invariant registered <= highest and every done in numbers[..at] { done <= highest }
-    invariant has_no_jump(registered, numbers[..at])
-
-    if number - highest > max_jump { return number }
-    highest = max(highest, number)
-  }
-
-  none
-}
-
-spec fn has_no_jump(registered: Int, numbers: [Number]) -> Bool {
-  every at, number in numbers {
-    number <= registered + 100 or any earlier in 0..at { number <= numbers[earlier] + 100 }
-  }
 }
