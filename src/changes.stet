@@ -1,5 +1,6 @@
 // The commands that change something. Each edits the workspace, and returns what to print.
 import time { Date }
+import ./digests
 import ./document { Mistake }
 import ./journal { Acceptance, Action, Entry, Journal, Rejection }
 import ./meaning { counts }
@@ -195,7 +196,7 @@ spec fn can_accept(workspace: Workspace, number: Number, from: Date, today: Date
     and is_unambiguous(workspace, number)
     and records[number].stage is :proposed(proposal)
     and workspace.files_of(number).first() is some(file)
-    and proposals.digest(file.contents) == proposal.digest
+    and digests.of(file.contents) == proposal.digest
     and has_clear_targets(workspace, proposal)
     and every target, _ in proposal.replaces {
       is_accepted_by(records, target, from) and not is_replaced(records, target)
@@ -232,7 +233,7 @@ pub fn accept(edit workspace: Workspace, number: Number, from: Date, today: Date
   :proposed(proposal) =
     copy workspace.journal.register.open_record(number).stage else fail Refusal.not_proposed(number)
   for target, _ in proposal.replaces { refuse_duplicates(workspace, target.number) }
-  digest = proposals.digest(current_file(workspace, number).contents)
+  digest = digests.of(current_file(workspace, number).contents)
   acceptance = Acceptance { digest, from, replaces: proposal.replaces }
   add_entry(edit workspace, number, :accepted(acceptance), today) catch e {
     fail match e {

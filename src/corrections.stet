@@ -1,10 +1,10 @@
 // Rewrites the branch's steps and files, so that they mean what they did once records have moved.
+import ./digests
 import ./document
 import ./journal { Acceptance, Action, Entry }
 import ./moves { Moves }
 import ./names { ClauseId, Number }
 import ./old_names { Place }
-import ./proposals
 import ./register { Proposal, Replacement }
 
 // How a text that the branch proposed is corrected, and the digest that it then has.
@@ -54,7 +54,7 @@ fn Corrections.proposal(edit self, file: Str, proposal: Proposal) -> Proposal {
   if not numbers.is_empty() {
     corrected.text =
       document.retarget(proposal.text, numbers).into_text() else panic("only digits change")
-    corrected.digest = proposals.digest(corrected.text)
+    corrected.digest = digests.of(corrected.text)
   }
 
   corrected.replaces = @targets(proposal.replaces)
@@ -76,6 +76,6 @@ fn Corrections.digest(self, file: Str, digest: Str) -> Text {
 
 // Returns none unless the branch proposed this text for the record that now has this file.
 pub fn Corrections.proposed_text(self, file: Str, contents: [u8]) -> List<u8>? {
-  correction = try @texts.get((file, proposals.digest(document.normalize(contents))))
+  correction = try @texts.get((file, digests.of(document.normalize(contents))))
   document.retarget(contents, correction.numbers)
 }

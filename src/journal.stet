@@ -4,10 +4,10 @@
 import json { Json, RawJson }
 import time { Date }
 import ./conflicts
+import ./digests
 import ./meaning { agree, counts, records_after, records_in, sealed, with_entry }
 import ./names { ClauseId, Number }
 import ./old_names
-import ./proposals
 import ./register { Proposal, Refusal, Register, Replacement, keeps_records }
 
 // It names both the text and the targets that were reviewed, since one text can stand for other
@@ -224,9 +224,7 @@ fn remember(edit history: List<Entry>, edit clashes: List<Clash>, take entry: En
   history.push(entry)
 }
 
-pub fn short_digest(text: [u8]) -> Text { proposals.digest(text).first_bytes(16) }
-
-fn checksum(entry: RawJson) -> Text { short_digest(entry.text()) }
+fn checksum(entry: RawJson) -> Text { digests.short(entry.text()) }
 
 pub fn encode(entry: Entry) -> Text {
   raw = json.encode_raw(entry)

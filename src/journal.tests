@@ -1,6 +1,7 @@
 import sim
 import tasks
 import time
+import ./proposals
 
 const day = time.date(Moment.epoch())
 
@@ -16,7 +17,7 @@ fn accepting(base: Str, file: Str, replaces: Str = "") -> Text {
     "# {file}\n{if replaces.is_empty() { "" } else { "Replaces: {replaces}" }}\n## Clause: a\nA"
   journal.act(file, :created)
   journal.act(file, :proposed(proposals.prepare(journal.register, text)))
-  journal.act(file, :accepted(Acceptance { digest: proposals.digest(text), from: day }))
+  journal.act(file, :accepted(Acceptance { digest: digests.of(text), from: day }))
   journal.unsaved
 }
 

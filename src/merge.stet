@@ -2,12 +2,12 @@
 import ./branch { Branch, Step }
 import ./conflicts { Sides }
 import ./corrections { Corrections }
+import ./digests
 import ./journal { Entry, Journal, Origin }
 import ./meaning { sealed }
 import ./moves
 import ./names { Number }
 import ./old_names
-import ./proposals
 import ./refiling { Folder, Refiling }
 import ./register { Refusal, Register, keeps_records }
 import ./views
@@ -50,7 +50,7 @@ pub fn plan(sides: Sides, folder: Folder) -> Merge {
   incoming = branch.replay(sides, shared, folder.files.keys())
   step_ids = incoming.steps.map(step => copy step.id).join(" ")
   var merger = Merger {
-    id: journal.short_digest(concat([sides.shared_lines, step_ids])),
+    id: digests.short(concat([sides.shared_lines, step_ids])),
     register: shared.register,
     corrections: Corrections(
       moves.plan(sides, shared.register, incoming, folder.files.keys()),
@@ -73,7 +73,7 @@ pub fn plan(sides: Sides, folder: Folder) -> Merge {
   }
 
   records = incoming.created().map(old_names.place_of)
-  files = refiling.plan(folder, records, merger.corrections, merged, proposals.digest(lines))
+  files = refiling.plan(folder, records, merger.corrections, merged, digests.of(lines))
   decided = merged.register.records.keys()
     .filter(number => merged.register.is_decided(number) and not shared.register.is_decided(number))
     .sorted()

@@ -1,7 +1,6 @@
 // How records and clauses are named, both in the folder and in what people type.
-import codec
-import sha256
 import unicode
+import ./digests
 
 pub const digits = ascii_set("0123456789")
 
@@ -106,7 +105,7 @@ pub fn file_for(number: Number, title: Str) -> Text {
   words = slug.first_bytes(max_slug_bytes).trim_chars("-")
   is_whole = slug.size <= max_slug_bytes
     and decomposed.char_list().all(c => c is 'a'..='z' | 'A'..='Z' | '0'..='9' or is_ornament(c))
-  ending = if is_whole { "" } else { "-{codec.hex(sha256.sha256(decomposed)).first_bytes(8)}" }
+  ending = if is_whole { "" } else { "-{digests.of(decomposed).first_bytes(8)}" }
   file_with_slug(number, "{if words.is_empty() { "decision" } else { words }}{ending}")
 }
 

@@ -1,13 +1,12 @@
 // Turns a record's text into a proposal, by working out just which clauses it would replace.
 import codec
 import sha256
+import ./digests
 import ./document { Mistake, Target }
 import ./journal { Entry }
 import ./meaning { counts }
 import ./names { ClauseId, Reference, padded }
 import ./register { Proposal, Refusal, Register, Replacement, is_replaced }
-
-pub fn digest(text: [u8]) -> Text { codec.hex(sha256.sha256(text)) }
 
 // Whether a reference stands for this clause, which has to be accepted and not yet replaced.
 spec fn stands_for(register: Register, reference: Reference, id: ClauseId) -> Bool {
@@ -83,7 +82,13 @@ pub fn prepare(register: Register, contents: [u8]) -> Proposal {
   text = contents.utf8() else fail Mistake { message: "it isn't UTF-8 text" }
   parsed = document.parse(text)
   replaces = resolve_all(register, parsed.targets)
-  Proposal { title: parsed.title, text, digest: digest(text), clauses: parsed.clauses, replaces }
+  Proposal {
+    title: parsed.title,
+    text,
+    digest: digests.of(text),
+    clauses: parsed.clauses,
+    replaces,
+  }
 }
 
 fn resolve_all(register: Register, targets: [Target]) -> Map<ClauseId, Replacement> {

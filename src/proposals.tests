@@ -5,7 +5,7 @@ fn accept(edit register: Register, text: Str) {
   number = register.records.size + 1
   register.create(number, "{number}.md")
   register.propose(number, prepare(register, text))
-  register.accept(number, digest(text), time.date(Moment.epoch()))
+  register.accept(number, digests.of(text), time.date(Moment.epoch()))
 }
 
 fn replacing(list: Str) -> Text { "# New\nReplaces: {list}\n## Clause: c\nC" }
@@ -52,7 +52,7 @@ test "a target has to be accepted" {
 
 test "each target's successor is the clause that names it, or else the whole record" {
   text = "# New\nReplaces: 1.b\n## Clause: c\nC\n## Clause: d\nReplaces: 1.a\nD"
-  whole = Replacement { file: "1.md", digest: digest(two_clauses) }
+  whole = Replacement { file: "1.md", digest: digests.of(two_clauses) }
   expect prepare(with_two_clauses(), text).replaces == Map.of_pairs([
     (ClauseId { number: 1, label: "a" }, Replacement { ..whole, by: "d" }),
     (ClauseId { number: 1, label: "b" }, whole),

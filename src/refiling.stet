@@ -1,10 +1,10 @@
 // Works out what a merge does to the records' files.
 import ./corrections { Corrections }
+import ./digests
 import ./document
 import ./journal { Journal }
 import ./moves { Moves }
 import ./old_names { Place }
-import ./proposals
 import ./register { Register }
 
 pub data Folder {
@@ -145,7 +145,7 @@ fn spare_copy(folder: Folder, was: Place, moves: Moves, merged: Journal) -> Text
 }
 
 fn receipt(register_digest: Str, file: Str, contents: [u8]) -> Text {
-  proposals.digest(concat(["{register_digest}/{file}/", contents]))
+  digests.of(concat(["{register_digest}/{file}/", contents]))
 }
 
 // Such a text is corrected already, or else it's the shared side's, even if the branch proposed it.
