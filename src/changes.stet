@@ -6,9 +6,9 @@ import ./journal { Acceptance, Action, Entry, Journal, Rejection }
 import ./meaning { counts }
 import ./names { Label, Number, Reference, padded }
 import ./numbering { NoNumber }
+import ./phrases
 import ./proposals
 import ./register { Proposal, Refusal, Register, Stage, is_accepted_by, is_replaced }
-import ./views { decision, replacements, titled_replacements }
 import ./workspace { File, FileChange, Workspace }
 
 pub data Refused { message: Text }
@@ -186,7 +186,7 @@ pub fn propose(edit workspace: Workspace, number: Number, today: Date) -> Text {
 
   for target, _ in proposal.replaces { refuse_duplicates(workspace, target.number) }
   add_entry(edit workspace, number, :proposed(proposal), today)
-  targets = titled_replacements(workspace.journal.register, number, proposal)
+  targets = phrases.targets(workspace.journal.register, number, with_titles: true)
   "Proposed {padded(number)}: {proposal.title}\n{targets}"
 }
 
@@ -245,7 +245,8 @@ pub fn accept(edit workspace: Workspace, number: Number, from: Date, today: Date
     }
   }
 
-  decision(workspace.journal.register, number) + replacements(number, proposal, "replaces")
+  register = workspace.journal.register
+  phrases.decision(register, number) + phrases.targets(register, number)
 }
 
 // This needs no file, so it also closes a proposal whose file was deleted.
@@ -259,7 +260,7 @@ pub fn reject(edit workspace: Workspace, number: Number, reason: Text?, today: D
 
   refuse_duplicates(workspace, number)
   add_entry(edit workspace, number, :rejected(Rejection { reason }), today)
-  decision(workspace.journal.register, number)
+  phrases.decision(workspace.journal.register, number)
 }
 
 // Deletes a draft that was made by mistake. Its number stays taken.

@@ -3,8 +3,8 @@ import diff
 import ./journal { Clash, Entry }
 import ./names { ClauseId, Number, padded }
 import ./numbering
+import ./phrases
 import ./register { Record, Stage }
-import ./views
 import ./workspace { File, Workspace }
 
 pub type Finding =
@@ -200,7 +200,7 @@ pub fn describe(workspace: Workspace, finding: Finding) -> Text {
         ". Redo it, or run `decisions dismiss {entry.number}`"
       }
 
-      "{entry.file} was {views.describe(entry.action)} in parallel work, which doesn't count: {refusal}{remedy}"
+      "{entry.file} was {phrases.step(entry.action)} in parallel work, which doesn't count: {refusal}{remedy}"
     }
     :revised(number) => "{padded(number)} was edited after it was proposed. Propose it again"
     :sent_back(number, target) => "{padded(number)} is sent back for review, since {target} was replaced by {register.successors[target]}"

@@ -8,9 +8,9 @@ import ./meaning { sealed }
 import ./moves
 import ./names { Number }
 import ./old_names
+import ./phrases
 import ./refiling { Folder, Refiling }
 import ./register { Refusal, Register, keeps_records }
-import ./views
 
 pub data Merge {
   lines: List<u8>,   // the whole of the new register
@@ -21,7 +21,7 @@ pub data Merge {
 
 // What it prints.
 pub fn Merge.report(self) -> Text {
-  @refiling.report + @decided.map(number => views.decision(@journal.register, number)).join("")
+  @refiling.report + @decided.map(number => phrases.decision(@journal.register, number)).join("")
 }
 
 pub fn plan(sides: Sides, folder: Folder) -> Merge {

@@ -2,9 +2,9 @@
 import time { Date }
 import unicode
 import ./document
-import ./journal { Action }
 import ./names { ClauseId, Number, Reference, padded }
-import ./register { Clause, Proposal, Register, Successor }
+import ./phrases
+import ./register { Clause, Register, Successor }
 import ./workspace { Workspace }
 
 pub fn list(workspace: Workspace) -> Text {
@@ -87,9 +87,8 @@ pub fn show(workspace: Workspace, number: Number) -> Text {
   }
 
   if record.stage is :proposed(proposal) | :accepted(proposal, _) {
-    verb = if record.stage.is_open() { "would replace" } else { "replaces" }
     if not proposal.replaces.is_empty() {
-      text.add("\nTargets\n{replacements(number, proposal, verb)}")
+      text.add("\nTargets\n{phrases.targets(register, number)}")
     }
 
     text.add("\nClauses\n")
@@ -101,54 +100,9 @@ pub fn show(workspace: Workspace, number: Number) -> Text {
   }
 
   text.add("\nHistory\n")
-  for entry in history { text.add("  {entry.date}  {describe(entry.action)}\n") }
+  for entry in history { text.add("  {entry.date}  {phrases.step(entry.action)}\n") }
 
   text
-}
-
-// Says that a record has just been accepted or rejected.
-pub fn decision(register: Register, number: Number) -> Text {
-  match register.records[number].stage {
-    :accepted(proposal, from) => "Accepted {padded(number)} from {from}: {proposal.title}\n"
-    :rejected => "Rejected {padded(number)}\n"
-    :draft | :proposed(_) | :discarded => panic("it has been decided")
-  }
-}
-
-pub fn replacements(number: Number, proposal: Proposal, verb: Str) -> Text {
-  var text = ""
-  for target, _ in proposal.replaces { text.add("{replacement(number, proposal, verb, target)}\n") }
-  text
-}
-
-// A number can come to mean another record in a merge, so a new proposal's targets have titles.
-pub fn titled_replacements(register: Register, number: Number, proposal: Proposal) -> Text {
-  var text = ""
-  for target, _ in proposal.replaces {
-    earlier = register.accepted_proposal(target.number) catch _ { panic("a target is accepted") }
-    text.add("{replacement(number, proposal, "would replace", target)} ({earlier.title})\n")
-  }
-
-  text
-}
-
-fn replacement(number: Number, proposal: Proposal, verb: Str, target: ClauseId) -> Text {
-  "  {Reference { number, label: proposal.replaces[target].by }} {verb} {target}"
-}
-
-pub fn describe(action: Action) -> Text {
-  match action {
-    :created => "created"
-    :dismissed => "dismissed what didn't count after a merge"
-    :discarded => "discarded"
-    :proposed(_) => "proposed"
-    :accepted(acceptance) => "accepted from {acceptance.from}"
-    :rejected(rejection) => if rejection.reason is some(reason) {
-      "rejected: {reason}"
-    } else {
-      "rejected"
-    }
-  }
 }
 
 // What became of an accepted clause.
