@@ -3,7 +3,7 @@
 import unicode
 import ./lists { Lists, code_indent, indent_of, list_marker }
 import ./markup
-import ./names { Label, Number, Reference, digits, padded }
+import ./names { Label, Number, Reference, decimal_digits, padded }
 import ./register { Clause }
 import ./wording
 
@@ -99,8 +99,8 @@ pub fn retarget(contents: [u8], numbers: Map<Number, Number>) -> List<u8> {
 fn retarget_item(item: [u8], numbers: Map<Number, Number>) -> List<u8> {
   reference = names.parse_reference(unicode.trim(item.utf8_lossy())) else return item
   number = numbers.get(reference.number) else return item
-  start = item.find_in(digits) else panic("a reference has a number")
-  concat([item[..start], padded(number), item[item.skip(start, digits)..]])
+  start = item.find_in(decimal_digits) else panic("a reference has a number")
+  concat([item[..start], padded(number), item[item.skip(start, decimal_digits)..]])
 }
 
 // It goes on past a mistake, unless `until` stops it there.
@@ -373,7 +373,7 @@ fn Parser.refuse_under_item(self, line: Str) {
 // A field in markup would otherwise pass as prose, and the record be accepted without it.
 fn Parser.refuse_hidden_field(self, line: Str, is_title: Bool) {
   name = markup.field_name(line) else return
-  if name.trim_chars(digits) == "replaces" {
+  if name.trim_chars(decimal_digits) == "replaces" {
     fail @mistake("write \"Replaces:\" at the start of its line, with no markup")
   }
 

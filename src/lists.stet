@@ -1,5 +1,5 @@
 // Keeps track of the Markdown lists that a line is in, as a text is read from the top.
-import ./names { digits }
+import ./names { decimal_digits }
 
 // Markdown's tab stops are this far apart, and a line that's indented this far is code.
 pub const code_indent = 4
@@ -20,7 +20,7 @@ pub fn indent_of(line: Str) -> Int {
 // Returns the "-" or "1." that begins an item of a list.
 pub fn list_marker(line: Str) -> Str? {
   marker = try line.words().first()
-  size = marker.skip(0, digits)
+  size = marker.skip(0, decimal_digits)
   is_marker = if size == 0 { marker is "-" | "+" | "*" } else { marker[size..] is "." | ")" }
   if is_marker { marker } else { none }
 }

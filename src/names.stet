@@ -2,7 +2,7 @@
 import unicode
 import ./digests
 
-pub const digits = ascii_set("0123456789")
+pub const decimal_digits = ascii_set("0123456789")
 
 pub type Number = Int where it >= 1
 
@@ -42,13 +42,13 @@ pub Reference is FromText {
 
 pub fn padded(number: Number) -> Text { number.zero_pad(4) }
 
-fn parse_number(text: Str) -> Number? { Number.of(try text.parse_digits(10)) }
+fn parse_number(digits: Str) -> Number? { Number.of(try digits.parse_digits(10)) }
 
 pub fn parse_label(text: Str) -> Label? { Label.of(text.lower_ascii()) }
 
 pub fn parse_reference(text: Str) -> Reference? {
-  (first, rest) = text.cut('.')
-  number = try parse_number(first)
+  (digits, rest) = text.cut('.')
+  number = try parse_number(digits)
   label = rest else return Reference { number }
   Reference { number, label: try parse_label(label) }
 }
@@ -75,7 +75,7 @@ fn starts_with_date(name: Str) -> Bool {
     and 1 <= leading_digits(day) <= 2
 }
 
-fn leading_digits(text: Str) -> Int { text.skip(0, digits) }
+fn leading_digits(text: Str) -> Int { text.skip(0, decimal_digits) }
 
 // Well below the 255 bytes that file systems allow in a name.
 const max_slug_bytes = 60

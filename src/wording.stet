@@ -1,7 +1,7 @@
 // Spots the lines that a reader would take to name a target, such as "Supersedes 1".
 import unicode
 import ./markup { cut_where, name_bytes }
-import ./names { digits }
+import ./names { decimal_digits }
 
 const padding = ascii_set(" _~")
 const sentence_ends = ascii_set(".!?)\"")
@@ -17,7 +17,7 @@ pub fn seems_to_name_a_target(line: Str) -> Bool {
 
   (gap, next) = cut_where(rest, is_alphanumeric)
   is_link = gap.trim_chars(padding).ends_with("[")
-  gap.has(':') or (is_link and next.skip(0, digits) > 0) or has_only_references(next)
+  gap.has(':') or (is_link and next.skip(0, decimal_digits) > 0) or has_only_references(next)
 }
 
 // Whether its only letters are in labels, as in "1.engine, 2.". That's so of an empty text too,
@@ -26,7 +26,7 @@ fn has_only_references(text: Str) -> Bool {
   var rest = text
   loop {
     rest = cut_where(rest, is_alphanumeric).1
-    end = rest.skip(0, digits)
+    end = rest.skip(0, decimal_digits)
     if end == 0 { return rest.is_empty() }
     rest = if rest.get(end) == '.' { rest[rest.skip(end + 1, name_bytes)..] } else { rest[end..] }
   }
