@@ -37,6 +37,8 @@ fn Draft.text(self) -> Text {
   text
 }
 
+// main.stet claims that only `discard` deletes a file. Its proof needs each other command that
+// changes a file to claim that it asks for no removal.
 spec fn removes_a_file(workspace: Workspace) -> Bool { workspace.file_change is some(:remove(_)) }
 
 pub fn create(edit workspace: Workspace, draft: Draft, today: Date) -> Text {
@@ -89,7 +91,8 @@ spec fn another_has(workspace: Workspace, number: Number, name: Str) -> Bool {
     or any file in workspace.files_of(number) { file.name != name }
 }
 
-// Gives the next number to a file that has a duplicate one. A registered record never moves.
+// Gives the next number to a file that has a duplicate one. It never moves a registered record.
+// Only `merge` does that, and only to a branch's.
 pub fn renumber(edit workspace: Workspace, path: Str, today: Date) -> Text {
   // It registers nothing unless another record or file has the old number, and it only goes up.
   claim before Journal.add(_, entry) {

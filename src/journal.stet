@@ -1,4 +1,5 @@
-// The saved form of the register: one line for each thing that happened, which is only added to.
+// The saved form of the register: one line for each thing that happened. Commands add lines at the
+// end, except that `merge` also rewrites a branch's lines as it puts them after the shared side's.
 // Every run replays the lines through the register's rules. So the lines of two branches can be put
 // one after the other, and those that would break a rule don't count.
 import json { Json, RawJson }
@@ -170,6 +171,9 @@ pub fn apply(edit register: Register, entry: Entry) {
   }
 }
 
+// Whether `apply` would succeed. `merge` has to know that before it decides to take a step, and
+// trying it on a copy of the register would be slow. Both claim to follow `counts`, so they can't
+// drift apart.
 pub fn would_count(register: Register, entry: Entry) -> Bool {
   claim result == counts(SpecMap.of(register.records), entry)
 

@@ -61,7 +61,7 @@ fn remove_draft(folder: Path, name: Str) {
 
 // main.stet claims that the journal always is the one that was read from `seen`.
 fn save(folder: Path, seen: Snapshot, changed: Journal) {
-  // The saved register is only ever added to.
+  // It only adds to the saved register.
   claim before Snapshot.replace_if_unchanged(snapshot, _, contents) {
     if snapshot.bytes is some(saved) { contents.starts_with(saved) }
   }
