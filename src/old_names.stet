@@ -56,8 +56,13 @@ pub fn guess_for_merge(files: Set<Text>, homes: Map<Text, Place>) -> Map<Text, P
 // names needn't have moved, they're compared as they are, and a bare number only matches another.
 fn guess_for_report(file: Str, history: [Entry]) -> Place? {
   slug = names.slug_of(file)
-  found =
-    history.last_where(entry => entry.action is :created and names.slug_of(entry.file) == slug)
+
+  // This runs for each line that clashes, and the ending is a quicker way to rule most names out.
+  ending = "{slug else ""}.md"
+  found = history.last_where(entry => {
+    entry.action is :created and entry.file.ends_with(ending) and names.slug_of(entry.file) == slug
+  })
+
   place_of(try found)
 }
 
