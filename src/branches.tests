@@ -56,6 +56,11 @@ pub fn with_conflict(settled: Str, upper: Str, lower: Str) -> Text {
   "{settled}<<<<<<< HEAD\n{upper}=======\n{lower}>>>>>>> feature\n"
 }
 
+// A register that has been merged by hand.
+pub fn with_both_sides(base: Commit, shared: Commit, branch: Commit) -> Text {
+  shared.register() + branch.lines_after(base.register())
+}
+
 // Leaves the folder as git would, with one conflict from the first line that differs.
 pub fn conflict(base: Commit, ours: Commit, theirs: Commit) {
   (upper, lower) = (ours.register().lines(), theirs.register().lines())
@@ -98,7 +103,7 @@ pub fn merged(base: Commit, shared: Commit, branch: Commit) -> Commit {
 
 // The same, by keeping the lines of both sides.
 pub fn by_hand(base: Commit, shared: Commit, branch: Commit) -> Commit {
-  check_out_merge(base, shared, branch, shared.register() + branch.lines_after(base.register()))
+  check_out_merge(base, shared, branch, with_both_sides(base, shared, branch))
   commit()
 }
 

@@ -1,7 +1,7 @@
 // Takes random steps in both the real program and the model, and compares what they then say.
 import sim
 import server/scenarios { read_file, remove_file, run_command, write_file }
-import ./branches { Commit, by_hand, check_out, commit, with_conflict }
+import ./branches { Commit, check_out, commit, with_both_sides, with_conflict }
 import ./commands { expect_allowed, saved_register, with_tool }
 import ./model { Model, Page, Target, labels, last_day, padded }
 
@@ -184,7 +184,8 @@ fn commit_of(model: Model, register: Str) -> Commit {
   Commit { files }
 }
 
-// Two branches each take a few steps, and are merged by hand or by the command.
+// Two branches each take a few steps, and are merged by hand or by the command. The model merges
+// the records' files, and unlike branches.tests it leaves out one that we deleted and they edited.
 fn work_in_parallel(edit ours: Model) {
   base = copy ours
   start = commit()
@@ -196,8 +197,7 @@ fn work_in_parallel(edit ours: Model) {
 
   if Sim.below(3) == 0 {
     ours.merge(base, theirs)
-    _ = by_hand(start, shared, branch)
-    return
+    return check_out(commit_of(ours, with_both_sides(start, shared, branch)))
   }
 
   ours.merge_files(base, theirs)
